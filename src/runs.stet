@@ -1,0 +1,40 @@
+// How characters are told apart. A character is known by who typed it and by how many characters
+// they had typed before it, and never by its letter. So no edit can change its author, and one
+// person's typing stays in one run even while others type elsewhere.
+
+// An author's number, in the order of their first edits.
+pub type AuthorId = Size
+
+pub spec data Character { author: Int, serial: Int }
+
+// Characters that one author typed one after another, starting with the serial number `start`.
+pub data Run { author: AuthorId, start: Size, length: Size }
+
+pub spec fn Run.characters(self) -> [Character] {
+  claim result.size == @length
+  claim every i in 0..result.size { result[i] == Character { author: @author, serial: @start + i } }
+
+  range_list(0, @length).map(i => Character { author: @author, serial: @start + i })
+}
+
+pub spec fn characters_of(runs: [Run]) -> [Character] { runs.flat_map(run => run.characters()) }
+
+pub fn Run.end(self) -> Int { @start + @length }
+
+pub fn Run.cut(self, at: Size) -> (Run, Run) {
+  require at <= @length
+  claim result.0.characters() == @characters()[..at] and result.1.characters() == @characters()[at..]
+
+  (Run { ..self, length: at }, Run { ..self, start: @start + at, length: @length - at })
+}
+
+// Adds a run to the end of a list, as part of the last one if it continues it.
+pub fn append_run(edit runs: List<Run>, run: Run) {
+  claim characters_of(runs) == characters_of(old runs) + run.characters()
+
+  if edit runs.last() is some(last) and last.author == run.author and last.end() == run.start {
+    last.length += run.length
+  } else {
+    runs.push(run)
+  }
+}
