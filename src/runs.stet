@@ -12,7 +12,9 @@ pub data Run { author: AuthorId, start: Size, length: Size }
 
 pub spec fn Run.characters(self) -> [Character] {
   claim result.size == @length
-  claim every i in 0..result.size { result[i] == Character { author: @author, serial: @start + i } }
+  claim every i in 0..result.size {
+    result[i] == Character { author: @author, serial: @start + i }
+  }
 
   range_list(0, @length).map(i => Character { author: @author, serial: @start + i })
 }
@@ -23,7 +25,8 @@ pub fn Run.end(self) -> Int { @start + @length }
 
 pub fn Run.cut(self, at: Size) -> (Run, Run) {
   require at <= @length
-  claim result.0.characters() == @characters()[..at] and result.1.characters() == @characters()[at..]
+  claim result.0.characters() == @characters()[..at]
+    and result.1.characters() == @characters()[at..]
 
   (Run { ..self, length: at }, Run { ..self, start: @start + at, length: @length - at })
 }

@@ -1,0 +1,96 @@
+// The edits of a session, each checked against the document that it applies to.
+import ./rope { Change, changed }
+import ./runs { AuthorId, Character, Run }
+
+// An edit as the log states it, which may not fit the document.
+pub type Operation =
+  | insert(at: Size, text: Text)
+  | delete(at: Size, length: Size)
+  | move(at: Size, length: Size, to: Size)
+
+pub data Edit { time: Moment, author: AuthorId, change: Change, length_after: Size }
+
+// `typed` has all that the author ever inserted, so a character's serial number is its index there.
+pub data Author { name: Text, typed: List<Char> }
+
+pub data PastTheEnd { reaches: Int, document_length: Size }
+
+pub type EditLog {
+  pub readonly edits: List<Edit> = [],
+  pub readonly authors: List<Author> = [],
+  ids: Map<Text, AuthorId> = Map(),
+}
+  claim every i in 0..@edits.size { @edits[i].change.fits(replayed(@edits[..i]).size) }
+  claim every i in 0..@edits.size { @edits[i].length_after == replayed(@edits[..i + 1]).size }
+  // No two insertions share a character, so text that's typed again can't pass for the old text.
+  claim every i in 0..@edits.size {
+    every j in 0..i {
+      if @edits[i].change is :insert(_, later) and @edits[j].change is :insert(_, earlier) {
+        later.author != earlier.author or earlier.start + earlier.length <= later.start
+      }
+    }
+  }
+  claim every entry in @edits {
+    if entry.change is :insert(_, run) {
+      run.author == entry.author
+        and run.author < @authors.size
+        and run.start + run.length <= @authors[run.author].typed.size
+    }
+  }
+
+// The document after these edits, starting from an empty one.
+pub spec fn replayed(edits: [Edit]) -> [Character] {
+  last = edits.last() else return []
+  changed(replayed(edits[..edits.size - 1]), last.change)
+}
+
+pub fn EditLog.new() -> EditLog { EditLog {} }
+
+// The length of the document after the last edit.
+pub fn EditLog.length(self) -> Size {
+  claim result == replayed(@edits).size
+
+  @edits.last()?.length_after else 0
+}
+
+pub fn EditLog.add(edit self, time: Moment, name: Str, operation: Operation) {
+  claim fails == (operation.reach() > replayed(old @edits).size)
+  claim if fails { identical(self, old self) }
+  claim if succeeds {
+    @edits.size == old @edits.size + 1 and (old @edits).is_prefix_of(@edits)
+  }
+
+  length = @length()
+  if operation.reach() > length {
+    fail PastTheEnd { reaches: operation.reach(), document_length: length }
+  }
+
+  author = @ids.get_or_insert(name, @authors.size)
+  if author == @authors.size { @authors.push(Author { name, typed: [] }) }
+
+  (change, length_after) = match operation {
+    :insert(at, text) => {
+      letters = text.char_list()
+      run = Run { author, start: @authors[author].typed.size, length: letters.size }
+      @authors[author].typed.extend(letters)
+      (Change.insert(at, run), length + run.length)
+    }
+    :delete(at, count) => (Change.delete(at, count), length - count)
+    :move(at, count, to) => (Change.move(at, count, to), length)
+  }
+
+  @edits.push(Edit { time, author, change, length_after })
+}
+
+pub fn EditLog.letters(self, run: Run) -> [Char] {
+  @authors[run.author].typed[run.start..run.end()]
+}
+
+// The furthest position in the document that the operation needs.
+pub fn Operation.reach(self) -> Int {
+  match self {
+    :insert(at, _) => at
+    :delete(at, length) => at + length
+    :move(at, length, to) => max(at, to) + length
+  }
+}
