@@ -1,0 +1,160 @@
+// Chooses which versions of the document get a column.
+import ./edit_log { Edit, EditLog, replayed }
+import ./runs { AuthorId }
+
+pub type Percent = Int where 1 <= it <= 100
+pub type ColumnLimit = Int where it >= 2, "must be at least 2, for the longest and final versions"
+pub type PauseLength = Duration where it > 0s, "must be longer than 0s"
+
+pub data Policy { pause: PauseLength, major_change: Percent, max_columns: ColumnLimit }
+
+// Version n is the document after the first n edits.
+pub type Version = Size where it >= 1
+
+// `pause` is the pause that followed this version, if one did.
+pub data Snapshot { version: Version, reason: Reason, pause: Duration? }
+
+pub type Reason = longest | final | pause | before_major_change | major_change
+
+// `work` counts the characters that have been inserted, deleted or moved so far, and `distance` is
+// the work between this version and the nearest one that's chosen.
+data Candidate { snapshot: Snapshot, work: Int, distance: Int, weight: F64 }
+
+pub fn choose(log: EditLog, policy: Policy) -> List<Snapshot> {
+  require log.edits.size > 0
+  claim result.any(snapshot => snapshot.version == log.edits.size)
+  claim any snapshot in result { is_longest(log.edits, snapshot.version) }
+  claim result.size <= policy.max_columns
+  claim every snapshot in result { snapshot.version <= log.edits.size }
+  claim every i in 1..result.size { result[i - 1].version <= result[i].version }
+
+  final = log.edits.size
+  longest = longest_version(log)
+  pauses = pauses_after(log.edits, policy.pause)
+
+  var chosen: List<Snapshot> = [
+    Snapshot { version: longest, reason: :longest, pause: pauses[longest - 1] },
+  ]
+  if final != longest {
+    chosen.push(Snapshot { version: final, reason: :final, pause: none })
+  }
+
+  work = work_by_version(log.edits)
+  var candidates = find_candidates(log.edits, work, pauses, longest, policy)
+  for snapshot in chosen {
+    rule_out(edit candidates, snapshot.version, work[snapshot.version])
+  }
+
+  // Taking the candidate that's furthest from the rest spreads the columns over the session's work.
+  while chosen.size < policy.max_columns {
+    best = candidates.max_by(candidate => F64(candidate.distance) * candidate.weight) else break
+    snapshot = best.snapshot
+    chosen.push(snapshot)
+    rule_out(edit candidates, snapshot.version, work[snapshot.version])
+  }
+
+  chosen.sorted_by(snapshot => snapshot.version)
+}
+
+pub spec fn is_longest(edits: [Edit], version: Int) -> Bool {
+  1 <= version <= edits.size and every other in 1..=edits.size {
+    replayed(edits[..other]).size <= replayed(edits[..version]).size
+  }
+}
+
+// Of equally long versions this returns the last, which saves a column if that's the final one.
+fn longest_version(log: EditLog) -> Version {
+  require log.edits.size > 0
+  claim is_longest(log.edits, result)
+
+  var best = 0
+  for index, entry in log.edits {
+    if entry.length_after >= log.edits[best].length_after { best = index }
+  }
+
+  best + 1
+}
+
+// Returns the pause that follows each edit. An edit only ends a pause if it's late by its own
+// author's clock too, or else a clock that's ahead would make a pause of each change of author.
+fn pauses_after(edits: [Edit], shortest: Duration) -> List<Duration?> {
+  var pauses = List<Duration?>(), last_seen = Map<AuthorId, Moment>()
+  for index, entry in edits {
+    last_seen[entry.author] = entry.time
+    next = edits.get(index + 1) else {
+      pauses.push(none)
+      break
+    }
+
+    silence = next.time - max(entry.time, last_seen.get(next.author) else entry.time)
+    pauses.push(if silence >= shortest { silence } else { none })
+  }
+
+  pauses
+}
+
+fn work_by_version(edits: [Edit]) -> List<Int> {
+  var work: List<Int> = [0]
+  for index, entry in edits {
+    touched = match entry.change {
+      :insert(_, run) => run.length
+      :delete(_, length) | :move(_, length, _) => length
+    }
+
+    work.push(work[index] + touched)
+  }
+
+  work
+}
+
+fn find_candidates(
+  edits: [Edit],
+  work: [Int],
+  pauses: [Duration?],
+  longest: Version,
+  policy: Policy,
+) -> List<Candidate> {
+  claim every candidate in result { candidate.snapshot.version <= edits.size }
+
+  major = max((edits[longest - 1].length_after * policy.major_change).ceil_div(100), 1)
+  var candidates = List<Candidate>(), previous = 0
+  for version in 1..edits.size {
+    pause = pauses[version - 1]
+    reason: Reason = if version == longest {
+      :longest
+    } else if pause is not none {
+      :pause
+    } else if work[version] - work[previous] >= major {
+      :major_change
+    } else if work[version + 1] - work[version] >= major {
+      :before_major_change
+    } else {
+      continue
+    }
+
+    candidates.push(Candidate {
+      snapshot: Snapshot { version, reason, pause },
+      work: work[version],
+      distance: work[version],
+      weight: weight_of(pause, policy.pause),
+    })
+
+    previous = version
+  }
+
+  candidates
+}
+
+// The shortest pause counts double, and each doubling of it adds about one.
+fn weight_of(pause: Duration?, shortest: Duration) -> F64 {
+  length = pause else return 1.0
+  1.0 + (1.0 + length.float_seconds() / shortest.float_seconds()).log2()
+}
+
+// Drops the version that was just chosen, and makes its neighbors less attractive.
+fn rule_out(edit candidates: List<Candidate>, version: Version, work: Int) {
+  candidates.retain(candidate => candidate.snapshot.version != version)
+  for edit candidate in candidates {
+    candidate.distance = min(candidate.distance, (candidate.work - work).abs())
+  }
+}

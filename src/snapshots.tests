@@ -1,0 +1,54 @@
+import ./edit_log { Operation }
+
+const usual = Policy { pause: 30s, major_change: 50, max_columns: 12 }
+
+fn typing(count: Size) -> Operation { :insert(0, "x".repeat(count)) }
+
+// Each step has a time in seconds, an author and an edit.
+fn picks(steps: [(Int, Str, Operation)], policy: Policy = usual) -> List<(Int, Reason)> {
+  var log = EditLog.new()
+  for (second, name, operation) in steps { log.add(Moment.from_seconds(second), name, operation) }
+  choose(log, policy).map(snapshot => (Int(snapshot.version), snapshot.reason))
+}
+
+test "a pause of just the shortest length counts, and a shorter one doesn't" {
+  expect picks([
+    (0, "a", typing(1)),
+    (29, "a", typing(1)),
+    (59, "a", typing(4)),
+    (60, "a", typing(4)),
+  ]) == [(2, :pause), (4, :longest)]
+}
+
+test "a sudden change is shown before and after, and a gradual one as it adds up" {
+  expect picks([(0, "a", typing(1)), (1, "a", typing(8)), (2, "a", typing(1))])
+    == [(1, :before_major_change), (2, :major_change), (3, :longest)]
+  expect picks(List.filled(6, (0, "a", typing(1)))) == [(3, :major_change), (6, :longest)]
+}
+
+test "a peak that lasts one edit is kept, however few the columns" {
+  steps: List<(Int, Str, Operation)> = [
+    (0, "a", typing(9)),
+    (100, "a", typing(1)),
+    (100, "a", :delete(0, 1)),
+    (200, "a", :delete(0, 9)),
+  ]
+  expect picks(steps, Policy { ..usual, max_columns: 2 }) == [(2, :longest), (4, :final)]
+}
+
+test "when columns are short, the longer pause wins" {
+  steps = [(0, "a", typing(10)), (40, "a", typing(1)), (4000, "a", typing(10))]
+  expect picks(steps, Policy { ..usual, max_columns: 2 }) == [(2, :pause), (3, :longest)]
+}
+
+test "equal pauses are thinned evenly" {
+  steps = List.filled_by(100, i => (i * 60, "a"[..], typing(1)))
+  expect picks(steps, Policy { ..usual, max_columns: 4 }).map(pick => pick.0) == [25, 50, 75, 100]
+}
+
+test "a clock that's ahead makes one false pause, and hides no real one" {
+  times = [(0, "a"), (9001, "b"), (2, "a"), (9003, "b"), (4, "a"), (100, "a"), (101, "a")]
+  steps = times.map(((second, name)) => (second, name, typing(1)))
+  expect picks(steps, Policy { ..usual, major_change: 100 })
+    == [(1, :pause), (5, :pause), (7, :longest)]
+}
