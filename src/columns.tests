@@ -7,7 +7,7 @@ test "every version's segments match the model's authors" (steps: List<Step>) {
   for line in session.lines { json_lines.add_line(edit log, line) }
 
   every_version =
-    List.filled_by(steps.size, i => Snapshot { version: i + 1, reason: :pause, pause: none })
+    List.filled_by(steps.size, i => Snapshot { version: i + 1, reason: :major_change })
   for column in replay(log, every_version) {
     cells = session.versions[column.snapshot.version]
     expect column.length == cells.size

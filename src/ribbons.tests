@@ -25,7 +25,7 @@ test "ribbons join each shared character once, and nothing else" (steps: List<St
   var chosen = List<Snapshot>()
   for version in 1..=steps.size {
     if version % (Int(stride) % 4 + 1) == 0 {
-      chosen.push(Snapshot { version, reason: :pause, pause: none })
+      chosen.push(Snapshot { version, reason: :major_change })
     }
   }
 

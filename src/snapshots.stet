@@ -11,10 +11,9 @@ pub data Policy { pause: PauseLength, major_change: Percent, max_columns: Column
 // Version n is the document after the first n edits.
 pub type Version = Size where it >= 1
 
-// `pause` is the pause that followed this version, if one did.
-pub data Snapshot { version: Version, reason: Reason, pause: Duration? }
+pub data Snapshot { version: Version, reason: Reason }
 
-pub type Reason = longest | final | pause | before_major_change | major_change
+pub type Reason = longest | final | pause(Duration) | before_major_change | major_change
 
 // `work` counts the characters that have been inserted, deleted or moved so far, and `distance` is
 // the work between this version and the nearest one that's chosen.
@@ -30,17 +29,11 @@ pub fn choose(log: EditLog, policy: Policy) -> List<Snapshot> {
 
   final = log.edits.size
   longest = longest_version(log)
-  pauses = pauses_after(log.edits, policy.pause)
-
-  var chosen: List<Snapshot> = [
-    Snapshot { version: longest, reason: :longest, pause: pauses[longest - 1] },
-  ]
-  if final != longest {
-    chosen.push(Snapshot { version: final, reason: :final, pause: none })
-  }
+  var chosen: List<Snapshot> = [Snapshot { version: longest, reason: :longest }]
+  if final != longest { chosen.push(Snapshot { version: final, reason: :final }) }
 
   work = work_by_version(log.edits)
-  var candidates = find_candidates(log.edits, work, pauses, longest, policy)
+  var candidates = find_candidates(log.edits, work, longest, policy)
   for snapshot in chosen {
     rule_out(edit candidates, snapshot.version, work[snapshot.version])
   }
@@ -110,20 +103,19 @@ fn work_by_version(edits: [Edit]) -> List<Int> {
 fn find_candidates(
   edits: [Edit],
   work: [Int],
-  pauses: [Duration?],
   longest: Version,
   policy: Policy,
 ) -> List<Candidate> {
   claim every candidate in result { candidate.snapshot.version <= edits.size }
 
+  pauses = pauses_after(edits, policy.pause)
   major = max((edits[longest - 1].length_after * policy.major_change).ceil_div(100), 1)
   var candidates = List<Candidate>(), previous = 0
   for version in 1..edits.size {
-    pause = pauses[version - 1]
     reason: Reason = if version == longest {
       :longest
-    } else if pause is not none {
-      :pause
+    } else if pauses[version - 1] is some(length) {
+      :pause(length)
     } else if work[version] - work[previous] >= major {
       :major_change
     } else if work[version + 1] - work[version] >= major {
@@ -133,10 +125,10 @@ fn find_candidates(
     }
 
     candidates.push(Candidate {
-      snapshot: Snapshot { version, reason, pause },
+      snapshot: Snapshot { version, reason },
       work: work[version],
       distance: work[version],
-      weight: weight_of(pause, policy.pause),
+      weight: weight_of(reason, policy.pause),
     })
 
     previous = version
@@ -146,8 +138,8 @@ fn find_candidates(
 }
 
 // The shortest pause counts double, and each doubling of it adds about one.
-fn weight_of(pause: Duration?, shortest: Duration) -> F64 {
-  length = pause else return 1.0
+fn weight_of(reason: Reason, shortest: Duration) -> F64 {
+  :pause(length) = reason else return 1.0
   1.0 + (1.0 + length.float_seconds() / shortest.float_seconds()).log2()
 }
 

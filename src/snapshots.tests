@@ -17,7 +17,7 @@ test "a pause of just the shortest length counts, and a shorter one doesn't" {
     (29, "a", typing(1)),
     (59, "a", typing(4)),
     (60, "a", typing(4)),
-  ]) == [(2, :pause), (4, :longest)]
+  ]) == [(2, :pause(30s)), (4, :longest)]
 }
 
 test "a sudden change is shown before and after, and a gradual one as it adds up" {
@@ -38,7 +38,7 @@ test "a peak that lasts one edit is kept, however few the columns" {
 
 test "when columns are short, the longer pause wins" {
   steps = [(0, "a", typing(10)), (40, "a", typing(1)), (4000, "a", typing(10))]
-  expect picks(steps, Policy { ..usual, max_columns: 2 }) == [(2, :pause), (3, :longest)]
+  expect picks(steps, Policy { ..usual, max_columns: 2 }) == [(2, :pause(66m)), (3, :longest)]
 }
 
 test "equal pauses are thinned evenly" {
@@ -50,5 +50,5 @@ test "a clock that's ahead makes one false pause, and hides no real one" {
   times = [(0, "a"), (9001, "b"), (2, "a"), (9003, "b"), (4, "a"), (100, "a"), (101, "a")]
   steps = times.map(((second, name)) => (second, name, typing(1)))
   expect picks(steps, Policy { ..usual, major_change: 100 })
-    == [(1, :pause), (5, :pause), (7, :longest)]
+    == [(1, :pause(9001s)), (5, :pause(96s)), (7, :longest)]
 }
