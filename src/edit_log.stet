@@ -15,6 +15,12 @@ pub data Author { name: Text, typed: List<Char> }
 
 pub data PastTheEnd { reaches: Int, document_length: Size }
 
+PastTheEnd is Shown {
+  fn text(self) -> LogLine {
+    "the edit reaches position {@reaches}, but the document ends at {@document_length}"
+  }
+}
+
 pub type EditLog {
   pub readonly edits: List<Edit> = [],
   pub readonly authors: List<Author> = [],

@@ -1,0 +1,148 @@
+// Draws a history as an SVG.
+import markup
+import time
+import unicode
+import ./columns { Column }
+import ./edit_log { EditLog }
+import ./history { History }
+import ./layout { Layout, color, column_width, margin, plot_left }
+import ./snapshots { Snapshot }
+import ./wording
+
+const ink = "#23272e"
+const faint_ink = "#667080"
+const paper = "#fdfcf9"
+
+// The height of the labels below the columns.
+const labels_height = 96
+
+pub fn draw(log: EditLog, history: History, title: Str) -> Text {
+  width = layout.chart_width(history.columns.size)
+  longest = history.columns.map(column => column.length).max() else panic("there's always a column")
+  (legend, legend_bottom) = draw_legend(log, history.columns[history.columns.size - 1], width)
+  frame = Layout(history.columns.size, longest, legend_bottom + 36)
+  height = frame.bottom() + labels_height
+
+  // Inside the plot, y counts characters, so that no segment or ribbon is rounded.
+  svg: Html = """
+    <svg xmlns="http://www.w3.org/2000/svg" width="{width}" height="{height}" viewBox="0 0 {width} {height}" font-family="Helvetica, Arial, sans-serif" font-size="12" fill="{ink}">
+    <title>{title}</title>
+    <rect width="{width}" height="{height}" fill="{paper}"/>
+    {draw_heading(log, history, title)}{legend}{draw_axis(frame, longest)}
+    <g transform="translate(0 {frame.top}) scale(1 {frame.scale})">
+    {draw_columns(log, history.columns, frame)}</g>
+    {draw_labels(log, history.columns, frame)}</svg>
+
+    """
+  svg.xml()
+}
+
+fn draw_heading(log: EditLog, history: History, title: Str) -> Html {
+  edits = log.edits.size.with_noun("edit", "edits")
+  authors = log.authors.size.with_noun("author", "authors")
+  shown = history.columns.size.with_noun("snapshot", "snapshots")
+  period = wording.period(log.edits[0].time, log.edits[log.edits.size - 1].time)
+  """
+    <text x="{margin}" y="44" font-size="22" font-weight="bold">{wording.one_line(title, 80)}</text>
+    <text x="{margin}" y="66" font-size="13" fill="{faint_ink}">{edits} by {authors} · {period} · {shown}</text>
+
+    """
+}
+
+// Lists each author with their part of the final version, and returns where the last row ends.
+fn draw_legend(log: EditLog, final: Column, width: Int) -> (Html, Int) {
+  var surviving = List.filled(log.authors.size, 0)
+  for run in final.runs { surviving[run.author] += run.length }
+
+  var legend: Html = "", x = margin, y = 96
+  for id, author in log.authors {
+    name = wording.one_line(author.name, 32)
+    share = "{surviving[id].with_commas()} of {author.typed.size.with_commas()} kept"
+    entry_width = 44 + 8 * unicode.display_width(name) + 6 * share.size
+    if x + entry_width > width - margin { (x, y) = (margin, y + 22) }
+    legend.add("""
+      <rect x="{x}" y="{y - 11}" width="13" height="13" rx="3" fill="{color(id)}"/>
+      <text x="{x + 19}" y="{y}"><tspan font-weight="bold" unicode-bidi="embed">{name}</tspan> <tspan fill="{faint_ink}">{share}</tspan></text>
+
+      """)
+    x += entry_width
+  }
+
+  (legend, y)
+}
+
+fn draw_axis(frame: Layout, longest: Size) -> Html {
+  var axis: Html = """
+    <text transform="translate({margin + 4} {(frame.top + frame.bottom()) / 2}) rotate(-90)" text-anchor="middle" fill="{faint_ink}">characters from the start of the document</text>
+
+    """
+  for position in 0..=longest by layout.axis_step(longest) {
+    y = frame.y(position).to_fixed(1)
+    axis.add("""
+      <path d="M{plot_left - 8} {y}H{frame.width - margin}" stroke="#e6e3dc"/>
+      <text x="{plot_left - 14}" y="{y}" dy="4" text-anchor="end" font-size="11" fill="{faint_ink}">{position.with_commas()}</text>
+
+      """)
+  }
+
+  axis
+}
+
+fn draw_columns(log: EditLog, columns: [Column], frame: Layout) -> Html {
+  var drawn: Html = ""
+  for index, column in columns {
+    var segments: Html = ""
+    for segment in column.segments() {
+      // A segment that's under a pixel high can't be pointed at, so it needs no tooltip.
+      var tooltip: Html = ""
+      if F64(segment.length) * frame.scale >= 1.0 {
+        name = wording.one_line(log.authors[segment.author].name, 64)
+        tooltip = "<title>{name}: {segment.length.with_noun("character", "characters")} at {segment.at}</title>"
+      }
+
+      segments.add("""
+        <rect x="{frame.left_of(index)}" y="{segment.at}" width="{column_width}" height="{segment.length}" fill="{color(segment.author)}">{tooltip}</rect>
+
+        """)
+    }
+
+    drawn.add("<g class=\"column\" id=\"after-edit-{column.snapshot.version}\">\n{segments}</g>\n")
+  }
+
+  drawn
+}
+
+fn draw_labels(log: EditLog, columns: [Column], frame: Layout) -> Html {
+  var labels: Html = "", previous_date = time.date(log.edits[0].time)
+  for index, column in columns {
+    snapshot = column.snapshot
+    moment = log.edits[snapshot.version - 1].time
+    new_date = if time.date(moment) == previous_date { "" } else { "{time.date(moment)}" }
+    previous_date = time.date(moment)
+    weight = if snapshot.reason is :longest | :final { "bold" } else { "normal" }
+    x = frame.left_of(index) + column_width / 2
+    labels.add("""
+      <path d="M{x} {frame.y(column.length).to_fixed(1)}V{frame.bottom() + 8}" stroke="#b9bdc4" stroke-dasharray="1 3"/>
+      <g transform="translate({x} {frame.bottom()})" text-anchor="middle" font-size="11">
+      <text y="{-10 - layout.plot_height}" font-size="12" font-weight="{weight}">{column.length.with_commas()}</text>
+      <text y="24" font-weight="{weight}">{caption(snapshot, snapshot.version == log.edits.size)}</text>
+      <text y="40" fill="{faint_ink}">edit {snapshot.version.with_commas()}</text>
+      <text y="55" fill="{faint_ink}">{wording.clock(moment)}</text>
+      <text y="70" fill="{faint_ink}">{new_date}</text>
+      </g>
+
+      """)
+  }
+
+  labels
+}
+
+fn caption(snapshot: Snapshot, is_final: Bool) -> Text {
+  match snapshot.reason {
+    :longest => if is_final { "longest, final" } else { "longest" }
+    :final => "final"
+    :pause(length) => "{wording.duration(length)} pause"
+    :before_major_change => "before change"
+    :major_change => "major change"
+  }
+}

@@ -1,0 +1,35 @@
+// All that the chart shows, counted in characters.
+import ./columns { Column }
+import ./edit_log { EditLog, replayed }
+import ./ribbons { Ribbon }
+import ./snapshots { Policy, is_longest }
+
+// `ribbons[i]` joins column i to the next.
+pub data History { columns: List<Column>, ribbons: List<List<Ribbon>> }
+
+pub fn trace_edits(log: EditLog, policy: Policy) -> History {
+  require log.edits.size > 0
+  claim any column in result.columns { column.snapshot.version == log.edits.size }
+  claim any column in result.columns { is_longest(log.edits, column.snapshot.version) }
+  claim every column in result.columns {
+    column.shows(replayed(log.edits[..column.snapshot.version]))
+  }
+
+  claim result.ribbons.size == result.columns.size - 1
+  claim every i in 0..result.ribbons.size {
+    every ribbon in result.ribbons[i] {
+      ribbon.joins(
+        replayed(log.edits[..result.columns[i].snapshot.version]),
+        replayed(log.edits[..result.columns[i + 1].snapshot.version]),
+      )
+    }
+  }
+
+  shown = columns.replay(log, snapshots.choose(log, policy))
+  var joined = List<List<Ribbon>>()
+  for i in 0..shown.size - 1 {
+    joined.push(ribbons.between(shown[i].runs, shown[i + 1].runs))
+  }
+
+  History { columns: shown, ribbons: joined }
+}

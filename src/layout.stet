@@ -1,0 +1,59 @@
+// Where things go in the chart, in pixels, and each author's color.
+import ./runs { AuthorId }
+
+pub const margin = 32
+pub const plot_left = 112
+pub const plot_height = 460
+pub const column_width = 14
+
+const plot_right_margin = 72
+const min_plot_width = 1000
+const min_pitch = 88  // This leaves room for a column's labels.
+
+// `pitch` is the distance from one column to the next, and `scale` is a character's height.
+pub data Layout { width: Int, top: Int, first_x: Int, pitch: Int, scale: F64 }
+
+pub fn chart_width(column_count: Size) -> Int {
+  plot_left + max(min_plot_width, (column_count - 1) * min_pitch) + column_width + plot_right_margin
+}
+
+pub fn Layout.new(column_count: Size, longest: Size, top: Int) -> Layout {
+  width = chart_width(column_count)
+  room = width - plot_left - column_width - plot_right_margin
+  (first_x, pitch) = if column_count > 1 {
+    (plot_left, room / (column_count - 1))
+  } else {
+    (plot_left + room / 2, 0)
+  }
+
+  Layout { width, top, first_x, pitch, scale: F64(plot_height) / F64(max(longest, 1)) }
+}
+
+pub fn Layout.left_of(self, column: Int) -> Int { @first_x + column * @pitch }
+pub fn Layout.right_of(self, column: Int) -> Int { @left_of(column) + column_width }
+pub fn Layout.y(self, position: Int) -> F64 { F64(@top) + F64(position) * @scale }
+pub fn Layout.bottom(self) -> Int { @top + plot_height }
+
+// The distance between the axis's marks: 1, 2 or 5 times a power of ten, for at most eight steps.
+pub fn axis_step(longest: Size) -> Int {
+  var power = 1
+  loop {
+    for factor in [1, 2, 5] {
+      if longest <= factor * power * 8 { return factor * power }
+    }
+
+    power *= 10
+  }
+}
+
+expect [0, 8, 9, 1600, 1601].map(longest => axis_step(longest)) == [1, 1, 2, 200, 500]
+
+const palette: [Str; 8] = [
+  "#2f6fb5", "#e8912d", "#2a9d7c", "#cf4f6b", "#8462c0", "#4db8dd", "#8d6442", "#a3b02c",
+]
+
+// Past the palette, hues step by the golden angle, which keeps neighbors far apart.
+pub fn color(author: AuthorId) -> Text {
+  if palette.get(author) is some(chosen) { return chosen }
+  "hsl({author * 137 % 360},55%,{36 + author % 3 * 13}%)"
+}
