@@ -4,6 +4,7 @@ import time
 import unicode
 import ./columns { Column }
 import ./edit_log { EditLog }
+import ./flows
 import ./history { History }
 import ./layout { Layout, color, column_width, margin, plot_left }
 import ./snapshots { Snapshot }
@@ -28,9 +29,9 @@ pub fn draw(log: EditLog, history: History, title: Str) -> Text {
     <svg xmlns="http://www.w3.org/2000/svg" width="{width}" height="{height}" viewBox="0 0 {width} {height}" font-family="Helvetica, Arial, sans-serif" font-size="12" fill="{ink}">
     <title>{title}</title>
     <rect width="{width}" height="{height}" fill="{paper}"/>
-    {draw_heading(log, history, title)}{legend}{draw_axis(frame, longest)}
+    {flows.draw_gradients(log.authors.size)}{draw_heading(log, history, title)}{legend}{draw_axis(frame, longest)}
     <g transform="translate(0 {frame.top}) scale(1 {frame.scale})">
-    {draw_columns(log, history.columns, frame)}</g>
+    {flows.draw(history, frame)}{draw_columns(log, history.columns, frame)}</g>
     {draw_labels(log, history.columns, frame)}</svg>
 
     """

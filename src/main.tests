@@ -1,6 +1,6 @@
 // These tests run the real main on a simulated machine, and read the SVG that it makes.
 import server/scenarios { CommandResult, check_all_or_nothing, read_file, run_command }
-import ./model { Step }
+import ./model { Cell, Step }
 
 const garden: [u8] = embed "../examples/garden.jsonl"
 const hello = `{"time":0,"author":"Ann","op":"insert","at":0,"text":"hello"}`
@@ -45,6 +45,33 @@ fn legend_color(svg: Str, name: Str) -> Text {
   attribute(lines[at - 1], "fill")
 }
 
+// Checks that each character of two columns is the end of exactly one shape: a ribbon to itself, in
+// its author's color, if it's in both, and otherwise a taper.
+fn check_flow(svg: Str, flow: Str, earlier: [Cell], later: [Cell]) {
+  var left = List<Int>(), right = List<Int>()
+  for path in flow.cut_text("</g>").0.lines()[1..] {
+    outline = attribute(path, "d")
+    points =
+      outline.split_in(ascii_set("MCVZ ")).filter(part => part != "").map(part => number(part))
+    leaving = earlier[points[1]..points[14]]
+    arriving = later[points[7]..points[8]]
+    match attribute(path, "class")[..] {
+      "ribbon" => {
+        expect leaving == arriving
+        expect leaving.all(cell => legend_color(svg, cell.person.name) == attribute(path, "fill"))
+      }
+      "deleted" => expect arriving.is_empty() and not leaving.any(cell => later.has(cell))
+      else => expect leaving.is_empty() and not arriving.any(cell => earlier.has(cell))
+    }
+
+    left.append(leaving.map(cell => cell.id))
+    right.append(arriving.map(cell => cell.id))
+  }
+
+  expect left.sorted() == earlier.map(cell => cell.id).sorted()
+  expect right.sorted() == later.map(cell => cell.id).sorted()
+}
+
 test "the chart matches the model" (first: Step, rest: List<Step>, extra_columns: u8)
     with scenarios {
   session = model.play([first] + rest)
@@ -55,6 +82,17 @@ test "the chart matches the model" (first: Step, rest: List<Step>, extra_columns
     for column in drawn {
       expect column.colors
         == session.versions[column.version].map(cell => legend_color(svg, cell.person.name))
+    }
+
+    flows = svg.split_text(`<g class="flow"`).list()
+    expect flows.size == drawn.size
+    for i in 1..drawn.size {
+      check_flow(
+        svg,
+        flows[i],
+        session.versions[drawn[i - 1].version],
+        session.versions[drawn[i].version],
+      )
     }
 
     expect drawn.size <= limit

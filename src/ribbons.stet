@@ -39,6 +39,13 @@ pub fn between(earlier: [Run], later: [Run]) -> List<Ribbon> {
   ribbons
 }
 
+// The same ribbons as seen from the other side, with `from` and `to` swapped, in order of `to`.
+pub fn backward(ribbons: [Ribbon]) -> List<Ribbon> {
+  ribbons
+    .map(ribbon => Ribbon { ..ribbon, from: ribbon.to, to: ribbon.from })
+    .sorted_by(ribbon => ribbon.to)
+}
+
 // Whether `next` starts where this ribbon ends, in both columns.
 pub fn Ribbon.touches(self, next: Ribbon) -> Bool {
   @from + @length == next.from and @to + @length == next.to
