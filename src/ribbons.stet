@@ -4,8 +4,6 @@ import ./runs { AuthorId, Character, Run, characters_of }
 // Characters by one author that are at `from` in the earlier column, and at `to` in the later one.
 pub data Ribbon { author: AuthorId, from: Size, to: Size, length: Size }
 
-data PlacedRun { run: Run, at: Size }
-
 pub spec fn Ribbon.joins(self, earlier: [Character], later: [Character]) -> Bool {
   @from + @length <= earlier.size and @to + @length <= later.size and every i in 0..@length {
     earlier[@from + i] == later[@to + i] and later[@to + i].author == @author
@@ -18,10 +16,10 @@ pub fn between(earlier: [Run], later: [Run]) -> List<Ribbon> {
   spec after = characters_of(later)
   claim every ribbon in result { ribbon.joins(before, after) }
 
-  sources = place(earlier).sorted_by(source => (source.run.author, source.run.start))
+  sources = runs.place(earlier).sorted_by(source => (source.run.author, source.run.start))
   var ribbons = List<Ribbon>()
   prove every source in sources { source.is_in(before) }
-  for target in place(later) {
+  for target in runs.place(later) {
     invariant every ribbon in ribbons { ribbon.joins(before, after) }
 
     first = sources.partition_point(
@@ -59,7 +57,7 @@ fn append_ribbon(edit ribbons: List<Ribbon>, ribbon: Ribbon) {
   }
 }
 
-fn overlap(source: PlacedRun, target: PlacedRun) -> Ribbon? {
+fn overlap(source: runs.PlacedRun, target: runs.PlacedRun) -> Ribbon? {
   start = max(source.run.start, target.run.start)
   end = min(source.run.end(), target.run.end())
   if source.run.author != target.run.author or start >= end { return none }
@@ -69,26 +67,5 @@ fn overlap(source: PlacedRun, target: PlacedRun) -> Ribbon? {
     from: source.at + (start - source.run.start),
     to: target.at + (start - target.run.start),
     length: end - start,
-  }
-}
-
-fn place(runs: [Run]) -> List<PlacedRun> {
-  claim every placed in result { placed.is_in(characters_of(runs)) }
-
-  var placed_runs = List<PlacedRun>(), at = 0
-  for index, run in runs {
-    invariant at == characters_of(runs[..index]).size
-    invariant every placed in placed_runs { placed.is_in(characters_of(runs[..index])) }
-
-    placed_runs.push(PlacedRun { run, at })
-    at += run.length
-  }
-
-  placed_runs
-}
-
-spec fn PlacedRun.is_in(self, document: [Character]) -> Bool {
-  @at + @run.length <= document.size and every i in @at..@at + @run.length {
-    document[i] == Character { author: @run.author, serial: @run.start + i - @at }
   }
 }

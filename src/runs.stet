@@ -41,3 +41,40 @@ pub fn append_run(edit runs: List<Run>, run: Run) {
     runs.push(run)
   }
 }
+
+pub data PlacedRun { run: Run, at: Size }
+
+pub fn place(runs: [Run]) -> List<PlacedRun> {
+  claim every placed in result { placed.is_in(characters_of(runs)) }
+
+  var placed_runs = List<PlacedRun>(), at = 0
+  for index, run in runs {
+    invariant at == characters_of(runs[..index]).size
+    invariant every placed in placed_runs { placed.is_in(characters_of(runs[..index])) }
+
+    placed_runs.push(PlacedRun { run, at })
+    at += run.length
+  }
+
+  placed_runs
+}
+
+pub spec fn PlacedRun.is_in(self, document: [Character]) -> Bool {
+  @at + @run.length <= document.size and every i in @at..@at + @run.length {
+    document[i] == Character { author: @run.author, serial: @run.start + i - @at }
+  }
+}
+
+// Returns the parts of the runs that lie between two positions of their document.
+pub fn slice(placed_runs: [PlacedRun], start: Size, end: Size) -> List<Run> {
+  var parts = List<Run>()
+  first = placed_runs.partition_point(placed => placed.at + placed.run.length <= start)
+  for placed in placed_runs[first..] {
+    from = max(start - placed.at, 0)
+    to = min(end - placed.at, placed.run.length)
+    if from >= to { break }
+    parts.push(Run { ..placed.run, start: placed.run.start + from, length: to - from })
+  }
+
+  parts
+}

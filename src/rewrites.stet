@@ -1,0 +1,122 @@
+// Finds the passages that were heavily rewritten, by comparing nearby columns.
+import ./columns { Column }
+import ./edit_log { EditLog }
+import ./ribbons { Ribbon }
+import ./runs { Run }
+
+// Unchanged text of this length ends a passage. A few words that a rewrite spares don't.
+const anchor_length = 24
+
+// A rewrite deletes at least this many characters, and adds as many.
+const min_change = 30
+
+// A snapshot often falls between a deletion and its replacement, so neighbors aren't enough.
+const max_columns_apart = 3
+
+// A stretch of a column. `changed` is its text that the other column lacks, of `changed_length`
+// characters in all.
+pub data Passage { at: Size, length: Size, changed: List<Run>, changed_length: Size }
+
+pub data Rewrite { earlier_column: Size, later_column: Size, before: Passage, after: Passage }
+
+// A passage with the anchors on each side of it, which are named by where they are in the earlier
+// column. At the document's start or end, there's none.
+data Gap { passage: Passage, above: Size?, below: Size? }
+
+// Returns the rewrites, heaviest first.
+pub fn find(log: EditLog, columns: [Column]) -> List<Rewrite> {
+  var found = List<Rewrite>()
+  for apart in 1..=max_columns_apart {
+    for earlier in 0..columns.size - apart {
+      found.append(compare(columns, earlier, earlier + apart))
+    }
+  }
+
+  // Most rewrites are seen from several pairs of columns. The sort is stable, so of the pairs that
+  // see the most of one, the closest is kept.
+  found.sort_by(rewrite => -min(rewrite.before.changed_length, rewrite.after.changed_length))
+  var deleted = Marks(log), added = Marks(log), distinct_rewrites = List<Rewrite>()
+  for rewrite in take found {
+    if deleted.has_any(rewrite.before.changed) or added.has_any(rewrite.after.changed) { continue }
+    deleted.add(rewrite.before.changed)
+    added.add(rewrite.after.changed)
+    distinct_rewrites.push(rewrite)
+  }
+
+  distinct_rewrites
+}
+
+fn compare(columns: [Column], earlier_column: Size, later_column: Size) -> List<Rewrite> {
+  earlier = columns[earlier_column]
+  later = columns[later_column]
+  joined = ribbons.between(earlier.runs, later.runs)
+  old_gaps = gaps(earlier, ribbons.backward(joined), anchor => anchor.to)
+    .filter(gap => gap.passage.changed_length * 2 >= gap.passage.length)
+  by_above = Map.of(old_gaps, gap => (gap.above, gap.passage))
+  by_below = Map.of(old_gaps, gap => (gap.below, gap.passage))
+
+  // Either anchor is enough to match two passages, since the other may have been moved away.
+  gaps(later, joined, anchor => anchor.from).filter_map(gap => {
+    before = try (by_above.get(gap.above) else by_below.get(gap.below))
+    Rewrite { earlier_column, later_column, before, after: gap.passage }
+  })
+}
+
+// Splits a column at its anchors, and returns the passages in which enough has changed.
+fn gaps(column: Column, arriving: [Ribbon], name: fn(Ribbon) -> Size) -> List<Gap> {
+  placed = runs.place(column.runs)
+  var found = List<Gap>(), changed = List<Run>(), above: Size? = none, start = 0, at = 0
+  for stretch in unchanged_stretches(arriving) {
+    changed.append(runs.slice(placed, at, stretch.to))
+    at = stretch.to + stretch.length
+    if stretch.length < anchor_length { continue }
+
+    found.push(Gap {
+      passage: Passage(start, stretch.to, replace(edit changed, [])),
+      above,
+      below: name(stretch),
+    })
+
+    above = name(stretch)
+    start = at
+  }
+
+  changed.append(runs.slice(placed, at, column.length))
+  found.push(Gap { passage: Passage(start, column.length, changed), above, below: none })
+  found.retain(gap => gap.passage.changed_length >= min_change)
+  found
+}
+
+fn Passage.new(start: Size, end: Size, take changed: List<Run>) -> Passage {
+  changed_length = changed.sum(run => run.length)
+  Passage { at: start, length: end - start, changed, changed_length }
+}
+
+// Joins the ribbons that touch, whoever wrote them. Each keeps the author of its first.
+fn unchanged_stretches(arriving: [Ribbon]) -> List<Ribbon> {
+  var stretches = List<Ribbon>()
+  for ribbon in arriving {
+    if edit stretches.last() is some(last) and last.touches(ribbon) {
+      last.length += ribbon.length
+    } else {
+      stretches.push(ribbon)
+    }
+  }
+
+  stretches
+}
+
+// A set of characters, by author and serial number.
+type Marks { marked: List<List<Bool>> }
+
+fn Marks.new(log: EditLog) -> Marks {
+  Marks { marked: log.authors.map(author => List.filled(author.typed.size, false)) }
+}
+
+fn Marks.has_any(self, text: [Run]) -> Bool {
+  text.any(run => @marked[run.author][run.start..run.end()].has(true))
+}
+
+fn Marks.add(edit self, text: [Run]) {
+  for run in text { @marked[run.author][run.start..run.end()].fill(true) }
+}

@@ -1,0 +1,81 @@
+import ./edit_log { Operation }
+import ./json_lines
+import ./model { Step }
+import ./snapshots { Snapshot }
+
+fn typing(at: Size, count: Size) -> Operation { :insert(at, "x".repeat(count)) }
+
+fn columns_at(log: EditLog, versions: [Int]) -> List<Column> {
+  columns.replay(log, versions.map(version => Snapshot { version, reason: :major_change }))
+}
+
+// Starts from 300 characters, and takes a snapshot after each group of edits. Returns each
+// rewrite's two columns, and how many characters it deleted and added.
+fn found_in(groups: [List<Operation>]) -> List<(Int, Int, Int, Int)> {
+  var log = EditLog.new(), versions: List<Int> = [1]
+  log.add(Moment.epoch(), "Ann", typing(0, 300))
+  for group in groups {
+    for operation in group { log.add(Moment.epoch(), "Bo", operation) }
+    versions.push(log.edits.size)
+  }
+
+  find(log, columns_at(log, versions)).map(
+    it => (it.earlier_column, it.later_column, it.before.changed_length, it.after.changed_length)
+  )
+}
+
+test "a rewrite deletes and adds at least 30 characters, anywhere in the document" {
+  at = each(0, 100, 270)
+  expect found_in([[:delete(at, 30), typing(at, 30)]]) == [(0, 1, 30, 30)]
+  expect found_in([[:delete(at, 29), typing(at, 90)]]) == []
+  expect found_in([[:delete(at, 30), typing(at, 29)]]) == []
+}
+
+test "a move, or a cut here and new text there, isn't a rewrite" {
+  expect found_in([[:move(0, 100, 150)]]) == []
+  expect found_in([[:delete(50, 100), typing(150, 100)]]) == []
+}
+
+test "a few spared words don't split a rewrite, but a phrase does" {
+  expect found_in([[:delete(100, 40), typing(100, 40), :delete(163, 50), typing(163, 50)]])
+    == [(0, 1, 90, 90)]
+  expect found_in([[:delete(100, 40), typing(100, 40), :delete(164, 50), typing(164, 50)]])
+    == [(0, 1, 50, 50), (0, 1, 40, 40)]
+}
+
+test "changing every fourth word isn't heavy" {
+  var light = List<Operation>()
+  for at in 0..300 by 20 { light.append([:delete(at, 5), typing(at, 5)]) }
+  expect found_in([light]) == []
+}
+
+test "a rewrite that spans snapshots is found once, and whole" {
+  expect found_in([[:delete(100, 90)], [typing(100, 40)], [typing(140, 40)], [typing(0, 1)]])
+    == [(0, 3, 90, 80)]
+}
+
+test "a passage that's rewritten twice is found twice" {
+  again: List<Operation> = [:delete(100, 50), typing(100, 50)]
+  expect found_in([again, again]) == [(0, 1, 50, 50), (1, 2, 50, 50)]
+}
+
+test "a rewrite is found though the text above it has moved away" {
+  expect found_in([[:delete(100, 50), typing(100, 50), :move(50, 50, 250)]]) == [(0, 1, 50, 50)]
+}
+
+test "the counts are of characters that really went and came" (steps: List<Step>) {
+  session = model.play(steps)
+  var log = EditLog.new(), versions = List<Int>()
+  for line in session.lines { json_lines.add_line(edit log, line) }
+  for version in 1..=steps.size by 2 { versions.push(version) }
+
+  for rewrite in find(log, columns_at(log, versions)) {
+    Rewrite { earlier_column, later_column, before, after } = rewrite
+    earlier = session.versions[versions[earlier_column]]
+    later = session.versions[versions[later_column]]
+    expect before.changed_length
+      == earlier[before.at..before.at + before.length].count(cell => not later.has(cell))
+    expect after.changed_length
+      == later[after.at..after.at + after.length].count(cell => not earlier.has(cell))
+  }
+}
