@@ -26,15 +26,24 @@ data Gap { passage: Passage, above: Size?, below: Size? }
 // Returns the rewrites, heaviest first.
 pub fn find(log: EditLog, columns: [Column]) -> List<Rewrite> {
   var found = List<Rewrite>()
-  for apart in 1..=max_columns_apart {
-    for earlier in 0..columns.size - apart {
-      found.append(compare(columns, earlier, earlier + apart))
+  for earlier in 0..columns.size - 1 {
+    // A rewrite starts with a cut. Without this, a paragraph that was added would count as the
+    // rewrite of its neighbor, if that was cut a snapshot or two later.
+    cuts = cut_passages(
+      columns[earlier],
+      ribbons.between(columns[earlier].runs, columns[earlier + 1].runs),
+    )
+    if cuts.is_empty() { continue }
+    for later in earlier + 1..min(earlier + 1 + max_columns_apart, columns.size) {
+      found.append(
+        compare(columns, earlier, later).filter(rewrite => overlaps_any(rewrite.before, cuts))
+      )
     }
   }
 
-  // Most rewrites are seen from several pairs of columns. The sort is stable, so of the pairs that
-  // see the most of one, the closest is kept.
-  found.sort_by(rewrite => -min(rewrite.before.changed_length, rewrite.after.changed_length))
+  // Most rewrites are seen from several pairs of columns. Of those that see the most of one, the
+  // closest is kept.
+  found.sort_by(rewrite => (-rewrite.weight(), rewrite.later_column - rewrite.earlier_column))
   var deleted = Marks(log), added = Marks(log), distinct_rewrites = List<Rewrite>()
   for rewrite in take found {
     if deleted.has_any(rewrite.before.changed) or added.has_any(rewrite.after.changed) { continue }
@@ -46,12 +55,13 @@ pub fn find(log: EditLog, columns: [Column]) -> List<Rewrite> {
   distinct_rewrites
 }
 
+fn Rewrite.weight(self) -> Int { min(@before.changed_length, @after.changed_length) }
+
 fn compare(columns: [Column], earlier_column: Size, later_column: Size) -> List<Rewrite> {
   earlier = columns[earlier_column]
   later = columns[later_column]
   joined = ribbons.between(earlier.runs, later.runs)
-  old_gaps = gaps(earlier, ribbons.backward(joined), anchor => anchor.to)
-    .filter(gap => gap.passage.changed_length * 2 >= gap.passage.length)
+  old_gaps = cut_passages(earlier, joined)
   by_above = Map.of(old_gaps, gap => (gap.above, gap.passage))
   by_below = Map.of(old_gaps, gap => (gap.below, gap.passage))
 
@@ -60,6 +70,17 @@ fn compare(columns: [Column], earlier_column: Size, later_column: Size) -> List<
     before = try (by_above.get(gap.above) else by_below.get(gap.below))
     Rewrite { earlier_column, later_column, before, after: gap.passage }
   })
+}
+
+// Returns the passages of a column that lose at least half of their text, in order.
+fn cut_passages(column: Column, leaving: [Ribbon]) -> List<Gap> {
+  gaps(column, ribbons.backward(leaving), anchor => anchor.to)
+    .filter(gap => gap.passage.changed_length * 2 >= gap.passage.length)
+}
+
+fn overlaps_any(passage: Passage, in_order: [Gap]) -> Bool {
+  first = in_order.partition_point(gap => gap.passage.at + gap.passage.length <= passage.at)
+  in_order.get(first) is some(gap) and gap.passage.at < passage.at + passage.length
 }
 
 // Splits a column at its anchors, and returns the passages in which enough has changed.

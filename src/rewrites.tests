@@ -36,6 +36,11 @@ test "a move, or a cut here and new text there, isn't a rewrite" {
   expect found_in([[:delete(50, 100), typing(150, 100)]]) == []
 }
 
+test "text that a snapshot shows beside the old text doesn't replace it" {
+  expect found_in([[typing(300, 80)], [:delete(200, 100)]]) == []
+  expect found_in([[typing(300, 80), :delete(0, 50)], [:delete(150, 100)]]) == []
+}
+
 test "a few spared words don't split a rewrite, but a phrase does" {
   expect found_in([[:delete(100, 40), typing(100, 40), :delete(163, 50), typing(163, 50)]])
     == [(0, 1, 90, 90)]
