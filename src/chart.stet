@@ -2,27 +2,25 @@
 import markup
 import time
 import unicode
+import ./callouts
 import ./columns { Column }
 import ./edit_log { EditLog }
 import ./flows
 import ./history { History }
-import ./layout { Layout, color, column_width, margin, plot_left }
+import ./layout { Layout, color, column_width, faint_ink, ink, margin, paper, plot_left }
 import ./snapshots { Snapshot }
 import ./wording
-
-const ink = "#23272e"
-const faint_ink = "#667080"
-const paper = "#fdfcf9"
 
 // The height of the labels below the columns.
 const labels_height = 96
 
-pub fn draw(log: EditLog, history: History, title: Str) -> Text {
+pub fn draw(log: EditLog, history: History, title: Str, max_callouts: Size) -> Text {
   width = layout.chart_width(history.columns.size)
   longest = history.columns.map(column => column.length).max() else panic("there's always a column")
   (legend, legend_bottom) = draw_legend(log, history.columns[history.columns.size - 1], width)
   frame = Layout(history.columns.size, longest, legend_bottom + 36)
-  height = frame.bottom() + labels_height
+  (called_out, height) =
+    callouts.draw(log, history.columns, frame, max_callouts, frame.bottom() + labels_height)
 
   // Inside the plot, y counts characters, so that no segment or ribbon is rounded.
   svg: Html = """
@@ -32,7 +30,7 @@ pub fn draw(log: EditLog, history: History, title: Str) -> Text {
     {flows.draw_gradients(log.authors.size)}{draw_heading(log, history, title)}{legend}{draw_axis(frame, longest)}
     <g transform="translate(0 {frame.top}) scale(1 {frame.scale})">
     {flows.draw(history, frame)}{draw_columns(log, history.columns, frame)}</g>
-    {draw_labels(log, history.columns, frame)}</svg>
+    {draw_labels(log, history.columns, frame)}{called_out}</svg>
 
     """
   svg.xml()

@@ -7,7 +7,7 @@ import ./tapers
 const ribbon_opacity = 0.55
 
 // A stretch of a column.
-pub data Span { at: Size, length: Size }
+data Span { at: Size, length: Size }
 
 // A taper fades out well before the other column, so that it can't be taken for a ribbon.
 pub fn draw_gradients(author_count: Size) -> Html {
@@ -65,7 +65,7 @@ pub fn draw(history: History, frame: Layout) -> Html {
 }
 
 // The path around an S-shaped band from one span to another.
-pub fn band(left: Int, from: Span, right: Int, to: Span) -> Text {
+fn band(left: Int, from: Span, right: Int, to: Span) -> Text {
   middle = (left + right) / 2
   (from_end, to_end) = (from.at + from.length, to.at + to.length)
   "M{left} {from.at}C{middle} {from.at} {middle} {to.at} {right} {to.at}"

@@ -1,10 +1,14 @@
-// Where things go in the chart, in pixels, and each author's color.
+// Where things go in the chart, in pixels, and its colors.
 import ./runs { AuthorId }
 
 pub const margin = 32
 pub const plot_left = 112
 pub const plot_height = 460
 pub const column_width = 14
+
+pub const ink = "#23272e"
+pub const faint_ink = "#667080"
+pub const paper = "#fdfcf9"
 
 const plot_right_margin = 72
 const min_plot_width = 1000

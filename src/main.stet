@@ -16,6 +16,7 @@ data Options {
   pause: PauseLength = 30s,          // the shortest silence that's a pause
   major: Percent = 10,               // a major change, as a percentage of the longest version
   columns: ColumnLimit = 14,         // the most snapshots to draw
+  callouts: Size = 6,                // the most rewritten passages to call out
 }
 
 Options is cli.Cli {
@@ -58,7 +59,7 @@ fn run(options: Options) {
     max_columns: options.columns,
   }
 
-  svg = chart.draw(log, history.trace_edits(log, policy), options.title)
+  svg = chart.draw(log, history.trace_edits(log, policy), options.title, options.callouts)
   io.save_or_print(options.out?.path(), add => add(svg)) catch e {
     fail Failure.write_failed("couldn't write the chart: {e}")
   }

@@ -103,6 +103,22 @@ test "the chart matches the model" (first: Step, rest: List<Step>, extra_columns
   })
 }
 
+test "the example's three rewrites are called out" with scenarios {
+  with_tool(() => {
+    svg = run_command("", input: garden).stdout
+    expect svg.count(" rewrote ") == 3
+    expect svg.contains(">Chidi rewrote text from Ann<")
+      and svg.contains(">142 characters out and 108 in,")
+    expect svg.contains(">This document is about some ideas")
+      and svg.contains(">We propose to turn")
+
+    fewer = run_command("--callouts 1", input: garden).stdout
+    expect fewer.count(" rewrote ") == 1 and fewer.contains("the heaviest 1 of 3")
+    expect fewer.contains(">Chidi rewrote text from Ann<")
+    expect not run_command("--callouts 0", input: garden).stdout.contains("rewritten")
+  })
+}
+
 test "each bad log and option has its message and exit code" with scenarios {
   too_far = `{"time":1,"author":"Bo","op":"delete","at":3,"length":3}`
   with_tool(() => {

@@ -1,0 +1,146 @@
+// Marks rewritten passages in the plot, and describes each on a numbered card below it.
+import markup
+import ./columns { Column }
+import ./edit_log { EditLog }
+import ./layout { Layout, color, column_width, faint_ink, ink, margin }
+import ./rewrites { Passage, Rewrite }
+import ./runs { AuthorId, Run }
+import ./wording
+
+const card_width = 560
+const card_height = 92
+const badge_radius = 10
+
+// An excerpt is one line of this many columns, made from the start of its passage.
+const excerpt_columns = 68
+const excerpt_characters = 1000
+
+// Draws the heaviest `limit` rewrites, in the order that they happened, with the cards starting at
+// `top`. Also returns where the cards end.
+pub fn draw(log: EditLog, columns: [Column], frame: Layout, limit: Size, top: Int) -> (Html, Int) {
+  if limit == 0 { return ("", top) }
+  found = rewrites.find(log, columns)
+  if found.is_empty() { return ("", top) }
+
+  shown = found.first_items(limit).sorted_by(rewrite => (rewrite.later_column, rewrite.after.at))
+  count = if shown.size < found.size {
+    "the heaviest {shown.size} of {found.size.with_commas()}"
+  } else {
+    ""
+  }
+
+  var drawn: Html = """
+    <text x="{margin}" y="{top + 12}"><tspan font-size="15" font-weight="bold">Heavily rewritten passages</tspan> <tspan dx="6" fill="{faint_ink}">{count}</tspan></text>
+    {draw_marks(shown, frame)}
+    """
+
+  per_row = (frame.width - 2 * margin) / card_width
+  for index, rewrite in shown {
+    x = margin + index % per_row * ((frame.width - 2 * margin) / per_row)
+    y = top + 28 + index / per_row * card_height
+    drawn.add(
+      "<g transform=\"translate({x} {y})\">\n{draw_card(log, columns, rewrite, index + 1)}</g>\n"
+    )
+  }
+
+  (drawn, top + 40 + shown.size.ceil_div(per_row) * card_height)
+}
+
+// Boxes each passage before and after, and links the boxes by a dashed line with a badge on it.
+fn draw_marks(shown: [Rewrite], frame: Layout) -> Html {
+  var lines: Html = "", badges: Html = "", taken = List<(Int, F64)>()
+  for index, rewrite in shown {
+    left = frame.right_of(rewrite.earlier_column) + 2
+    right = frame.left_of(rewrite.later_column) - 2
+    from = frame.y(rewrite.before.at + rewrite.before.length / 2)
+    to = frame.y(rewrite.after.at + rewrite.after.length / 2)
+
+    // The badge sits in the first gap between columns, and steps down until it's clear of the rest.
+    x = (frame.right_of(rewrite.earlier_column) + frame.left_of(rewrite.earlier_column + 1)) / 2
+    var y = from + (to - from) * F64(x - left) / F64(right - left)
+    spacing = F64(2 * badge_radius + 2)
+    while taken.any(other => other.0 == x and (other.1 - y).abs() < spacing) { y += spacing / 2.0 }
+    taken.push((x, y))
+
+    lines.add("""
+      {draw_box(frame, rewrite.earlier_column, rewrite.before)}{draw_box(frame, rewrite.later_column, rewrite.after)}
+      <path d="M{left} {from.to_fixed(1)}L{x} {y.to_fixed(1)}L{right} {to.to_fixed(1)}" stroke-dasharray="3 3"/>
+
+      """)
+    badges.add(draw_badge(x, y, index + 1))
+  }
+
+  "<g fill=\"none\" stroke=\"{ink}\" stroke-width=\"1.4\">\n{lines}</g>\n{badges}"
+}
+
+fn draw_box(frame: Layout, column: Size, passage: Passage) -> Html {
+  top = frame.y(passage.at) - 1.0
+  height = F64(passage.length) * frame.scale + 2.0
+  """
+    <rect x="{frame.left_of(column) - 2}" y="{top.to_fixed(1)}" width="{column_width + 4}" height="{height.to_fixed(1)}" rx="2"/>
+    """
+}
+
+fn draw_badge(x: Int, y: F64, number: Int) -> Html {
+  """
+    <circle cx="{x}" cy="{y.to_fixed(1)}" r="{badge_radius}" stroke="white"/>
+    <text x="{x}" y="{y.to_fixed(1)}" dy="4" text-anchor="middle" font-size="11" font-weight="bold" fill="white">{number}</text>
+
+    """
+}
+
+fn draw_card(log: EditLog, columns: [Column], rewrite: Rewrite, number: Int) -> Html {
+  (before, after) = (rewrite.before, rewrite.after)
+  earlier = columns[rewrite.earlier_column]
+  later = columns[rewrite.later_column]
+  counts = "{before.changed_length.with_commas()} characters out and {after.changed_length.with_commas()} in"
+  edits = "during edits {(earlier.snapshot.version + 1).with_commas()} to {later.snapshot.version.with_commas()}"
+  old_authors = authors_of(before.changed)
+  new_authors = authors_of(after.changed)
+  whose = if old_authors == new_authors {
+    "their own text"
+  } else {
+    "text from {names(log, old_authors)}"
+  }
+
+  """
+    {draw_badge(badge_radius, 12.0, number)}<text x="30" y="16" font-size="13" font-weight="bold">{names(log, new_authors)} rewrote {whose}</text>
+    <text x="30" y="33" fill="{faint_ink}">{counts}, {edits}</text>
+    {draw_excerpt(42, "was", old_authors[0], excerpt(log, earlier, before))}{draw_excerpt(60, "now", new_authors[0], excerpt(log, later, after))}
+    """
+}
+
+fn draw_excerpt(top: Int, label: Str, author: AuthorId, text: Str) -> Html {
+  """
+    <rect x="30" y="{top}" width="4" height="15" fill="{color(author)}"/>
+    <text x="40" y="{top + 11}" fill="{faint_ink}">{label}</text>
+    <text x="70" y="{top + 11}" font-family="Menlo, Consolas, monospace" font-size="11">{text}</text>
+
+    """
+}
+
+// Returns who wrote the text, starting with whoever wrote most of it.
+fn authors_of(text: [Run]) -> List<AuthorId> {
+  var totals = Map<AuthorId, Int>()
+  for run in text { totals.get_or_insert(run.author, 0) += run.length }
+  totals.keys().sorted_by(author => (-totals[author], author))
+}
+
+fn names(log: EditLog, authors: [AuthorId]) -> Text {
+  first = wording.one_line(log.authors[authors[0]].name, 16)
+  match authors.size {
+    1 => first
+    2 => "{first} and {wording.one_line(log.authors[authors[1]].name, 12)}"
+    else => "{first} and {authors.size - 1} others"
+  }
+}
+
+fn excerpt(log: EditLog, column: Column, passage: Passage) -> Text {
+  var text = ""
+  end = passage.at + min(passage.length, excerpt_characters)
+  for run in runs.slice(runs.place(column.runs), passage.at, end) {
+    for letter in log.letters(run) { text.push_char(letter) }
+  }
+
+  wording.one_line(text, excerpt_columns)
+}
