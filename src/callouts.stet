@@ -97,7 +97,7 @@ fn draw_card(log: EditLog, columns: [Column], rewrite: Rewrite, number: Int) -> 
   edits = "during edits {(earlier.snapshot.version + 1).with_commas()} to {later.snapshot.version.with_commas()}"
   old_authors = authors_of(before.changed)
   new_authors = authors_of(after.changed)
-  whose = if old_authors == new_authors {
+  whose = if old_authors.size == 1 and old_authors == new_authors {
     "their own text"
   } else {
     "text from {names(log, old_authors)}"

@@ -52,8 +52,9 @@ pub fn axis_step(longest: Size) -> Int {
 
 expect [0, 8, 9, 1600, 1601].map(longest => axis_step(longest)) == [1, 1, 2, 200, 500]
 
-const palette: [Str; 8] = [
-  "#2f6fb5", "#e8912d", "#2a9d7c", "#cf4f6b", "#8462c0", "#4db8dd", "#8d6442", "#a3b02c",
+const palette: [Str; 12] = [
+  "#2f6fb5", "#e8912d", "#2a9d7c", "#cf4f6b", "#8462c0", "#4db8dd", "#8d6442", "#a3b02c", "#ee8fc4",
+  "#465262", "#f0cb3c", "#8c2331",
 ]
 
 // Past the palette, hues step by the golden angle, which keeps neighbors far apart.

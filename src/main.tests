@@ -119,6 +119,18 @@ test "the example's three rewrites are called out" with scenarios {
   })
 }
 
+test "a callout says \"their own\" only of one author's text" with scenarios {
+  typing = hello.replace("hello", "x".repeat(40))
+  by_both = "{typing}\n{typing.replace("Ann", "Bo")}"
+  cut = `{"time":0,"author":"Ann","op":"delete","at":0,"length":40}`
+  with_tool(() => {
+    expect run_command("", input: "{typing}\n{cut}\n{typing}").stdout
+      .contains(">Ann rewrote their own text<")
+    expect run_command("", input: "{by_both}\n{cut.replace("40", "80")}\n{by_both}").stdout
+      .contains(">Ann and Bo rewrote text from Ann and Bo<")
+  })
+}
+
 test "each bad log and option has its message and exit code" with scenarios {
   too_far = `{"time":1,"author":"Bo","op":"delete","at":3,"length":3}`
   with_tool(() => {
