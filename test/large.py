@@ -1,0 +1,61 @@
+#!/usr/bin/env python3
+"""Runs the built program on long and odd sessions, and reads its charts with an XML parser."""
+import json
+import os
+import random
+import subprocess
+import xml.etree.ElementTree as ET
+
+SVG = "{http://www.w3.org/2000/svg}"
+
+
+def check(edits, *options):
+    """Checks the columns against the document's length after each edit."""
+    lengths = [0]
+    with open("log", "w") as log:
+        for index, edit in enumerate(edits):
+            growth = {"insert": len(edit.get("text", "")), "delete": -edit.get("length", 0), "move": 0}
+            lengths.append(lengths[-1] + growth[edit["op"]])
+            print(json.dumps({"time": index * 100, "author": "Ann", **edit}), file=log)
+
+    subprocess.run([os.environ["PROGRAM"], "log", "-o", "chart.svg", *options], check=True)
+    drawn = {
+        int(group.get("id").split("-")[-1]): sum(int(rect.get("height")) for rect in group)
+        for group in ET.parse("chart.svg").iter(SVG + "g")
+        if group.get("class") == "column"
+    }
+    assert all(total == lengths[version] for version, total in drawn.items())
+    assert max(drawn) == len(lengths) - 1
+    assert max(drawn.values()) == max(lengths)
+
+
+def session(count, authors, jump_chance):
+    """Yields keystrokes at a cursor that sometimes jumps, and passes to another author."""
+    rng = random.Random(1)
+    length = at = author = 0
+    for _ in range(count):
+        if rng.random() < jump_chance:
+            at, author = rng.randint(0, length), rng.randrange(authors)
+        kind = rng.random()
+        if kind < 0.001:
+            size = rng.randint(0, length - at)
+            edit = {"op": "move", "at": at, "length": size, "to": rng.randint(0, length - size)}
+        elif kind < 0.2 and at > 0:
+            at, length = at - 1, length - 1
+            edit = {"op": "delete", "at": at, "length": 1}
+        else:
+            edit = {"op": "insert", "at": at, "text": rng.choice("aé日😀 ")}
+            at, length = at + 1, length + 1
+        yield {"author": f"client {author}", **edit}
+
+
+check(session(1_000_000, authors=12, jump_chance=0.003))
+check(session(30_000, authors=500, jump_chance=1))
+check(session(2_000, authors=3, jump_chance=0.1), "--pause", "1ms", "--columns", "5000")
+
+# A document that's always empty, and then a rewrite in which all the text is hostile to XML.
+check([{"op": "insert", "at": 0, "text": ""}])
+hostile = "]]></text><a b='&\"\x00\x1b\ufffe\uffff\u202e" * 3
+typing = {"op": "insert", "at": 0, "text": hostile, "author": hostile}
+check([typing, {"op": "delete", "at": 0, "length": len(hostile)}, typing], "--title", "<&\x1b")
+assert "rewrote" in open("chart.svg", encoding="utf-8").read()
