@@ -14,3 +14,16 @@
 5. The longest version and the final version are always among the snapshots.
 6. A log with an edit that can't be replayed is refused, by its line number, and no chart is made of it.
 7. Nothing in a log can break the SVG or put markup in it, and the chart never overwrites the log.
+
+## Other rules
+- Blank lines and unknown fields are ignored. An edit of no characters is allowed. A log with no edits is refused.
+- Authors are told apart by their exact names, which can't be empty. They get colors in the order of their first edits.
+- The legend says how many of the characters that each author typed are in the final version.
+- A pause is a silence of `--pause` or more, both since the previous edit and since the next author's own last edit. So a clock that's ahead doesn't make a pause of each change of author. The snapshot is of the version before the pause.
+- A major change is `--major` percent of the longest version, inserted, deleted or moved since the last version that could have a column. If one edit does that much, the version before it can have a column too.
+- If more versions could have a column than `--columns` allows, they're spread over the amount of editing, and longer pauses are preferred.
+- Of equally long versions, the last is the longest.
+- Columns are evenly spaced, whatever the time between them. Times are shown in UTC.
+- A passage ends at 24 or more unchanged characters. It's heavily rewritten if at least 30 of its characters, and at least half of them, were deleted, and at least 30 new ones took their place.
+- Rewrites are found between columns that are up to three apart, starting from the last column before the cut. So text that's typed and deleted between two snapshots isn't called out, and nor is new text that a snapshot shows beside the old.
+- The heaviest rewrites are those where the lesser of the deleted and the added counts is largest. A callout credits the rewrite to whoever typed the new text.
