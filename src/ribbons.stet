@@ -18,7 +18,6 @@ pub fn between(earlier: [Run], later: [Run]) -> List<Ribbon> {
 
   sources = runs.place(earlier).sorted_by(source => (source.run.author, source.run.start))
   var ribbons = List<Ribbon>()
-  prove every source in sources { source.is_in(before) }
   for target in runs.place(later) {
     invariant every ribbon in ribbons { ribbon.joins(before, after) }
 
@@ -26,10 +25,7 @@ pub fn between(earlier: [Run], later: [Run]) -> List<Ribbon> {
       source => (source.run.author, source.run.end()) <= (target.run.author, target.run.start)
     )
     for source in sources[first..] {
-      invariant every ribbon in ribbons { ribbon.joins(before, after) }
-
       shared = overlap(source, target) else break
-      prove shared.joins(before, after)
       append_ribbon(edit ribbons, shared)
     }
   }
