@@ -47,12 +47,12 @@ Proved, for any log once it has been read:
   been moved.
 - Both ends of a ribbon hold the very same characters, and no two insertions share a character.
 - The final version and a longest version are among the columns.
-- An edit that reaches past the end of the document is refused, and no chart is written unless the
-  whole log was read.
+- Every edit that's replayed fits inside the document.
 
 Only tested:
 - Reading the log's lines and names, and turning columns and ribbons into SVG. The tests read the
   SVG back, and compare it with a model that keeps every character.
+- That a bad line stops the run, with its number and no chart.
 - That no surviving character is left without a ribbon.
 - Which pauses and major changes get a column, and which passages count as rewritten.
 - That text from the log can't break the SVG, and that `--out` never overwrites the log.
