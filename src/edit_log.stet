@@ -43,6 +43,13 @@ pub type EditLog {
         and run.start + run.length <= @authors[run.author].typed.size
     }
   }
+  claim every entry in @edits { entry.author < @authors.size }
+  // Each name has one author, so nobody's text is split between two, or credited to someone else.
+  claim every j in 0..@authors.size {
+    every i in 0..j { @authors[i].name != @authors[j].name }
+  }
+  claim every id, author in @authors { @ids.get(author.name) == id }
+  claim every name, id in @ids { id < @authors.size and @authors[id].name == name }
 
 // The document after these edits, starting from an empty one.
 pub spec fn replayed(edits: [Edit]) -> [Character] {
@@ -50,7 +57,31 @@ pub spec fn replayed(edits: [Edit]) -> [Character] {
   changed(replayed(edits[..edits.size - 1]), last.change)
 }
 
-pub fn EditLog.new() -> EditLog { EditLog {} }
+// Whether the stored edit is this operation, made at this time by the author of this name.
+pub spec fn Edit.records(
+  self,
+  time: Moment,
+  name: Str,
+  operation: Operation,
+  authors: [Author],
+) -> Bool {
+  author = authors.get(@author) else return false
+  @time == time and author.name == name and match operation {
+    :insert(at, text) => @change is :insert(place, run)
+      and place == at
+      and run.author == @author
+      and run.start + run.length <= author.typed.size
+      and author.typed[run.start..run.start + run.length] == text.char_list()
+    :delete(at, length) => @change == :delete(at, length)
+    :move(at, length, to) => @change == :move(at, length, to)
+  }
+}
+
+pub fn EditLog.new() -> EditLog {
+  claim result.edits.is_empty() and result.authors.is_empty()
+
+  EditLog {}
+}
 
 // The length of the document after the last edit.
 pub fn EditLog.length(self) -> Size {
@@ -64,6 +95,33 @@ pub fn EditLog.add(edit self, time: Moment, name: Str, operation: Operation) {
   claim if fails { identical(self, old self) }
   claim if succeeds {
     @edits.size == old @edits.size + 1 and (old @edits).is_prefix_of(@edits)
+  }
+
+  claim if succeeds {
+    @edits[@edits.size - 1].records(time, name, operation, @authors)
+  }
+
+  // The earlier edits keep their meaning: no author is renamed, and no letter is changed.
+  claim old @authors.size <= @authors.size and every id, author in old @authors {
+    @authors[id].name == author.name and author.typed.is_prefix_of(@authors[id].typed)
+  }
+
+  // An author is only added for a new name, and is only credited with what they've inserted.
+  claim if succeeds {
+    @authors.size
+      == old @authors.size + if (old @authors).any(it => it.name == name) { 0 } else { 1 }
+  }
+
+  claim if succeeds {
+    every id, author in @authors {
+      author.typed.size
+        == ((old @authors).get(id)?.typed.size else 0)
+          + if author.name == name and operation is :insert(_, text) {
+            text.char_list().size
+          } else {
+            0
+          }
+    }
   }
 
   length = @length()
