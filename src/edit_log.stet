@@ -1,6 +1,6 @@
 // The edits of a session, each checked against the document that it applies to.
 import ./rope { Change, changed }
-import ./runs { AuthorId, Character, Run }
+import ./runs { AuthorId, Character, Run, has_no_repeats }
 
 // An edit as the log states it, which may not fit the document.
 pub type Operation =
@@ -55,6 +55,35 @@ pub type EditLog {
 pub spec fn replayed(edits: [Edit]) -> [Character] {
   last = edits.last() else return []
   changed(replayed(edits[..edits.size - 1]), last.change)
+}
+
+// Whether this edit inserted the character, and is by the author that the character is credited to.
+pub spec fn Edit.typed(self, character: Character) -> Bool {
+  @change is :insert(_, run) and run.holds(character) and @author == character.author
+}
+
+// Whatever was moved, each character of a version is there once, and has the author who typed it.
+pub proof fn characters_keep_their_identity(log: EditLog, version: Int) {
+  require 0 <= version <= log.edits.size
+
+  spec document = replayed(log.edits[..version])
+  claim has_no_repeats(document)
+  claim every character in document {
+    any i in 0..version { log.edits[i].typed(character) }
+  }
+
+  if version > 0 {
+    characters_keep_their_identity(log, version - 1)
+    spec before = replayed(log.edits[..version - 1])
+    spec change = log.edits[version - 1].change
+    prove document == changed(before, change)
+    prove if change is :insert(_, run) {
+      every character in before { not run.holds(character) }
+    }
+
+    rope.change_repeats_nothing(before, change)
+    rope.change_invents_nothing(before, change)
+  }
 }
 
 // Whether the stored edit is this operation, made at this time by the author of this name.

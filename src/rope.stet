@@ -1,6 +1,6 @@
 // A document, as a balanced (AVL) tree of runs, so that an edit takes logarithmic time however
 // fragmented the document is.
-import ./runs { Character, Run, append_run, characters_of }
+import ./runs { Character, Run, append_run, characters_of, has_no_repeats }
 
 pub type Rope = empty | node(Node)
 
@@ -31,6 +31,21 @@ pub spec fn changed(document: [Character], change: Change) -> [Character] {
       rest[..to] + document[at..at + length] + rest[to..]
     }
   }
+}
+
+pub proof fn change_invents_nothing(document: [Character], change: Change) {
+  claim every character in changed(document, change) {
+    document.has(character) or (change is :insert(_, run) and run.holds(character))
+  }
+}
+
+pub proof fn change_repeats_nothing(document: [Character], change: Change) {
+  require has_no_repeats(document)
+  require if change is :insert(_, run) {
+    every character in document { not run.holds(character) }
+  }
+
+  claim has_no_repeats(changed(document, change))
 }
 
 // Whether the change stays inside a document of this many characters.

@@ -21,6 +21,16 @@ pub spec fn Run.characters(self) -> [Character] {
 
 pub spec fn characters_of(runs: [Run]) -> [Character] { runs.flat_map(run => run.characters()) }
 
+pub spec fn has_no_repeats(document: [Character]) -> Bool {
+  every j in 0..document.size {
+    every i in 0..j { document[i] != document[j] }
+  }
+}
+
+pub spec fn Run.holds(self, character: Character) -> Bool {
+  character.author == @author and @start <= character.serial < @start + @length
+}
+
 pub fn Run.end(self) -> Int { @start + @length }
 
 pub fn Run.cut(self, at: Size) -> (Run, Run) {
