@@ -1,7 +1,7 @@
 // Replays a log, and keeps the document as it was at each snapshot.
 import ./edit_log { EditLog, replayed }
 import ./rope { Rope }
-import ./runs { AuthorId, Character, Run, characters_of }
+import ./runs { AuthorId, Character, Run, characters_of, has_no_empty_run }
 import ./snapshots { Snapshot }
 
 pub data Column { snapshot: Snapshot, runs: List<Run>, length: Size }
@@ -39,7 +39,7 @@ pub fn replay(log: EditLog, snapshots: [Snapshot]) -> List<Column> {
 }
 
 pub spec fn Column.shows(self, document: [Character]) -> Bool {
-  characters_of(@runs) == document and @length == document.size
+  characters_of(@runs) == document and @length == document.size and has_no_empty_run(@runs)
 }
 
 pub fn Column.segments(self) -> List<Segment> {

@@ -1,7 +1,8 @@
 // All that the chart shows, counted in characters.
 import ./columns { Column }
 import ./edit_log { EditLog, replayed }
-import ./ribbons { Ribbon }
+import ./ribbons { Ribbon, carry_each_survivor_once }
+import ./runs { has_no_repeats }
 import ./snapshots { Policy, is_longest }
 
 // `ribbons[i]` joins column i to the next.
@@ -25,7 +26,21 @@ pub fn trace_edits(log: EditLog, policy: Policy) -> History {
     }
   }
 
+  claim every i in 0..result.ribbons.size {
+    carry_each_survivor_once(
+      result.ribbons[i],
+      replayed(log.edits[..result.columns[i].snapshot.version]),
+      replayed(log.edits[..result.columns[i + 1].snapshot.version]),
+    )
+  }
+
   shown = columns.replay(log, snapshots.choose(log, policy))
+  prove every column in shown {
+    has_no_repeats(replayed(log.edits[..column.snapshot.version]))
+  } by {
+    edit_log.characters_keep_their_identity(log, column.snapshot.version)
+  }
+
   var joined = List<List<Ribbon>>()
   for i in 0..shown.size - 1 {
     joined.push(ribbons.between(shown[i].runs, shown[i + 1].runs))

@@ -1,11 +1,12 @@
 // A document, as a balanced (AVL) tree of runs, so that an edit takes logarithmic time however
 // fragmented the document is.
-import ./runs { Character, Run, append_run, characters_of, has_no_repeats }
+import ./runs { Character, Run, append_run, characters_of, has_no_empty_run, has_no_repeats }
 
 pub type Rope = empty | node(Node)
 
 pub type Node { left: Rope, run: Run, right: Rope, length: Size, height: Size }
   claim @length == @left.characters().size + @run.length + @right.characters().size
+  claim @run.length > 0
 
 // A move's `to` is where the run starts once it has been moved.
 pub type Change =
@@ -88,6 +89,7 @@ pub fn Rope.apply(edit self, change: Change) {
 // Adds the document's runs to a list, in order, and joins those that continue each other.
 pub fn Rope.append_to(self, edit runs: List<Run>) {
   claim characters_of(runs) == characters_of(old runs) + @characters()
+  claim if has_no_empty_run(old runs) { has_no_empty_run(runs) }
 
   :node(node) = self else return
   node.left.append_to(edit runs)
@@ -140,6 +142,7 @@ fn concatenate(take first: Rope, take second: Rope) -> Rope {
 
 fn split_first_run(take node: Node) -> (Run, Rope) {
   claim result.0.characters() + result.1.characters() == Rope.node(old node).characters()
+  claim result.0.length > 0
 
   Node { left, run, right, .. } = take node
   if left is :empty { return (run, right) }
@@ -149,6 +152,7 @@ fn split_first_run(take node: Node) -> (Run, Rope) {
 
 // Joins two trees of any heights, with a run between them.
 fn join(take left: Rope, run: Run, take right: Rope) -> Rope {
+  proved require run.length > 0
   claim result.characters() == (old left).characters() + run.characters() + (old right).characters()
 
   if left.height() > right.height() + 1 {
@@ -164,6 +168,7 @@ fn join(take left: Rope, run: Run, take right: Rope) -> Rope {
 
 // Joins two trees whose heights differ by at most two, by a rotation if need be.
 fn balanced(take left: Rope, run: Run, take right: Rope) -> Rope {
+  proved require run.length > 0
   claim result.characters() == (old left).characters() + run.characters() + (old right).characters()
 
   if left.height() > right.height() + 1 {
@@ -182,6 +187,7 @@ fn balanced(take left: Rope, run: Run, take right: Rope) -> Rope {
 }
 
 fn branch(take left: Rope, run: Run, take right: Rope) -> Rope {
+  proved require run.length > 0
   claim result.characters() == (old left).characters() + run.characters() + (old right).characters()
 
   length = left.length() + run.length + right.length()

@@ -27,6 +27,10 @@ pub spec fn has_no_repeats(document: [Character]) -> Bool {
   }
 }
 
+pub spec fn has_no_empty_run(runs: [Run]) -> Bool {
+  every run in runs { run.length > 0 }
+}
+
 pub spec fn Run.holds(self, character: Character) -> Bool {
   character.author == @author and @start <= character.serial < @start + @length
 }
@@ -44,6 +48,7 @@ pub fn Run.cut(self, at: Size) -> (Run, Run) {
 // Adds a run to the end of a list, as part of the last one if it continues it.
 pub fn append_run(edit runs: List<Run>, run: Run) {
   claim characters_of(runs) == characters_of(old runs) + run.characters()
+  claim if has_no_empty_run(old runs) and run.length > 0 { has_no_empty_run(runs) }
 
   if edit runs.last() is some(last) and last.author == run.author and last.end() == run.start {
     last.length += run.length
@@ -56,6 +61,14 @@ pub data PlacedRun { run: Run, at: Size }
 
 pub fn place(runs: [Run]) -> List<PlacedRun> {
   claim every placed in result { placed.is_in(characters_of(runs)) }
+  claim result.size == runs.size
+  claim every i in 0..runs.size {
+    result[i].run == runs[i] and result[i].at == characters_of(runs[..i]).size
+  }
+
+  claim every j in 0..result.size {
+    every i in 0..j { result[i].at + result[i].run.length <= result[j].at }
+  }
 
   var placed_runs = List<PlacedRun>(), at = 0
   for index, run in runs {
