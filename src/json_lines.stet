@@ -5,6 +5,13 @@ import ./edit_log { EditLog, Operation }
 
 // Adds the line's edit to the log. A blank line has none, and unknown fields are ignored.
 pub fn add_line(edit log: EditLog, line: [u8]) {
+  // No line but a blank one is passed over, and none adds two edits.
+  claim if succeeds {
+    log.edits.size == old log.edits.size + if line.trim().is_empty() { 0 } else { 1 }
+  }
+
+  claim (old log.edits).is_prefix_of(log.edits)
+
   if line.trim().is_empty() { return }
 
   document = json.parse(line)

@@ -8,6 +8,11 @@ import ./history
 import ./json_lines
 import ./snapshots { ColumnLimit, PauseLength, Percent, Policy }
 
+// The chart is all that's ever saved or printed, and only `run` does that.
+claim never uses files except [files.read, io.save_or_print]
+claim never uses Stdout except [cli.read, cli.report, io.save_or_print]
+claim before io.save_or_print(_, _) inside run { read_log returned _ }
+
 // Replays a log of edits to a document, and draws each author's text as ribbons in an SVG chart.
 data Options {
   log: cli.FileOrDash?,              // the edits, as JSON Lines (default: standard input)
@@ -26,6 +31,10 @@ Options is cli.Cli {
 type Failure = bad_log(Text) | cannot_start(Text) | write_failed(Text)
 
 fn read_log(path: Path?) -> EditLog {
+  // A line that's refused is never passed over.
+  claim if succeeds { json_lines.add_line never failed }
+  claim before io.reader_or_stdin(opened) { opened == path }
+
   var log = EditLog.new(), line_number = 0
   io.reader_or_stdin(path).each_line(line => {
     line_number += 1
@@ -39,6 +48,12 @@ fn read_log(path: Path?) -> EditLog {
 }
 
 fn refuse_to_overwrite(log: Path?, out: Path?) {
+  claim if succeeds and out is some(target) {
+    any io.is_same_file(first, second) returned false {
+      second == target and (log is none or log == first)
+    }
+  }
+
   target = out else return
   is_the_log = io.is_same_file(log else "/dev/stdin", target) catch e {
     fail Failure.cannot_start("{e}")
@@ -48,8 +63,21 @@ fn refuse_to_overwrite(log: Path?, out: Path?) {
 }
 
 fn run(options: Options) {
-  // Nothing is written unless the whole log could be replayed.
-  claim before io.save_or_print(_, _) { read_log returned _ }
+  // Nothing is written unless the whole log could be replayed, and the output isn't that log.
+  claim before io.save_or_print(_, _) {
+    any read_log(log) returned _ { log == options.log?.path() }
+  }
+
+  claim before io.save_or_print(out, _) {
+    any refuse_to_overwrite(log, target) returned _ { log == options.log?.path() and target == out }
+  }
+
+  // The options reach the choice of snapshots as they were given.
+  claim before snapshots.choose(_, policy) {
+    policy.pause == options.pause
+      and policy.major_change == options.major
+      and policy.max_columns == options.columns
+  }
 
   refuse_to_overwrite(options.log?.path(), options.out?.path())
   log = read_log(options.log?.path())
