@@ -10,8 +10,13 @@ pub data History { columns: List<Column>, ribbons: List<List<Ribbon>> }
 
 pub fn trace_edits(log: EditLog, policy: Policy) -> History {
   require log.edits.size > 0
-  claim any column in result.columns { column.snapshot.version == log.edits.size }
+  claim result.columns.last() is some(final) and final.snapshot.version == log.edits.size
   claim any column in result.columns { is_longest(log.edits, column.snapshot.version) }
+  claim result.columns.size <= policy.max_columns
+  claim every i in 1..result.columns.size {
+    result.columns[i - 1].snapshot.version < result.columns[i].snapshot.version
+  }
+
   claim every column in result.columns {
     column.shows(replayed(log.edits[..column.snapshot.version]))
   }

@@ -7,28 +7,46 @@ pub type Person = ann | bo | cy
 // `id` is different for every character that was ever typed.
 pub data Cell { id: Int, person: Person }
 
-pub data Step { person: Person, seconds_later: u8, action: Action, at: u8, length: u8, to: u8 }
+// `clock_ahead` is in seconds too, and can put an edit's time after the next one's.
+pub data Step {
+  person: Person,
+  seconds_later: u8,
+  clock_ahead: u8,
+  action: Action,
+  at: u8,
+  length: u8,
+  to: u8,
+}
+
 pub type Action = insert | insert_one | delete | move
 
+// `touched` counts the characters that the edit inserted, deleted or moved.
+pub data Event { person: Person, second: Int, touched: Int }
+
 // `versions[n]` is the document after n edits.
-pub data Session { lines: List<Text>, versions: List<List<Cell>> }
+pub data Session { lines: List<Text>, events: List<Event>, versions: List<List<Cell>> }
 
 // Fits each step's numbers to the document. All the text is the same letter, so a program that
 // matched text by its letters would disagree with this.
 pub fn play(steps: [Step]) -> Session {
-  var session = Session { lines: [], versions: [[]] }, document = List<Cell>(), next_id = 0, ms = 0
+  var session = Session { lines: [], events: [], versions: [[]] }
+  var document = List<Cell>(), next_id = 0, now = 0
   for step in steps {
     at = Int(step.at) % (document.size + 1)
-    length = Int(step.length) % (document.size - at + 1)
+    length = match step.action {
+      :insert => Int(step.length) % 60
+      :insert_one => 1
+      :delete | :move => Int(step.length) % (document.size - at + 1)
+    }
+
     fields = match step.action {
       :insert | :insert_one => {
-        count = if step.action is :insert { Int(step.length) % 60 } else { 1 }
-        for i in 0..count {
+        for i in 0..length {
           document.insert(at + i, Cell { id: next_id + i, person: step.person })
         }
 
-        next_id += count
-        json.object().put("op", "insert").put("text", "é".repeat(count))
+        next_id += length
+        json.object().put("op", "insert").put("text", "é".repeat(length))
       }
       :delete => {
         for _ in 0..length { _ = document.remove(at) }
@@ -43,12 +61,47 @@ pub fn play(steps: [Step]) -> Session {
       }
     }
 
-    ms += Int(step.seconds_later) * 1000
+    now += Int(step.seconds_later)
+    second = now + Int(step.clock_ahead)
+    session.events.push(Event { person: step.person, second, touched: length })
     session.lines.push(
-      fields.put("at", at).put("author", step.person.name).put("time", ms).finish()
+      fields.put("at", at).put("author", step.person.name).put("time", second * 1000).finish()
     )
     session.versions.push(document)
   }
 
   session
+}
+
+// Why a version can have a column. A pause is in seconds.
+pub type Occasion = longest | final | pause(Int) | before_major_change | major_change
+
+// Lists each version that NOTES.md allows a column, for these `--pause` and `--major`.
+pub fn Session.occasions(self, pause: Int, percent: Int) -> List<(Int, Occasion)> {
+  most = @versions.map(cells => cells.size).max() else 0
+  longest = @versions.find_last_where(cells => cells.size == most)
+  var found = List<(Int, Occasion)>()
+  for version in 1..=@events.size {
+    edited = @events[found.last()?.0 else 0..version].sum(event => event.touched)
+    if version == longest {
+      found.push((version, :longest))
+    } else if version == @events.size {
+      found.push((version, :final))
+    } else if @silence_after(version) >= pause {
+      found.push((version, :pause(@silence_after(version))))
+    } else if edited > 0 and edited * 100 >= most * percent {
+      found.push((version, :major_change))
+    } else if @events[version].touched > 0 and @events[version].touched * 100 >= most * percent {
+      found.push((version, :before_major_change))
+    }
+  }
+
+  found
+}
+
+fn Session.silence_after(self, version: Int) -> Int {
+  next = @events[version]
+  since_anyone = next.second - @events[version - 1].second
+  own = @events[..version].last_where(event => event.person == next.person) else return since_anyone
+  min(since_anyone, next.second - own.second)
 }

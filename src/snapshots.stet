@@ -25,7 +25,9 @@ pub fn choose(log: EditLog, policy: Policy) -> List<Snapshot> {
   claim any snapshot in result { is_longest(log.edits, snapshot.version) }
   claim result.size <= policy.max_columns
   claim every snapshot in result { snapshot.version <= log.edits.size }
-  claim every i in 1..result.size { result[i - 1].version <= result[i].version }
+  claim every i in 1..result.size { result[i - 1].version < result[i].version }
+
+  claim every snapshot in result { snapshot.is_labeled_truly(log.edits) }
 
   final = log.edits.size
   longest = longest_version(log)
@@ -34,12 +36,23 @@ pub fn choose(log: EditLog, policy: Policy) -> List<Snapshot> {
 
   work = work_by_version(log.edits)
   var candidates = find_candidates(log.edits, work, longest, policy)
-  for snapshot in chosen {
+  for index, snapshot in chosen {
+    invariant every done in chosen[..index] { is_ruled_out(candidates, done.version) }
+    invariant every candidate in candidates { candidate.snapshot.is_labeled_truly(log.edits) }
+
     rule_out(edit candidates, snapshot.version, work[snapshot.version])
   }
 
   // Taking the candidate that's furthest from the rest spreads the columns over the session's work.
   while chosen.size < policy.max_columns {
+    invariant every done in chosen { is_ruled_out(candidates, done.version) }
+    invariant every j in 0..chosen.size {
+      every i in 0..j { chosen[i].version != chosen[j].version }
+    }
+
+    invariant every candidate in candidates { candidate.snapshot.is_labeled_truly(log.edits) }
+    invariant every done in chosen { done.is_labeled_truly(log.edits) }
+
     best = candidates.max_by(candidate => F64(candidate.distance) * candidate.weight) else break
     snapshot = best.snapshot
     chosen.push(snapshot)
@@ -53,6 +66,19 @@ pub spec fn is_longest(edits: [Edit], version: Int) -> Bool {
   1 <= version <= edits.size and every other in 1..=edits.size {
     replayed(edits[..other]).size <= replayed(edits[..version]).size
   }
+}
+
+// A column is only labeled as the longest or the final version if it is that.
+pub spec fn Snapshot.is_labeled_truly(self, edits: [Edit]) -> Bool {
+  match @reason {
+    :longest => is_longest(edits, @version)
+    :final => @version == edits.size
+    else => true
+  }
+}
+
+spec fn is_ruled_out(candidates: [Candidate], version: Int) -> Bool {
+  every candidate in candidates { candidate.snapshot.version != version }
 }
 
 // Of equally long versions this returns the last, which saves a column if that's the final one.
@@ -107,6 +133,10 @@ fn find_candidates(
   policy: Policy,
 ) -> List<Candidate> {
   claim every candidate in result { candidate.snapshot.version <= edits.size }
+  claim every candidate in result {
+    candidate.snapshot.reason is not :final
+      and (candidate.snapshot.reason is not :longest or candidate.snapshot.version == longest)
+  }
 
   pauses = pauses_after(edits, policy.pause)
   major = max((edits[longest - 1].length_after * policy.major_change).ceil_div(100), 1)
@@ -145,6 +175,11 @@ fn weight_of(reason: Reason, shortest: Duration) -> F64 {
 
 // Drops the version that was just chosen, and makes its neighbors less attractive.
 fn rule_out(edit candidates: List<Candidate>, version: Version, work: Int) {
+  claim is_ruled_out(candidates, version)
+  claim every left in candidates {
+    any was in old candidates { was.snapshot == left.snapshot }
+  }
+
   candidates.retain(candidate => candidate.snapshot.version != version)
   for edit candidate in candidates {
     candidate.distance = min(candidate.distance, (candidate.work - work).abs())

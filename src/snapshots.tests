@@ -1,4 +1,6 @@
 import ./edit_log { Operation }
+import ./json_lines
+import ./model { Occasion, Step }
 
 const usual = Policy { pause: 30s, major_change: 50, max_columns: 12 }
 
@@ -51,4 +53,35 @@ test "a clock that's ahead makes one false pause, and hides no real one" {
   steps = times.map(((second, name)) => (second, name, typing(1)))
   expect picks(steps, Policy { ..usual, major_change: 100 })
     == [(1, :pause(9001s)), (5, :pause(96s)), (7, :longest)]
+}
+
+fn Reason.occasion(self) -> Occasion {
+  match self {
+    :longest => :longest
+    :final => :final
+    :pause(length) => :pause(length.seconds())
+    :before_major_change => :before_major_change
+    :major_change => :major_change
+  }
+}
+
+test "each pause and major change gets a column while there's room, and nothing else does" (
+  first: Step,
+  rest: List<Step>,
+  extra_seconds: u8,
+  percent: Percent,
+  extra_columns: u8,
+) {
+  session = model.play([first] + rest)
+  var log = EditLog.new()
+  for line in session.lines { json_lines.add_line(edit log, line) }
+
+  seconds = 1 + Int(extra_seconds)
+  allowed = session.occasions(seconds, percent)
+  for max_columns in [2 + Int(extra_columns) % 8, 2 + allowed.size] {
+    policy = Policy { pause: Duration.from_seconds(seconds), major_change: percent, max_columns }
+    chosen = choose(log, policy).map(it => (Int(it.version), it.reason.occasion()))
+    expect chosen.size == min(max_columns, allowed.size)
+    expect chosen == allowed.filter(pick => chosen.has(pick))
+  }
 }
