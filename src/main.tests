@@ -1,6 +1,7 @@
 // These tests run the real main on a simulated machine, and read the SVG that it makes.
 import server/scenarios { CommandResult, check_all_or_nothing, read_file, run_command }
-import ./model { Cell, Step }
+import ./drawing { Drawing }
+import ./model { Step }
 
 const garden: [u8] = embed "../examples/garden.jsonl"
 const hello = `{"time":0,"author":"Ann","op":"insert","at":0,"text":"hello"}`
@@ -13,93 +14,14 @@ fn refusal(exit_code: u8, message: Str) -> CommandResult {
   CommandResult { exit_code, stderr: "ribbons: {message}\n" }
 }
 
-fn between(text: Str, before: Str, after: Str) -> Str {
-  rest = text.cut_text(before).1 else panic("{before} is missing")
-  rest.cut_text(after).0
-}
-
-fn attribute(tag: Str, name: Str) -> Text { between(tag, " {name}=\"", "\"") }
-fn number(text: Str) -> Int { text.to_int() else panic("{text} isn't a number") }
-
-// A column as it's drawn, with the color of each of its characters.
-data DrawnColumn { version: Int, colors: List<Text> }
-
-fn drawn_columns(svg: Str) -> List<DrawnColumn> {
-  var drawn = List<DrawnColumn>()
-  for group in svg.split_text(`<g class="column"`).list()[1..] {
-    var colors = List<Text>()
-    for rect in group.cut_text("</g>").0.lines()[1..] {
-      expect number(attribute(rect, "y")) == colors.size
-      for _ in 0..number(attribute(rect, "height")) { colors.push(attribute(rect, "fill")) }
-    }
-
-    drawn.push(DrawnColumn { version: number(between(group, "after-edit-", "\"")), colors })
-  }
-
-  drawn
-}
-
-fn legend_color(svg: Str, name: Str) -> Text {
-  lines = svg.lines()
-  at = lines.find_where(line => line.contains(">{name}</tspan>")) else panic("{name} isn't listed")
-  attribute(lines[at - 1], "fill")
-}
-
-// Checks that each character of two columns is the end of exactly one shape: a ribbon to itself, in
-// its author's color, if it's in both, and otherwise a taper.
-fn check_flow(svg: Str, flow: Str, earlier: [Cell], later: [Cell]) {
-  var left = List<Int>(), right = List<Int>()
-  for path in flow.cut_text("</g>").0.lines()[1..] {
-    outline = attribute(path, "d")
-    points =
-      outline.split_in(ascii_set("MCVZ ")).filter(part => part != "").map(part => number(part))
-    leaving = earlier[points[1]..points[14]]
-    arriving = later[points[7]..points[8]]
-    match attribute(path, "class")[..] {
-      "ribbon" => {
-        expect leaving == arriving
-        expect leaving.all(cell => legend_color(svg, cell.person.name) == attribute(path, "fill"))
-      }
-      "deleted" => expect arriving.is_empty() and not leaving.any(cell => later.has(cell))
-      else => expect leaving.is_empty() and not arriving.any(cell => earlier.has(cell))
-    }
-
-    left.append(leaving.map(cell => cell.id))
-    right.append(arriving.map(cell => cell.id))
-  }
-
-  expect left.sorted() == earlier.map(cell => cell.id).sorted()
-  expect right.sorted() == later.map(cell => cell.id).sorted()
-}
-
 test "the chart matches the model" (first: Step, rest: List<Step>, extra_columns: u8)
     with scenarios {
   session = model.play([first] + rest)
   limit = 2 + Int(extra_columns) % 8
   with_tool(() => {
-    svg = run_command("--columns {limit}", input: session.lines.join("\n")).stdout
-    drawn = drawn_columns(svg)
-    for column in drawn {
-      expect column.colors
-        == session.versions[column.version].map(cell => legend_color(svg, cell.person.name))
-    }
-
-    flows = svg.split_text(`<g class="flow"`).list()
-    expect flows.size == drawn.size
-    for i in 1..drawn.size {
-      check_flow(
-        svg,
-        flows[i],
-        session.versions[drawn[i - 1].version],
-        session.versions[drawn[i].version],
-      )
-    }
-
-    expect drawn.size <= limit
-    for i in 1..drawn.size { expect drawn[i - 1].version < drawn[i].version }
-    expect drawn.last()?.version == session.lines.size
-    expect drawn.map(column => column.colors.size).max()
-      == session.versions.map(cells => cells.size).max()
+    drawn = Drawing(run_command("--columns {limit}", input: session.lines.join("\n")).stdout)
+    drawn.check_against(session)
+    expect drawn.columns.size <= limit
   })
 }
 

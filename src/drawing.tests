@@ -1,0 +1,177 @@
+// Picks out the parts of a chart, and checks them against the model's session. Positions are read
+// from the page and its axis, and nothing here calls the program's code.
+import ./model { Cell, Session }
+import ./svg { Element }
+
+// A mark on the axis.
+pub data Mark { position: Int, y: F64 }
+
+pub data LegendEntry { name: Text, share: Text, swatch: Element }
+
+// `labels` are the length above the column, and then the lines below it.
+pub data DrawnColumn { version: Int, segments: List<Element>, labels: List<Element> }
+
+pub data Drawing {
+  root: Element,
+  legend: List<LegendEntry>,
+  marks: List<Mark>,
+  columns: List<DrawnColumn>,
+  flows: List<Element>,
+}
+
+const column_width = 14.0
+
+// The chart rounds to a tenth of a pixel, and a position is worked out from two rounded marks.
+pub fn is_near(a: F64, b: F64) -> Bool { (a - b).abs() <= 0.2 }
+
+pub fn whole(text: Str) -> Int {
+  text.replace(",", "").to_int() else panic("{text} isn't a whole number")
+}
+
+pub fn Drawing.new(source: Str) -> Drawing {
+  root = svg.parse(source)
+  parts = root.children
+  var legend = List<LegendEntry>(), marks = List<Mark>()
+  for i, part in parts {
+    if part.get("rx") == "3" {
+      words = parts[i + 1].children
+      legend.push(LegendEntry { name: words[0].text, share: words[1].text, swatch: part })
+    } else if part.get("text-anchor") == "end" {
+      expect svg.numbers(parts[i - 1].get("d"))[1] == part.y()
+      marks.push(Mark { position: whole(part.text), y: part.y() })
+    }
+  }
+
+  plot = parts.flat_map(part => part.children)
+  groups = plot.filter(part => part.get("class") == "column")
+  labels = parts.filter(part => part.name == "g" and part.get("text-anchor") == "middle")
+  expect labels.size == groups.size
+  columns = List.filled_by(groups.size, i => DrawnColumn {
+    version: whole(groups[i].get("id").trim_prefix("after-edit-")),
+    segments: groups[i].children,
+    labels: labels[i].children,
+  })
+
+  Drawing { root, legend, marks, columns, flows: plot.filter(part => part.get("class") == "flow") }
+}
+
+// Where the axis puts a position in the document.
+pub fn Drawing.y_of(self, position: Int) -> F64 {
+  (first, last) = (@marks[0], @marks[@marks.size - 1])
+  if position == 0 { return first.y }
+  first.y + (last.y - first.y) * F64(position) / F64(last.position)
+}
+
+pub fn Drawing.color_of(self, name: Str) -> Text {
+  entry = @legend.first_where(entry => entry.name == name) else panic("{name} isn't listed")
+  entry.swatch.get("fill")
+}
+
+// A column's place is that of its labels, since an empty one has nothing else.
+pub fn DrawnColumn.left(self) -> F64 { @labels[0].x() - column_width / 2.0 }
+pub fn DrawnColumn.right(self) -> F64 { @labels[0].x() + column_width / 2.0 }
+
+// Returns the position that a y inside the plot stands for, and checks that the axis agrees.
+fn Drawing.position(self, shape: Element, y: F64) -> Int {
+  position = whole("{y}")
+  expect is_near(shape.page_y(y), @y_of(position))
+  position
+}
+
+pub fn Drawing.check_against(self, session: Session) {
+  longest = session.versions.map(cells => cells.size).max() else 0
+  @check_axis(longest)
+  expect Set.of(@legend.map(entry => entry.swatch.get("fill"))).size == @legend.size
+  expect @columns.last()?.version == session.lines.size
+  expect @columns.any(column => session.versions[column.version].size == longest)
+  for column in @columns { @check_column(column, session.versions[column.version]) }
+
+  expect @flows.size == @columns.size - 1
+  for i, flow in @flows {
+    (earlier, later) = (@columns[i], @columns[i + 1])
+    expect earlier.version < later.version and earlier.right() < later.left()
+    expect later.left() - earlier.left() == @columns[1].left() - @columns[0].left()
+    for shape in flow.children { check_outline(shape, earlier.right(), later.left()) }
+    @check_flow(flow, session.versions[earlier.version], session.versions[later.version])
+  }
+}
+
+// The marks are even, and the longest version fills the room between a column's labels.
+fn Drawing.check_axis(self, longest: Int) {
+  step = @marks.get(1)?.position else 1
+  expect @marks.size == longest / step + 1 and @marks.size <= 9
+  for i, mark in @marks {
+    expect mark.position == i * step and is_near(mark.y, @y_of(i * step))
+  }
+
+  for column in @columns {
+    expect is_near(@y_of(0), column.labels[0].y() + 10.0)
+    expect longest == 0 or is_near(@y_of(longest), column.labels[1].y() - 24.0)
+  }
+}
+
+fn Drawing.check_column(self, column: DrawnColumn, cells: [Cell]) {
+  var colors = List<Text>()
+  for segment in column.segments {
+    expect (segment.area().left, segment.area().right) == (column.left(), column.right())
+    start = @position(segment, segment.number("y"))
+    end = @position(segment, segment.number("y") + segment.number("height"))
+    expect start == colors.size
+    colors.grow_by(end - start, segment.get("fill"))
+  }
+
+  expect colors == cells.map(cell => @color_of(cell.person.name))
+}
+
+// A band runs from one column's edge to the next one's, and is level at both ends.
+fn check_outline(shape: Element, left: F64, right: F64) {
+  outline = shape.get("d")
+  expect outline.char_list().filter(letter => letter is 'A'..='Z') == "MCVCZ".char_list()
+  points = svg.numbers(outline)
+  middle = ((left + right) / 2.0).floor()
+  expect [0, 2, 4, 6, 9, 11, 13].map(i => shape.page_x(points[i]))
+    == [left, middle, middle, right, middle, middle, left]
+  expect [3, 5, 10, 12].map(i => points[i]) == [1, 7, 8, 14].map(i => points[i])
+}
+
+// Checks that each character of two columns is the end of exactly one shape: a ribbon to itself, in
+// its author's color, if it's in both, and otherwise a taper.
+fn Drawing.check_flow(self, flow: Element, earlier: [Cell], later: [Cell]) {
+  var left = List<Int>(), right = List<Int>()
+  for shape in flow.children {
+    points = svg.numbers(shape.get("d"))
+    leaving = earlier[@position(shape, points[1])..@position(shape, points[14])]
+    arriving = later[@position(shape, points[7])..@position(shape, points[8])]
+    (color, opacities) = @paint_of(shape)
+    match shape.get("class")[..] {
+      "ribbon" => expect leaving == arriving and opacities == [1.0]
+      "deleted" => {
+        expect arriving.is_empty() and not leaving.any(cell => later.has(cell))
+        expect opacities == [1.0, 0.0]
+      }
+      else => {
+        expect leaving.is_empty() and not arriving.any(cell => earlier.has(cell))
+        expect opacities == [0.0, 1.0]
+      }
+    }
+
+    expect (leaving + arriving).all(cell => @color_of(cell.person.name) == color)
+    left.append(leaving.map(cell => cell.id))
+    right.append(arriving.map(cell => cell.id))
+  }
+
+  expect left.sorted() == earlier.map(cell => cell.id).sorted()
+  expect right.sorted() == later.map(cell => cell.id).sorted()
+}
+
+// Returns a shape's one color, and its opacities from left to right.
+fn Drawing.paint_of(self, shape: Element) -> (Text, List<F64>) {
+  fill = shape.get("fill")
+  if not fill.starts_with("url(") { return (fill, [1.0]) }
+  defs = @root.children.first_where(part => part.name == "defs") else panic("no gradients")
+  gradient = defs.children.first_where(part => "url(#{part.get("id")})" == fill)
+    else panic("{fill} isn't defined")
+  stops = gradient.children
+  expect stops.all(stop => stop.get("stop-color") == stops[0].get("stop-color"))
+  (stops[0].get("stop-color"), stops.map(stop => stop.get("stop-opacity").to_float() else 1.0))
+}
