@@ -17,7 +17,7 @@
 
 ## Other rules
 - Blank lines and unknown fields are ignored. An edit of no characters is allowed. A log with no edits is refused.
-- Authors are told apart by their exact names, which can't be empty. They get colors in the order of their first edits.
+- Authors are told apart by their exact names, which can't be empty. They get colors in the order of their first edits. The first 372 differ, and then they repeat.
 - The legend says how many of the characters that each author typed are in the final version.
 - A pause is a silence of `--pause` or more, both since the previous edit and since the next author's own last edit. So a clock that's ahead doesn't make a pause of each change of author. The snapshot is of the version before the pause.
 - A major change is `--major` percent of the longest version, inserted, deleted or moved since the last version that could have a column. If one edit does that much, the version before it can have a column too.

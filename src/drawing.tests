@@ -81,10 +81,14 @@ fn Drawing.position(self, shape: Element, y: F64) -> Int {
 pub fn Drawing.check_against(self, session: Session) {
   longest = session.versions.map(cells => cells.size).max() else 0
   @check_axis(longest)
-  expect Set.of(@legend.map(entry => entry.swatch.get("fill"))).size == @legend.size
+  @check_legend(session)
+  @check_page()
   expect @columns.last()?.version == session.lines.size
   expect @columns.any(column => session.versions[column.version].size == longest)
-  for column in @columns { @check_column(column, session.versions[column.version]) }
+  for column in @columns {
+    @check_column(column, session.versions[column.version])
+    check_labels(column, session)
+  }
 
   expect @flows.size == @columns.size - 1
   for i, flow in @flows {
@@ -96,7 +100,50 @@ pub fn Drawing.check_against(self, session: Session) {
   }
 }
 
-// The marks are even, and the longest version fills the room between a column's labels.
+// Nothing runs off the page, and the legend's entries are apart, distinct and above the plot.
+pub fn Drawing.check_page(self) {
+  page = @root.area()
+  expect svg.numbers(@root.get("viewBox")) == [0.0, 0.0, page.right, page.bottom]
+  for part in @root.all() {
+    area = part.area()
+    expect 0.0 <= area.left <= area.right <= page.right
+    expect 0.0 <= area.top <= area.bottom <= page.bottom
+  }
+
+  expect Set.of(@legend.map(entry => entry.swatch.get("fill"))).size == @legend.size
+  for i, entry in @legend {
+    area = entry.swatch.area()
+    words_end = area.right + 6.0 * F64(entry.name.char_count() + entry.share.size)
+    expect words_end < page.right and area.bottom + 12.0 < @columns[0].labels[0].y()
+    if @legend.get(i + 1)?.swatch.area() is some(next) {
+      expect next.top > area.bottom or (next.top == area.top and next.left > words_end)
+    }
+  }
+}
+
+fn Drawing.check_legend(self, session: Session) {
+  var people = List<model.Person>()
+  for event in session.events { people.push_unique(event.person) }
+
+  expect @legend.map(entry => entry.name) == people.map(person => "{person.name}")
+  for i, person in people {
+    kept = session.versions[session.lines.size].count(cell => cell.person == person)
+    typed = Set.of(session.versions.flat_map(cells => cells).filter(cell => cell.person == person))
+    expect @legend[i].share == "{kept.with_commas()} of {typed.size.with_commas()} kept"
+  }
+}
+
+fn check_labels(column: DrawnColumn, session: Session) {
+  labels = column.labels.map(label => label.text)
+  expect labels[0] == session.versions[column.version].size.with_commas()
+  expect labels[2] == "edit {column.version.with_commas()}"
+  clock = labels[3].split(':').map(part => whole(part))
+  expect clock[0] * 3600 + clock[1] * 60 + clock[2]
+    == session.events[column.version - 1].second % 86_400
+}
+
+// The marks are even, and the longest version fills the room between a column's labels, which
+// stand 10 pixels above the plot and 24 below it.
 fn Drawing.check_axis(self, longest: Int) {
   step = @marks.get(1)?.position else 1
   expect @marks.size == longest / step + 1 and @marks.size <= 9
@@ -117,6 +164,13 @@ fn Drawing.check_column(self, column: DrawnColumn, cells: [Cell]) {
     start = @position(segment, segment.number("y"))
     end = @position(segment, segment.number("y") + segment.number("height"))
     expect start == colors.size
+    expect segment.text
+      == if segment.number("height") * segment.to_page.y_scale < 1.0 {
+        ""
+      } else {
+        "{cells[start].person.name}: {(end - start).with_noun("character", "characters")} at {start}"
+      }
+
     colors.grow_by(end - start, segment.get("fill"))
   }
 

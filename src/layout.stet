@@ -62,3 +62,5 @@ pub fn color(author: AuthorId) -> Text {
   if palette.get(author) is some(chosen) { return chosen }
   "hsl({author * 137 % 360},55%,{36 + author % 3 * 13}%)"
 }
+
+expect Set.of(List.filled_by(372, author => color(author))).size == 372

@@ -1,4 +1,5 @@
 // These tests run the real main on a simulated machine, and read the SVG that it makes.
+import json
 import server/scenarios { CommandResult, check_all_or_nothing, read_file, run_command }
 import ./drawing { Drawing }
 import ./model { Step }
@@ -22,6 +23,86 @@ test "the chart matches the model" (first: Step, rest: List<Step>, extra_columns
     drawn = Drawing(run_command("--columns {limit}", input: session.lines.join("\n")).stdout)
     drawn.check_against(session)
     expect drawn.columns.size <= limit
+  })
+}
+
+fn typing_at(time: Str, author: Str, text: Str) -> Text {
+  json.object()
+    .put("time", time)
+    .put("author", author)
+    .put("op", "insert")
+    .put("at", 0)
+    .put("text", text)
+    .finish()
+}
+
+fn chart_of(options: Str, lines: [Text]) -> Drawing {
+  Drawing(run_command(options, input: lines.join("\n")).stdout)
+}
+
+fn Drawing.captions(self) -> List<Text> {
+  @columns.map(column => "{column.version}: {column.labels[1].text}")
+}
+
+test "--pause and --major set the thresholds, which are 30s and 10% by default" with scenarios {
+  lines = [
+    typing_at("2027-01-05T09:00:00Z", "Ann", "x"),
+    typing_at("2027-01-05T09:00:29.999Z", "Ann", "x"),
+    typing_at("2027-01-05T09:00:59.999Z", "Ann", "x".repeat(9)),
+    typing_at("2027-01-05T09:01:00Z", "Ann", "x"),
+    typing_at("2027-01-05T09:01:00Z", "Ann", "x"),
+    typing_at("2027-01-05T09:01:00Z", "Ann", "x".repeat(87)),
+  ]
+  last_two: List<Text> = ["5: before change", "6: longest, final"]
+  with_tool(() => {
+    expect chart_of("", lines).captions() == ["2: 30 s pause", "4: major change"] + last_two
+    expect chart_of("--major 11", lines).captions()
+      == ["2: 30 s pause", "5: major change", "6: longest, final"]
+    expect chart_of("--pause 29999ms --major 50", lines).captions()
+      == ["1: 29 s pause", "2: 30 s pause"] + last_two
+    expect chart_of("--pause 30001ms --major 50", lines).captions() == last_two
+  })
+}
+
+test "the heading sums up the session, and a column is dated when the day changes" with scenarios {
+  lines = [
+    typing_at("2027-01-05T23:50:00Z", "Ann", "one"),
+    typing_at("2027-01-06T02:05:09+02:00", "Bo", "two"),
+    typing_at("2027-01-06T03:05:09Z", "Ann", "three"),
+    `{"time":"2027-01-06T03:05:10Z","author":"Ann","op":"delete","at":0,"length":1}`,
+  ]
+  with_tool(() => {
+    drawn = chart_of("--title Minutes", lines)
+    words = drawn.root.children.map(part => part.text)
+    expect words.count(text => text == "Minutes") == 2
+    expect words.has(
+      "4 edits by 2 authors · 2027-01-05 23:50:00 to 2027-01-06 03:05:10 UTC · 4 snapshots"
+    )
+    expect drawn.columns.map(column => column.labels.map(label => label.text).join("|")) == [
+      "3|15 min pause|edit 1|23:50:00|",
+      "6|3 h pause|edit 2|00:05:09|2027-01-06",
+      "11|longest|edit 3|03:05:09|",
+      "10|final|edit 4|03:05:10|",
+    ]
+  })
+}
+
+test "names that only look alike are different authors" with scenarios {
+  names = ["Ann", "ann", "Ann ", "Ann"]
+  with_tool(() => {
+    drawn = chart_of("", names.map(name => typing_at("2027-01-05T09:00:00Z", name, "xy")))
+    expect drawn.legend.map(entry => entry.share) == ["4 of 4 kept", "2 of 2 kept", "2 of 2 kept"]
+  })
+}
+
+test "a crowd gets a color each, and fits on the page" with scenarios {
+  lines = List.filled_by(40, i => typing_at("2027-01-05T09:{i.zero_pad(2)}:00Z", "client {i}", "x"))
+  with_tool(() => {
+    for (options, column_count) in [("", 14), ("--columns 40", 40)] {
+      drawn = chart_of(options, lines)
+      expect drawn.legend.size == 40 and drawn.columns.size == column_count
+      drawn.check_page()
+    }
   })
 }
 

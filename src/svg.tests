@@ -109,6 +109,16 @@ pub fn Element.x(self) -> F64 { @page_x(@number("x") + @number("cx")) }
 pub fn Element.y(self) -> F64 { @page_y(@number("y") + @number("cy")) }
 
 pub fn Element.area(self) -> Area {
+  if @name == "circle" {
+    radius = @number("r")
+    return Area {
+      left: @x() - radius,
+      right: @x() + radius,
+      top: @y() - radius,
+      bottom: @y() + radius,
+    }
+  }
+
   Area {
     left: @x(),
     right: @page_x(@number("x") + @number("width")),
