@@ -1,0 +1,201 @@
+// These tests read the callouts back from a whole chart.
+import ./chart
+import ./drawing { Drawing, is_near, whole }
+import ./edit_log { Operation }
+import ./history
+import ./json_lines
+import ./model { Cell, Person, Step }
+import ./snapshots { Policy }
+import ./svg { Element }
+
+// `words` are the card's lines: its number, its heading, its counts, and then the two excerpts.
+data Callout {
+  boxes: List<Element>,
+  link: List<F64>,
+  badge: Element,
+  card: Element,
+  words: List<Text>,
+}
+
+// Has a column for each version that's followed by a pause.
+fn chart_of(log: EditLog, limit: Size) -> Drawing {
+  policy = Policy { pause: 30s, major_change: 100, max_columns: 99 }
+  Drawing(chart.draw(log, history.trace_edits(log, policy), "", limit))
+}
+
+fn callouts_in(drawn: Drawing) -> List<Callout> {
+  parts = drawn.root.children
+  marks = parts.filter(part => part.get("fill") == "none").flat_map(part => part.children)
+  badges = parts.filter(part => part.name == "circle")
+  numbers = parts.filter(part => part.get("fill") == "white")
+  cards = parts.filter(part => part.children.first()?.name == "circle")
+  expect marks.size == 3 * cards.size and badges.size == cards.size
+
+  List.filled_by(cards.size, i => {
+    words = cards[i].children.filter(part => part.name == "text").map(part => part.text)
+    expect words[0] == "{i + 1}" and numbers[i].text == words[0]
+    expect (numbers[i].x(), numbers[i].y()) == (badges[i].x(), badges[i].y())
+    Callout {
+      boxes: marks[3 * i..3 * i + 2],
+      link: svg.numbers(marks[3 * i + 2].get("d")),
+      badge: badges[i],
+      card: cards[i],
+      words: words.filter(word => word != "was" and word != "now"),
+    }
+  })
+}
+
+// Returns the version whose column a box is around, and the positions where it starts and ends.
+fn boxed(drawn: Drawing, box: Element) -> (Int, Int, Int) {
+  area = box.area()
+  column = drawn.columns.first_where(
+    it => it.left() == area.left + 2.0 and it.right() == area.right - 2.0
+  ) else panic("a box isn't around a column")
+  (column.version, position_at(drawn, area.top + 1.0), position_at(drawn, area.bottom - 1.0))
+}
+
+// This is exact while a character is over 0.4 pixels high, which is up to 1,150 characters.
+fn position_at(drawn: Drawing, y: F64) -> Int {
+  ((y - drawn.y_of(0)) / (drawn.y_of(1) - drawn.y_of(0))).round().to_int() else panic("no scale")
+}
+
+// Each link joins the middles of its boxes by way of its badge, and no badge or card hides another.
+fn check_placement(drawn: Drawing, shown: [Callout]) {
+  drawn.check_page()
+  for i, callout in shown {
+    (before, after) = (callout.boxes[0].area(), callout.boxes[1].area())
+    (link, badge) = (callout.link, callout.badge)
+    expect (link[0], link[2], link[3], link[4]) == (before.right, badge.x(), badge.y(), after.left)
+    expect before.right < badge.area().left and badge.area().right < after.left
+
+    // The middle of an odd number of characters is rounded down.
+    slack = (drawn.y_of(1) - drawn.y_of(0)) / 2.0 + 0.2
+    expect (link[1] - (before.top + before.bottom) / 2.0).abs() <= slack
+    expect (link[5] - (after.top + after.bottom) / 2.0).abs() <= slack
+
+    expect callout.card.y() > drawn.columns[0].labels[4].y()
+    for other in shown[..i] {
+      expect other.badge.x() != badge.x() or (other.badge.y() - badge.y()).abs() >= 20.0
+      expect callout.card.y() - other.card.y() >= 80.0
+        or (callout.card.y() == other.card.y() and callout.card.x() - other.card.x() >= 560.0)
+    }
+  }
+}
+
+// Each group of edits has an author, and is followed by a pause.
+fn log_of(groups: [(Str, List<Operation>)]) -> EditLog {
+  var log = EditLog.new()
+  for minute, (name, operations) in groups {
+    for operation in operations { log.add(Moment.from_seconds(minute * 60), name, operation) }
+  }
+
+  log
+}
+
+test "a passage that has shifted is boxed and quoted where it is in each column" {
+  was = "The meeting is on Monday in the hall."
+  now = "We will gather next Friday, at the old library."
+  drawn = chart_of(
+    log_of([
+      ("Ann", [:insert(0, "a".repeat(50) + was + "z".repeat(50))]),
+      ("Bo", [:delete(50, was.size), :insert(50, now), :insert(0, "b".repeat(100))]),
+    ]),
+    6,
+  )
+
+  [callout] = callouts_in(drawn) else panic("there's one rewrite")
+  expect callout.boxes.map(box => boxed(drawn, box)) == [(1, 50, 87), (4, 150, 197)]
+  expect callout.words == [
+    "1",
+    "Bo rewrote text from Ann",
+    "37 characters out and 47 in, during edits 2 to 4",
+    was,
+    now,
+  ]
+  expect callout.card.children.filter(part => part.name == "rect").map(bar => bar.get("fill"))
+    == [drawn.color_of("Ann"), drawn.color_of("Bo")]
+}
+
+test "a card names whoever wrote most first, and not whoever made the cut" {
+  drawn = chart_of(
+    log_of([
+      ("Ann", [:insert(0, "a".repeat(10))]),
+      ("Bo", [:insert(10, "b".repeat(30))]),
+      ("Cy", [:insert(40, "c".repeat(20))]),
+      ("Di", [:delete(0, 60)]),
+      ("Ann", [:insert(0, "a".repeat(10))]),
+      ("Cy", [:insert(10, "c".repeat(40))]),
+    ]),
+    6,
+  )
+
+  expect callouts_in(drawn).map(callout => callout.words[1])
+    == ["Cy and Ann rewrote text from Bo and 2 others"]
+}
+
+test "the heaviest rewrites are numbered down the page, and their badges keep apart" {
+  var replacements = List<Operation>()
+  for i, length in [30, 33, 31, 32] {
+    replacements.append([:delete(i * 60, length), :insert(i * 60, "y".repeat(length))])
+  }
+
+  drawn = chart_of(log_of([("Ann", [:insert(0, "x".repeat(5000))]), ("Bo", replacements)]), 3)
+  shown = callouts_in(drawn)
+  expect shown.map(callout => callout.words[4].size) == [33, 31, 32]
+  check_placement(drawn, shown)
+}
+
+data Replacement { person: Person, at: u8, cut: u8, typed: u8, is_one_sitting: Bool }
+type Replacements = List<Replacement> where it.size <= 6
+
+// Types 708 characters, and then replaces up to 79 at a time with up to 59.
+fn steps_of(replacements: [Replacement]) -> List<Step> {
+  typing = Step {
+    person: :ann,
+    seconds_later: 0,
+    clock_ahead: 0,
+    action: :insert,
+    at: 0,
+    length: 59,
+    to: 0,
+  }
+
+  var steps = List.filled(12, typing)
+  for it in replacements {
+    here = Step { ..typing, person: it.person, at: it.at }
+    steps.push(Step { ..here, seconds_later: 60, action: :delete, length: 79 - it.cut % 80 })
+    steps.push(Step {
+      ..here,
+      seconds_later: if it.is_one_sitting { 0 } else { 60 },
+      length: 59 - it.typed % 60,
+    })
+  }
+
+  steps
+}
+
+test "each callout's boxes hold the text that its card counts" (replacements: Replacements) {
+  session = model.play(steps_of(replacements))
+  var log = EditLog.new()
+  for line in session.lines { json_lines.add_line(edit log, line) }
+
+  drawn = chart_of(log, 99)
+  shown = callouts_in(drawn)
+  check_placement(drawn, shown)
+  var cut = List<Cell>(), typed = List<Cell>()
+  for callout in shown {
+    (earlier, old_start, old_end) = boxed(drawn, callout.boxes[0])
+    (later, new_start, new_end) = boxed(drawn, callout.boxes[1])
+    (before, after) = (session.versions[earlier], session.versions[later])
+    gone = before[old_start..old_end].filter(cell => not after.has(cell))
+    added = after[new_start..new_end].filter(cell => not before.has(cell))
+    expect callout.words[2]
+      == "{gone.size} characters out and {added.size} in, during edits {earlier + 1} to {later}"
+    expect gone.size >= 30 and added.size >= 30 and gone.size * 2 >= old_end - old_start
+    cut.append(gone)
+    typed.append(added)
+  }
+
+  // No character is called out twice.
+  expect Set.of(cut).size == cut.size and Set.of(typed).size == typed.size
+}
