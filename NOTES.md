@@ -17,6 +17,7 @@
 
 ## Other rules
 - Blank lines and unknown fields are ignored. An edit of no characters is allowed. A log with no edits is refused.
+- Half of a surrogate pair, such as `\ud83d`, is read as the one character U+FFFD.
 - Authors are told apart by their exact names, which can't be empty. They get colors in the order of their first edits. The first 372 differ, and then they repeat.
 - The legend says how many of the characters that each author typed are in the final version.
 - A pause is a silence of `--pause` or more, both since the previous edit and since the next author's own last edit. So a clock that's ahead doesn't make a pause of each change of author. The snapshot is of the version before the pause.

@@ -61,3 +61,7 @@ test "an author's insertions are numbered on from their last" {
   expect (run.author, run.start, run.length) == (0, 7, 2)
   expect log.letters(run) == ['O', 'h']
 }
+
+test "half of a surrogate pair counts as one character" {
+  expect by_bo(`"op":"insert","at":0,"text":"a\ud83db"`).authors[1].typed == ['a', '\u{fffd}', 'b']
+}

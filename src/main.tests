@@ -153,6 +153,27 @@ test "each bad log and option has its message and exit code" with scenarios {
   })
 }
 
+test "the first bad line is refused by its number, wherever it is" with scenarios {
+  bad = each(
+    concat(["{hello}{hello}"]),
+    concat([hello.trim_suffix("}")]),
+    concat(["[]"]),
+    concat([hello.cut_text("llo").0, [0xff], `"}`]),
+    concat([hello.replace(`"at":0`, `"at":11`)]),
+  )
+  good_lines = each(0..3)
+  input = concat(["{hello}\r\n\r\n".repeat(good_lines), bad, "\n{hello}\nworse"])
+  with_tool(() => {
+    for options in ["", "-o old.svg", "-o new.svg"] {
+      outcome = run_command(options, input: input)
+      expect outcome.exit_code == 1 and outcome.stdout == ""
+      expect outcome.stderr.starts_with("ribbons: line {2 * good_lines + 1}: ")
+    }
+
+    expect read_file("old.svg") == "old" and read_file("new.svg") is none
+  })
+}
+
 test "a saved chart is the one that's printed" with scenarios {
   with_tool(() => {
     expect run_command("log -o old.svg") == CommandResult {}

@@ -17,6 +17,7 @@ pub data Transform { x: F64 = 0.0, y: F64 = 0.0, x_scale: F64 = 1.0, y_scale: F6
 pub data Area { left: F64, right: F64, top: F64, bottom: F64 }
 
 const name_bytes = ascii_set_where(c => c is 'a'..='z' | 'A'..='Z' | '-')
+const escapes = [("&lt;", "<"), ("&gt;", ">"), ("&quot;", `"`), ("&#39;", "'"), ("&#13;", "\r")]
 
 pub fn parse(source: Str) -> Element {
   var scanner = scan.new(source)
@@ -57,7 +58,7 @@ fn skip(edit scanner: scan.Scanner, expected: Str) {
 
 fn unescape(source: Str) -> Text {
   var text: Text = source, entities = source.count("&amp;")
-  for (entity, letter) in [("&lt;", "<"), ("&gt;", ">"), ("&quot;", `"`), ("&#39;", "'")] {
+  for (entity, letter) in escapes {
     entities += source.count(entity)
     text = text.replace(entity, letter)
   }

@@ -20,5 +20,9 @@ expect_refusal() {
 }
 
 ln -s log link
+ln log hard_link
 expect_refusal log -o link
+expect_refusal link -o log
+expect_refusal log -o hard_link
+expect_refusal - -o log < log
 expect_refusal -o log < log
