@@ -122,6 +122,15 @@ test "the example's three rewrites are called out" with scenarios {
   })
 }
 
+test "six rewrites are called out by default" with scenarios {
+  typing = typing_at("2027-01-05T09:00:00Z", "Ann", "x".repeat(40))
+  cut = `{"time":0,"author":"Ann","op":"delete","at":0,"length":40}`
+  with_tool(() => {
+    chart = run_command("--columns 20", input: "{typing}\n{cut}\n".repeat(8)).stdout
+    expect chart.count(" rewrote ") == 6 and chart.contains("the heaviest 6 of 7")
+  })
+}
+
 test "a callout says \"their own\" only of one author's text" with scenarios {
   typing = hello.replace("hello", "x".repeat(40))
   by_both = "{typing}\n{typing.replace("Ann", "Bo")}"

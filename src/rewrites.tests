@@ -54,9 +54,22 @@ test "changing every fourth word isn't heavy" {
   expect found_in([light]) == []
 }
 
+test "a passage has to lose half of its characters" {
+  // Both passages keep two stretches of 23, and they lose 46 and 45.
+  rest: List<Operation> = [:delete(138, 15), :delete(100, 15), typing(100, 30)]
+  expect found_in([[Operation.delete(176, 16)] + rest]) == [(0, 1, 46, 30)]
+  expect found_in([[Operation.delete(176, 15)] + rest]) == []
+}
+
 test "a rewrite that spans snapshots is found once, and whole" {
   expect found_in([[:delete(100, 90)], [typing(100, 40)], [typing(140, 40)], [typing(0, 1)]])
     == [(0, 3, 90, 80)]
+}
+
+test "new text is looked for up to three columns after the cut" {
+  cut: List<Operation> = [:delete(100, 50)]
+  expect found_in([cut, [typing(0, 1)], [typing(101, 50)]]) == [(0, 3, 50, 50)]
+  expect found_in([cut, [typing(0, 1)], [typing(0, 1)], [typing(102, 50)]]) == []
 }
 
 test "a passage that's rewritten twice is found twice" {
@@ -64,8 +77,9 @@ test "a passage that's rewritten twice is found twice" {
   expect found_in([again, again]) == [(0, 1, 50, 50), (1, 2, 50, 50)]
 }
 
-test "a rewrite is found though the text above it has moved away" {
+test "a rewrite is found though the text above or below it has moved away" {
   expect found_in([[:delete(100, 50), typing(100, 50), :move(50, 50, 250)]]) == [(0, 1, 50, 50)]
+  expect found_in([[:delete(100, 50), typing(100, 50), :move(150, 50, 0)]]) == [(0, 1, 50, 50)]
 }
 
 test "the counts are of characters that really went and came" (steps: List<Step>) {
