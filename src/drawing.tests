@@ -8,8 +8,14 @@ pub data Mark { position: Int, y: F64 }
 
 pub data LegendEntry { name: Text, share: Text, swatch: Element }
 
-// `labels` are the length above the column, and then the lines below it.
-pub data DrawnColumn { version: Int, segments: List<Element>, labels: List<Element> }
+// `labels` are the length above the column, and then the lines below it. `leader` is the dotted
+// line from the column's foot to those.
+pub data DrawnColumn {
+  version: Int,
+  segments: List<Element>,
+  labels: List<Element>,
+  leader: Element,
+}
 
 pub data Drawing {
   root: Element,
@@ -45,11 +51,13 @@ pub fn Drawing.new(source: Str) -> Drawing {
   plot = parts.flat_map(part => part.children)
   groups = plot.filter(part => part.get("class") == "column")
   labels = parts.filter(part => part.name == "g" and part.get("text-anchor") == "middle")
-  expect labels.size == groups.size
+  leaders = parts.filter(part => part.get("stroke-dasharray") != "")
+  expect labels.size == groups.size and leaders.size == groups.size
   columns = List.filled_by(groups.size, i => DrawnColumn {
     version: whole(groups[i].get("id").trim_prefix("after-edit-")),
     segments: groups[i].children,
     labels: labels[i].children,
+    leader: leaders[i],
   })
 
   Drawing { root, legend, marks, columns, flows: plot.filter(part => part.get("class") == "flow") }
@@ -175,6 +183,8 @@ fn Drawing.check_column(self, column: DrawnColumn, cells: [Cell]) {
   }
 
   expect colors == cells.map(cell => @color_of(cell.person.name))
+  leader = svg.numbers(column.leader.get("d"))
+  expect leader[0] == column.labels[0].x() and is_near(leader[1], @y_of(cells.size))
 }
 
 // A band runs from one column's edge to the next one's, and is level at both ends.
@@ -191,21 +201,30 @@ fn check_outline(shape: Element, left: F64, right: F64) {
 // Checks that each character of two columns is the end of exactly one shape: a ribbon to itself, in
 // its author's color, if it's in both, and otherwise a taper.
 fn Drawing.check_flow(self, flow: Element, earlier: [Cell], later: [Cell]) {
-  var left = List<Int>(), right = List<Int>()
+  expect flow.number("fill-opacity") == 0.55
+  var left = List<Int>(), right = List<Int>(), travels = List<Int>()
   for shape in flow.children {
     points = svg.numbers(shape.get("d"))
-    leaving = earlier[@position(shape, points[1])..@position(shape, points[14])]
-    arriving = later[@position(shape, points[7])..@position(shape, points[8])]
+    (from, to) = (@position(shape, points[1]), @position(shape, points[7]))
+    leaving = earlier[from..@position(shape, points[14])]
+    arriving = later[to..@position(shape, points[8])]
     (color, opacities) = @paint_of(shape)
     match shape.get("class")[..] {
-      "ribbon" => expect leaving == arriving and opacities == [1.0]
+      "ribbon" => {
+        expect leaving == arriving and opacities == [1.0]
+        travels.push((to - from).abs())
+      }
       "deleted" => {
         expect arriving.is_empty() and not leaving.any(cell => later.has(cell))
         expect opacities == [1.0, 0.0]
+        survivor_above = earlier[..from].filter_map(cell => later.find(cell)).last()
+        expect to == (survivor_above else -1) + 1
       }
       else => {
         expect leaving.is_empty() and not arriving.any(cell => earlier.has(cell))
         expect opacities == [0.0, 1.0]
+        survivor_below = later[to..].filter_map(cell => earlier.find(cell)).first()
+        expect from == (survivor_below else earlier.size)
       }
     }
 
@@ -214,6 +233,7 @@ fn Drawing.check_flow(self, flow: Element, earlier: [Cell], later: [Cell]) {
     right.append(arriving.map(cell => cell.id))
   }
 
+  expect travels.is_sorted()  // A moved ribbon is drawn on top.
   expect left.sorted() == earlier.map(cell => cell.id).sorted()
   expect right.sorted() == later.map(cell => cell.id).sorted()
 }

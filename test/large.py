@@ -3,6 +3,7 @@
 import json
 import os
 import random
+import re
 import subprocess
 import xml.etree.ElementTree as ET
 
@@ -19,14 +20,31 @@ def check(edits, *options):
             print(json.dumps({"time": index * 100, "author": "Ann", **edit}), file=log)
 
     subprocess.run([os.environ["PROGRAM"], "log", "-o", "chart.svg", *options], check=True)
+    chart = ET.parse("chart.svg")
     drawn = {
         int(group.get("id").split("-")[-1]): sum(int(rect.get("height")) for rect in group)
-        for group in ET.parse("chart.svg").iter(SVG + "g")
+        for group in chart.iter(SVG + "g")
         if group.get("class") == "column"
     }
     assert all(total == lengths[version] for version, total in drawn.items())
     assert max(drawn) == len(lengths) - 1
     assert max(drawn.values()) == max(lengths)
+    check_flows(chart, list(drawn.values()))
+
+    # The longest column fills the plot's 460 pixels, however small its characters are.
+    [scale] = re.findall(r"scale\(1 (\S+)\)", "".join(g.get("transform", "") for g in chart.iter(SVG + "g")))
+    assert abs(float(scale) * max(*lengths, 1) - 460) < 0.01
+
+
+def check_flows(chart, lengths):
+    """Checks that the ribbons and tapers between two columns cover each of them exactly once."""
+    flows = [group for group in chart.iter(SVG + "g") if group.get("class") == "flow"]
+    assert len(flows) == len(lengths) - 1
+    for index, flow in enumerate(flows):
+        outlines = [[int(n) for n in re.findall(r"\d+", shape.get("d"))] for shape in flow]
+        for length, top, bottom in [(lengths[index], 1, 14), (lengths[index + 1], 7, 8)]:
+            spans = sorted((it[top], it[bottom]) for it in outlines if it[top] != it[bottom])
+            assert [start for start, _ in spans] + [length] == [0] + [end for _, end in spans]
 
 
 def session(count, authors, jump_chance):
