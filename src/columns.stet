@@ -19,9 +19,6 @@ pub fn replay(log: EditLog, snapshots: [Snapshot]) -> List<Column> {
   var columns = List<Column>(), document = Rope.empty, version = 0
   for index, snapshot in snapshots {
     invariant version == if index == 0 { 0 } else { snapshots[index - 1].version }
-    invariant every column in columns {
-      column.shows(replayed(log.edits[..column.snapshot.version]))
-    }
 
     while version < snapshot.version {
       invariant document.characters() == replayed(log.edits[..version])

@@ -77,11 +77,16 @@ pub proof fn characters_keep_their_identity(log: EditLog, version: Int) {
     spec before = replayed(log.edits[..version - 1])
     spec change = log.edits[version - 1].change
     prove document == changed(before, change)
+
+    // The characters so far came from earlier insertions, which share none with this one.
     prove if change is :insert(_, run) {
       every character in before { not run.holds(character) }
     }
 
+    // So this change can't repeat a character,
     rope.change_repeats_nothing(before, change)
+
+    // and any that it adds are its own author's.
     rope.change_invents_nothing(before, change)
   }
 }

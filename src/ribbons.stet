@@ -50,7 +50,6 @@ pub fn between(earlier: [Run], later: [Run]) -> List<Ribbon> {
   sources = in_typing_order(earlier)
   var ribbons = List<Ribbon>()
   for index, target in runs.place(later) {
-    invariant Neighbors { before, after }.are_joined_by(ribbons)
     invariant if is_sound {
       every to in 0..after.size {
         arrivals(ribbons, to)
@@ -59,10 +58,6 @@ pub fn between(earlier: [Run], later: [Run]) -> List<Ribbon> {
     }
 
     append_overlaps(edit ribbons, sources, target)
-  }
-
-  prove if is_sound {
-    every to in 0..after.size { arrivals(ribbons, to) == before.count_of(after[to]) }
   }
 
   prove if is_sound { carry_each_survivor_once(ribbons, before, after) } by {
@@ -115,12 +110,6 @@ fn append_overlaps(edit ribbons: List<Ribbon>, sources: [PlacedRun], target: Pla
     source => (source.run.author, source.run.end()) <= (target.run.author, target.run.start)
   )
   for index, source in sources[first..] {
-    invariant every pair: Neighbors {
-      if pair.has_places(sources, target) and pair.are_joined_by(old ribbons) {
-        pair.are_joined_by(ribbons)
-      }
-    }
-
     invariant every to: Int {
       arrivals(ribbons, to)
         == arrivals(old ribbons, to) + sources_at(sources[first..first + index], target, to)

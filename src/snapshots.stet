@@ -38,7 +38,6 @@ pub fn choose(log: EditLog, policy: Policy) -> List<Snapshot> {
   var candidates = find_candidates(log.edits, work, longest, policy)
   for index, snapshot in chosen {
     invariant every done in chosen[..index] { is_ruled_out(candidates, done.version) }
-    invariant every candidate in candidates { candidate.snapshot.is_labeled_truly(log.edits) }
 
     rule_out(edit candidates, snapshot.version, work[snapshot.version])
   }

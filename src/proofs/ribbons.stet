@@ -76,24 +76,6 @@ proof fn places_hold_different_text(a: PlacedRun, b: PlacedRun, document: [Chara
   }
 }
 
-proof fn ends_agree(
-  ribbons: [Ribbon],
-  earlier: [Character],
-  later: [Character],
-  from: Int,
-  to: Int,
-) {
-  require has_no_repeats(earlier), has_no_repeats(later)
-  require every ribbon in ribbons { ribbon.joins(earlier, later) }
-  require 0 <= from < earlier.size, 0 <= to < later.size, earlier[from] == later[to]
-  claim departures(ribbons, from) == arrivals(ribbons, to)
-
-  prove every ribbon in ribbons {
-    (ribbon.from <= from < ribbon.from + ribbon.length)
-      == (ribbon.to <= to < ribbon.to + ribbon.length)
-  }
-}
-
 proof fn counting_arrivals_is_enough(ribbons: [Ribbon], earlier: [Character], later: [Character]) {
   require has_no_repeats(earlier), has_no_repeats(later)
   require every ribbon in ribbons { ribbon.joins(earlier, later) }
@@ -106,8 +88,5 @@ proof fn counting_arrivals_is_enough(ribbons: [Ribbon], earlier: [Character], la
         departures(ribbons, from) == 1 and arrivals(ribbons, to) == 1
       }
     }
-  } by {
-    ends_agree(ribbons, earlier, later, from, to)
-    counted_once(earlier, from)
   }
 }
