@@ -40,19 +40,38 @@ however thin, so edits at random places make far larger ones: about 600 bytes fo
 
 ## What's proved, and what's tested
 
-Proved, for any log once it has been read:
+Proved, from the edits that the lines were parsed into, up to the columns and ribbons that are handed
+to the drawing code:
+- An edit is accepted just when it fits inside the document. It's stored as it was given, with its
+  time, kind, place, length and text, under the one author of that name.
 - Each column holds exactly the characters that replaying the edits up to it gives, and its segments
   add up to their count.
-- Every character in a segment or a ribbon has that segment's or ribbon's author, wherever it has
-  been moved.
-- Both ends of a ribbon hold the very same characters, and no two insertions share a character.
-- The final version and a longest version are among the columns.
-- Every edit that's replayed fits inside the document.
+- No version has a character twice, and text that's typed again is new. Wherever a character has been
+  moved, its segment and its ribbon have the author who inserted it.
+- Both ends of a ribbon hold the very same characters, and each character that's in two neighboring
+  columns is in exactly one ribbon between them.
+- The last column is the final version, and a longest version has a column. The columns are in order,
+  none is repeated, and there are no more than `--columns`.
+
+Proved of the command:
+- Each line that's parsed adds one edit, unless it's blank or refused. If one is refused, no chart is
+  saved or printed.
+- The chart is only saved after the system has said that `--out` isn't the file named as the log. That's
+  asked once, before the log is read.
+- `--pause`, `--major` and `--columns` reach the choice of snapshots unchanged.
 
 Only tested:
-- Reading the log's lines and names, and turning columns and ribbons into SVG. The tests read the
-  SVG back, and compare it with a model that keeps every character.
-- That a bad line stops the run, with its number and no chart.
-- That no surviving character is left without a ribbon.
-- Which pauses and major changes get a column, and which passages count as rewritten.
-- That text from the log can't break the SVG, and that `--out` never overwrites the log.
+- Splitting the log into lines, parsing their fields and the options, and the line number in a refusal.
+- All of the drawing. The tests read the SVG back, follow its transforms, and compare it with a model
+  that keeps every character: where the segments, ribbons, tapers and callouts land against the axis
+  and the columns, their colors, and the figures in the legend, the labels and the cards. No test
+  renders it, so the room that text takes is only estimated.
+- Which pauses and major changes can have a column, against a model. Which of them win when there are
+  too many, and which passages count as rewritten, are tested on examples. On generated sessions, the
+  tests check that each callout is true, but not that none is missing.
+- That text from the log can't break the SVG or add markup.
+- That the log isn't overwritten through a link or as standard input, and that a crash while saving
+  leaves the old chart or the new one.
+
+The proofs are about runs that finish. Indexes and arithmetic that the compiler can't show to be safe
+are checked at run time, and a failure there stops the program with exit code 101.
