@@ -26,3 +26,7 @@ expect_refusal link -o log
 expect_refusal log -o hard_link
 expect_refusal - -o log < log
 expect_refusal -o log < log
+
+# It's also safe when it arrives through a pipe, and when standard output leads to it.
+cat log | expect_refusal -o log
+expect_refusal log >> log
