@@ -10,23 +10,18 @@ grep -q '</svg>' printed.svg
 cat log | "$PROGRAM" -o saved.svg
 cmp printed.svg saved.svg
 
-# The log is safe under another name, and as standard input.
-expect_refusal() {
-  code=0
-  "$PROGRAM" "$@" 2> err || code=$?
-  [ "$code" = 2 ]
-  grep -q 'would overwrite the log' err
-  cmp log original
-}
-
+# However the log comes in, and however the chart would reach it, the log is left as it was.
 ln -s log link
 ln log hard_link
-expect_refusal log -o link
-expect_refusal link -o log
-expect_refusal log -o hard_link
-expect_refusal - -o log < log
-expect_refusal -o log < log
-
-# It's also safe when it arrives through a pipe, and when standard output leads to it.
-cat log | expect_refusal -o log
-expect_refusal log >> log
+for input in '"$PROGRAM" log' '"$PROGRAM" link' '< log "$PROGRAM"' '< log "$PROGRAM" -' \
+  'cat log | "$PROGRAM"' 'cat log | "$PROGRAM" /dev/stdin' 'head -n 1 log | "$PROGRAM"'; do
+  for output in '-o log' '-o link' '-o hard_link' '>> log' '1<> log' '-o - >> link' \
+    '-o /dev/stdout >> log'; do
+    code=0
+    eval "$input $output" 2> err || code=$?
+    if [ "$code" != 2 ] || ! grep -q 'would overwrite' err || ! cmp -s log original; then
+      echo "the log isn't safe from: $input $output"
+      exit 1
+    fi
+  done
+done
