@@ -13,10 +13,11 @@
 4. Text keeps the author who typed it, whoever moves it.
 5. The longest version and the final version are always among the snapshots.
 6. A log with an edit that can't be replayed is refused, by its line number, and no chart is made of it.
-7. Nothing in a log can break the SVG or put markup in it, and the chart never overwrites the log.
+7. Nothing in a log can break the SVG or put markup in it, and the chart never overwrites a log.
 
 ## Other rules
 - Blank lines and unknown fields are ignored. An edit of no characters is allowed. A log with no edits is refused.
+- Any file that begins with an edit counts as a log, and the chart is refused there. So is a file that can't be read to find out. With `> log`, the shell empties the file before the program can look.
 - Half of a surrogate pair, such as `\ud83d`, is read as the one character U+FFFD.
 - Authors are told apart by their exact names, which can't be empty. They get colors in the order of their first edits. The first 372 differ, and then they repeat.
 - The legend says how many of the characters that each author typed are in the final version.

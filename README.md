@@ -20,8 +20,8 @@ text fades out. Heavily rewritten passages are boxed, numbered and quoted below 
 | `--columns N` | 14 | The most snapshots to draw, at least 2 |
 | `--callouts N` | 6 | The most rewritten passages to call out |
 
-It exits with 1 for a bad log, 2 for a bad option or an unreadable file, and 3 if it can't write the
-chart.
+It exits with 1 for a bad log, 2 for a bad option, an unreadable log or an output that's a log, and 3
+if it can't write the chart.
 
 ## The log
 
@@ -56,8 +56,8 @@ to the drawing code:
 Proved of the command:
 - Each line that's parsed adds one edit, unless it's blank or refused. If one is refused, no chart is
   saved or printed.
-- The chart is only saved after the system has said that `--out` isn't the file named as the log. That's
-  asked once, before the log is read.
+- The chart is only saved or printed after a check that it isn't going to a log. Recognizing a log is
+  only tested.
 - `--pause`, `--major` and `--columns` reach the choice of snapshots unchanged.
 
 Only tested:
@@ -70,7 +70,7 @@ Only tested:
   too many, and which passages count as rewritten, are tested on examples. On generated sessions, the
   tests check that each callout is true, but not that none is missing.
 - That text from the log can't break the SVG or add markup.
-- That the log isn't overwritten through a link or as standard input, and that a crash while saving
+- That a log isn't overwritten, whether it came by name, link or pipe, and that a crash while saving
   leaves the old chart or the new one.
 
 The proofs are about runs that finish. Indexes and arithmetic that the compiler can't show to be safe

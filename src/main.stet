@@ -47,30 +47,32 @@ fn read_log(path: Path?) -> EditLog {
   log
 }
 
-fn refuse_to_overwrite(log: Path?, out: Path?) {
-  claim if succeeds and out is some(target) {
-    any io.is_same_file(first, second) returned false {
-      second == target and (log is none or log == first)
-    }
+// Whether the chart would go to a file that begins with an edit. Comparing it with the input isn't
+// enough, since a pipe doesn't say which file it was filled from.
+fn is_a_log(out: Path?) -> Bool {
+  claim before io.stat(asked) { out is none or out == asked }
+  claim before io.reader(opened) { out is none or out == opened }
+
+  path: Path = out else "/dev/stdout"
+  stat = io.stat(path) else return false
+  if stat.kind != :file or stat.size == 0 { return false }
+
+  var reader = io.reader(path), log = EditLog.new()
+  while log.edits.is_empty() {
+    line = reader.read_line() else return false
+    json_lines.add_line(edit log, line) catch _ { return false }
   }
 
-  target = out else return
-  is_the_log = io.is_same_file(log else "/dev/stdin", target) catch e {
-    fail Failure.cannot_start("{e}")
-  }
-
-  if is_the_log { fail Failure.cannot_start("--out would overwrite the log") }
+  true
 }
 
 fn run(options: Options) {
-  // Nothing is written unless the whole log could be replayed, and the output isn't that log.
+  // Nothing is written unless the whole log could be replayed, and the output isn't a log.
   claim before io.save_or_print(_, _) {
     any read_log(log) returned _ { log == options.log?.path() }
   }
 
-  claim before io.save_or_print(out, _) {
-    any refuse_to_overwrite(log, target) returned _ { log == options.log?.path() and target == out }
-  }
+  claim before io.save_or_print(out, _) { last is_a_log(out) returned false }
 
   // The options reach the choice of snapshots as they were given.
   claim before snapshots.choose(_, policy) {
@@ -79,7 +81,6 @@ fn run(options: Options) {
       and policy.max_columns == options.columns
   }
 
-  refuse_to_overwrite(options.log?.path(), options.out?.path())
   log = read_log(options.log?.path())
   policy = Policy {
     pause: options.pause,
@@ -88,7 +89,13 @@ fn run(options: Options) {
   }
 
   svg = chart.draw(log, history.trace_edits(log, policy), options.title, options.callouts)
-  io.save_or_print(options.out?.path(), add => add(svg)) catch e {
+  out = options.out?.path()
+  would_overwrite = is_a_log(out) catch e {
+    fail Failure.write_failed("couldn't check that the output isn't a log: {e}")
+  }
+
+  if would_overwrite { fail Failure.cannot_start("the chart would overwrite a log") }
+  io.save_or_print(out, add => add(svg)) catch e {
     fail Failure.write_failed("couldn't write the chart: {e}")
   }
 }

@@ -153,7 +153,7 @@ test "each bad log and option has its message and exit code" with scenarios {
       == refusal(1, `line 1: "op": must be insert, delete or move`)
     expect run_command("-", input: "\n") == refusal(1, "the log has no edits")
     expect run_command("missing") == refusal(2, `"missing": no such file or folder`)
-    expect run_command("log -o ./log") == refusal(2, "--out would overwrite the log")
+    expect run_command("log -o ./log") == refusal(2, "the chart would overwrite a log")
     expect read_file("log") == hello
     expect run_command("log -o no/chart.svg").exit_code == 3
     for option in ["--columns 1", "--major 0", "--major 101", "--pause 0s"] {
@@ -187,6 +187,22 @@ test "a saved chart is the one that's printed" with scenarios {
   with_tool(() => {
     expect run_command("log -o old.svg") == CommandResult {}
     expect read_file("old.svg") == run_command("log").stdout
+  })
+}
+
+test "a file is replaced unless it begins with an edit" with scenarios {
+  with_tool(() => {
+    for log in [hello, "\u{feff}\r\n \n{hello}\r\ncut short"] {
+      scenarios.write_file("other", log)
+      expect run_command("log -o other") == refusal(2, "the chart would overwrite a log")
+      expect read_file("other") == log
+    }
+
+    chart = run_command("log").stdout
+    for text in ["", "\n", "\{}", chart + hello] {
+      scenarios.write_file("other", text)
+      expect run_command("log -o other") == CommandResult {} and read_file("other") == chart
+    }
   })
 }
 
