@@ -75,6 +75,8 @@ test "new text is looked for up to three columns after the cut" {
 test "a passage that's rewritten twice is found twice" {
   again: List<Operation> = [:delete(100, 50), typing(100, 50)]
   expect found_in([again, again]) == [(0, 1, 50, 50), (1, 2, 50, 50)]
+  expect found_in([[:delete(100, 60), typing(100, 50)], [:delete(100, 50), typing(100, 60)]])
+    == [(0, 1, 60, 50), (1, 2, 50, 60)]
 }
 
 test "a rewrite is found though the text above or below it has moved away" {
