@@ -79,6 +79,26 @@ test "a passage that's rewritten twice is found twice" {
     == [(0, 1, 60, 50), (1, 2, 50, 60)]
 }
 
+data Draft { extra_length: u8, has_snapshot_at_cut: Bool }
+
+test "each draft of a passage is found as the rewrite of the one before" (
+  place: u8,
+  drafts: List<Draft>,
+) {
+  at = Int(place) % 201
+  var groups = List<List<Operation>>(), expected = List<(Int, Int, Int, Int)>(), length = 100
+  for draft in drafts {
+    (start, new_length) = (groups.size, 30 + Int(draft.extra_length))
+    groups.push([:delete(at, length)])
+    if draft.has_snapshot_at_cut { groups.push([]) }
+    groups[groups.size - 1].push(typing(at, new_length))
+    expected.push((start, groups.size, length, new_length))
+    length = new_length
+  }
+
+  expect found_in(groups).sorted() == expected
+}
+
 test "a rewrite is found though the text above or below it has moved away" {
   expect found_in([[:delete(100, 50), typing(100, 50), :move(50, 50, 250)]]) == [(0, 1, 50, 50)]
   expect found_in([[:delete(100, 50), typing(100, 50), :move(150, 50, 0)]]) == [(0, 1, 50, 50)]
