@@ -2,7 +2,7 @@
 import ./columns { Column }
 import ./edit_log { EditLog }
 import ./ribbons { Ribbon }
-import ./runs { Run }
+import ./runs { PlacedRun, Run }
 
 // Unchanged text of this length ends a passage. A few words that a rewrite spares don't.
 const anchor_length = 24
@@ -25,6 +25,7 @@ data Gap { passage: Passage, above: Size?, below: Size? }
 
 // Returns the rewrites, heaviest first.
 pub fn find(log: EditLog, columns: [Column]) -> List<Rewrite> {
+  contents = columns.map(column => ribbons.in_typing_order(column.runs))
   var found = List<Rewrite>()
   for earlier in 0..columns.size - 1 {
     // A rewrite starts with a cut. Without this, a paragraph that was added would count as the
@@ -32,12 +33,16 @@ pub fn find(log: EditLog, columns: [Column]) -> List<Rewrite> {
     cuts = cut_passages(
       columns[earlier],
       ribbons.between(columns[earlier].runs, columns[earlier + 1].runs),
-    )
+    ).map(gap => gap.passage)
     if cuts.is_empty() { continue }
+
+    var drafts = List<List<Rewrite>>()
     for later in earlier + 1..min(earlier + 1 + max_columns_apart, columns.size) {
-      found.append(
-        compare(columns, earlier, later).filter(rewrite => overlaps_any(rewrite.before, cuts))
-      )
+      var seen = compare(columns, earlier, later)
+      seen.retain(rewrite => overlaps_any(rewrite.before, cuts))
+      for previous in drafts { drop_second_rewrites(edit seen, previous, contents[later]) }
+      found.extend(seen)
+      drafts.push(seen)
     }
   }
 
@@ -56,6 +61,16 @@ pub fn find(log: EditLog, columns: [Column]) -> List<Rewrite> {
 }
 
 fn Rewrite.weight(self) -> Int { min(@before.changed_length, @after.changed_length) }
+
+// Once half of a rewrite's new text is gone, what takes its place is a rewrite of that text, and
+// not of the original. All of these rewrites start from one column.
+fn drop_second_rewrites(edit seen: List<Rewrite>, previous: [Rewrite], latest: [PlacedRun]) {
+  finished = previous
+    .filter(it => ribbons.count_shared(latest, it.after.changed) * 2 <= it.after.changed_length)
+    .map(it => it.before)
+    .sorted_by(passage => passage.at)
+  seen.retain(rewrite => not overlaps_any(rewrite.before, finished))
+}
 
 fn compare(columns: [Column], earlier_column: Size, later_column: Size) -> List<Rewrite> {
   earlier = columns[earlier_column]
@@ -78,9 +93,9 @@ fn cut_passages(column: Column, leaving: [Ribbon]) -> List<Gap> {
     .filter(gap => gap.passage.changed_length * 2 >= gap.passage.length)
 }
 
-fn overlaps_any(passage: Passage, in_order: [Gap]) -> Bool {
-  first = in_order.partition_point(gap => gap.passage.at + gap.passage.length <= passage.at)
-  in_order.get(first) is some(gap) and gap.passage.at < passage.at + passage.length
+fn overlaps_any(passage: Passage, in_order: [Passage]) -> Bool {
+  first = in_order.partition_point(other => other.at + other.length <= passage.at)
+  in_order.get(first) is some(other) and other.at < passage.at + passage.length
 }
 
 // Splits a column at its anchors, and returns the passages in which enough has changed.

@@ -67,7 +67,7 @@ pub fn between(earlier: [Run], later: [Run]) -> List<Ribbon> {
   ribbons
 }
 
-fn in_typing_order(column: [Run]) -> List<PlacedRun> {
+pub fn in_typing_order(column: [Run]) -> List<PlacedRun> {
   spec document = characters_of(column)
   spec is_sound = has_no_repeats(document) and has_no_empty_run(column)
   claim every source in result { source.is_in(document) }
@@ -118,6 +118,13 @@ fn append_overlaps(edit ribbons: List<Ribbon>, sources: [PlacedRun], target: Pla
     shared = overlap(source, target) else break
     append_ribbon(edit ribbons, shared)
   }
+}
+
+// How many characters of the text are in a column, given that column's runs in typing order.
+pub fn count_shared(sources: [PlacedRun], text: [Run]) -> Int {
+  var shared = List<Ribbon>()
+  for target in runs.place(text) { append_overlaps(edit shared, sources, target) }
+  shared.sum(ribbon => ribbon.length)
 }
 
 // The same ribbons as seen from the other side, with `from` and `to` swapped, in order of `to`.
