@@ -39,6 +39,7 @@ test "a move, or a cut here and new text there, isn't a rewrite" {
 test "text that a snapshot shows beside the old text doesn't replace it" {
   expect found_in([[typing(300, 80)], [:delete(200, 100)]]) == []
   expect found_in([[typing(300, 80), :delete(0, 50)], [:delete(150, 100)]]) == []
+  expect found_in([[:delete(50, 50), typing(50, 200)], [:delete(250, 150)]]) == [(0, 1, 50, 200)]
 }
 
 test "a few spared words don't split a rewrite, but a phrase does" {
