@@ -42,6 +42,18 @@ test "text that a snapshot shows beside the old text doesn't replace it" {
   expect found_in([[:delete(50, 50), typing(50, 200)], [:delete(250, 150)]]) == [(0, 1, 50, 200)]
 }
 
+test "cutting the text beside a finished rewrite doesn't add to it" (
+  extra_length: u8,
+  cut_above: u8,
+  cut_below: u8,
+) {
+  (length, above, below) = (30 + Int(extra_length), Int(cut_above) % 101, Int(cut_below) % 151)
+  expect found_in([
+    [:delete(100, 50), typing(100, length)],
+    [:delete(100 + length, below), :delete(100 - above, above)],
+  ]) == [(0, 1, 50, length)]
+}
+
 test "a few spared words don't split a rewrite, but a phrase does" {
   expect found_in([[:delete(100, 40), typing(100, 40), :delete(163, 50), typing(163, 50)]])
     == [(0, 1, 90, 90)]
