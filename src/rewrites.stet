@@ -41,7 +41,14 @@ pub fn find(log: EditLog, columns: [Column]) -> List<Rewrite> {
       var seen = compare(columns, earlier, later)
       seen.retain(rewrite => overlaps_any(rewrite.before, cuts))
       for previous in drafts { drop_second_rewrites(edit seen, previous, contents[later]) }
-      found.extend(seen)
+
+      // It ends with typing, so that cutting its neighbor afterward doesn't add to it.
+      found.append(
+        seen.filter(
+          it => ribbons.count_shared(contents[later - 1], it.after.changed)
+            < it.after.changed_length
+        )
+      )
       drafts.push(seen)
     }
   }
