@@ -122,6 +122,23 @@ test "the example's three rewrites are called out" with scenarios {
   })
 }
 
+test "a paragraph that's backspaced over and typed again is called out whole" with scenarios {
+  var lines: List<Text> = [hello.replace("hello", "x".repeat(250))]
+  for at in reverse 50..250 {
+    lines.push(`{"time":0,"author":"Bo","op":"delete","length":1,"at":` + "{at}}")
+  }
+
+  for at in 50..250 {
+    lines.push(`{"time":0,"author":"Bo","op":"insert","text":"y","at":` + "{at}}")
+  }
+
+  with_tool(() => {
+    chart = run_command("", input: lines.join("\n")).stdout
+    expect chart.count(" rewrote ") == 1 and chart.contains(">Bo rewrote text from Ann<")
+    expect chart.contains(">200 characters out and 200 in, during edits 2 to 401<")
+  })
+}
+
 test "six rewrites are called out by default" with scenarios {
   typing = typing_at("2027-01-05T09:00:00Z", "Ann", "x".repeat(40))
   cut = `{"time":0,"author":"Ann","op":"delete","at":0,"length":40}`
