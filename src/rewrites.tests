@@ -79,6 +79,33 @@ test "a rewrite that spans snapshots is found once, and whole" {
     == [(0, 3, 90, 80)]
 }
 
+type Style = cut_then_type | backspace_then_type | piece_by_piece
+
+test "a rewrite is found once, from its start, however many snapshots fall inside it" (
+  style: Style,
+  pieces: u8,
+  extra_cut: u8,
+  extra_typed: u8,
+) {
+  // Each piece is replaced by up to three times as much, and each group of edits has a snapshot.
+  count = 1 + Int(pieces) % 12
+  least = 30.ceil_div(count)
+  cut = least + Int(extra_cut) % (200 / count - least)
+  typed = least + Int(extra_typed) % (3 * cut - least + 1)
+  typings = List.filled_by(count, i => typing(50 + i * typed, typed))
+  groups: List<List<Operation>> = match style {
+    :cut_then_type => ([Operation.delete(50, count * cut)] + typings).map(it => [it])
+    :backspace_then_type => (
+      List.filled_by(count, i => Operation.delete(50 + (count - 1 - i) * cut, cut)) + typings
+    ).map(it => [it])
+    :piece_by_piece => List.filled_by(count, i => [:delete(50 + i * typed, cut), typings[i]])
+  }
+
+  // Once there's as much new text as old, more typing can't be told from carrying on.
+  needed = if style == :piece_by_piece { count } else { min(count, (count * cut).ceil_div(typed)) }
+  expect found_in(groups) == [(0, groups.size - (count - needed), count * cut, needed * typed)]
+}
+
 test "new text is looked for up to three columns after the cut" {
   cut: List<Operation> = [:delete(100, 50)]
   expect found_in([cut, [typing(0, 1)], [typing(101, 50)]]) == [(0, 3, 50, 50)]
