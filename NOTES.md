@@ -27,6 +27,7 @@
 - Of equally long versions, the last is the longest.
 - Columns are evenly spaced, whatever the time between them. Times are shown in UTC.
 - A passage ends at 24 or more unchanged characters. It's heavily rewritten if at least 30 of its characters, and at least half of them, were deleted, and at least 30 new ones took their place.
-- Rewrites are found between columns that are up to three apart, starting from the last column before the cut. So text that's typed and deleted between two snapshots isn't called out, and nor is new text that a snapshot shows beside the old.
+- Rewrites are found by comparing columns, so text that's typed and deleted between two snapshots isn't called out. Nor is new text that a snapshot shows beside most of the old.
+- A rewrite starts with a cut and ends with typing. It can go on for 24 columns, unless it stands still for two in a row. Once the cut is over, it ends at the first column with as much new text as was cut. Rewrites that touch, and follow each other that closely, are called out as one.
 - Once half of a rewrite's new text has been deleted, whatever replaces that is another rewrite.
 - The heaviest rewrites are those where the lesser of the deleted and the added counts is largest. A callout credits the rewrite to whoever typed the new text.

@@ -10,8 +10,8 @@ const anchor_length = 24
 // A rewrite deletes at least this many characters, and adds as many.
 const min_change = 30
 
-// A snapshot often falls between a deletion and its replacement, so neighbors aren't enough.
-const max_columns_apart = 3
+// This bounds the work. At the default --major, retyping a whole document takes 20 columns.
+const max_columns_apart = 24
 
 // A stretch of a column. `changed` is its text that the other column lacks, of `changed_length`
 // characters in all.
@@ -28,37 +28,28 @@ pub fn find(log: EditLog, columns: [Column]) -> List<Rewrite> {
   contents = columns.map(column => ribbons.in_typing_order(column.runs))
   var found = List<Rewrite>()
   for earlier in 0..columns.size - 1 {
-    // A rewrite starts with a cut. Without this, a paragraph that was added would count as the
-    // rewrite of its neighbor, if that was cut a snapshot or two later.
-    cuts = cut_passages(
-      columns[earlier],
-      ribbons.between(columns[earlier].runs, columns[earlier + 1].runs),
-    ).map(gap => gap.passage)
-    if cuts.is_empty() { continue }
+    // A rewrite starts with a cut, so there's none to look for if nothing is deleted.
+    surviving = ribbons.count_shared(contents[earlier + 1], columns[earlier].runs)
+    if surviving == columns[earlier].length { continue }
 
     var drafts = List<List<Rewrite>>()
     for later in earlier + 1..min(earlier + 1 + max_columns_apart, columns.size) {
       var seen = compare(columns, earlier, later)
-      seen.retain(rewrite => overlaps_any(rewrite.before, cuts))
       for previous in drafts { drop_second_rewrites(edit seen, previous, contents[later]) }
-
-      // It ends with typing, so that cutting its neighbor afterward doesn't add to it.
-      found.append(
-        seen.filter(
-          it => ribbons.count_shared(contents[later - 1], it.after.changed)
-            < it.after.changed_length
-        )
-      )
+      found.extend(seen)
       drafts.push(seen)
     }
   }
 
   // Most rewrites are seen from several pairs of columns. Of those that see the most of one, the
-  // closest is kept.
-  found.sort_by(rewrite => (-rewrite.weight(), rewrite.later_column - rewrite.earlier_column))
+  // first to end is kept, with all of its cut.
+  found.sort_by(
+    it => (-it.weight(), it.later_column, -it.before.changed_length, -it.earlier_column)
+  )
   var deleted = Marks(log), added = Marks(log), distinct_rewrites = List<Rewrite>()
   for rewrite in take found {
     if deleted.has_any(rewrite.before.changed) or added.has_any(rewrite.after.changed) { continue }
+    if not rewrite.is_one_piece_of_work(contents) { continue }
     deleted.add(rewrite.before.changed)
     added.add(rewrite.after.changed)
     distinct_rewrites.push(rewrite)
@@ -68,6 +59,31 @@ pub fn find(log: EditLog, columns: [Column]) -> List<Rewrite> {
 }
 
 fn Rewrite.weight(self) -> Int { min(@before.changed_length, @after.changed_length) }
+
+// Follows the old and the new text through the columns between. Without this, a paragraph that was
+// added would count as the rewrite of its neighbor, if that was cut some time before or after.
+fn Rewrite.is_one_piece_of_work(self, contents: [List<PlacedRun>]) -> Bool {
+  var old_left = @before.changed_length, typed = 0, was_idle = false
+  for column in @earlier_column + 1..=@later_column {
+    now_left = ribbons.count_shared(contents[column], @before.changed)
+    now_typed = ribbons.count_shared(contents[column], @after.changed)
+
+    // It starts with a cut, and ends with typing.
+    if column == @earlier_column + 1 and now_left == old_left { return false }
+    if column == @later_column and now_typed == typed { return false }
+
+    // The new text isn't seen beside the old.
+    if now_left * 4 > @before.changed_length * 3 and now_typed * 4 >= @weight() * 3 { return false }
+
+    // It doesn't stand still twice running. Typing more than was cut may just be carrying on.
+    is_replaced = typed >= @before.changed_length - old_left
+    is_idle = now_left == old_left and (now_typed == typed or is_replaced)
+    if is_idle and was_idle { return false }
+    (old_left, typed, was_idle) = (now_left, now_typed, is_idle)
+  }
+
+  true
+}
 
 // Once half of a rewrite's new text is gone, what takes its place is a rewrite of that text, and
 // not of the original. All of these rewrites start from one column.
@@ -131,6 +147,7 @@ fn gaps(column: Column, arriving: [Ribbon], name: fn(Ribbon) -> Size) -> List<Ga
 }
 
 fn Passage.new(start: Size, end: Size, take changed: List<Run>) -> Passage {
+  changed.sort_by(run => (run.author, run.start))  // This makes it far quicker to look up.
   changed_length = changed.sum(run => run.length)
   Passage { at: start, length: end - start, changed, changed_length }
 }

@@ -42,6 +42,19 @@ test "text that a snapshot shows beside the old text doesn't replace it" {
   expect found_in([[:delete(50, 50), typing(50, 200)], [:delete(250, 150)]]) == [(0, 1, 50, 200)]
 }
 
+test "mending a typo doesn't make a rewrite of the work around it" {
+  // The paragraph with the typo gets a neighbor, and is cut later.
+  expect found_in([[:delete(299, 1), typing(299, 80)], [:delete(200, 99), typing(280, 5)]]) == []
+
+  // The writing carries on from a rewrite, and later a typo is mended just above it.
+  expect found_in([
+    [:delete(250, 50), typing(250, 50)],
+    [typing(300, 99)],
+    [typing(399, 99)],
+    [:delete(245, 1), typing(497, 99)],
+  ]) == [(0, 1, 50, 50)]
+}
+
 test "cutting the text beside a finished rewrite doesn't add to it" (
   extra_length: u8,
   cut_above: u8,
