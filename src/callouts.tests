@@ -145,6 +145,21 @@ test "the heaviest rewrites are numbered down the page, and their badges keep ap
   check_placement(drawn, shown)
 }
 
+// Rewrites this many passages that are close together, in a document of 20,000 characters.
+fn chart_of_cluster(start: Int, count: Int) -> Drawing {
+  var replacements = List<Operation>()
+  for at in start..start + count * 60 by 60 {
+    replacements.append([:delete(at, 30), :insert(at, "y".repeat(30))])
+  }
+
+  chart_of(log_of([("Ann", [:insert(0, "x".repeat(20_000))]), ("Bo", replacements)]), 99)
+}
+
+test "badges at the foot of the plot don't cover the labels below it" {
+  drawn = chart_of_cluster(19_640, 6)
+  expect callouts_in(drawn).count(it => it.badge.y() <= drawn.y_of(20_000)) == 6
+}
+
 data Replacement { person: Person, at: u8, cut: u8, typed: u8, is_one_sitting: Bool }
 type Replacements = List<Replacement> where it.size <= 6
 
