@@ -59,7 +59,8 @@ fn position_at(drawn: Drawing, y: F64) -> Int {
   ((y - drawn.y_of(0)) / (drawn.y_of(1) - drawn.y_of(0))).round().to_int() else panic("no scale")
 }
 
-// Each link joins the middles of its boxes by way of its badge, and no badge or card hides another.
+// Each link joins the middles of its boxes by way of its badge, which is in the plot, and no badge
+// or card hides another.
 fn check_placement(drawn: Drawing, shown: [Callout]) {
   drawn.check_page()
   for i, callout in shown {
@@ -68,6 +69,10 @@ fn check_placement(drawn: Drawing, shown: [Callout]) {
     expect (link[0], link[2], link[3], link[4]) == (before.right, badge.x(), badge.y(), after.left)
     expect before.right < badge.area().left and badge.area().right < after.left
 
+    // The plot starts 10 pixels below a column's length, and ends 24 above its caption.
+    labels = drawn.columns[0].labels
+    expect labels[0].y() + 10.0 <= badge.y() <= labels[1].y() - 24.0
+
     // The middle of an odd number of characters is rounded down.
     slack = (drawn.y_of(1) - drawn.y_of(0)) / 2.0 + 0.2
     expect (link[1] - (before.top + before.bottom) / 2.0).abs() <= slack
@@ -75,7 +80,8 @@ fn check_placement(drawn: Drawing, shown: [Callout]) {
 
     expect callout.card.y() > drawn.columns[0].labels[4].y()
     for other in shown[..i] {
-      expect other.badge.x() != badge.x() or (other.badge.y() - badge.y()).abs() >= 20.0
+      expect (other.badge.x() - badge.x()).abs() >= 20.0
+        or (other.badge.y() - badge.y()).abs() >= 20.0
       expect callout.card.y() - other.card.y() >= 80.0
         or (callout.card.y() == other.card.y() and callout.card.x() - other.card.x() >= 560.0)
     }
@@ -158,6 +164,14 @@ fn chart_of_cluster(start: Int, count: Int) -> Drawing {
 test "badges at the foot of the plot don't cover the labels below it" {
   drawn = chart_of_cluster(19_640, 6)
   expect callouts_in(drawn).count(it => it.badge.y() <= drawn.y_of(20_000)) == 6
+}
+
+test "a crowd of badges finds room, wherever it is" (place: u8, extra: u8) {
+  count = 1 + Int(extra) % 30
+  drawn = chart_of_cluster((20_000 - count * 60) * Int(place) / 255, count)
+  shown = callouts_in(drawn)
+  expect shown.size == count
+  check_placement(drawn, shown)
 }
 
 data Replacement { person: Person, at: u8, cut: u8, typed: u8, is_one_sitting: Bool }
