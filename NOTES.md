@@ -30,4 +30,5 @@
 - Rewrites are found by comparing columns, so text that's typed and deleted between two snapshots isn't called out. Nor is new text that a snapshot shows beside most of the old.
 - A rewrite starts with a cut and ends with typing. It can go on for 24 columns, unless it stands still for two in a row. Once the cut is over, it ends at the first column with as much new text as was cut. Rewrites that touch, and follow each other that closely, are called out as one.
 - Once half of a rewrite's new text has been deleted, whatever replaces that is another rewrite.
+- A callout's badge stays in the plot. The gap between two columns has room for a few dozen, and after that they overlap.
 - The heaviest rewrites are those where the lesser of the deleted and the added counts is largest. A callout credits the rewrite to whoever typed the new text.

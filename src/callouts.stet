@@ -10,10 +10,14 @@ import ./wording
 const card_width = 560
 const card_height = 92
 const badge_radius = 10
+const badge_spacing = 2 * badge_radius + 2
 
 // An excerpt is one line of this many columns, made from the start of its passage.
 const excerpt_columns = 68
 const excerpt_characters = 1000
+
+// The center of a badge.
+data Place { x: Int, y: F64 }
 
 // Draws the heaviest `limit` rewrites, in the order that they happened, with the cards starting at
 // `top`. Also returns where the cards end.
@@ -48,19 +52,21 @@ pub fn draw(log: EditLog, columns: [Column], frame: Layout, limit: Size, top: In
 
 // Boxes each passage before and after, and links the boxes by a dashed line with a badge on it.
 fn draw_marks(shown: [Rewrite], frame: Layout) -> Html {
-  var lines: Html = "", badges: Html = "", taken = List<(Int, F64)>()
+  var lines: Html = "", badges: Html = "", taken = Map<Size, List<Place>>()
   for index, rewrite in shown {
     left = frame.right_of(rewrite.earlier_column) + 2
     right = frame.left_of(rewrite.later_column) - 2
     from = frame.y(rewrite.before.at + rewrite.before.length / 2)
     to = frame.y(rewrite.after.at + rewrite.after.length / 2)
 
-    // The badge sits in the first gap between columns, and steps down until it's clear of the rest.
-    x = (frame.right_of(rewrite.earlier_column) + frame.left_of(rewrite.earlier_column + 1)) / 2
-    var y = from + (to - from) * F64(x - left) / F64(right - left)
-    spacing = F64(2 * badge_radius + 2)
-    while taken.any(other => other.0 == x and (other.1 - y).abs() < spacing) { y += spacing / 2.0 }
-    taken.push((x, y))
+    // The badge sits in the first gap between columns. If that's full, it has to cover another.
+    gap = rewrite.earlier_column
+    middle = (frame.right_of(gap) + frame.left_of(gap + 1)) / 2
+    on_link = Place { x: middle, y: from + (to - from) * F64(middle - left) / F64(right - left) }
+    edit neighbors = taken.get_or_insert(gap, [])
+    free = free_place_near(on_link, neighbors, frame)
+    if free is some(place) { neighbors.push(place) }
+    Place { x, y } = (free else on_link)
 
     lines.add("""
       {draw_box(frame, rewrite.earlier_column, rewrite.before)}{draw_box(frame, rewrite.later_column, rewrite.after)}
@@ -71,6 +77,20 @@ fn draw_marks(shown: [Rewrite], frame: Layout) -> Html {
   }
 
   "<g fill=\"none\" stroke=\"{ink}\" stroke-width=\"1.4\">\n{lines}</g>\n{badges}"
+}
+
+// Looks up and down the plot, and then to each side. The narrowest gap has room for three abreast.
+fn free_place_near(wanted: Place, taken: [Place], frame: Layout) -> Place? {
+  for x in [wanted.x, wanted.x - badge_spacing, wanted.x + badge_spacing] {
+    for distance in 0..=layout.plot_height by badge_spacing / 2 {
+      for y in [wanted.y + F64(distance), wanted.y - F64(distance)] {
+        is_taken = taken.any(other => other.x == x and (other.y - y).abs() < F64(badge_spacing))
+        if F64(frame.top) <= y <= F64(frame.bottom()) and not is_taken { return Place { x, y } }
+      }
+    }
+  }
+
+  none
 }
 
 fn draw_box(frame: Layout, column: Size, passage: Passage) -> Html {

@@ -71,6 +71,15 @@ check(session(1_000_000, authors=12, jump_chance=0.003))
 check(session(30_000, authors=500, jump_chance=1))
 check(session(2_000, authors=3, jump_chance=0.1), "--pause", "1ms", "--columns", "5000")
 
+# Far more callouts than their badges have room for.
+replacements = [
+    edit
+    for at in range(0, 600_000, 60)
+    for edit in [{"op": "delete", "at": at, "length": 30}, {"op": "insert", "at": at, "text": "y" * 30}]
+]
+check([{"op": "insert", "at": 0, "text": "x" * 600_000}, *replacements], "--major", "100", "--callouts", "10000")
+assert open("chart.svg", encoding="utf-8").read().count(" rewrote ") == 10_000
+
 # A document that's always empty, and then a rewrite in which all the text is hostile to XML.
 check([{"op": "insert", "at": 0, "text": ""}])
 hostile = "]]></text><a b='&\"\x00\x1b\ufffe\uffff\u202e" * 3
