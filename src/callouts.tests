@@ -139,6 +139,16 @@ test "a card names whoever wrote most first, and not whoever made the cut" {
     == ["Cy and Ann rewrote text from Bo and 2 others"]
 }
 
+fn chart_of_rewrite(writer: Str, rewriter: Str) -> Drawing {
+  typing = Operation.insert(0, "x".repeat(40))
+  chart_of(log_of([(writer, [typing]), (rewriter, [:delete(0, 40), typing])]), 6)
+}
+
+test "long names keep both of their ends" {
+  drawn = chart_of_rewrite("load-test-client-01", "load-test-client-02")
+  expect callouts_in(drawn)[0].words[1] == "load-te…lient-02 rewrote text from load-te…lient-01"
+}
+
 test "the heaviest rewrites are numbered down the page, and their badges keep apart" {
   var replacements = List<Operation>()
   for i, length in [30, 33, 31, 32] {
