@@ -149,6 +149,17 @@ test "long names keep both of their ends" {
   expect callouts_in(drawn)[0].words[1] == "load-te…lient-02 rewrote text from load-te…lient-01"
 }
 
+test "two authors never look the same" (before: u8, after: u8, one: Text, other: Text) {
+  (start, end) = ("a".repeat(before % 50), "z".repeat(1 + after % 50))
+  drawn = chart_of_rewrite(start + one + end, start + other + end)
+  if one == other { return }
+
+  expect drawn.legend[0].name != drawn.legend[1].name
+  (rewriter, writer) = callouts_in(drawn)[0].words[1].cut_text(" rewrote text from ")
+  expect writer is not none and writer != rewriter
+  expect drawn.columns[0].segments[0].text != drawn.columns[2].segments[0].text
+}
+
 test "the heaviest rewrites are numbered down the page, and their badges keep apart" {
   var replacements = List<Operation>()
   for i, length in [30, 33, 31, 32] {
