@@ -20,6 +20,7 @@
 - Any file that begins with an edit counts as a log, and the chart is refused there. So is a file that can't be read to find out. With `> log`, the shell empties the file before the program can look.
 - Half of a surrogate pair, such as `\ud83d`, is read as the one character U+FFFD.
 - Authors are told apart by their exact names, which can't be empty. They get colors in the order of their first edits. The first 372 differ, and then they repeat.
+- A long name is shortened in the middle. Names that would then look the same are numbered by their places in the legend, as in `Ann #2`.
 - The legend says how many of the characters that each author typed are in the final version.
 - A pause is a silence of `--pause` or more, both since the previous edit and since the next author's own last edit. So a clock that's ahead doesn't make a pause of each change of author. The snapshot is of the version before the pause.
 - A major change is `--major` percent of the longest version, inserted, deleted or moved since the last version that could have a column. If one edit does that much, the version before it can have a column too.

@@ -1,5 +1,6 @@
 // Marks rewritten passages in the plot, and describes each on a numbered card below it.
 import markup
+import unicode
 import ./columns { Column }
 import ./edit_log { EditLog }
 import ./layout { Layout, color, column_width, faint_ink, ink, margin }
@@ -38,13 +39,13 @@ pub fn draw(log: EditLog, columns: [Column], frame: Layout, limit: Size, top: In
     {draw_marks(shown, frame)}
     """
 
+  names = wording.labels(log.names(), 16)
   per_row = (frame.width - 2 * margin) / card_width
   for index, rewrite in shown {
     x = margin + index % per_row * ((frame.width - 2 * margin) / per_row)
     y = top + 28 + index / per_row * card_height
-    drawn.add(
-      "<g transform=\"translate({x} {y})\">\n{draw_card(log, columns, rewrite, index + 1)}</g>\n"
-    )
+    card = draw_card(log, names, columns, rewrite, index + 1)
+    drawn.add("<g transform=\"translate({x} {y})\">\n{card}</g>\n")
   }
 
   (drawn, top + 40 + shown.size.ceil_div(per_row) * card_height)
@@ -109,7 +110,13 @@ fn draw_badge(x: Int, y: F64, number: Int) -> Html {
     """
 }
 
-fn draw_card(log: EditLog, columns: [Column], rewrite: Rewrite, number: Int) -> Html {
+fn draw_card(
+  log: EditLog,
+  names: [Text],
+  columns: [Column],
+  rewrite: Rewrite,
+  number: Int,
+) -> Html {
   (before, after) = (rewrite.before, rewrite.after)
   earlier = columns[rewrite.earlier_column]
   later = columns[rewrite.later_column]
@@ -120,11 +127,11 @@ fn draw_card(log: EditLog, columns: [Column], rewrite: Rewrite, number: Int) -> 
   whose = if old_authors.size == 1 and old_authors == new_authors {
     "their own text"
   } else {
-    "text from {names(log, old_authors)}"
+    "text from {credit(names, old_authors)}"
   }
 
   """
-    {draw_badge(badge_radius, 12.0, number)}<text x="30" y="16" font-size="13" font-weight="bold">{names(log, new_authors)} rewrote {whose}</text>
+    {draw_badge(badge_radius, 12.0, number)}<text x="30" y="16" font-size="13" font-weight="bold">{credit(names, new_authors)} rewrote {whose}</text>
     <text x="30" y="33" fill="{faint_ink}">{counts}, {edits}</text>
     {draw_excerpt(42, "was", old_authors[0], excerpt(log, earlier, before))}{draw_excerpt(60, "now", new_authors[0], excerpt(log, later, after))}
     """
@@ -146,12 +153,13 @@ fn authors_of(text: [Run]) -> List<AuthorId> {
   totals.keys().sorted_by(author => (-totals[author], author))
 }
 
-fn names(log: EditLog, authors: [AuthorId]) -> Text {
-  first = wording.one_line(log.authors[authors[0]].name, 16)
-  match authors.size {
-    1 => first
-    2 => "{first} and {wording.one_line(log.authors[authors[1]].name, 12)}"
-    else => "{first} and {authors.size - 1} others"
+// A card has room for a second name only if it's short.
+fn credit(names: [Text], authors: [AuthorId]) -> Text {
+  first = names[authors[0]]
+  match authors {
+    [_] => first
+    [_, second] if unicode.display_width(names[second]) <= 12 => "{first} and {names[second]}"
+    else => "{first} and {(authors.size - 1).with_noun("other", "others")}"
   }
 }
 

@@ -53,9 +53,10 @@ fn draw_legend(log: EditLog, final: Column, width: Int) -> (Html, Int) {
   var surviving = List.filled(log.authors.size, 0)
   for run in final.runs { surviving[run.author] += run.length }
 
+  names = wording.labels(log.names(), 32)
   var legend: Html = "", x = margin, y = 96
   for id, author in log.authors {
-    name = wording.one_line(author.name, 32)
+    name = names[id]
     share = "{surviving[id].with_commas()} of {author.typed.size.with_commas()} kept"
     entry_width = 44 + 8 * unicode.display_width(name) + 6 * share.size
     if x + entry_width > width - margin { (x, y) = (margin, y + 22) }
@@ -88,6 +89,7 @@ fn draw_axis(frame: Layout, longest: Size) -> Html {
 }
 
 fn draw_columns(log: EditLog, columns: [Column], frame: Layout) -> Html {
+  names = wording.labels(log.names(), 64)
   var drawn: Html = ""
   for index, column in columns {
     var segments: Html = ""
@@ -95,7 +97,7 @@ fn draw_columns(log: EditLog, columns: [Column], frame: Layout) -> Html {
       // A segment that's under a pixel high can't be pointed at, so it needs no tooltip.
       var tooltip: Html = ""
       if F64(segment.length) * frame.scale >= 1.0 {
-        name = wording.one_line(log.authors[segment.author].name, 64)
+        name = names[segment.author]
         tooltip = "<title>{name}: {segment.length.with_noun("character", "characters")} at {segment.at}</title>"
       }
 

@@ -31,6 +31,7 @@ test "text that looks like markup is shown as it was typed" {
   text = `<b a="'">&amp;`
   shown = chart_with(text).root.all().filter(part => part.name is "text" | "title")
 
-  // These are the title, the heading, the legend, two tooltips and the card's three lines.
-  expect shown.count(part => part.text.contains(text)) == 8
+  // These are the title, the heading, the legend, two tooltips and the card's two excerpts.
+  expect shown.count(part => part.text.contains(text)) == 7
+  expect shown.any(part => part.text == `<b a="'…xxxxxxxx rewrote their own text`)
 }

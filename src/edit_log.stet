@@ -180,6 +180,8 @@ pub fn EditLog.add(edit self, time: Moment, name: Str, operation: Operation) {
   @edits.push(Edit { time, author, change, length_after })
 }
 
+pub fn EditLog.names(self) -> List<Text> { @authors.map(author => author.name) }
+
 pub fn EditLog.letters(self, run: Run) -> [Char] {
   @authors[run.author].typed[run.start..run.end()]
 }

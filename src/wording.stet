@@ -25,16 +25,45 @@ pub fn duration(length: Duration) -> Text {
 expect [0.5s, 119s, 2m, 47h, 72h].map(length => duration(length))
   == ["500 ms", "119 s", "2 min", "47 h", "3 days"]
 
-// Fits text on one line of this many columns. Controls such as a change of writing direction would
-// affect the words around it, so they're replaced.
-pub fn one_line(text: Str, columns: Int) -> Text {
+// Fits text on one line of this many columns.
+pub fn one_line(text: Str, columns: Int) -> Text { unicode.truncate(printable(text), columns) }
+
+expect one_line(" a\n\n b\u{202e}", 9) == "a b\u{fffd}"
+expect one_line("日本語の文", 7) == "日本語…"
+
+// Fits each name in this many columns. Those that would then look the same are numbered by their
+// places in the list.
+pub fn labels(names: [Text], columns: Int) -> List<Text> {
+  var uses = Map<Text, Int>()
+  for name in names { uses.increment(both_ends(name, columns)) }
+
+  List.filled_by(names.size, i => {
+    plain = both_ends(names[i], columns)
+    if uses[plain] == 1 { return plain }
+
+    number = " #{i + 1}"
+    var label = both_ends(names[i], columns - number.size) + number
+    while uses.has(label) { label += number }  // Someone may really have that name.
+    label
+  })
+}
+
+expect labels(["Ann", "Ann ", "Ann #2", "Bo"], 16) == ["Ann #1", "Ann #2 #2", "Ann #2", "Bo"]
+
+// Shortens a name in the middle, since a test's clients tend to differ only in their last letters.
+fn both_ends(name: Str, columns: Int) -> Text {
+  line = printable(name)
+  if unicode.display_width(line) <= columns { return line }
+  unicode.truncate(line, columns - columns / 2) + unicode.truncate_start(line, columns / 2, "")
+}
+
+// Joins the lines. Controls such as a change of writing direction would affect the words around the
+// text, so they're replaced.
+fn printable(text: Str) -> Text {
   var line = ""
   for letter in unicode.words(text).join(" ").chars {
     line.push_char(if letter.is_unsafe_to_print() { '\u{fffd}' } else { letter })
   }
 
-  unicode.truncate(line, columns)
+  line
 }
-
-expect one_line(" a\n\n b\u{202e}", 9) == "a b\u{fffd}"
-expect one_line("日本語の文", 7) == "日本語…"
