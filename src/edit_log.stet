@@ -91,6 +91,15 @@ pub proof fn characters_keep_their_identity(log: EditLog, version: Int) {
   }
 }
 
+// Whether the operation stays inside a document of this many characters.
+pub spec fn Operation.fits(self, size: Int) -> Bool {
+  match self {
+    :insert(at, _) => at <= size
+    :delete(at, length) => Change.delete(at, length).fits(size)
+    :move(at, length, to) => Change.move(at, length, to).fits(size)
+  }
+}
+
 // Whether the stored edit is this operation, made at this time by the author of this name.
 pub spec fn Edit.records(
   self,
@@ -125,7 +134,7 @@ pub fn EditLog.length(self) -> Size {
 }
 
 pub fn EditLog.add(edit self, time: Moment, name: Str, operation: Operation) {
-  claim fails == (operation.reach() > replayed(old @edits).size)
+  claim succeeds == operation.fits(replayed(old @edits).size)
   claim if fails { identical(self, old self) }
   claim if succeeds {
     @edits.size == old @edits.size + 1 and (old @edits).is_prefix_of(@edits)
