@@ -4,7 +4,11 @@
 - **What does a log look like?** SPEC.md gives no format. It's JSON Lines, with one edit on each line.
 - **What is a character?** A Unicode code point, so "😀" is one. An editor that counts UTF-16 units or bytes has to convert its positions.
 - **Where does a move put its text?** `to` is where the text starts once the move is done, so a move can't land inside itself.
-- **What if the times go backward?** Editors' clocks disagree, so it's allowed. The order of the lines decides the order of the edits.
+- **What if the times go backward?** Editors' clocks disagree, so it's allowed. The order of the lines decides the order of the edits. But a clock that's ahead still makes false pauses: if Bo's is an hour ahead, his first edit follows a "60 min pause", and each time he's been away for `--pause` there's another, though Ann never stopped. Could the logs carry the server's time?
+- **Is it a rewrite to write the new text first, and then delete the old?** Not if a snapshot falls between, as it always does at the longest version. It looks just like adding a paragraph and cutting its neighbor. Counting both would miss less, and call out more that isn't a rewrite.
+- **Should rewrites be found between the snapshots too?** Only columns are compared, so a passage that's written and rewritten between two of them isn't called out. Comparing every pause would find more, but there'd be no column to box them in.
+- **Is an undo a rewrite?** Deleting a passage and putting the same words back is called out, since they're new characters. The alternative is to compare the words.
+- **Should runs that are too thin to see be merged?** Each is drawn, so that the columns add up. With 200,000 edits at random places the chart is 65 MB or more, and a browser shows its columns almost white.
 
 ## Rules that must always hold
 1. Each column's segments add up to the document's exact character count at that moment.
@@ -28,7 +32,7 @@
 - Of equally long versions, the last is the longest.
 - Columns are evenly spaced, whatever the time between them. Times are shown in UTC.
 - A passage ends at 24 or more unchanged characters. It's heavily rewritten if at least 30 of its characters, and at least half of them, were deleted, and at least 30 new ones took their place.
-- Rewrites are found by comparing columns, so text that's typed and deleted between two snapshots isn't called out. Nor is new text that a snapshot shows beside most of the old.
+- New text that a snapshot shows beside more than three quarters of the old doesn't count as replacing it.
 - A rewrite starts with a cut and ends with typing. It can go on for 24 columns, unless it stands still for two in a row. Once the cut is over, it ends at the first column with as much new text as was cut. Rewrites that touch, and follow each other that closely, are called out as one.
 - Once half of a rewrite's new text has been deleted, whatever replaces that is another rewrite.
 - A callout's badge stays in the plot. The gap between two columns has room for a few dozen, and after that they overlap.

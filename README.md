@@ -67,8 +67,9 @@ Only tested:
   and the columns, their colors, and the figures in the legend, the labels and the cards. No test
   renders it, so the room that text takes is only estimated.
 - Which pauses and major changes can have a column, against a model. Which of them win when there are
-  too many, and which passages count as rewritten, are tested on examples. On generated sessions, the
-  tests check that each callout is true, but not that none is missing.
+  too many is tested on examples.
+- Which passages count as rewritten. On generated sessions, the tests check that each callout's counts
+  are true. That none is missing is checked for one passage, rewritten in pieces or again and again.
 - That text from the log can't break the SVG or add markup.
 - That a log isn't overwritten, whether it came by name, link or pipe, and that a crash while saving
   leaves the old chart or the new one.
