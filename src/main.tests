@@ -223,6 +223,24 @@ test "a file is replaced unless it begins with an edit" with scenarios {
   })
 }
 
+test "the end of another session's log isn't overwritten, but other JSON is" with scenarios {
+  tail = """
+
+    \{"time":9000,"author":"Bo","op":"insert","at":5,"text":"x"}
+    \{"time":10000,"author":"Bo","op":"delete","at":0,"length":3}
+
+    """
+  with_tool(() => {
+    scenarios.write_file("tail.jsonl", tail)
+    expect run_command("log -o tail.jsonl") == refusal(2, "the chart would overwrite a log")
+    expect read_file("tail.jsonl") == tail
+
+    scenarios.write_file("chart.svg", `{"note":"not an edit"}` + "\n")
+    expect run_command("log -o chart.svg") == CommandResult {}
+    expect read_file("chart.svg") == run_command("log").stdout
+  })
+}
+
 test "whatever fails, the file is the old chart or the new one" with scenarios {
   with_tool(() => check_all_or_nothing("log -o old.svg"))
 }
