@@ -241,6 +241,19 @@ test "the end of another session's log isn't overwritten, but other JSON is" wit
   })
 }
 
+test "a log isn't overwritten, whichever of a session's edits it begins with" (
+  earlier: List<Step>,
+  first: Step,
+  rest: Text,
+) with scenarios {
+  log = model.play(earlier + [first]).lines[earlier.size] + "\n" + rest
+  with_tool(() => {
+    scenarios.write_file("other", log)
+    expect run_command("log -o other") == refusal(2, "the chart would overwrite a log")
+    expect read_file("other") == log
+  })
+}
+
 test "whatever fails, the file is the old chart or the new one" with scenarios {
   with_tool(() => check_all_or_nothing("log -o old.svg"))
 }
