@@ -21,7 +21,7 @@
 
 ## Other rules
 - Blank lines and unknown fields are ignored. An edit of no characters is allowed. A log with no edits is refused.
-- Any file that begins with an edit counts as a log. The chart isn't written to one, or to a file that can't be read to find out. With `> log`, the shell empties the file before the program can look.
+- A file is a log if its first line that isn't blank is a well-formed edit, whether or not that fits an empty document. The chart isn't written to one, or to a file that can't be read to find out. With `> log`, the shell empties the file before the program can look.
 - Half of a surrogate pair, such as `\ud83d`, is read as the one character U+FFFD.
 - Authors are told apart by their exact names, which can't be empty. They get colors in the order of their first edits. The first 372 differ, and then they repeat.
 - A long name is shortened in the middle. Names that would then look the same are numbered by their places in the legend, as in `Ann #2`.

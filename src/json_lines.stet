@@ -14,10 +14,21 @@ pub fn add_line(edit log: EditLog, line: [u8]) {
 
   if line.trim().is_empty() { return }
 
+  (moment, author, operation) = read_edit(line)
+  log.add(moment, author, operation)
+}
+
+// Whether the line is a well-formed edit, whatever document it was made to.
+pub fn is_an_edit(line: [u8]) -> Bool {
+  _ = read_edit(line) catch _ { return false }
+  true
+}
+
+fn read_edit(line: [u8]) -> (Moment, Text, Operation) {
   document = json.parse(line)
   fields = document.root()
   operation = read_operation(fields)
-  log.add(read_time(fields.at("time")), fields.at("author").text(min: 1), operation)
+  (read_time(fields.at("time")), fields.at("author").text(min: 1), operation)
 }
 
 fn read_operation(fields: json.Node) -> Operation {

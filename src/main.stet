@@ -57,13 +57,11 @@ fn is_a_log(out: Path?) -> Bool {
   stat = io.stat(path) else return false
   if stat.kind != :file or stat.size == 0 { return false }
 
-  var reader = io.reader(path), log = EditLog.new()
-  while log.edits.is_empty() {
+  var reader = io.reader(path)
+  loop {
     line = reader.read_line() else return false
-    json_lines.add_line(edit log, line) catch _ { return false }
+    if not line.trim().is_empty() { return json_lines.is_an_edit(line) }
   }
-
-  true
 }
 
 fn run(options: Options) {
