@@ -140,8 +140,8 @@ test "a card names whoever wrote most first, and not whoever made the cut" {
 }
 
 fn chart_of_rewrite(writer: Str, rewriter: Str) -> Drawing {
-  typing = Operation.insert(0, "x".repeat(40))
-  chart_of(log_of([(writer, [typing]), (rewriter, [:delete(0, 40), typing])]), 6)
+  (was, now) = ("x".repeat(40), "y".repeat(40))
+  chart_of(log_of([(writer, [:insert(0, was)]), (rewriter, [:delete(0, 40), :insert(0, now)])]), 6)
 }
 
 test "long names keep both of their ends" {

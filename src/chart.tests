@@ -13,7 +13,7 @@ fn chart_with(text: Str) -> Drawing {
   var log = EditLog.new()
   log.add(Moment.epoch(), passage, :insert(0, passage))
   log.add(Moment.epoch(), "Bo", :delete(0, 60))
-  log.add(Moment.epoch(), passage, :insert(0, passage))
+  log.add(Moment.epoch(), passage, :insert(0, passage + "!"))
   policy = Policy { pause: 30s, major_change: 10, max_columns: 14 }
   Drawing(draw(log, history.trace_edits(log, policy), text, 6))
 }

@@ -143,7 +143,8 @@ test "six rewrites are called out by default" with scenarios {
   typing = typing_at("2027-01-05T09:00:00Z", "Ann", "x".repeat(40))
   cut = `{"time":0,"author":"Ann","op":"delete","at":0,"length":40}`
   with_tool(() => {
-    chart = run_command("--columns 20", input: "{typing}\n{cut}\n".repeat(8)).stdout
+    two_drafts = "{typing}\n{cut}\n{typing.replace("xx", "yy")}\n{cut}\n"
+    chart = run_command("--columns 20", input: two_drafts.repeat(4)).stdout
     expect chart.count(" rewrote ") == 6 and chart.contains("the heaviest 6 of 7")
   })
 }
@@ -153,10 +154,12 @@ test "a callout says \"their own\" only of one author's text" with scenarios {
   by_both = "{typing}\n{typing.replace("Ann", "Bo")}"
   cut = `{"time":0,"author":"Ann","op":"delete","at":0,"length":40}`
   with_tool(() => {
-    expect run_command("", input: "{typing}\n{cut}\n{typing}").stdout
+    expect run_command("", input: "{typing}\n{cut}\n{typing.replace("xx", "yy")}").stdout
       .contains(">Ann rewrote their own text<")
-    expect run_command("", input: "{by_both}\n{cut.replace("40", "80")}\n{by_both}").stdout
-      .contains(">Ann and Bo rewrote text from Ann and Bo<")
+    expect run_command(
+      "",
+      input: "{by_both}\n{cut.replace("40", "80")}\n{by_both.replace("xx", "yy")}",
+    ).stdout.contains(">Ann and Bo rewrote text from Ann and Bo<")
   })
 }
 

@@ -5,6 +5,15 @@ import ./snapshots { Snapshot }
 
 fn typing(at: Size, count: Size) -> Operation { :insert(at, "x".repeat(count)) }
 
+// Turns each x into a letter that no other edit types, so that new text never reads like the old.
+fn EditLog.make(edit self, name: Str, operation: Operation) {
+  letter = Char.of(u32(0x4e00 + @edits.size)) else panic("these are all ideographs")
+  @add(Moment.epoch(), name, match operation {
+    :insert(at, text) => :insert(at, text.replace("x", "{letter}"))
+    else => operation
+  })
+}
+
 fn columns_at(log: EditLog, versions: [Int]) -> List<Column> {
   columns.replay(log, versions.map(version => Snapshot { version, reason: :major_change }))
 }
@@ -13,9 +22,9 @@ fn columns_at(log: EditLog, versions: [Int]) -> List<Column> {
 // rewrite's two columns, and how many characters it deleted and added.
 fn found_in(groups: [List<Operation>]) -> List<(Int, Int, Int, Int)> {
   var log = EditLog.new(), versions: List<Int> = [1]
-  log.add(Moment.epoch(), "Ann", typing(0, 300))
+  log.make("Ann", typing(0, 300))
   for group in groups {
-    for operation in group { log.add(Moment.epoch(), "Bo", operation) }
+    for operation in group { log.make("Bo", operation) }
     versions.push(log.edits.size)
   }
 

@@ -84,5 +84,6 @@ assert open("chart.svg", encoding="utf-8").read().count(" rewrote ") == 10_000
 check([{"op": "insert", "at": 0, "text": ""}])
 hostile = "]]></text><a b='&\"\x00\x1b\ufffe\uffff\u202e" * 3
 typing = {"op": "insert", "at": 0, "text": hostile, "author": hostile}
-check([typing, {"op": "delete", "at": 0, "length": len(hostile)}, typing], "--title", "<&\x1b")
+retyping = {**typing, "text": hostile + "!"}
+check([typing, {"op": "delete", "at": 0, "length": len(hostile)}, retyping], "--title", "<&\x1b")
 assert "rewrote" in open("chart.svg", encoding="utf-8").read()
