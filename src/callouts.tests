@@ -139,6 +139,46 @@ test "a card names whoever wrote most first, and not whoever made the cut" {
     == ["Cy and Ann rewrote text from Bo and 2 others"]
 }
 
+const old_sentence = "We will merge the drafts by hand every Friday.\n"
+
+// Ann writes three lines, with the sentence at 37, and then come these edits, each at its second.
+fn chart_of_notes(sentence: Str, edits: [(Int, Str, Operation)]) -> Drawing {
+  var log = log_of([
+    (
+      "Ann",
+      [
+        :insert(0, """
+          Notes on the offline sync test plan.
+          {sentence}Questions go to the editor team's channel.
+
+          """),
+      ],
+    ),
+  ])
+  for (second, name, operation) in edits { log.add(Moment.from_seconds(second), name, operation) }
+
+  policy = Policy { pause: 30s, major_change: 10, max_columns: 14 }
+  Drawing(chart.draw(log, history.trace_edits(log, policy), "", 6))
+}
+
+fn chart_of_retyping(was: Str, now: Str) -> Drawing {
+  chart_of_notes(was, [(60, "Bo", :delete(37, was.size)), (65, "Bo", :insert(37, now))])
+}
+
+test "an undo isn't called out, though the restored text is its typist's" {
+  drawn = chart_of_retyping(old_sentence, old_sentence)
+  expect callouts_in(drawn).size == 0 and not drawn.root.text.contains("rewritten")
+  expect drawn.legend.map(entry => entry.share) == ["80 of 127 kept", "47 of 47 kept"]
+}
+
+test "a passage that differs only at its end is a rewrite" {
+  start = "Each client keeps its edits in a queue while it is offline, and sends them all to the server on ".repeat(
+    each(1, 20)
+  )
+  drawn = chart_of_retyping(start + "Friday.\n", start + each("Monday.\n", "Friday. "))
+  expect callouts_in(drawn).map(callout => callout.words[1]) == ["Bo rewrote text from Ann"]
+}
+
 fn chart_of_rewrite(writer: Str, rewriter: Str) -> Drawing {
   (was, now) = ("x".repeat(40), "y".repeat(40))
   chart_of(log_of([(writer, [:insert(0, was)]), (rewriter, [:delete(0, 40), :insert(0, now)])]), 6)
