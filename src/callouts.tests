@@ -282,6 +282,9 @@ test "each callout's boxes hold the text that its card counts" (replacements: Re
     expect callout.words[2]
       == "{gone.size} characters out and {added.size} in, during edits {earlier + 1} to {later}"
     expect gone.size >= 30 and added.size >= 30 and gone.size * 2 >= old_end - old_start
+
+    // The model has just one letter, so passages of the same length read the same.
+    expect old_end - old_start != new_end - new_start
     cut.append(gone)
     typed.append(added)
   }

@@ -5,6 +5,11 @@ import ./snapshots { Snapshot }
 
 fn typing(at: Size, count: Size) -> Operation { :insert(at, "x".repeat(count)) }
 
+// Types what Ann first had at this place.
+fn restoring(at: Size, count: Size) -> Operation {
+  :insert(at, "0123456789".repeat(30)[at..at + count])
+}
+
 // Turns each x into a letter that no other edit types, so that new text never reads like the old.
 fn EditLog.make(edit self, name: Str, operation: Operation) {
   letter = Char.of(u32(0x4e00 + @edits.size)) else panic("these are all ideographs")
@@ -22,7 +27,7 @@ fn columns_at(log: EditLog, versions: [Int]) -> List<Column> {
 // rewrite's two columns, and how many characters it deleted and added.
 fn found_in(groups: [List<Operation>]) -> List<(Int, Int, Int, Int)> {
   var log = EditLog.new(), versions: List<Int> = [1]
-  log.make("Ann", typing(0, 300))
+  log.make("Ann", restoring(0, 300))
   for group in groups {
     for operation in group { log.make("Bo", operation) }
     versions.push(log.edits.size)
@@ -159,6 +164,37 @@ test "each draft of a passage is found as the rewrite of the one before" (
   }
 
   expect found_in(groups).sorted() == expected
+}
+
+type Undo = restore | retype | backspace_and_retype
+
+test "an undo is no part of any rewrite, however many snapshots fall inside it" (
+  style: Undo,
+  pieces: u8,
+  extra_size: u8,
+  distance: u8,
+) {
+  count = 1 + Int(pieces) % 5
+  size = 30 + Int(extra_size) % 10
+  end = 20 + count * size
+  cut = Operation.delete(20, count * size)
+  retyping = List.filled_by(count, i => restoring(20 + i * size, size))
+  edits: List<Operation> = match style {
+    :restore => [cut, restoring(20, count * size)]
+    :retype => [cut] + retyping
+    :backspace_and_retype =>
+      List.filled_by(count, i => Operation.delete(end - (i + 1) * size, size)) + retyping
+  }
+
+  undo: List<List<Operation>> = edits.map(it => [it])
+  expect found_in(undo) == []
+
+  // A real rewrite is still found, alone, whether it's beside the restored text or replaces it.
+  nearby = end + Int(distance) % 30
+  beside: List<Operation> = [:delete(nearby, 40), typing(nearby, 50)]
+  expect found_in([beside] + undo) == [(0, 1, 40, 50)]
+  expect found_in(undo + [beside]) == [(undo.size, undo.size + 1, 40, 50)]
+  expect found_in(undo + [[cut, typing(20, 50)]]) == [(undo.size, undo.size + 1, count * size, 50)]
 }
 
 test "a rewrite is found though the text above or below it has moved away" {
