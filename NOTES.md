@@ -7,7 +7,6 @@
 - **What if the times go backward?** Editors' clocks disagree, so it's allowed. The order of the lines decides the order of the edits. But a clock that's ahead still makes false pauses: if Bo's is an hour ahead, his first edit follows a "60 min pause", and each time he's been away for `--pause` there's another, though Ann never stopped. Could the logs carry the server's time?
 - **Is it a rewrite to write the new text first, and then delete the old?** Not if a snapshot falls between, as it always does at the longest version. It looks just like adding a paragraph and cutting its neighbor. Counting both would miss less, and call out more that isn't a rewrite.
 - **Should rewrites be found between the snapshots too?** Only columns are compared, so a passage that's written and rewritten between two of them isn't called out. Comparing every pause would find more, but there'd be no column to box them in.
-- **Is an undo a rewrite?** Deleting a passage and putting the same words back is called out, since they're new characters. The alternative is to compare the words.
 - **Should runs that are too thin to see be merged?** Each is drawn, so that the columns add up. With 200,000 edits at random places the chart is 65 MB or more, and a browser shows its columns almost white.
 
 ## Rules that must always hold
@@ -18,6 +17,7 @@
 5. The longest version and the final version are always among the snapshots.
 6. A log with an edit that can't be replayed is refused, by its line number, and no chart is made of it.
 7. Nothing in a log can break the SVG or put markup in it, and the chart never overwrites a log.
+8. A callout's counts are true, and its passage really reads differently afterward.
 
 ## Other rules
 - Blank lines and unknown fields are ignored. An edit of no characters is allowed. A log with no edits is refused.
@@ -35,5 +35,6 @@
 - New text that a snapshot shows beside more than three quarters of the old doesn't count as replacing it.
 - A rewrite starts with a cut and ends with typing. It can go on for 24 columns, unless it stands still for two in a row. Once the cut is over, it ends at the first column with as much new text as was cut. Rewrites that touch, and follow each other that closely, are called out as one.
 - Once half of a rewrite's new text has been deleted, whatever replaces that is another rewrite.
+- A passage that reads the same in two columns, letter for letter, is an undo, unless a column between them shows it rewritten. The restored text belongs to whoever put it back, but it's never the new text of a rewrite.
 - A callout's badge stays in the plot. The gap between two columns has room for a few dozen, and after that they overlap.
 - The heaviest rewrites are those where the lesser of the deleted and the added counts is largest. A callout credits the rewrite to whoever typed the new text.

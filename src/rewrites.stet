@@ -41,6 +41,8 @@ pub fn find(log: EditLog, columns: [Column]) -> List<Rewrite> {
     }
   }
 
+  drop_undos(edit found, log, columns.map(column => runs.place(column.runs)))
+
   // Most rewrites are seen from several pairs of columns. Of those that see the most of one, the
   // first to end is kept, with all of its cut.
   found.sort_by(
@@ -93,6 +95,26 @@ fn drop_second_rewrites(edit seen: List<Rewrite>, previous: [Rewrite], latest: [
     .map(it => it.before)
     .sorted_by(passage => passage.at)
   seen.retain(rewrite => not overlaps_any(rewrite.before, finished))
+}
+
+// A passage that reads the same afterward was only put back. So its text isn't new in any other
+// pair of columns either, such as one that catches it half typed.
+fn drop_undos(edit found: List<Rewrite>, log: EditLog, placed: [List<PlacedRun>]) {
+  var restored = Marks(log)
+  for rewrite in found {
+    if rewrite.reads_the_same(log, placed) { restored.add(rewrite.after.changed) }
+  }
+
+  found.retain(rewrite => not restored.has_any(rewrite.after.changed))
+}
+
+fn Rewrite.reads_the_same(self, log: EditLog, placed: [List<PlacedRun>]) -> Bool {
+  @before.length == @after.length
+    and @before.letters(log, placed[@earlier_column]) == @after.letters(log, placed[@later_column])
+}
+
+fn Passage.letters(self, log: EditLog, column: [PlacedRun]) -> List<Char> {
+  runs.slice(column, @at, @at + @length).flat_map(run => copy log.letters(run))
 }
 
 fn compare(columns: [Column], earlier_column: Size, later_column: Size) -> List<Rewrite> {
