@@ -140,6 +140,7 @@ test "a card names whoever wrote most first, and not whoever made the cut" {
 }
 
 const old_sentence = "We will merge the drafts by hand every Friday.\n"
+const new_sentence = "The server joins both drafts as soon as a client is back.\n"
 
 // Ann writes three lines, with the sentence at 37, and then come these edits, each at its second.
 fn chart_of_notes(sentence: Str, edits: [(Int, Str, Operation)]) -> Drawing {
@@ -177,6 +178,43 @@ test "a passage that differs only at its end is a rewrite" {
   )
   drawn = chart_of_retyping(start + "Friday.\n", start + each("Monday.\n", "Friday. "))
   expect callouts_in(drawn).map(callout => callout.words[1]) == ["Bo rewrote text from Ann"]
+}
+
+fn check_written_first(edits: [(Int, Str, Operation)], ends_up_at: Int) {
+  drawn = chart_of_notes(old_sentence, edits)
+  last = 1 + edits.size
+  counts = "47 characters out and 58 in, during edits 2 to {last}"
+  expect callouts_in(drawn).map(callout => callout.words)
+    == [["1", "Bo rewrote text from Ann", counts, old_sentence.trim(), new_sentence.trim()]]
+  expect callouts_in(drawn)[0].boxes.map(box => boxed(drawn, box))
+    == [(1, 37, 84), (last, ends_up_at, ends_up_at + 58)]
+}
+
+test "typing a sentence below another, and then deleting that, is a rewrite" {
+  check_written_first([(60, "Bo", :insert(84, new_sentence)), (65, "Bo", :delete(37, 47))], 37)
+}
+
+test "so is typing it above, though a pause and someone else's edit come between" {
+  check_written_first(
+    [
+      (60, "Bo", :insert(37, new_sentence)),
+      (62, "Cy", :insert(0, "# ")),
+      (120, "Bo", :delete(97, 47)),
+    ],
+    39,
+  )
+}
+
+test "it isn't if someone else deletes, if the typist edits elsewhere first, or if it's a copy" {
+  typing = Operation.insert(84, new_sentence)
+  cases: List<List<(Int, Str, Operation)>> = [
+    [(60, "Bo", typing), (65, "Cy", :delete(37, 47))],
+    [(60, "Bo", typing), (62, "Bo", :insert(0, "# ")), (65, "Bo", :delete(39, 47))],
+    [(60, "Bo", :insert(84, old_sentence)), (65, "Bo", :delete(37, 47))],
+  ]
+  for edits in cases {
+    expect callouts_in(chart_of_notes(old_sentence, edits)).size == 0
+  }
 }
 
 fn chart_of_rewrite(writer: Str, rewriter: Str) -> Drawing {
