@@ -5,7 +5,6 @@
 - **What is a character?** A Unicode code point, so "😀" is one. An editor that counts UTF-16 units or bytes has to convert its positions.
 - **Where does a move put its text?** `to` is where the text starts once the move is done, so a move can't land inside itself.
 - **What if the times go backward?** Editors' clocks disagree, so it's allowed. The order of the lines decides the order of the edits. But a clock that's ahead still makes false pauses: if Bo's is an hour ahead, his first edit follows a "60 min pause", and each time he's been away for `--pause` there's another, though Ann never stopped. Could the logs carry the server's time?
-- **Is it a rewrite to write the new text first, and then delete the old?** Not if a snapshot falls between, as it always does at the longest version. It looks just like adding a paragraph and cutting its neighbor. Counting both would miss less, and call out more that isn't a rewrite.
 - **Should rewrites be found between the snapshots too?** Only columns are compared, so a passage that's written and rewritten between two of them isn't called out. Comparing every pause would find more, but there'd be no column to box them in.
 - **Should runs that are too thin to see be merged?** Each is drawn, so that the columns add up. With 200,000 edits at random places the chart is 65 MB or more, and a browser shows its columns almost white.
 
@@ -32,9 +31,13 @@
 - Of equally long versions, the last is the longest.
 - Columns are evenly spaced, whatever the time between them. Times are shown in UTC.
 - A passage ends at 24 or more unchanged characters. It's heavily rewritten if at least 30 of its characters, and at least half of them, were deleted, and at least 30 new ones took their place.
-- New text that a snapshot shows beside more than three quarters of the old doesn't count as replacing it.
-- A rewrite starts with a cut and ends with typing. It can go on for 24 columns, unless it stands still for two in a row. Once the cut is over, it ends at the first column with as much new text as was cut. Rewrites that touch, and follow each other that closely, are called out as one.
+- It's a rewrite when an author types new text directly before or after the old, and goes straight on to delete the old, with no edit of their own elsewhere in between. Other people's edits, pauses and any number of snapshots may come between. The old text has to be in a column from before the typing.
+- Mending the new text isn't an edit elsewhere, and nor is an edit of no characters. The old text may be deleted in any order, and stretches of under 24 characters may be spared.
+- If a column falls inside such a rewrite, its boxes take in all that its author cut and typed at that place between their two columns, but not what others did beside it.
+- No character is called out twice. If two rewrites share text, the heavier is kept. But one that's written first also beats one that only borrows its cut or its typing, unless that goes beyond its columns and is over twice as heavy.
+- Otherwise, new text that a snapshot shows beside more than three quarters of the old doesn't count as replacing it.
+- Any other rewrite starts with a cut and ends with typing. It can go on for 24 columns, unless it stands still for two in a row. Once the cut is over, it ends at the first column with as much new text as was cut. Rewrites that touch, and follow each other that closely, are called out as one.
 - Once half of a rewrite's new text has been deleted, whatever replaces that is another rewrite.
-- A passage that reads the same in two columns, letter for letter, is an undo, unless a column between them shows it rewritten. The restored text belongs to whoever put it back, but it's never the new text of a rewrite.
+- A passage that reads the same in two columns, letter for letter, is an undo, unless a column between them shows it rewritten. The restored text belongs to whoever put it back, and no rewrite counts that cut or that typing.
 - A callout's badge stays in the plot. The gap between two columns has room for a few dozen, and after that they overlap.
 - The heaviest rewrites are those where the lesser of the deleted and the added counts is largest. A callout credits the rewrite to whoever typed the new text.

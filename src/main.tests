@@ -106,18 +106,19 @@ test "a crowd gets a color each, and fits on the page" with scenarios {
   })
 }
 
-test "the example's three rewrites are called out" with scenarios {
+test "the example's four rewrites are called out" with scenarios {
   with_tool(() => {
     svg = run_command("", input: garden).stdout
-    expect svg.count(" rewrote ") == 3
+    expect svg.count(" rewrote ") == 4
     expect svg.contains(">Chidi rewrote text from Ann<")
       and svg.contains(">142 characters out and 108 in,")
     expect svg.contains(">This document is about some ideas")
       and svg.contains(">We propose to turn")
 
     fewer = run_command("--callouts 1", input: garden).stdout
-    expect fewer.count(" rewrote ") == 1 and fewer.contains("the heaviest 1 of 3")
-    expect fewer.contains(">Chidi rewrote text from Ann<")
+    expect fewer.count(" rewrote ") == 1 and fewer.contains("the heaviest 1 of 4")
+    expect fewer.contains(">Ann rewrote text from Dana<")
+      and fewer.contains(">323 characters out and 163 in,")
     expect not run_command("--callouts 0", input: garden).stdout.contains("rewritten")
   })
 }

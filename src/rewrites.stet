@@ -1,14 +1,16 @@
 // Finds the passages that were heavily rewritten, by comparing nearby columns.
 import ./columns { Column }
 import ./edit_log { EditLog }
+import ./extents { Extent }
 import ./ribbons { Ribbon }
 import ./runs { PlacedRun, Run }
+import ./write_first
 
 // Unchanged text of this length ends a passage. A few words that a rewrite spares don't.
-const anchor_length = 24
+pub const anchor_length = 24
 
 // A rewrite deletes at least this many characters, and adds as many.
-const min_change = 30
+pub const min_change = 30
 
 // This bounds the work. At the default --major, retyping a whole document takes 20 columns.
 const max_columns_apart = 24
@@ -17,7 +19,13 @@ const max_columns_apart = 24
 // characters in all.
 pub data Passage { at: Size, length: Size, changed: List<Run>, changed_length: Size }
 
-pub data Rewrite { earlier_column: Size, later_column: Size, before: Passage, after: Passage }
+pub data Rewrite {
+  earlier_column: Size,
+  later_column: Size,
+  before: Passage,
+  after: Passage,
+  is_written_first: Bool = false,
+}
 
 // A passage with the anchors on each side of it, which are named by where they are in the earlier
 // column. At the document's start or end, there's none.
@@ -26,9 +34,10 @@ data Gap { passage: Passage, above: Size?, below: Size? }
 // Returns the rewrites, heaviest first.
 pub fn find(log: EditLog, columns: [Column]) -> List<Rewrite> {
   contents = columns.map(column => ribbons.in_typing_order(column.runs))
-  var found = List<Rewrite>()
+  placed = columns.map(column => runs.place(column.runs))
+  var found = written_first(log, columns, placed, contents)
   for earlier in 0..columns.size - 1 {
-    // A rewrite starts with a cut, so there's none to look for if nothing is deleted.
+    // Any other rewrite starts with a cut, so there's none to look for if nothing is deleted.
     surviving = ribbons.count_shared(contents[earlier + 1], columns[earlier].runs)
     if surviving == columns[earlier].length { continue }
 
@@ -41,7 +50,8 @@ pub fn find(log: EditLog, columns: [Column]) -> List<Rewrite> {
     }
   }
 
-  drop_undos(edit found, log, columns.map(column => runs.place(column.runs)))
+  drop_undos(edit found, log, placed)
+  known = found.filter(it => it.is_written_first)
 
   // Most rewrites are seen from several pairs of columns. Of those that see the most of one, the
   // first to end is kept, with all of its cut.
@@ -51,7 +61,9 @@ pub fn find(log: EditLog, columns: [Column]) -> List<Rewrite> {
   var deleted = Marks(log), added = Marks(log), distinct_rewrites = List<Rewrite>()
   for rewrite in take found {
     if deleted.has_any(rewrite.before.changed) or added.has_any(rewrite.after.changed) { continue }
-    if not rewrite.is_one_piece_of_work(contents) { continue }
+    is_real = rewrite.is_written_first
+      or (rewrite.is_one_piece_of_work(contents) and not rewrite.misreads(known))
+    if not is_real { continue }
     deleted.add(rewrite.before.changed)
     added.add(rewrite.after.changed)
     distinct_rewrites.push(rewrite)
@@ -61,6 +73,71 @@ pub fn find(log: EditLog, columns: [Column]) -> List<Rewrite> {
 }
 
 fn Rewrite.weight(self) -> Int { min(@before.changed_length, @after.changed_length) }
+
+// Returns the rewrites in which the new text came first, and which a column falls inside.
+fn written_first(
+  log: EditLog,
+  columns: [Column],
+  placed: [List<PlacedRun>],
+  contents: [List<PlacedRun>],
+) -> List<Rewrite> {
+  versions = columns.map(column => Int(column.snapshot.version))
+  write_first.find(log, versions).filter_map(replacement => {
+    earlier = versions.partition_point(version => version <= replacement.began) - 1
+    later = versions.partition_point(version => version < replacement.ended)
+    if earlier < 0 or later == columns.size or later == earlier + 1 { return none }
+
+    (was, now) = replacement.passage_in(log.edits, versions[earlier], versions[later])
+    before = passage_at(was, placed[earlier], contents[later])
+    after = passage_at(now, placed[later], contents[earlier])
+    typed = after.changed.filter(run => run.author == replacement.author).sum(run => run.length)
+    if min(before.changed_length, typed) < min_change or not before.is_half_changed() {
+      return none
+    }
+
+    Rewrite { earlier_column: earlier, later_column: later, before, after, is_written_first: true }
+  })
+}
+
+// Whether this only looks like a rewrite because it borrows the cut or the typing of some that were
+// written first.
+fn Rewrite.misreads(self, known: [Rewrite]) -> Bool {
+  (cut, typed) = (ribbons.in_typing_order(@before.changed), ribbons.in_typing_order(@after.changed))
+  var cut_left = Int(@before.changed_length), typed_left = Int(@after.changed_length)
+  var their_weight = 0, splits_one = false, goes_beyond = true
+  for other in known {
+    if other.later_column <= @earlier_column or @later_column <= other.earlier_column { continue }
+    same_cut = ribbons.count_shared(cut, other.before.changed)
+    same_typed = ribbons.count_shared(typed, other.after.changed)
+    if same_cut + same_typed == 0 { continue }
+
+    cut_left -= same_cut
+    typed_left -= same_typed
+    their_weight += other.weight()
+    if same_cut < other.before.changed_length or same_typed < other.after.changed_length {
+      splits_one = true
+    }
+
+    if other.earlier_column <= @earlier_column and @later_column <= other.later_column {
+      goes_beyond = false
+    }
+  }
+
+  // They may be just the start or the end of a far heavier rewrite.
+  if goes_beyond and @weight() > 2 * their_weight { return false }
+  splits_one and min(cut_left, typed_left) < min_change
+}
+
+// `other` has the runs of the column to compare it with, in typing order.
+fn passage_at(place: Extent, column: [PlacedRun], other: [PlacedRun]) -> Passage {
+  var changed = List<Run>(), at = place.start
+  for ribbon in ribbons.shared(other, runs.slice(column, place.start, place.end)) {
+    changed.append(runs.slice(column, at, place.start + ribbon.to))
+    at = place.start + ribbon.to + ribbon.length
+  }
+
+  Passage(place.start, place.end, changed + runs.slice(column, at, place.end))
+}
 
 // Follows the old and the new text through the columns between. Without this, a paragraph that was
 // added would count as the rewrite of its neighbor, if that was cut some time before or after.
@@ -97,15 +174,19 @@ fn drop_second_rewrites(edit seen: List<Rewrite>, previous: [Rewrite], latest: [
   seen.retain(rewrite => not overlaps_any(rewrite.before, finished))
 }
 
-// A passage that reads the same afterward was only put back. So its text isn't new in any other
+// A passage that reads the same afterward was only put back. So it isn't rewritten in any other
 // pair of columns either, such as one that catches it half typed.
 fn drop_undos(edit found: List<Rewrite>, log: EditLog, placed: [List<PlacedRun>]) {
-  var restored = Marks(log)
+  var deleted = Marks(log), restored = Marks(log)
   for rewrite in found {
-    if rewrite.reads_the_same(log, placed) { restored.add(rewrite.after.changed) }
+    if not rewrite.reads_the_same(log, placed) { continue }
+    deleted.add(rewrite.before.changed)
+    restored.add(rewrite.after.changed)
   }
 
-  found.retain(rewrite => not restored.has_any(rewrite.after.changed))
+  found.retain(
+    it => not deleted.has_any(it.before.changed) and not restored.has_any(it.after.changed)
+  )
 }
 
 fn Rewrite.reads_the_same(self, log: EditLog, placed: [List<PlacedRun>]) -> Bool {
@@ -135,8 +216,10 @@ fn compare(columns: [Column], earlier_column: Size, later_column: Size) -> List<
 // Returns the passages of a column that lose at least half of their text, in order.
 fn cut_passages(column: Column, leaving: [Ribbon]) -> List<Gap> {
   gaps(column, ribbons.backward(leaving), anchor => anchor.to)
-    .filter(gap => gap.passage.changed_length * 2 >= gap.passage.length)
+    .filter(gap => gap.passage.is_half_changed())
 }
+
+fn Passage.is_half_changed(self) -> Bool { @changed_length * 2 >= @length }
 
 fn overlaps_any(passage: Passage, in_order: [Passage]) -> Bool {
   first = in_order.partition_point(other => other.at + other.length <= passage.at)

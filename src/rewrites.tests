@@ -23,13 +23,13 @@ fn columns_at(log: EditLog, versions: [Int]) -> List<Column> {
   columns.replay(log, versions.map(version => Snapshot { version, reason: :major_change }))
 }
 
-// Starts from 300 characters, and takes a snapshot after each group of edits. Returns each
-// rewrite's two columns, and how many characters it deleted and added.
-fn found_in(groups: [List<Operation>]) -> List<(Int, Int, Int, Int)> {
+// Starts from 300 characters, and takes a snapshot after each group of edits. The authors take
+// turns at those. Returns each rewrite's two columns, and how many characters it deleted and added.
+fn found_in(groups: [List<Operation>], authors: Int = 1) -> List<(Int, Int, Int, Int)> {
   var log = EditLog.new(), versions: List<Int> = [1]
   log.make("Ann", restoring(0, 300))
-  for group in groups {
-    for operation in group { log.make("Bo", operation) }
+  for turn, group in groups {
+    for operation in group { log.make("Author {turn % authors}", operation) }
     versions.push(log.edits.size)
   }
 
@@ -50,15 +50,21 @@ test "a move, or a cut here and new text there, isn't a rewrite" {
   expect found_in([[:delete(50, 100), typing(150, 100)]]) == []
 }
 
-test "text that a snapshot shows beside the old text doesn't replace it" {
-  expect found_in([[typing(300, 80)], [:delete(200, 100)]]) == []
+test "text that a snapshot shows beside the old only replaces it if its typist goes on to cut that" {
+  expect found_in([[typing(300, 80)], [:delete(200, 100)]]) == [(0, 2, 100, 80)]
+  expect found_in([[typing(300, 80)], [:delete(200, 100)]], authors: 2) == []
   expect found_in([[typing(300, 80), :delete(0, 50)], [:delete(150, 100)]]) == []
-  expect found_in([[:delete(50, 50), typing(50, 200)], [:delete(250, 150)]]) == [(0, 1, 50, 200)]
+  expect found_in([[:delete(50, 50), typing(50, 200)], [:delete(250, 150)]]) == [(0, 2, 200, 200)]
+  expect found_in([[:delete(50, 50), typing(50, 200)], [:delete(250, 150)]], authors: 2)
+    == [(0, 1, 50, 200)]
 }
 
 test "mending a typo doesn't make a rewrite of the work around it" {
-  // The paragraph with the typo gets a neighbor, and is cut later.
-  expect found_in([[:delete(299, 1), typing(299, 80)], [:delete(200, 99), typing(280, 5)]]) == []
+  // The paragraph with the typo gets a neighbor, and someone else cuts it later.
+  expect found_in(
+    [[:delete(299, 1), typing(299, 80)], [:delete(200, 99), typing(280, 5)]],
+    authors: 2,
+  ) == []
 
   // The writing carries on from a rewrite, and later a typo is mended just above it.
   expect found_in([
@@ -69,16 +75,19 @@ test "mending a typo doesn't make a rewrite of the work around it" {
   ]) == [(0, 1, 50, 50)]
 }
 
-test "cutting the text beside a finished rewrite doesn't add to it" (
+test "someone else's cut beside a finished rewrite doesn't add to it" (
   extra_length: u8,
   cut_above: u8,
   cut_below: u8,
 ) {
   (length, above, below) = (30 + Int(extra_length), Int(cut_above) % 101, Int(cut_below) % 151)
-  expect found_in([
-    [:delete(100, 50), typing(100, length)],
-    [:delete(100 + length, below), :delete(100 - above, above)],
-  ]) == [(0, 1, 50, length)]
+  expect found_in(
+    [
+      [:delete(100, 50), typing(100, length)],
+      [:delete(100 + length, below), :delete(100 - above, above)],
+    ],
+    authors: 2,
+  ) == [(0, 1, 50, length)]
 }
 
 test "a few spared words don't split a rewrite, but a phrase does" {
@@ -209,7 +218,7 @@ test "the counts are of characters that really went and came" (steps: List<Step>
   for version in 1..=steps.size by 2 { versions.push(version) }
 
   for rewrite in find(log, columns_at(log, versions)) {
-    Rewrite { earlier_column, later_column, before, after } = rewrite
+    Rewrite { earlier_column, later_column, before, after, .. } = rewrite
     earlier = session.versions[versions[earlier_column]]
     later = session.versions[versions[later_column]]
     expect before.changed_length

@@ -120,11 +120,15 @@ fn append_overlaps(edit ribbons: List<Ribbon>, sources: [PlacedRun], target: Pla
   }
 }
 
-// How many characters of the text are in a column, given that column's runs in typing order.
+// The ribbons from a column to the text, given that column's runs in typing order.
+pub fn shared(sources: [PlacedRun], text: [Run]) -> List<Ribbon> {
+  var ribbons = List<Ribbon>()
+  for target in runs.place(text) { append_overlaps(edit ribbons, sources, target) }
+  ribbons
+}
+
 pub fn count_shared(sources: [PlacedRun], text: [Run]) -> Int {
-  var shared = List<Ribbon>()
-  for target in runs.place(text) { append_overlaps(edit shared, sources, target) }
-  shared.sum(ribbon => ribbon.length)
+  shared(sources, text).sum(ribbon => ribbon.length)
 }
 
 // The same ribbons as seen from the other side, with `from` and `to` swapped, in order of `to`.

@@ -58,6 +58,14 @@ pub spec fn Change.fits(self, size: Int) -> Bool {
   }
 }
 
+// How many characters the change inserts, deletes or moves.
+pub fn Change.length(self) -> Size {
+  match self {
+    :insert(_, run) => run.length
+    :delete(_, length) | :move(_, length, _) => length
+  }
+}
+
 pub fn Rope.length(self) -> Size {
   claim result == @characters().size
 

@@ -113,15 +113,7 @@ fn pauses_after(edits: [Edit], shortest: Duration) -> List<Duration?> {
 
 fn work_by_version(edits: [Edit]) -> List<Int> {
   var work: List<Int> = [0]
-  for index, entry in edits {
-    touched = match entry.change {
-      :insert(_, run) => run.length
-      :delete(_, length) | :move(_, length, _) => length
-    }
-
-    work.push(work[index] + touched)
-  }
-
+  for index, entry in edits { work.push(work[index] + entry.change.length()) }
   work
 }
 

@@ -131,3 +131,127 @@ test "it's no rewrite unless the typist goes straight on to delete" (
   manner.erase(if detour == :leave_it_to_cy { "Cy" } else { "Bo" }, edit stage, edit rng)
   expect stage.found() == []
 }
+
+// Makes the edit, and takes a snapshot.
+fn Stage.types(edit self, name: Str, at: Size, text: Str) {
+  @insert(name, at, text)
+  @snapshot()
+}
+
+fn Stage.cuts(edit self, name: Str, at: Size, length: Size) {
+  @delete(name, at, length)
+  @snapshot()
+}
+
+// Bo types, and then makes each cut.
+fn found_after(at: Size, typed: Size, cuts: [(Int, Int)]) -> List<(Int, Int, Int, Int)> {
+  var stage = Stage("Ann", 100)
+  stage.types("Bo", at, "n".repeat(typed))
+  for (start, length) in cuts { stage.delete("Bo", start, length) }
+  stage.found()
+}
+
+test "the thresholds are those of any rewrite" {
+  expect found_after(300, 30, [(270, 30)]) == [(0, 2, 30, 30)]
+  expect found_after(300, 29, [(200, 100)]) == []
+  expect found_after(300, 90, [(271, 29)]) == []
+
+  // These spare 23 characters, and then 24.
+  expect found_after(300, 50, [(260, 40), (207, 30)]) == [(0, 2, 70, 50)]
+  expect found_after(300, 50, [(260, 40), (206, 30)]) == [(0, 2, 40, 50)]
+
+  // These spare 46, and cut 46 and 45.
+  expect found_after(300, 50, [(285, 15), (247, 15), (208, 16)]) == [(0, 2, 46, 50)]
+  expect found_after(300, 50, [(285, 15), (247, 15), (209, 15)]) == []
+}
+
+test "the new text has to be typed directly beside the old" {
+  expect found_after(301, 50, [(200, 100)]) == []
+  expect found_after(199, 50, [(250, 100)]) == []
+
+  var stage = Stage("Ann", 50)
+  stage.types("Bo", 250, "n".repeat(60))
+  stage.cuts("Cy", 200, 50)
+  stage.cuts("Bo", 100, 100)
+  expect stage.found() == []
+}
+
+test "others may type between the old text and the new" {
+  between = each(1, 50)
+  var stage = Stage("Ann", 50)
+  stage.types("Bo", 250, "n".repeat(60))
+  stage.types("Cy", 250, "c".repeat(between))
+  stage.insert("Bo", 0, "")
+  stage.cuts("Bo", 200, 50)
+  expect stage.found() == [(0, 3, 50, 60)]
+}
+
+test "it takes a column from before the typing that has the old text, and one from after the cut" {
+  var stage = Stage("Ann", 0)
+  stage.insert("Ann", 200, "o".repeat(50))
+  stage.types("Bo", 200, "n".repeat(10))
+  stage.types("Bo", 210, "n".repeat(50))
+  stage.cuts("Bo", 260, 50)
+  expect stage.found() == []
+
+  unfinished = [2, 4].map(version => Snapshot { version, reason: :major_change })
+  expect rewrites.find(stage.log, columns.replay(stage.log, unfinished)).is_empty()
+}
+
+test "an author who goes back to a line isn't charged with the lines that they wrote after it" {
+  var stage = Stage {}
+  for i, letter in [".", "o", "."] { stage.types("Ann", i * 50, letter.repeat(50)) }
+  stage.types("Ann", each(50, 100), "n".repeat(60))
+  stage.cuts("Ann", stage.extent("o").0, 50)
+  expect stage.found() == [(2, 4, 50, 60)]
+}
+
+test "each draft that's written first is the rewrite of the one before" (drafts: List<(Side, u8)>) {
+  var stage = Stage("Ann", 50), expected = List<(Int, Int, Int, Int)>(), length = 50
+  for i, (side, extra) in drafts.first_items(9) {
+    (at, half) = (if side == :above { 200 } else { 200 + length }, 15 + Int(extra) % 40)
+    stage.types("Bo", at, "{i}".repeat(half))
+    stage.types("Bo", at + half, "{i}".repeat(half))
+    stage.cuts("Bo", if side == :above { 200 + 2 * half } else { 200 }, length)
+    expected.push((3 * i, 3 * i + 3, length, 2 * half))
+    length = 2 * half
+  }
+
+  expect stage.found().sorted() == expected
+}
+
+test "a copy is no rewrite, though it's only finished after the cut" {
+  var stage = Stage("Ann", 50)
+  stage.types("Bo", 200, "o".repeat(49))
+  stage.delete("Bo", 249, 50)
+  stage.types("Bo", 249, "o")
+  expect stage.found() == []
+}
+
+test "nearby work isn't mistaken for the other half of the rewrite" {
+  var stage = Stage("Ann", 50)
+  stage.insert("Bo", 250, "n".repeat(60))
+  stage.cuts("Cy", 310, 90)
+  stage.cuts("Bo", 200, 50)
+  expect stage.found() == [(0, 2, 50, 60)]
+
+  stage = Stage("Ann", 50)
+  stage.types("Bo", 200, "n".repeat(40))
+  stage.cuts("Bo", 240, 50)
+  stage.types(each("Bo", "Cy"), 240, "c".repeat(90))
+  expect stage.found() == [(0, 2, 50, 40)]
+}
+
+test "a far heavier rewrite isn't hidden by a little that was written first" {
+  var stage = Stage("Ann", 500)
+  stage.types("Bo", 200, "n".repeat(30))
+  stage.cuts("Bo", 230, 500)
+  stage.types("Bo", 230, "n".repeat(400))
+  expect stage.found() == [(1, 3, 500, 400)]
+
+  stage = Stage("Ann", 500)
+  stage.cuts("Bo", 200, 500)
+  stage.types("Bo", 200, "n".repeat(400))
+  stage.cuts("Bo", 600, 30)
+  expect stage.found() == [(0, 2, 500, 400)]
+}

@@ -1,0 +1,188 @@
+// Finds where an author typed new text, and went straight on to delete the text beside it. Columns
+// can't show that, since they look the same if a paragraph is added and its neighbor is cut later.
+import ./edit_log { Edit, EditLog }
+import ./extents { Edges, Extent }
+import ./rewrites { anchor_length, min_change }
+import ./rope { Change }
+import ./runs { AuthorId }
+
+// `began` is the version before the typing, and `ended` is the one that the extents are in.
+pub type Replacement {
+  pub readonly author: AuthorId,
+  pub readonly began: Size,
+  pub readonly ended: Size,
+  typed: Extent,     // the new text
+  reach: Extent,     // the new text, stretched over each place where old text was cut
+  cut: Int = 0,      // how much old text that was
+  carries_on: Bool,  // whether the author was already typing there when it began
+}
+
+// Typing that's being followed, in case it turns out to be a replacement.
+type Draft {
+  so_far: Replacement,
+  found: Replacement? = none,  // `so_far`, at the last cut that counted
+  fresh: Extent,               // the new text, with all that others have put right beside it
+  nearby: Extent,              // the same, with what's left of a few old words on each side
+  has_cut_beside: Bool = false,
+  spared: Int = 0,            // the old text left standing between the cuts that belong to it
+  has_strayed: Bool = false,  // whether there's a cut that doesn't belong to it, or not yet
+}
+
+// `versions` are those that have columns, in order.
+pub fn find(log: EditLog, versions: [Int]) -> List<Replacement> {
+  var last_cut = List.filled(log.authors.size, 0)
+  for version, entry in log.edits {
+    if entry.change is :delete(_, _) { last_cut[entry.author] = version }
+  }
+
+  var drafts = List<Draft>(), found = List<Replacement>()
+  for version, entry in log.edits {
+    for i in reverse 0..drafts.size {
+      if drafts[i].follow(entry, version) and version < last_cut[drafts[i].so_far.author] {
+        continue
+      }
+
+      if drafts.swap_remove(i).found is some(replacement) { found.push(replacement) }
+    }
+
+    :insert(at, run) = entry.change else continue
+    if run.length == 0 or version >= last_cut[entry.author] { continue }
+
+    // Whatever a column shows may be replaced in turn, so typing begins another draft after each.
+    column = versions[..versions.partition_point(it => it <= version)].last() else 0
+    if drafts.any(it => it.so_far.author == entry.author and it.so_far.began >= column) { continue }
+    typed = Extent(at, run.length)
+    carries_on = drafts.any(it => it.so_far.author == entry.author and it.is_carried_on_by(typed))
+    drafts.push(Draft(entry.author, version, typed, carries_on))
+  }
+
+  one_at_a_time(found)
+}
+
+// Several drafts may have seen the same cut. The one to keep began where its author began typing,
+// or failing that, saw the most.
+fn one_at_a_time(found: [Replacement]) -> List<Replacement> {
+  var kept = List<Replacement>()
+  for next in found.sorted_by(it => (it.author, it.began)) {
+    if edit kept.last() is some(last) and last.author == next.author and next.began < last.ended {
+      if next.rank() > last.rank() { last = next }
+    } else {
+      kept.push(next)
+    }
+  }
+
+  kept
+}
+
+fn Replacement.rank(self) -> (Bool, Int) { (not @carries_on, @cut + @typed.length()) }
+
+// Returns where the passage is in a version from before the typing, and in one from after the cut.
+// It takes in whatever else its author cut or typed there between the two.
+pub fn Replacement.passage_in(self, edits: [Edit], earlier: Int, later: Int) -> (Extent, Extent) {
+  var after = @typed
+  for entry in edits[@ended..later] { after = after.after(entry.change, @edges_for(entry)) }
+
+  at_the_cut = @rewind(after, edits[@ended..later]).stretched_over(@reach)
+  (@rewind(at_the_cut, edits[earlier..@ended]), after)
+}
+
+fn Replacement.rewind(self, passage: Extent, edits: [Edit]) -> Extent {
+  var place = passage
+  for entry in reverse edits { place = place.before(entry.change, @edges_for(entry)) }
+  place
+}
+
+fn Replacement.edges_for(self, entry: Edit) -> Edges {
+  if entry.author == @author and entry.change is not :move(_, _, _) { :open } else { :closed }
+}
+
+fn Draft.new(author: AuthorId, began: Size, typed: Extent, carries_on: Bool) -> Draft {
+  Draft {
+    so_far: Replacement { author, began, ended: began + 1, typed, reach: typed, carries_on },
+    fresh: typed,
+    nearby: around(typed),
+  }
+}
+
+fn Draft.is_carried_on_by(self, typed: Extent) -> Bool {
+  @so_far.typed.end == typed.end and @so_far.cut < min_change
+}
+
+// Takes in the edit that's made to this version. Returns false if that ends the draft, because its
+// author has gone elsewhere, or half of its new text is gone.
+fn Draft.follow(edit self, entry: Edit, version: Size) -> Bool {
+  @so_far.ended = version + 1
+  if entry.author != @so_far.author or entry.change.length() == 0 {
+    length = @so_far.reach.length()
+    @shift(entry.change, :closed)
+
+    // If a move parts a stray cut from the new text, it can never come to belong to it.
+    if @has_strayed and entry.change is :move(_, _, _) and @so_far.reach.length() < length {
+      return false
+    }
+  } else if entry.change is :delete(at, length) and @fresh.overlap(Extent(at, length)) < length {
+    @cut_old_text(Extent(at, length))
+  } else if @has_strayed or not @is_at_new_text(entry.change) {
+    return false
+  } else {
+    if entry.change is :insert(at, _) {
+      @so_far.typed = @so_far.typed.stretched_over(Extent(at, 0))
+      @so_far.reach = @so_far.reach.stretched_over(Extent(at, 0))
+    }
+
+    @shift(entry.change, :open)
+  }
+
+  @so_far.typed.length() * 2 > (@found?.typed.length() else 0)
+}
+
+fn Draft.is_at_new_text(self, change: Change) -> Bool {
+  place = match change {
+    :insert(at, _) => Extent(at, 0)
+    :delete(at, length) => Extent(at, length)
+    :move(at, length, to) => return @so_far.typed.holds_move(at, length, to)
+  }
+
+  @fresh.distance(place) == 0 and @so_far.typed.distance(place) < anchor_length
+}
+
+fn Draft.cut_old_text(edit self, gone: Extent) {
+  new_part = @fresh.overlap(gone)
+  if @fresh.distance(gone) == 0 and @nearby.overlap(gone) > new_part { @has_cut_beside = true }
+  @so_far.cut += gone.length() - new_part
+  @so_far.reach = @so_far.reach.stretched_over(gone)
+  @shift(:delete(gone.start, gone.length()), :closed)
+
+  // The deleting may start at the far end of the old text, so a cut elsewhere doesn't end the
+  // draft.
+  standing = @so_far.reach.length() - @so_far.reach.overlap(@fresh)
+  @has_strayed = not @has_cut_beside or standing - @spared >= anchor_length
+  if @has_strayed { return }
+  @spared = standing
+  if @is_a_replacement() { @found = @so_far }
+}
+
+fn Draft.is_a_replacement(self) -> Bool {
+  (cut, typed) = (@so_far.cut, @so_far.typed.length())
+
+  // Once the author has written on, it takes another real cut to make that part of the replacement.
+  if @found is some(last)
+      and typed - last.typed.length() >= min_change
+      and cut - last.cut < min_change {
+    return false
+  }
+
+  min(cut, typed) >= min_change
+}
+
+fn Draft.shift(edit self, change: Change, edges: Edges) {
+  @so_far.typed = @so_far.typed.after(change, edges)
+  @so_far.reach = @so_far.reach.after(change, edges)
+  @fresh = @fresh.after(change, :open)
+  @nearby = @nearby.after(change, :open)
+  if @nearby.overlap(@fresh) == 0 { @nearby = around(@fresh) }  // A move has left it behind.
+}
+
+fn around(text: Extent) -> Extent {
+  Extent { start: text.start - anchor_length, end: text.end + anchor_length }
+}
