@@ -20,12 +20,14 @@ pub type Replacement {
 // Typing that's being followed, in case it turns out to be a replacement.
 type Draft {
   so_far: Replacement,
-  found: Replacement? = none,  // `so_far`, at the last cut that counted
-  fresh: Extent,               // the new text, with all that others have put right beside it
-  nearby: Extent,              // the same, with what's left of a few old words on each side
-  has_cut_beside: Bool = false,
+  found: Replacement? = none,   // `so_far`, at the last cut that counted
+  fresh: Extent,                // the new text, with all that others have put right beside it
+  nearby: Extent,               // the same, with what's left of a few old words on each side
+  has_cut_above: Bool = false,  // whether old text was cut directly above the new
+  has_cut_below: Bool = false,
   spared: Int = 0,            // the old text left standing between the cuts that belong to it
   has_strayed: Bool = false,  // whether there's a cut that doesn't belong to it, or not yet
+  typed_astray: Int = 0,      // how much has been typed while there was one
 }
 
 // `versions` are those that have columns, in order.
@@ -50,9 +52,9 @@ pub fn find(log: EditLog, versions: [Int]) -> List<Replacement> {
 
     // Whatever a column shows may be replaced in turn, so typing begins another draft after each.
     column = versions[..versions.partition_point(it => it <= version)].last() else 0
-    if drafts.any(it => it.so_far.author == entry.author and it.so_far.began >= column) { continue }
+    if drafts.any(it => it.is_in_hand(entry.author) and it.so_far.began >= column) { continue }
     typed = Extent(at, run.length)
-    carries_on = drafts.any(it => it.so_far.author == entry.author and it.is_carried_on_by(typed))
+    carries_on = drafts.any(it => it.is_in_hand(entry.author) and it.is_carried_on_by(typed))
     drafts.push(Draft(entry.author, version, typed, carries_on))
   }
 
@@ -104,6 +106,10 @@ fn Draft.new(author: AuthorId, began: Size, typed: Extent, carries_on: Bool) -> 
   }
 }
 
+fn Draft.is_in_hand(self, author: AuthorId) -> Bool {
+  @so_far.author == author and not @has_strayed
+}
+
 fn Draft.is_carried_on_by(self, typed: Extent) -> Bool {
   @so_far.typed.end == typed.end and @so_far.cut < min_change
 }
@@ -122,10 +128,13 @@ fn Draft.follow(edit self, entry: Edit, version: Size) -> Bool {
     }
   } else if entry.change is :delete(at, length) and @fresh.overlap(Extent(at, length)) < length {
     @cut_old_text(Extent(at, length))
-  } else if @has_strayed or not @is_at_new_text(entry.change) {
+  } else if not @is_at_new_text(entry.change) {
     return false
   } else {
-    if entry.change is :insert(at, _) {
+    if entry.change is :insert(at, run) {
+      // This much typing after a stray cut is more than mending, and has a draft of its own.
+      if @has_strayed { @typed_astray += run.length }
+      if @typed_astray >= min_change { return false }
       @so_far.typed = @so_far.typed.stretched_over(Extent(at, 0))
       @so_far.reach = @so_far.reach.stretched_over(Extent(at, 0))
     }
@@ -148,7 +157,11 @@ fn Draft.is_at_new_text(self, change: Change) -> Bool {
 
 fn Draft.cut_old_text(edit self, gone: Extent) {
   new_part = @fresh.overlap(gone)
-  if @fresh.distance(gone) == 0 and @nearby.overlap(gone) > new_part { @has_cut_beside = true }
+  if @fresh.distance(gone) == 0 and @nearby.overlap(gone) > new_part {
+    if gone.start < @fresh.start { @has_cut_above = true }
+    if gone.end > @fresh.end { @has_cut_below = true }
+  }
+
   @so_far.cut += gone.length() - new_part
   @so_far.reach = @so_far.reach.stretched_over(gone)
   @shift(:delete(gone.start, gone.length()), :closed)
@@ -156,10 +169,17 @@ fn Draft.cut_old_text(edit self, gone: Extent) {
   // The deleting may start at the far end of the old text, so a cut elsewhere doesn't end the
   // draft.
   standing = @so_far.reach.length() - @so_far.reach.overlap(@fresh)
-  @has_strayed = not @has_cut_beside or standing - @spared >= anchor_length
+  @has_strayed = not @has_cut_up_to_new_text() or standing - @spared >= anchor_length
   if @has_strayed { return }
   @spared = standing
   if @is_a_replacement() { @found = @so_far }
+}
+
+// Whether the cutting has reached the new text, on each side where there's been any.
+fn Draft.has_cut_up_to_new_text(self) -> Bool {
+  (@has_cut_above or @has_cut_below)
+    and (@has_cut_above or @so_far.reach.start >= @fresh.start)
+    and (@has_cut_below or @so_far.reach.end <= @fresh.end)
 }
 
 fn Draft.is_a_replacement(self) -> Bool {

@@ -176,6 +176,20 @@ test "the new text has to be typed directly beside the old" {
   expect stage.found() == []
 }
 
+test "a cut on the other side of the new text is elsewhere, however close" {
+  expect found_after(300, 50, [(355, 5), (200, 100)]) == []
+  expect found_after(200, 50, [(190, 5), (245, 100)]) == []
+}
+
+test "the new text may be mended halfway through the cut" {
+  var stage = Stage("Ann", 50)
+  stage.types("Bo", 250, "n".repeat(60))
+  stage.cuts("Bo", each(200, 225), 25)
+  stage.types("Bo", 240, "n")
+  stage.cuts("Bo", 200, 25)
+  expect stage.found() == [(0, 4, 50, 61)]
+}
+
 test "others may type between the old text and the new" {
   between = each(1, 50)
   var stage = Stage("Ann", 50)
