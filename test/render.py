@@ -99,5 +99,32 @@ def taking_turns(count):
         yield {"author": ["Ann", "Bo", "Cy"][i % 3], "op": "insert", "at": rng.randint(0, 4 * i), "text": "abcd"}
 
 
-passed = [check("5,000 inserts", taking_turns(5_000))]
+def bursts(count, longest, move_chance):
+    """Yields typing at random places, some of which follows a few backspaces or a move."""
+    rng, length = random.Random(count), 0
+    for _ in range(count):
+        author, at, size = rng.choice(["Ann", "Bo", "Cy"]), rng.randint(0, length), rng.randint(1, longest)
+        if rng.random() < move_chance:
+            moved = min(length - at, rng.choice([size, length // 20]))
+            yield {"author": author, "op": "move", "at": at, "length": moved, "to": rng.randint(0, length - moved)}
+        if rng.random() < 0.2 and at >= 2:
+            at, length = at - 2, length - 2
+            yield {"author": author, "op": "delete", "at": at, "length": 2}
+        yield {"author": author, "op": "insert", "at": at, "text": "x" * size}
+        length += size
+
+
+def above_a_long_text(edits, length):
+    """Makes runs as thin as a far longer session's, with few enough of them to draw quickly."""
+    yield {"author": "Ann", "op": "insert", "at": 0, "text": "x" * length}
+    for index, edit in enumerate(edits):
+        yield {**edit, "time": index // 4_000 * 60_000}
+
+
+passed = [
+    check("5,000 inserts", taking_turns(5_000)),
+    check("words", bursts(2_000, longest=10, move_chance=0)),
+    check("paragraphs and moves", bursts(3_000, longest=600, move_chance=0.01)),
+    check("1,000 runs to a pixel", above_a_long_text(taking_turns(12_000), 1_000_000)),
+]
 assert all(passed)
