@@ -6,7 +6,6 @@
 - **Where does a move put its text?** `to` is where the text starts once the move is done, so a move can't land inside itself.
 - **What if the times go backward?** Editors' clocks disagree, so it's allowed. The order of the lines decides the order of the edits. But a clock that's ahead still makes false pauses: if Bo's is an hour ahead, his first edit follows a "60 min pause", and each time he's been away for `--pause` there's another, though Ann never stopped. Could the logs carry the server's time?
 - **Should rewrites be found between the snapshots too?** Only columns are compared, so a passage that's written and rewritten between two of them isn't called out. Comparing every pause would find more, but there'd be no column to box them in.
-- **Should runs that are too thin to see be merged?** Each is drawn, so that the columns add up. With 200,000 edits at random places the chart is 65 MB or more, and a browser shows its columns almost white.
 
 ## Rules that must always hold
 1. Each column's segments add up to the document's exact character count at that moment.
@@ -30,6 +29,8 @@
 - If more versions could have a column than `--columns` allows, they're spread over the amount of editing, and longer pauses are preferred.
 - Of equally long versions, the last is the longest.
 - Columns are evenly spaced, whatever the time between them. Times are shown in UTC.
+- Every segment and ribbon is drawn at its exact size, however thin. Where many are under a pixel high, each pixel shows just one of them, so columns are solid and ribbons have no holes.
+- Such ribbons have a wash behind them, in their main author's color. It also covers gaps of under a pixel between them, and is fainter where more of the text was replaced.
 - A passage ends at 24 or more unchanged characters. It's heavily rewritten if at least 30 of its characters, and at least half of them, were deleted, and at least 30 new ones took their place.
 - It's a rewrite when an author types new text directly before or after the old, and goes straight on to delete the old, with no edit of their own elsewhere in between. Other people's edits, pauses and any number of snapshots may come between. The old text has to be in a column from before the typing.
 - Mending the new text isn't an edit elsewhere, and nor is an edit of no characters. The old text may be deleted in any order, and stretches of under 24 characters may be spared.

@@ -92,11 +92,12 @@ fn draw_columns(log: EditLog, columns: [Column], frame: Layout) -> Html {
   names = wording.labels(log.names(), 64)
   var drawn: Html = ""
   for index, column in columns {
+    parts = column.segments()
     var segments: Html = ""
-    for segment in column.segments() {
+    for segment in parts {
       // A segment that's under a pixel high can't be pointed at, so it needs no tooltip.
       var tooltip: Html = ""
-      if F64(segment.length) * frame.scale >= 1.0 {
+      if not frame.is_thin(segment.length) {
         name = names[segment.author]
         tooltip = "<title>{name}: {segment.length.with_noun("character", "characters")} at {segment.at}</title>"
       }
@@ -107,7 +108,15 @@ fn draw_columns(log: EditLog, columns: [Column], frame: Layout) -> Html {
         """)
     }
 
-    drawn.add("<g class=\"column\" id=\"after-edit-{column.snapshot.version}\">\n{segments}</g>\n")
+    rendering = if frame.is_fine_grained(parts.map(it => it.length)) {
+      layout.unsmoothed
+    } else {
+      "auto"
+    }
+
+    drawn.add(
+      "<g class=\"column\" id=\"after-edit-{column.snapshot.version}\" shape-rendering=\"{rendering}\">\n{segments}</g>\n"
+    )
   }
 
   drawn

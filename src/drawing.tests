@@ -201,13 +201,19 @@ fn check_outline(shape: Element, left: F64, right: F64) {
 // Checks that each character of two columns is the end of exactly one shape: a ribbon to itself, in
 // its author's color, if it's in both, and otherwise a taper.
 fn Drawing.check_flow(self, flow: Element, earlier: [Cell], later: [Cell]) {
-  expect flow.number("fill-opacity") == 0.55
+  is_fine_grained = flow.get("shape-rendering") == "crispEdges"
   var left = List<Int>(), right = List<Int>(), travels = List<Int>()
   for shape in flow.children {
     points = svg.numbers(shape.get("d"))
     (from, to) = (@position(shape, points[1]), @position(shape, points[7]))
     leaving = earlier[from..@position(shape, points[14])]
     arriving = later[to..@position(shape, points[8])]
+
+    // A thin shape is paler if it has a wash to make up the difference.
+    is_thin = F64(max(leaving.size, arriving.size)) * shape.to_page.y_scale < 1.0
+    expect (shape.get("fill-opacity").to_float() else flow.number("fill-opacity"))
+      == if is_fine_grained and is_thin { 0.35 } else { 0.55 }
+
     (color, opacities) = @paint_of(shape)
     match shape.get("class")[..] {
       "ribbon" => {

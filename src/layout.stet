@@ -37,6 +37,21 @@ pub fn Layout.left_of(self, column: Int) -> Int { @first_x + column * @pitch }
 pub fn Layout.right_of(self, column: Int) -> Int { @left_of(column) + column_width }
 pub fn Layout.y(self, position: Int) -> F64 { F64(@top) + F64(position) * @scale }
 pub fn Layout.bottom(self) -> Int { @top + plot_height }
+pub fn Layout.height_of(self, length: Int) -> F64 { F64(length) * @scale }
+pub fn Layout.is_thin(self, length: Int) -> Bool { @height_of(length) < 1.0 }
+
+pub fn Layout.row(self, position: Int) -> Int {
+  @height_of(position).floor().to_int() else panic("a position is in the plot")
+}
+
+// A browser smooths each shape's edges on its own, which leaves a stack of thin shapes pale and
+// full of holes. So those get this `shape-rendering`, by which each pixel goes to just one of them.
+pub const unsmoothed = "crispEdges"
+
+// Whether these lengths have such a stack, of two pixels or more.
+pub fn Layout.is_fine_grained(self, lengths: [Size]) -> Bool {
+  lengths.split_where(it => not @is_thin(it)).any(stack => @height_of(stack.sum(it => it)) >= 2.0)
+}
 
 // The distance between the axis's marks: 1, 2 or 5 times a power of ten, for at most eight steps.
 pub fn axis_step(longest: Size) -> Int {

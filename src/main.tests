@@ -26,6 +26,33 @@ test "the chart matches the model" (first: Step, rest: List<Step>, extra_columns
   })
 }
 
+test "so does one whose runs are under a pixel high" with scenarios {
+  step = Step {
+    person: :ann,
+    seconds_later: 0,
+    clock_ahead: 0,
+    action: :insert,
+    at: 0,
+    length: 59,
+    to: 0,
+  }
+
+  session = model.play(
+    List.filled(20, step) + List.filled_by(60, i => Step {
+      ..step,
+      person: model.Person.all[i % 3],
+      seconds_later: 60,
+      action: :insert_one,
+      at: u8(i / 2),
+    })
+  )
+  with_tool(() => {
+    drawn = chart_of("--major 100 --columns 4", session.lines)
+    expect drawn.root.all().any(part => part.get("class") == "washes")
+    drawn.check_against(session)
+  })
+}
+
 fn typing_at(time: Str, author: Str, text: Str) -> Text {
   json.object()
     .put("time", time)
