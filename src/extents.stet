@@ -10,6 +10,8 @@ pub fn Extent.new(start: Int, length: Int) -> Extent { Extent { start, end: star
 
 pub fn Extent.length(self) -> Int { @end - @start }
 
+pub fn Extent.shifted(self, offset: Int) -> Extent { Extent(@start + offset, @length()) }
+
 pub fn Extent.overlap(self, other: Extent) -> Int {
   max(min(@end, other.end) - max(@start, other.start), 0)
 }
@@ -45,7 +47,7 @@ pub fn Extent.before(self, change: Change, edges: Edges) -> Extent {
 fn Extent.with_inserted(self, at: Int, length: Int, edges: Edges) -> Extent {
   is_inside = if edges == :open { @start <= at <= @end } else { @start < at < @end }
   if is_inside { return Extent { ..self, end: @end + length } }
-  if at <= @start { Extent(@start + length, @length()) } else { self }
+  if at <= @start { @shifted(length) } else { self }
 }
 
 fn Extent.without(self, at: Int, length: Int) -> Extent {

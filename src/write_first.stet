@@ -20,9 +20,11 @@ pub type Replacement {
 // Typing that's being followed, in case it turns out to be a replacement.
 type Draft {
   so_far: Replacement,
-  found: Replacement? = none,   // `so_far`, at the last cut that counted
-  fresh: Extent,                // the new text, with all that others have put right beside it
-  nearby: Extent,               // the same, with what's left of a few old words on each side
+  found: Replacement? = none,  // `so_far`, at the last cut that counted
+  fresh: Extent,  // the new text, with all that others have put right beside it
+  nearby: Extent,  // the same, with what's left of a few old words on each side
+  bounds: Extent,  // covers all the other extents
+  drift: Int = 0,  // how far they've all to be shifted, for the edits that it slept through
   has_cut_above: Bool = false,  // whether old text was cut directly above the new
   has_cut_below: Bool = false,
   spared: Int = 0,            // the old text left standing between the cuts that belong to it
@@ -40,6 +42,7 @@ pub fn find(log: EditLog, versions: [Int]) -> List<Replacement> {
   var drafts = List<Draft>(), found = List<Replacement>()
   for version, entry in log.edits {
     for i in reverse 0..drafts.size {
+      if drafts[i].sleeps_through(entry) { continue }
       if drafts[i].follow(entry, version) and version < last_cut[drafts[i].so_far.author] {
         continue
       }
@@ -103,6 +106,7 @@ fn Draft.new(author: AuthorId, began: Size, typed: Extent, carries_on: Bool) -> 
     so_far: Replacement { author, began, ended: began + 1, typed, reach: typed, carries_on },
     fresh: typed,
     nearby: around(typed),
+    bounds: around(typed),
   }
 }
 
@@ -114,13 +118,36 @@ fn Draft.is_carried_on_by(self, typed: Extent) -> Bool {
   @so_far.typed.end == typed.end and @so_far.cut < min_change
 }
 
+// Most edits are someone else's, far away. With many authors, it matters that those are quick.
+fn Draft.sleeps_through(edit self, entry: Edit) -> Bool {
+  if entry.author == @so_far.author { return false }
+  (place, growth) = match entry.change {
+    :insert(at, run) => (Extent(at - @drift, 0), Int(run.length))
+    :delete(at, length) => (Extent(at - @drift, length), -length)
+    :move(_, _, _) => return false
+  }
+
+  if @bounds.distance(place) == 0 { return false }
+  @drift += if place.end < @bounds.start { growth } else { 0 }
+  true
+}
+
+fn Draft.wake(edit self) {
+  @so_far.typed = @so_far.typed.shifted(@drift)
+  @so_far.reach = @so_far.reach.shifted(@drift)
+  @fresh = @fresh.shifted(@drift)
+  @nearby = @nearby.shifted(@drift)
+  @drift = 0
+}
+
 // Takes in the edit that's made to this version. Returns false if that ends the draft, because its
 // author has gone elsewhere, or half of its new text is gone.
 fn Draft.follow(edit self, entry: Edit, version: Size) -> Bool {
   @so_far.ended = version + 1
+  @wake()
   if entry.author != @so_far.author or entry.change.length() == 0 {
     length = @so_far.reach.length()
-    @shift(entry.change, :closed)
+    @apply(entry.change, :closed)
 
     // If a move parts a stray cut from the new text, it can never come to belong to it.
     if @has_strayed and entry.change is :move(_, _, _) and @so_far.reach.length() < length {
@@ -139,7 +166,7 @@ fn Draft.follow(edit self, entry: Edit, version: Size) -> Bool {
       @so_far.reach = @so_far.reach.stretched_over(Extent(at, 0))
     }
 
-    @shift(entry.change, :open)
+    @apply(entry.change, :open)
   }
 
   @so_far.typed.length() * 2 > (@found?.typed.length() else 0)
@@ -164,7 +191,7 @@ fn Draft.cut_old_text(edit self, gone: Extent) {
 
   @so_far.cut += gone.length() - new_part
   @so_far.reach = @so_far.reach.stretched_over(gone)
-  @shift(:delete(gone.start, gone.length()), :closed)
+  @apply(:delete(gone.start, gone.length()), :closed)
 
   // The deleting may start at the far end of the old text, so a cut elsewhere doesn't end the
   // draft.
@@ -195,12 +222,14 @@ fn Draft.is_a_replacement(self) -> Bool {
   min(cut, typed) >= min_change
 }
 
-fn Draft.shift(edit self, change: Change, edges: Edges) {
+fn Draft.apply(edit self, change: Change, edges: Edges) {
   @so_far.typed = @so_far.typed.after(change, edges)
   @so_far.reach = @so_far.reach.after(change, edges)
   @fresh = @fresh.after(change, :open)
   @nearby = @nearby.after(change, :open)
   if @nearby.overlap(@fresh) == 0 { @nearby = around(@fresh) }  // A move has left it behind.
+  @bounds =
+    @nearby.stretched_over(@fresh).stretched_over(@so_far.reach).stretched_over(@so_far.typed)
 }
 
 fn around(text: Extent) -> Extent {
