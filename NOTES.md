@@ -35,7 +35,7 @@
 - It's a rewrite when an author types new text directly before or after the old, and goes straight on to delete the old, with no edit of their own elsewhere in between. Other people's edits, pauses and any number of snapshots may come between. The old text has to be in a column from before the typing.
 - Mending the new text isn't an edit elsewhere, and nor is an edit of no characters. The old text may be deleted in any order, and stretches of under 24 characters may be spared.
 - If a column falls inside such a rewrite, its boxes take in all that its author cut and typed at that place between their two columns, but not what others did beside it.
-- No character is called out twice. If two rewrites share text, the heavier is kept. But one that's written first also beats one that only borrows its cut or its typing, unless that goes beyond its columns and is over twice as heavy.
+- No character is called out twice. If two rewrites share text, the heavier is kept. But one that's written first also beats one that only borrows its cut or its typing, unless that began with an earlier cut, or goes beyond its columns and is over twice as heavy.
 - Otherwise, new text that a snapshot shows beside more than three quarters of the old doesn't count as replacing it.
 - Any other rewrite starts with a cut and ends with typing. It can go on for 24 columns, unless it stands still for two in a row. Once the cut is over, it ends at the first column with as much new text as was cut. Rewrites that touch, and follow each other that closely, are called out as one.
 - Once half of a rewrite's new text has been deleted, whatever replaces that is another rewrite.

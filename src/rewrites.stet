@@ -110,10 +110,13 @@ fn Rewrite.misreads(self, known: [Rewrite]) -> Bool {
     same_cut = ribbons.count_shared(cut, other.before.changed)
     same_typed = ribbons.count_shared(typed, other.after.changed)
     if same_cut + same_typed == 0 { continue }
+    their_weight += other.weight()
+
+    // Typing that follows a cut of its own isn't borrowed, though the text beside it was cut next.
+    if same_cut == 0 and @earlier_column < other.earlier_column { continue }
 
     cut_left -= same_cut
     typed_left -= same_typed
-    their_weight += other.weight()
     if same_cut < other.before.changed_length or same_typed < other.after.changed_length {
       splits_one = true
     }

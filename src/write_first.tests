@@ -269,3 +269,12 @@ test "a far heavier rewrite isn't hidden by a little that was written first" {
   stage.cuts("Bo", 600, 30)
   expect stage.found() == [(0, 2, 500, 400)]
 }
+
+test "typing between two cuts replaces the first, unless the second makes a heavier rewrite" {
+  first_cut = each(40, 60)
+  var stage = Stage("Ann", first_cut)
+  stage.cuts("Bo", 200, first_cut)
+  stage.types("Bo", 200, "n".repeat(50))
+  stage.cuts("Bo", 250, 90)
+  expect stage.found() == [if first_cut == 60 { (0, 2, 60, 50) } else { (1, 3, 90, 50) }]
+}
