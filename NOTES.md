@@ -1,11 +1,7 @@
 # Notes
 
 ## Open questions
-- **What does a log look like?** SPEC.md gives no format. It's JSON Lines, with one edit on each line.
-- **What is a character?** A Unicode code point, so "😀" is one. An editor that counts UTF-16 units or bytes has to convert its positions.
-- **Where does a move put its text?** `to` is where the text starts once the move is done, so a move can't land inside itself.
-- **What if the times go backward?** Editors' clocks disagree, so it's allowed. The order of the lines decides the order of the edits. But a clock that's ahead still makes false pauses: if Bo's is an hour ahead, his first edit follows a "60 min pause", and each time he's been away for `--pause` there's another, though Ann never stopped. Could the logs carry the server's time?
-- **Should rewrites be found between the snapshots too?** Only columns are compared, so a passage that's written and rewritten between two of them isn't called out. Comparing every pause would find more, but there'd be no column to box them in.
+None.
 
 ## Rules that must always hold
 1. Each column's segments add up to the document's exact character count at that moment.
@@ -18,6 +14,10 @@
 8. A callout's counts are true, and its passage really reads differently afterward.
 
 ## Other rules
+- A log is JSON Lines, with one edit on each line.
+- A character is a Unicode code point, so "😀" is one.
+- A move's `to` is where the text starts once the move is done, so a move can't land inside itself.
+- Times may go backward, and the order of the lines is the order of the edits. A clock that's ahead may make false pauses.
 - Blank lines and unknown fields are ignored. An edit of no characters is allowed. A log with no edits is refused.
 - A file is a log if its first line that isn't blank is a well-formed edit, whether or not that fits an empty document. The chart isn't written to one, or to a file that can't be read to find out. With `> log`, the shell empties the file before the program can look.
 - Half of a surrogate pair, such as `\ud83d`, is read as the one character U+FFFD.
@@ -29,11 +29,12 @@
 - If more versions could have a column than `--columns` allows, they're spread over the amount of editing, and longer pauses are preferred.
 - Of equally long versions, the last is the longest.
 - Columns are evenly spaced, whatever the time between them. Times are shown in UTC.
-- Every segment and ribbon is drawn at its exact size, however thin. Where many are under a pixel high, each pixel shows just one of them, so columns are solid and ribbons have no holes.
+- Every segment and ribbon is drawn at its exact size, however thin. Where those under a pixel high stack up to two pixels or more, each pixel shows just one of them, so columns are solid and ribbons have no holes.
 - Such ribbons have a wash behind them, in their main author's color. It also covers gaps of under a pixel between them, and is fainter where more of the text was replaced.
 - A passage ends at 24 or more unchanged characters. It's heavily rewritten if at least 30 of its characters, and at least half of them, were deleted, and at least 30 new ones took their place.
+- A passage that's written and rewritten between two columns isn't called out.
 - It's a rewrite when an author types new text directly before or after the old, and goes straight on to delete the old, with no edit of their own elsewhere in between. Other people's edits, pauses and any number of snapshots may come between. The old text has to be in a column from before the typing.
-- Mending the new text isn't an edit elsewhere, and nor is an edit of no characters. The old text may be deleted in any order, and stretches of under 24 characters may be spared.
+- Mending the new text isn't an edit elsewhere, and nor is an edit of no characters. The old text may be deleted in any order, and stretches of under 24 characters may be spared. The cuts have to reach the new text, on each side that has any, before 30 more characters are typed.
 - If a column falls inside such a rewrite, its boxes take in all that its author cut and typed at that place between their two columns, but not what others did beside it.
 - No character is called out twice. If two rewrites share text, the heavier is kept. But one that's written first also beats one that only borrows its cut or its typing, unless that began with an earlier cut, or goes beyond its columns and is over twice as heavy.
 - Otherwise, new text that a snapshot shows beside more than three quarters of the old doesn't count as replacing it.

@@ -35,8 +35,31 @@ That leaves "worldHello", all of it Ann's. A `time` is RFC 3339, or whole millis
 Positions and lengths count Unicode code points, from 0. A move's `to` is where the text starts once
 it has been moved.
 
-A million keystrokes take about two seconds, and make a chart of 6 MB. Every run of text is drawn,
-however thin, so edits at random places make far larger ones: about 600 bytes for each edit.
+Times may go backward, since it's the order of the lines that counts. But a clock that's ahead may
+make false pauses, so log every edit by one clock, such as the server's.
+
+A million keystrokes take about two seconds, or longer with thousands of authors, and make a chart of
+7 MB. Every run of text is drawn, however thin, so edits at random places make far larger ones: about
+1 KB for each edit. Runs that are too thin to see look grainy, since each pixel shows one of them.
+
+## Which rewrites are called out
+
+A passage is heavily rewritten if at least 30 of its characters, and at least half of them, were
+deleted, and at least 30 new ones took their place. One that reads the same afterward isn't.
+
+Only columns are compared, so a passage that's written and rewritten between two of them isn't called
+out. More `--columns`, or a shorter `--pause`, may show it.
+
+The new text may be typed first, and the old deleted afterward, within these limits:
+- The new text is typed directly before or after the old, and the deleting reaches it. Even a space
+  that's left between them can cost the callout.
+- The same author deletes the old text, with no edit of their own elsewhere in between. They may mend
+  the new text, but typing in the old counts as elsewhere.
+- The old text is in a column from before the typing.
+- Other people's edits, pauses and snapshots may come between. But it can be missed if they move the
+  two texts apart, or leave 24 or more characters in the midst of the old or at the typist's cursor.
+
+Meaning isn't compared, so adding a paragraph and going straight on to cut its neighbor counts too.
 
 ## What's proved, and what's tested
 
@@ -64,12 +87,15 @@ Only tested:
 - Splitting the log into lines, parsing their fields and the options, and the line number in a refusal.
 - All of the drawing. The tests read the SVG back, follow its transforms, and compare it with a model
   that keeps every character: where the segments, ribbons, tapers and callouts land against the axis
-  and the columns, their colors, and the figures in the legend, the labels and the cards. No test
-  renders it, so the room that text takes is only estimated.
+  and the columns, their colors, and the figures in the legend, the labels and the cards. The room that
+  text takes is only estimated.
+- That thin runs leave no holes, and that columns stand out. A script has Chromium draw four sessions,
+  and is skipped if there's no `chromium`. No other viewer is tested.
 - Which pauses and major changes can have a column, against a model. Which of them win when there are
   too many is tested on examples.
 - Which passages count as rewritten. On generated sessions, the tests check that each callout's counts
-  are true. That none is missing is checked for one passage, rewritten in pieces or again and again.
+  are true, and that its passage reads differently. That none is missing is checked for one passage,
+  rewritten in pieces or again and again, with the cut first or last.
 - That text from the log can't break the SVG or add markup.
 - That a log isn't overwritten, whether it came by name, link or pipe, and that a crash while saving
   leaves the old chart or the new one.
