@@ -8,10 +8,12 @@ None.
 2. A ribbon joins only the very same characters. Text that's deleted and typed again is new text.
 3. Every character that's in two neighboring columns is in exactly one ribbon between them.
 4. Text keeps the author who typed it, whoever moves it.
-5. The longest version and the final version are always among the snapshots.
+5. The session's longest version and its final version are always among the snapshots, inside a span or outside.
 6. A log with an edit that can't be replayed is refused, by its line number, and no chart is made of it.
 7. Nothing in a log can break the SVG or put markup in it, and the chart never overwrites a log.
 8. A callout's counts are true, and its passage really reads differently afterward.
+9. Zooming never changes history. A version has the same characters, authors and colors in every chart.
+10. A card's edits take in every deletion and keystroke that it counts, and its first and last are among those.
 
 ## Other rules
 - A log is JSON Lines, with one edit on each line.
@@ -25,7 +27,8 @@ None.
 - A long name is shortened in the middle. Names that would then look the same are numbered by their places in the legend, as in `Ann #2`.
 - The legend says how many of the characters that each author typed are in the final version.
 - A pause is a silence of `--pause` or more, both since the previous edit and since the next author's own last edit. So a clock that's ahead doesn't make a pause of each change of author. The snapshot is of the version before the pause.
-- A major change is `--major` percent of the longest version, inserted, deleted or moved since the last version that could have a column. If one edit does that much, the version before it can have a column too.
+- A column that's labeled as the longest version or an end of the span also shows any pause that follows it, on a line of its own. In `--json`, its `why` is just the label.
+- A major change is `--major` percent of the longest version, or of all the editing in a span, rounded up. It's inserted, deleted or moved since the last version that could have a column, or the span's start. If one edit does that much, the version before it can have a column too.
 - If more versions could have a column than `--columns` allows, they're spread over the amount of editing, and longer pauses are preferred.
 - Of equally long versions, the last is the longest.
 - Columns are evenly spaced, whatever the time between them. Times are shown in UTC.
@@ -43,3 +46,8 @@ None.
 - A passage that reads the same in two columns, letter for letter, is an undo, unless a column between them shows it rewritten. The restored text belongs to whoever put it back, and no rewrite counts that cut or that typing.
 - A callout's badge stays in the plot. The gap between two columns has room for a few dozen, and after that they overlap.
 - The heaviest rewrites are those where the lesser of the deleted and the added counts is largest. A callout credits the rewrite to whoever typed the new text.
+- Either of `--from` and `--to` makes a span, even if it takes in the whole log. "longest" and "final" beat the span's labels, which beat the others.
+- Only the columns from a span's start to its end are compared, so a rewrite that crosses either end counts as far as it's inside. But new text that's written first needs the span to start before its typing does.
+- A comma in `--from`, `--to` or `--part` has to be where the chart would print it, so `1,000` is a number and `10,00` is refused.
+- A bad log is refused, with 1, before a span or a part is compared with it.
+- With `--part`, a column with any text above or below the part has an arrowhead at that edge. A box stops at the plot's edge, and one that's wholly outside isn't drawn. The card and `--json` still give all of the passage.
