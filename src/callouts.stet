@@ -1,10 +1,11 @@
 // Marks rewritten passages in the plot, and describes each on a numbered card below it.
 import markup
 import unicode
+import ./cards { Card, Cards }
 import ./columns { Column }
 import ./edit_log { EditLog }
 import ./layout { Layout, color, column_width, faint_ink, ink, margin }
-import ./rewrites { Passage, Rewrite }
+import ./rewrites { Passage }
 import ./runs { AuthorId, Run }
 import ./wording
 
@@ -20,16 +21,19 @@ const excerpt_characters = 1000
 // The center of a badge.
 data Place { x: Int, y: F64 }
 
-// Draws the heaviest `limit` rewrites, in the order that they happened, with the cards starting at
-// `top`. Also returns where the cards end.
-pub fn draw(log: EditLog, columns: [Column], frame: Layout, limit: Size, top: Int) -> (Html, Int) {
-  if limit == 0 { return ("", top) }
-  found = rewrites.find(log, columns)
-  if found.is_empty() { return ("", top) }
+// The cards start at `top`. Also returns where they end.
+pub fn draw(
+  log: EditLog,
+  columns: [Column],
+  frame: Layout,
+  chosen: Cards,
+  top: Int,
+) -> (Html, Int) {
+  shown = chosen.shown
+  if shown.is_empty() { return ("", top) }
 
-  shown = found.first_items(limit).sorted_by(rewrite => (rewrite.later_column, rewrite.after.at))
-  count = if shown.size < found.size {
-    "the heaviest {shown.size} of {found.size.with_commas()}"
+  count = if shown.size < chosen.total {
+    "the heaviest {shown.size} of {chosen.total.with_commas()}"
   } else {
     ""
   }
@@ -41,20 +45,21 @@ pub fn draw(log: EditLog, columns: [Column], frame: Layout, limit: Size, top: In
 
   names = wording.labels(log.names(), 16)
   per_row = (frame.width - 2 * margin) / card_width
-  for index, rewrite in shown {
+  for index, card in shown {
     x = margin + index % per_row * ((frame.width - 2 * margin) / per_row)
     y = top + 28 + index / per_row * card_height
-    card = draw_card(log, names, columns, rewrite, index + 1)
-    drawn.add("<g transform=\"translate({x} {y})\">\n{card}</g>\n")
+    contents = draw_card(log, names, columns, card, index + 1)
+    drawn.add("<g transform=\"translate({x} {y})\">\n{contents}</g>\n")
   }
 
   (drawn, top + 40 + shown.size.ceil_div(per_row) * card_height)
 }
 
 // Boxes each passage before and after, and links the boxes by a dashed line with a badge on it.
-fn draw_marks(shown: [Rewrite], frame: Layout) -> Html {
+fn draw_marks(shown: [Card], frame: Layout) -> Html {
   var lines: Html = "", badges: Html = "", taken = Map<Size, List<Place>>()
-  for index, rewrite in shown {
+  for index, card in shown {
+    rewrite = card.rewrite
     left = frame.right_of(rewrite.earlier_column) + 2
     right = frame.left_of(rewrite.later_column) - 2
     from = frame.y(rewrite.before.at + rewrite.before.length / 2)
@@ -110,18 +115,13 @@ fn draw_badge(x: Int, y: F64, number: Int) -> Html {
     """
 }
 
-fn draw_card(
-  log: EditLog,
-  names: [Text],
-  columns: [Column],
-  rewrite: Rewrite,
-  number: Int,
-) -> Html {
+fn draw_card(log: EditLog, names: [Text], columns: [Column], card: Card, number: Int) -> Html {
+  rewrite = card.rewrite
   (before, after) = (rewrite.before, rewrite.after)
   earlier = columns[rewrite.earlier_column]
   later = columns[rewrite.later_column]
   counts = "{before.changed_length.with_commas()} characters out and {after.changed_length.with_commas()} in"
-  edits = "during edits {(earlier.snapshot.version + 1).with_commas()} to {later.snapshot.version.with_commas()}"
+  edits = "during edits {card.first_edit.with_commas()} to {card.last_edit.with_commas()}"
   old_authors = authors_of(before.changed)
   new_authors = authors_of(after.changed)
   whose = if old_authors.size == 1 and old_authors == new_authors {

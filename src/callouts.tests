@@ -114,7 +114,7 @@ test "a passage that has shifted is boxed and quoted where it is in each column"
   expect callout.words == [
     "1",
     "Bo rewrote text from Ann",
-    "37 characters out and 47 in, during edits 2 to 4",
+    "37 characters out and 47 in, during edits 2 to 3",
     was,
     now,
   ]
@@ -317,8 +317,9 @@ test "each callout's boxes hold the text that its card counts" (replacements: Re
     (before, after) = (session.versions[earlier], session.versions[later])
     gone = before[old_start..old_end].filter(cell => not after.has(cell))
     added = after[new_start..new_end].filter(cell => not before.has(cell))
+    edits = session.edits_that_changed(gone, added)
     expect callout.words[2]
-      == "{gone.size} characters out and {added.size} in, during edits {earlier + 1} to {later}"
+      == "{gone.size} characters out and {added.size} in, during edits {edits[0]} to {edits[edits.size - 1]}"
     expect gone.size >= 30 and added.size >= 30 and gone.size * 2 >= old_end - old_start
 
     // The model has just one letter, so passages of the same length read the same.

@@ -3,6 +3,7 @@ import markup
 import time
 import unicode
 import ./callouts
+import ./cards
 import ./columns { Column }
 import ./edit_log { EditLog }
 import ./flows
@@ -19,8 +20,9 @@ pub fn draw(log: EditLog, history: History, title: Str, max_callouts: Size) -> T
   longest = history.columns.map(column => column.length).max() else panic("there's always a column")
   (legend, legend_bottom) = draw_legend(log, history.columns[history.columns.size - 1], width)
   frame = Layout(history.columns.size, longest, legend_bottom + 36)
+  chosen = cards.choose(log, history, max_callouts)
   (called_out, height) =
-    callouts.draw(log, history.columns, frame, max_callouts, frame.bottom() + labels_height)
+    callouts.draw(log, history.columns, frame, chosen, frame.bottom() + labels_height)
 
   // Inside the plot, y counts characters, so that no segment or ribbon is rounded.
   svg: Html = """

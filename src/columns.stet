@@ -2,9 +2,13 @@
 import ./edit_log { EditLog, replayed }
 import ./rope { Rope }
 import ./runs { AuthorId, Character, Run, characters_of, has_no_empty_run }
-import ./snapshots { Snapshot }
+import ./snapshots { Snapshot, Version }
 
-pub data Column { snapshot: Snapshot, runs: List<Run>, length: Size }
+// `deletions` has all that was deleted since the previous column, in the order of the edits.
+pub data Column { snapshot: Snapshot, runs: List<Run>, length: Size, deletions: List<Deletion> }
+
+// Some of the text that an edit deleted. The log itself only says where that was.
+pub data Deletion { edit_number: Version, run: Run }
 
 // A stretch of a column that's all by one author.
 pub data Segment { author: AuthorId, at: Size, length: Size }
@@ -20,16 +24,19 @@ pub fn replay(log: EditLog, snapshots: [Snapshot]) -> List<Column> {
   for index, snapshot in snapshots {
     invariant version == if index == 0 { 0 } else { snapshots[index - 1].version }
 
+    var deletions = List<Deletion>()
     while version < snapshot.version {
       invariant document.characters() == replayed(log.edits[..version])
 
-      document.apply(log.edits[version].change)
+      var deleted = List<Run>()
+      document.apply(log.edits[version].change).append_to(edit deleted)
       version += 1
+      for run in deleted { deletions.push(Deletion { edit_number: version, run }) }
     }
 
     var runs = List<Run>()
     document.append_to(edit runs)
-    columns.push(Column { snapshot, runs, length: document.length() })
+    columns.push(Column { snapshot, runs, length: document.length(), deletions })
   }
 
   columns

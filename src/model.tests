@@ -105,3 +105,17 @@ fn Session.silence_after(self, version: Int) -> Int {
   own = @events[..version].last_where(event => event.person == next.person) else return since_anyone
   min(since_anyone, next.second - own.second)
 }
+
+// The numbers of the edits that deleted any of `gone` or typed any of `added`, in order.
+pub fn Session.edits_that_changed(self, gone: [Cell], added: [Cell]) -> List<Int> {
+  var numbers = List<Int>()
+  for number in 1..=@events.size {
+    (before, after) = (Set.of(@versions[number - 1]), Set.of(@versions[number]))
+    if gone.any(cell => before.has(cell) and not after.has(cell))
+        or added.any(cell => after.has(cell) and not before.has(cell)) {
+      numbers.push(number)
+    }
+  }
+
+  numbers
+}

@@ -72,7 +72,8 @@ pub fn Rope.length(self) -> Size {
   if self is :node(node) { node.length } else { 0 }
 }
 
-pub fn Rope.apply(edit self, change: Change) {
+// Returns the text that's deleted.
+pub fn Rope.apply(edit self, change: Change) -> Rope {
   proved require change.fits(@characters().size)
   claim @characters() == changed((old self).characters(), change)
 
@@ -85,13 +86,15 @@ pub fn Rope.apply(edit self, change: Change) {
         self = concatenate(before, after)
       }
     }
-    :delete(at, length) => _ = @cut_out(at, length)
+    :delete(at, length) => return @cut_out(at, length)
     :move(at, length, to) => {
       moved = @cut_out(at, length)
       (before, after) = split(replace(edit self, :empty), to)
       self = concatenate(concatenate(before, moved), after)
     }
   }
+
+  :empty
 }
 
 // Adds the document's runs to a list, in order, and joins those that continue each other.

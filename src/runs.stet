@@ -37,6 +37,10 @@ pub spec fn Run.holds(self, character: Character) -> Bool {
 
 pub fn Run.end(self) -> Int { @start + @length }
 
+pub fn Run.overlaps(self, other: Run) -> Bool {
+  @author == other.author and max(@start, other.start) < min(@end(), other.end())
+}
+
 pub fn Run.cut(self, at: Size) -> (Run, Run) {
   require at <= @length
   claim result.0.characters() == @characters()[..at]
