@@ -9,7 +9,7 @@ import ./edit_log { EditLog }
 import ./flows
 import ./history { History }
 import ./layout { Layout, color, column_width, faint_ink, ink, margin, paper, plot_left }
-import ./snapshots { Snapshot }
+import ./snapshots { Snapshot, Version }
 import ./wording
 
 // The height of the labels below the columns.
@@ -137,7 +137,7 @@ fn draw_labels(log: EditLog, columns: [Column], frame: Layout) -> Html {
       <path d="M{x} {frame.y(column.length).to_fixed(1)}V{frame.bottom() + 8}" stroke="#b9bdc4" stroke-dasharray="1 3"/>
       <g transform="translate({x} {frame.bottom()})" text-anchor="middle" font-size="11">
       <text y="{-10 - layout.plot_height}" font-size="12" font-weight="{weight}">{column.length.with_commas()}</text>
-      <text y="24" font-weight="{weight}">{caption(snapshot, snapshot.version == log.edits.size)}</text>
+      <text y="24" font-weight="{weight}">{caption(snapshot, log.edits.size)}</text>
       <text y="40" fill="{faint_ink}">edit {snapshot.version.with_commas()}</text>
       <text y="55" fill="{faint_ink}">{wording.clock(moment)}</text>
       <text y="70" fill="{faint_ink}">{new_date}</text>
@@ -149,12 +149,7 @@ fn draw_labels(log: EditLog, columns: [Column], frame: Layout) -> Html {
   labels
 }
 
-fn caption(snapshot: Snapshot, is_final: Bool) -> Text {
-  match snapshot.reason {
-    :longest => if is_final { "longest, final" } else { "longest" }
-    :final => "final"
-    :pause(length) => "{wording.duration(length)} pause"
-    :before_major_change => "before change"
-    :major_change => "major change"
-  }
+fn caption(snapshot: Snapshot, final: Version) -> Text {
+  :pause(length) = snapshot.reason else return snapshot.label(final)
+  "{wording.duration(length)} pause"
 }

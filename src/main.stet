@@ -4,11 +4,12 @@ import io
 import system
 import ./chart
 import ./edit_log { EditLog }
+import ./figures
 import ./history
 import ./json_lines
 import ./snapshots { ColumnLimit, PauseLength, Percent, Policy }
 
-// The chart is all that's ever saved or printed, and only `run` does that.
+// The chart or its figures are all that's ever saved or printed, and only `run` does that.
 claim never uses files except [files.read, io.save_or_print]
 claim never uses Stdout except [cli.read, cli.report, io.save_or_print]
 claim before io.save_or_print(_, _) inside run { read_log returned _ }
@@ -22,6 +23,7 @@ data Options {
   major: Percent = 10,               // a major change, as a percentage of the longest version
   columns: ColumnLimit = 14,         // the most snapshots to draw
   callouts: Size = 6,                // the most rewritten passages to call out
+  json: Bool,                        // give the chart's figures in its place, as JSON Lines
 }
 
 Options is cli.Cli {
@@ -86,14 +88,20 @@ fn run(options: Options) {
     max_columns: options.columns,
   }
 
-  svg = chart.draw(log, history.trace_edits(log, policy), options.title, options.callouts)
+  traced = history.trace_edits(log, policy)
+  output = if options.json {
+    figures.write(log, traced, options.callouts)
+  } else {
+    chart.draw(log, traced, options.title, options.callouts)
+  }
+
   out = options.out?.path()
   would_overwrite = is_a_log(out) catch e {
     fail Failure.write_failed("couldn't check that the output isn't a log: {e}")
   }
 
   if would_overwrite { fail Failure.cannot_start("the chart would overwrite a log") }
-  io.save_or_print(out, add => add(svg)) catch e {
+  io.save_or_print(out, add => add(output)) catch e {
     fail Failure.write_failed("couldn't write the chart: {e}")
   }
 }

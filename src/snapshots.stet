@@ -15,6 +15,16 @@ pub data Snapshot { version: Version, reason: Reason }
 
 pub type Reason = longest | final | pause(Duration) | before_major_change | major_change
 
+pub fn Snapshot.label(self, final: Version) -> Str {
+  match @reason {
+    :longest => if @version == final { "longest, final" } else { "longest" }
+    :final => "final"
+    :pause(_) => "pause"
+    :before_major_change => "before change"
+    :major_change => "major change"
+  }
+}
+
 // `work` counts the characters that have been inserted, deleted or moved so far, and `distance` is
 // the work between this version and the nearest one that's chosen.
 data Candidate { snapshot: Snapshot, work: Int, distance: Int, weight: F64 }
