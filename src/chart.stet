@@ -133,6 +133,11 @@ fn draw_labels(log: EditLog, columns: [Column], frame: Layout) -> Html {
     previous_date = time.date(moment)
     weight = if snapshot.reason is :longest | :final { "bold" } else { "normal" }
     x = frame.left_of(index) + column_width / 2
+    var pause: Html = ""
+    if snapshot.hidden_pause is some(length) {
+      pause = "<text y=\"{if new_date == "" { 70 } else { 85 }}\">{pause_caption(length)}</text>\n"
+    }
+
     labels.add("""
       <path d="M{x} {frame.y(column.length).to_fixed(1)}V{frame.bottom() + 8}" stroke="#b9bdc4" stroke-dasharray="1 3"/>
       <g transform="translate({x} {frame.bottom()})" text-anchor="middle" font-size="11">
@@ -141,7 +146,7 @@ fn draw_labels(log: EditLog, columns: [Column], frame: Layout) -> Html {
       <text y="40" fill="{faint_ink}">edit {snapshot.version.with_commas()}</text>
       <text y="55" fill="{faint_ink}">{wording.clock(moment)}</text>
       <text y="70" fill="{faint_ink}">{new_date}</text>
-      </g>
+      {pause}</g>
 
       """)
   }
@@ -150,6 +155,7 @@ fn draw_labels(log: EditLog, columns: [Column], frame: Layout) -> Html {
 }
 
 fn caption(snapshot: Snapshot, final: Version) -> Text {
-  :pause(length) = snapshot.reason else return snapshot.label(final)
-  "{wording.duration(length)} pause"
+  if snapshot.reason is :pause(length) { pause_caption(length) } else { snapshot.label(final) }
 }
+
+fn pause_caption(length: Duration) -> Text { "{wording.duration(length)} pause" }

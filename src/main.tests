@@ -115,6 +115,32 @@ test "the heading sums up the session, and a column is dated when the day change
   })
 }
 
+test "the example's 41-minute break is shown, though it follows the longest version"
+    with scenarios {
+  with_tool(() => {
+    drawn = Drawing(run_command("", input: garden).stdout)
+    expect drawn.columns[8].labels.map(label => label.text).join("|")
+      == "1,463|longest|edit 36|10:05:27||41 min pause"
+    expect drawn.columns.count(column => column.labels.size > 5) == 1
+    expect run_command("--json", input: garden).stdout
+      .contains(`{"column":36,"length":1463,"why":"longest"}`)
+  })
+}
+
+test "a pause that a label would hide doesn't cover the column's date" with scenarios {
+  lines = [
+    typing_at("2027-01-05T23:50:00Z", "Ann", "one"),
+    typing_at("2027-01-06T00:10:00Z", "Ann", "two"),
+    `{"time":"2027-01-06T03:10:00Z","author":"Ann","op":"delete","at":0,"length":1}`,
+  ]
+  with_tool(() => {
+    drawn = chart_of("", lines)
+    [_, _, _, _, date, pause] = drawn.columns[1].labels else panic("it has both")
+    expect (date.text, pause.text) == ("2027-01-06", "3 h pause") and pause.y() >= date.y() + 15.0
+    drawn.check_page()
+  })
+}
+
 test "names that only look alike are different authors" with scenarios {
   names = ["Ann", "ann", "Ann ", "Ann"]
   with_tool(() => {

@@ -99,7 +99,7 @@ pub fn Session.occasions(self, pause: Int, percent: Int) -> List<(Int, Occasion)
   found
 }
 
-fn Session.silence_after(self, version: Int) -> Int {
+pub fn Session.silence_after(self, version: Int) -> Int {
   next = @events[version]
   since_anyone = next.second - @events[version - 1].second
   own = @events[..version].last_where(event => event.person == next.person) else return since_anyone

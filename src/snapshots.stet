@@ -11,7 +11,8 @@ pub data Policy { pause: PauseLength, major_change: Percent, max_columns: Column
 // Version n is the document after the first n edits.
 pub type Version = Size where it >= 1
 
-pub data Snapshot { version: Version, reason: Reason }
+// `hidden_pause` follows a version that has a column for a stronger reason.
+pub data Snapshot { version: Version, reason: Reason, hidden_pause: Duration? = none }
 
 pub type Reason = longest | final | pause(Duration) | before_major_change | major_change
 
@@ -41,11 +42,14 @@ pub fn choose(log: EditLog, policy: Policy) -> List<Snapshot> {
 
   final = log.edits.size
   longest = longest_version(log)
-  var chosen: List<Snapshot> = [Snapshot { version: longest, reason: :longest }]
+  pauses = pauses_after(log.edits, policy.pause)
+  var chosen: List<Snapshot> = [
+    Snapshot { version: longest, reason: :longest, hidden_pause: pauses[longest - 1] },
+  ]
   if final != longest { chosen.push(Snapshot { version: final, reason: :final }) }
 
   work = work_by_version(log.edits)
-  var candidates = find_candidates(log.edits, work, longest, policy)
+  var candidates = find_candidates(log.edits, work, pauses, longest, policy)
   for index, snapshot in chosen {
     invariant every done in chosen[..index] { is_ruled_out(candidates, done.version) }
 
@@ -130,6 +134,7 @@ fn work_by_version(edits: [Edit]) -> List<Int> {
 fn find_candidates(
   edits: [Edit],
   work: [Int],
+  pauses: [Duration?],
   longest: Version,
   policy: Policy,
 ) -> List<Candidate> {
@@ -139,7 +144,6 @@ fn find_candidates(
       and (candidate.snapshot.reason is not :longest or candidate.snapshot.version == longest)
   }
 
-  pauses = pauses_after(edits, policy.pause)
   major = max((edits[longest - 1].length_after * policy.major_change).ceil_div(100), 1)
   var candidates = List<Candidate>(), previous = 0
   for version in 1..edits.size {

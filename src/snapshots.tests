@@ -1,6 +1,6 @@
 import ./edit_log { Operation }
 import ./json_lines
-import ./model { Occasion, Step }
+import ./model { Occasion, Session, Step }
 
 const usual = Policy { pause: 30s, major_change: 50, max_columns: 12 }
 
@@ -80,8 +80,22 @@ test "each pause and major change gets a column while there's room, and nothing 
   allowed = session.occasions(seconds, percent)
   for max_columns in [2 + Int(extra_columns) % 8, 2 + allowed.size] {
     policy = Policy { pause: Duration.from_seconds(seconds), major_change: percent, max_columns }
-    chosen = choose(log, policy).map(it => (Int(it.version), it.reason.occasion()))
+    snapshots = choose(log, policy)
+    chosen = snapshots.map(it => (Int(it.version), it.reason.occasion()))
     expect chosen.size == min(max_columns, allowed.size)
     expect chosen == allowed.filter(pick => chosen.has(pick))
+    for snapshot in snapshots { check_pause(snapshot, session, seconds) }
   }
+}
+
+// Any pause that follows a column is shown once, as its reason or beside that.
+fn check_pause(snapshot: Snapshot, session: Session, shortest: Int) {
+  var shown = List<Int>(), expected = List<Int>()
+  if snapshot.reason is :pause(length) { shown.push(length.seconds()) }
+  if snapshot.hidden_pause is some(length) { shown.push(length.seconds()) }
+  if snapshot.version < session.events.size {
+    expected.push(session.silence_after(snapshot.version))
+  }
+
+  expect shown == expected.filter(silence => silence >= shortest)
 }
