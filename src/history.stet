@@ -9,34 +9,49 @@ import ./snapshots { Policy, is_longest }
 pub data History { columns: List<Column>, ribbons: List<List<Ribbon>> }
 
 pub fn trace_edits(log: EditLog, policy: Policy) -> History {
-  require log.edits.size > 0
-  claim result.columns.last() is some(final) and final.snapshot.version == log.edits.size
-  claim any column in result.columns { is_longest(log.edits, column.snapshot.version) }
-  claim result.columns.size <= policy.max_columns
-  claim every i in 1..result.columns.size {
-    result.columns[i - 1].snapshot.version < result.columns[i].snapshot.version
+  require log.edits.size > 0, (policy.span?.last else 0) <= log.edits.size
+  claim if policy.span is none { succeeds }
+  claim if succeeds {
+    result.columns.last() is some(final) and final.snapshot.version == log.edits.size
   }
 
-  claim every column in result.columns {
-    column.shows(replayed(log.edits[..column.snapshot.version]))
+  claim if succeeds {
+    any column in result.columns { is_longest(log.edits, column.snapshot.version) }
   }
 
-  claim result.ribbons.size == result.columns.size - 1
-  claim every i in 0..result.ribbons.size {
-    every ribbon in result.ribbons[i] {
-      ribbon.joins(
+  claim if succeeds { result.columns.size <= policy.max_columns }
+
+  claim if succeeds {
+    every i in 1..result.columns.size {
+      result.columns[i - 1].snapshot.version < result.columns[i].snapshot.version
+    }
+  }
+
+  claim if succeeds {
+    every column in result.columns { column.shows(replayed(log.edits[..column.snapshot.version])) }
+  }
+
+  claim if succeeds { result.ribbons.size == result.columns.size - 1 }
+
+  claim if succeeds {
+    every i in 0..result.ribbons.size {
+      every ribbon in result.ribbons[i] {
+        ribbon.joins(
+          replayed(log.edits[..result.columns[i].snapshot.version]),
+          replayed(log.edits[..result.columns[i + 1].snapshot.version]),
+        )
+      }
+    }
+  }
+
+  claim if succeeds {
+    every i in 0..result.ribbons.size {
+      carry_each_survivor_once(
+        result.ribbons[i],
         replayed(log.edits[..result.columns[i].snapshot.version]),
         replayed(log.edits[..result.columns[i + 1].snapshot.version]),
       )
     }
-  }
-
-  claim every i in 0..result.ribbons.size {
-    carry_each_survivor_once(
-      result.ribbons[i],
-      replayed(log.edits[..result.columns[i].snapshot.version]),
-      replayed(log.edits[..result.columns[i + 1].snapshot.version]),
-    )
   }
 
   shown = columns.replay(log, snapshots.choose(log, policy))

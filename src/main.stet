@@ -88,7 +88,7 @@ fn run(options: Options) {
     max_columns: options.columns,
   }
 
-  traced = history.trace_edits(log, policy)
+  traced = history.trace_edits(log, policy) catch e { fail Failure.cannot_start("{e}") }
   output = if options.json {
     figures.write(log, traced, options.callouts)
   } else {

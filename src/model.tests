@@ -74,12 +74,27 @@ pub fn play(steps: [Step]) -> Session {
 }
 
 // Why a version can have a column. A pause is in seconds.
-pub type Occasion = longest | final | pause(Int) | before_major_change | major_change
+pub type Occasion =
+  | longest
+  | final
+  | span_start
+  | span_end
+  | pause(Int)
+  | before_major_change
+  | major_change
 
-// Lists each version that NOTES.md allows a column, for these `--pause` and `--major`.
-pub fn Session.occasions(self, pause: Int, percent: Int) -> List<(Int, Occasion)> {
+// Lists each version that NOTES.md allows a column, for these `--pause` and `--major`, and the
+// first and last edits of any span.
+pub fn Session.occasions(
+  self,
+  pause: Int,
+  percent: Int,
+  span: (Int, Int)? = none,
+) -> List<(Int, Occasion)> {
   most = @versions.map(cells => cells.size).max() else 0
   longest = @versions.find_last_where(cells => cells.size == most)
+  (first, last) = (span else (1, @events.size))
+  basis = if span is none { most } else { @events[first - 1..last].sum(event => event.touched) }
   var found = List<(Int, Occasion)>()
   for version in 1..=@events.size {
     edited = @events[found.last()?.0 else 0..version].sum(event => event.touched)
@@ -87,11 +102,17 @@ pub fn Session.occasions(self, pause: Int, percent: Int) -> List<(Int, Occasion)
       found.push((version, :longest))
     } else if version == @events.size {
       found.push((version, :final))
+    } else if version == first - 1 {
+      found.push((version, :span_start))
+    } else if version == last {
+      found.push((version, :span_end))
+    } else if version < first or version > last {
+      continue
     } else if @silence_after(version) >= pause {
       found.push((version, :pause(@silence_after(version))))
-    } else if edited > 0 and edited * 100 >= most * percent {
+    } else if edited > 0 and edited * 100 >= basis * percent {
       found.push((version, :major_change))
-    } else if @events[version].touched > 0 and @events[version].touched * 100 >= most * percent {
+    } else if @events[version].touched > 0 and @events[version].touched * 100 >= basis * percent {
       found.push((version, :before_major_change))
     }
   }
@@ -118,4 +139,10 @@ pub fn Session.edits_that_changed(self, gone: [Cell], added: [Cell]) -> List<Int
   }
 
   numbers
+}
+
+// Fits two numbers to the session, as the first and last edits of a span.
+pub fn Session.span(self, from: u8, extra: u8) -> (Int, Int) {
+  first = 1 + Int(from) % @events.size
+  (first, first + Int(extra) % (@events.size - first + 1))
 }

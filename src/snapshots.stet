@@ -1,12 +1,26 @@
 // Chooses which versions of the document get a column.
 import ./edit_log { Edit, EditLog, replayed }
 import ./runs { AuthorId }
+import ./spans { Span }
 
 pub type Percent = Int where 1 <= it <= 100
 pub type ColumnLimit = Int where it >= 2, "must be at least 2, for the longest and final versions"
 pub type PauseLength = Duration where it > 0s, "must be longer than 0s"
 
-pub data Policy { pause: PauseLength, major_change: Percent, max_columns: ColumnLimit }
+pub data Policy {
+  pause: PauseLength,
+  major_change: Percent,
+  max_columns: ColumnLimit,
+  span: Span? = none,
+}
+
+pub data TooFewColumns { needed: Size }
+
+TooFewColumns is Shown {
+  fn text(self) -> LogLine {
+    "--columns must be at least {@needed}, for the span's ends and the longest and final versions"
+  }
+}
 
 // Version n is the document after the first n edits.
 pub type Version = Size where it >= 1
@@ -14,12 +28,21 @@ pub type Version = Size where it >= 1
 // `hidden_pause` follows a version that has a column for a stronger reason.
 pub data Snapshot { version: Version, reason: Reason, hidden_pause: Duration? = none }
 
-pub type Reason = longest | final | pause(Duration) | before_major_change | major_change
+pub type Reason =
+  | longest
+  | final
+  | span_start
+  | span_end
+  | pause(Duration)
+  | before_major_change
+  | major_change
 
 pub fn Snapshot.label(self, final: Version) -> Str {
   match @reason {
     :longest => if @version == final { "longest, final" } else { "longest" }
     :final => "final"
+    :span_start => "span start"
+    :span_end => "span end"
     :pause(_) => "pause"
     :before_major_change => "before change"
     :major_change => "major change"
@@ -31,22 +54,30 @@ pub fn Snapshot.label(self, final: Version) -> Str {
 data Candidate { snapshot: Snapshot, work: Int, distance: Int, weight: F64 }
 
 pub fn choose(log: EditLog, policy: Policy) -> List<Snapshot> {
-  require log.edits.size > 0
-  claim result.any(snapshot => snapshot.version == log.edits.size)
-  claim any snapshot in result { is_longest(log.edits, snapshot.version) }
-  claim result.size <= policy.max_columns
-  claim every snapshot in result { snapshot.version <= log.edits.size }
-  claim every i in 1..result.size { result[i - 1].version < result[i].version }
+  require log.edits.size > 0, (policy.span?.last else 0) <= log.edits.size
+  claim if policy.span is none { succeeds }
+  claim if succeeds { result.any(snapshot => snapshot.version == log.edits.size) }
+  claim if succeeds {
+    any snapshot in result { is_longest(log.edits, snapshot.version) }
+  }
 
-  claim every snapshot in result { snapshot.is_labeled_truly(log.edits) }
+  claim if succeeds { result.size <= policy.max_columns }
+  claim if succeeds {
+    every snapshot in result { snapshot.version <= log.edits.size }
+  }
 
-  final = log.edits.size
+  claim if succeeds {
+    every i in 1..result.size { result[i - 1].version < result[i].version }
+  }
+
+  claim if succeeds {
+    every snapshot in result { snapshot.is_labeled_truly(log.edits) }
+  }
+
   longest = longest_version(log)
   pauses = pauses_after(log.edits, policy.pause)
-  var chosen: List<Snapshot> = [
-    Snapshot { version: longest, reason: :longest, hidden_pause: pauses[longest - 1] },
-  ]
-  if final != longest { chosen.push(Snapshot { version: final, reason: :final }) }
+  var chosen = required(longest, log.edits.size, policy.span, pauses)
+  if chosen.size > policy.max_columns { fail TooFewColumns { needed: chosen.size } }
 
   work = work_by_version(log.edits)
   var candidates = find_candidates(log.edits, work, pauses, longest, policy)
@@ -73,6 +104,23 @@ pub fn choose(log: EditLog, policy: Policy) -> List<Snapshot> {
   }
 
   chosen.sorted_by(snapshot => snapshot.version)
+}
+
+// Returns the versions that must have a column, each with the strongest of its reasons.
+fn required(longest: Version, final: Version, span: Span?, pauses: [Duration?]) -> List<Snapshot> {
+  var wanted: List<(Version, Reason)> = [(longest, :longest), (final, :final)]
+  if span is some(it) {
+    if it.first > 1 { wanted.push((it.start(), :span_start)) }
+    wanted.push((it.last, :span_end))
+  }
+
+  var found = List<Snapshot>()
+  for (version, reason) in wanted {
+    if found.any(snapshot => snapshot.version == version) { continue }
+    found.push(Snapshot { version, reason, hidden_pause: pauses[version - 1] })
+  }
+
+  found
 }
 
 pub spec fn is_longest(edits: [Edit], version: Int) -> Bool {
@@ -144,9 +192,16 @@ fn find_candidates(
       and (candidate.snapshot.reason is not :longest or candidate.snapshot.version == longest)
   }
 
-  major = max((edits[longest - 1].length_after * policy.major_change).ceil_div(100), 1)
-  var candidates = List<Candidate>(), previous = 0
-  for version in 1..edits.size {
+  span = policy.span else Span { first: 1, last: edits.size }
+  basis = if policy.span is none {
+    edits[longest - 1].length_after
+  } else {
+    work[span.last] - work[span.start()]
+  }
+
+  major = max((basis * policy.major_change).ceil_div(100), 1)
+  var candidates = List<Candidate>(), previous = span.start()
+  for version in span.first..span.last {
     reason: Reason = if version == longest {
       :longest
     } else if pauses[version - 1] is some(length) {

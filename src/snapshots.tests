@@ -48,6 +48,28 @@ test "equal pauses are thinned evenly" {
   expect picks(steps, Policy { ..usual, max_columns: 4 }).map(pick => pick.0) == [25, 50, 75, 100]
 }
 
+test "so are those of a span, whatever was done outside it" {
+  steps = List.filled_by(100, i => (i * 60, "a"[..], typing(if 20 <= i < 60 { 1 } else { 50 })))
+  policy = Policy { ..usual, max_columns: 6, span: Span { first: 21, last: 60 } }
+  expect picks(steps, policy).map(pick => pick.0) == [20, 30, 40, 50, 60, 100]
+}
+
+test "a version needs just one column, however many reasons it has" {
+  steps: List<(Int, Str, Operation)> = [
+    (0, "a", typing(9)),
+    (0, "a", :delete(0, 1)),
+    (0, "a", :delete(0, 1)),
+  ]
+  two = Policy { ..usual, max_columns: 2 }
+  expect picks(steps, Policy { ..two, span: Span { first: 2, last: 3 } })
+    == [(1, :longest), (3, :final)]
+  expect picks(steps, Policy { ..two, span: Span { first: 1, last: 1 } })
+    == [(1, :longest), (3, :final)]
+  expect picks(steps, Policy { ..two, span: Span { first: 3, last: 3 } }) fails TooFewColumns {
+    needed: 3,
+  }
+}
+
 test "a clock that's ahead makes one false pause, and hides no real one" {
   times = [(0, "a"), (9001, "b"), (2, "a"), (9003, "b"), (4, "a"), (100, "a"), (101, "a")]
   steps = times.map(((second, name)) => (second, name, typing(1)))
@@ -59,6 +81,8 @@ fn Reason.occasion(self) -> Occasion {
   match self {
     :longest => :longest
     :final => :final
+    :span_start => :span_start
+    :span_end => :span_end
     :pause(length) => :pause(length.seconds())
     :before_major_change => :before_major_change
     :major_change => :major_change
@@ -71,19 +95,35 @@ test "each pause and major change gets a column while there's room, and nothing 
   extra_seconds: u8,
   percent: Percent,
   extra_columns: u8,
+  zoom: (u8, u8)?,
 ) {
   session = model.play([first] + rest)
   var log = EditLog.new()
   for line in session.lines { json_lines.add_line(edit log, line) }
 
   seconds = 1 + Int(extra_seconds)
-  allowed = session.occasions(seconds, percent)
+  ends = zoom.map(((from, extra)) => session.span(from, extra))
+  span = ends.map(((from, to)) => Span { first: from, last: to })
+  allowed = session.occasions(seconds, percent, ends)
+  needed = allowed.filter(pick => pick.1 is :longest | :final | :span_start | :span_end)
   for max_columns in [2 + Int(extra_columns) % 8, 2 + allowed.size] {
-    policy = Policy { pause: Duration.from_seconds(seconds), major_change: percent, max_columns }
+    policy = Policy {
+      pause: Duration.from_seconds(seconds),
+      major_change: percent,
+      max_columns,
+      span,
+    }
+
+    if max_columns < needed.size {
+      expect choose(log, policy) fails TooFewColumns { .. }
+      continue
+    }
+
     snapshots = choose(log, policy)
     chosen = snapshots.map(it => (Int(it.version), it.reason.occasion()))
     expect chosen.size == min(max_columns, allowed.size)
     expect chosen == allowed.filter(pick => chosen.has(pick))
+    expect needed.all(pick => chosen.has(pick))
     for snapshot in snapshots { check_pause(snapshot, session, seconds) }
   }
 }
