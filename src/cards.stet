@@ -17,7 +17,12 @@ data Counted { run: Run, rewrite: Size }
 // Makes cards for the heaviest `limit` rewrites.
 pub fn choose(log: EditLog, history: History, limit: Size) -> Cards {
   if limit == 0 { return Cards { shown: [], total: 0 } }
-  found = rewrites.find(log, history.columns)
+  found = if history.span is some(span) {
+    rewrites.find_inside(log, history.columns, span)
+  } else {
+    rewrites.find(log, history.columns)
+  }
+
   heaviest = found.first_items(limit).sorted_by(it => (it.later_column, it.after.at))
   Cards { shown: trace_back(log, history.columns, heaviest), total: found.size }
 }

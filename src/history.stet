@@ -4,9 +4,10 @@ import ./edit_log { EditLog, replayed }
 import ./ribbons { Ribbon, carry_each_survivor_once }
 import ./runs { has_no_repeats }
 import ./snapshots { Policy, is_longest }
+import ./spans { Span }
 
 // `ribbons[i]` joins column i to the next.
-pub data History { columns: List<Column>, ribbons: List<List<Ribbon>> }
+pub data History { columns: List<Column>, ribbons: List<List<Ribbon>>, span: Span? }
 
 pub fn trace_edits(log: EditLog, policy: Policy) -> History {
   require log.edits.size > 0, (policy.span?.last else 0) <= log.edits.size
@@ -66,5 +67,5 @@ pub fn trace_edits(log: EditLog, policy: Policy) -> History {
     joined.push(ribbons.between(shown[i].runs, shown[i + 1].runs))
   }
 
-  History { columns: shown, ribbons: joined }
+  History { columns: shown, ribbons: joined, span: policy.span }
 }

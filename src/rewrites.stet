@@ -4,6 +4,7 @@ import ./edit_log { EditLog }
 import ./extents { Extent }
 import ./ribbons { Ribbon }
 import ./runs { PlacedRun, Run }
+import ./spans { Span }
 import ./write_first
 
 // Unchanged text of this length ends a passage. A few words that a rewrite spares don't.
@@ -31,11 +32,22 @@ pub data Rewrite {
 // column. At the document's start or end, there's none.
 data Gap { passage: Passage, above: Size?, below: Size? }
 
+// Compares only the columns from the span's start to its end.
+pub fn find_inside(log: EditLog, columns: [Column], span: Span) -> List<Rewrite> {
+  first = columns.partition_point(column => column.snapshot.version < span.start())
+  end = columns.partition_point(column => column.snapshot.version <= span.last)
+  find(log, columns[first..end], span.start()).map(it => Rewrite {
+    ..it,
+    earlier_column: first + it.earlier_column,
+    later_column: first + it.later_column,
+  })
+}
+
 // Returns the rewrites, heaviest first.
-pub fn find(log: EditLog, columns: [Column]) -> List<Rewrite> {
+pub fn find(log: EditLog, columns: [Column], span_start: Size = 0) -> List<Rewrite> {
   contents = columns.map(column => ribbons.in_typing_order(column.runs))
   placed = columns.map(column => runs.place(column.runs))
-  var found = written_first(log, columns, placed, contents)
+  var found = written_first(log, columns, span_start, placed, contents)
   for earlier in 0..columns.size - 1 {
     // Any other rewrite starts with a cut, so there's none to look for if nothing is deleted.
     surviving = ribbons.count_shared(contents[earlier + 1], columns[earlier].runs)
@@ -78,11 +90,12 @@ fn Rewrite.weight(self) -> Int { min(@before.changed_length, @after.changed_leng
 fn written_first(
   log: EditLog,
   columns: [Column],
+  span_start: Size,
   placed: [List<PlacedRun>],
   contents: [List<PlacedRun>],
 ) -> List<Rewrite> {
   versions = columns.map(column => Int(column.snapshot.version))
-  write_first.find(log, versions).filter_map(replacement => {
+  write_first.find(log, versions, span_start).filter_map(replacement => {
     earlier = versions.partition_point(version => version <= replacement.began) - 1
     later = versions.partition_point(version => version < replacement.ended)
     if earlier < 0 or later == columns.size or later == earlier + 1 { return none }

@@ -33,9 +33,11 @@ fn found_in(groups: [List<Operation>], authors: Int = 1) -> List<(Int, Int, Int,
     versions.push(log.edits.size)
   }
 
-  find(log, columns_at(log, versions)).map(
-    it => (it.earlier_column, it.later_column, it.before.changed_length, it.after.changed_length)
-  )
+  find(log, columns_at(log, versions)).map(it => it.summary())
+}
+
+fn Rewrite.summary(self) -> (Int, Int, Int, Int) {
+  (@earlier_column, @later_column, @before.changed_length, @after.changed_length)
 }
 
 test "a rewrite deletes and adds at least 30 characters, anywhere in the document" {
@@ -113,6 +115,31 @@ test "a passage has to lose half of its characters" {
 test "a rewrite that spans snapshots is found once, and whole" {
   expect found_in([[:delete(100, 90)], [typing(100, 40)], [typing(140, 40)], [typing(0, 1)]])
     == [(0, 3, 90, 80)]
+}
+
+test "only a span's columns are compared, so a rewrite counts as far as it's inside" {
+  var log = EditLog.new()
+  edits: List<Operation> = [
+    restoring(0, 300),
+    :delete(100, 40),
+    :delete(100, 50),
+    typing(100, 35),
+    typing(135, 55),
+  ]
+  for operation in edits { log.make("Ann", operation) }
+
+  shown = columns_at(log, [1, 2, 3, 4, 5])
+  cases: List<(Size, Size, List<(Int, Int, Int, Int)>)> = [
+    (1, 5, [(0, 4, 90, 90)]),
+    (2, 5, [(0, 4, 90, 90)]),
+    (3, 4, [(1, 3, 50, 35)]),
+    (2, 3, []),
+    (4, 5, []),
+    (1, 1, []),
+  ]
+  for (first, last, expected) in cases {
+    expect find_inside(log, shown, Span { first, last }).map(it => it.summary()) == expected
+  }
 }
 
 type Style = cut_then_type | backspace_then_type | piece_by_piece

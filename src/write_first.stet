@@ -32,15 +32,17 @@ type Draft {
   typed_astray: Int = 0,      // how much has been typed while there was one
 }
 
-// `versions` are those that have columns, in order.
-pub fn find(log: EditLog, versions: [Int]) -> List<Replacement> {
+// `versions` are those that have columns, in order. What's done after the last of them is left out,
+// so that a cut which goes on past a span's end can't take a rewrite out of the span.
+pub fn find(log: EditLog, versions: [Int], span_start: Size) -> List<Replacement> {
+  edits = log.edits[..versions.last() else 0]
   var last_cut = List.filled(log.authors.size, 0)
-  for version, entry in log.edits {
+  for version, entry in edits {
     if entry.change is :delete(_, _) { last_cut[entry.author] = version }
   }
 
   var drafts = List<Draft>(), found = List<Replacement>()
-  for version, entry in log.edits {
+  for version, entry in edits {
     for i in reverse 0..drafts.size {
       if drafts[i].sleeps_through(entry) { continue }
       if drafts[i].follow(entry, version) and version < last_cut[drafts[i].so_far.author] {
@@ -61,16 +63,16 @@ pub fn find(log: EditLog, versions: [Int]) -> List<Replacement> {
     drafts.push(Draft(entry.author, version, typed, carries_on))
   }
 
-  one_at_a_time(found)
+  one_at_a_time(found, span_start)
 }
 
 // Several drafts may have seen the same cut. The one to keep began where its author began typing,
-// or failing that, saw the most.
-fn one_at_a_time(found: [Replacement]) -> List<Replacement> {
+// then began inside any span, and failing that, saw the most.
+fn one_at_a_time(found: [Replacement], span_start: Size) -> List<Replacement> {
   var kept = List<Replacement>()
   for next in found.sorted_by(it => (it.author, it.began)) {
     if edit kept.last() is some(last) and last.author == next.author and next.began < last.ended {
-      if next.rank() > last.rank() { last = next }
+      if next.rank(span_start) > last.rank(span_start) { last = next }
     } else {
       kept.push(next)
     }
@@ -79,7 +81,9 @@ fn one_at_a_time(found: [Replacement]) -> List<Replacement> {
   kept
 }
 
-fn Replacement.rank(self) -> (Bool, Int) { (not @carries_on, @cut + @typed.length()) }
+fn Replacement.rank(self, span_start: Size) -> (Bool, Bool, Int) {
+  (not @carries_on, @began >= span_start, @cut + @typed.length())
+}
 
 // Returns where the passage is in a version from before the typing, and in one from after the cut.
 // It takes in whatever else its author cut or typed there between the two.

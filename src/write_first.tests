@@ -5,6 +5,7 @@ import ./columns
 import ./edit_log { EditLog }
 import ./rewrites
 import ./snapshots { Snapshot }
+import ./spans { Span }
 
 data Stage { log: EditLog = EditLog.new(), text: Text = "", versions: List<Int> = [] }
 
@@ -41,10 +42,17 @@ fn Stage.extent(self, letters: Str) -> (Int, Int) {
 }
 
 // Returns each rewrite's two columns, and how many characters it deleted and added.
-fn Stage.found(edit self) -> List<(Int, Int, Int, Int)> {
+fn Stage.found(edit self, span: Span? = none) -> List<(Int, Int, Int, Int)> {
   @snapshot()
   chosen = @versions.map(version => Snapshot { version, reason: :major_change })
-  rewrites.find(@log, columns.replay(@log, chosen)).map(
+  shown = columns.replay(@log, chosen)
+  found = if span is some(it) {
+    rewrites.find_inside(@log, shown, it)
+  } else {
+    rewrites.find(@log, shown)
+  }
+
+  found.map(
     it => (it.earlier_column, it.later_column, it.before.changed_length, it.after.changed_length)
   )
 }
@@ -277,4 +285,39 @@ test "typing between two cuts replaces the first, unless the second makes a heav
   stage.types("Bo", 200, "n".repeat(50))
   stage.cuts("Bo", 250, 90)
   expect stage.found() == [if first_cut == 60 { (0, 2, 60, 50) } else { (1, 3, 90, 50) }]
+}
+
+test "a span of just its edits has the rewrite, and one of only the typing or the cut doesn't" (
+  manner: Manner,
+  seed: u64,
+) {
+  var rng = random.new(seed), stage = manner.write(edit rng)
+  typed = stage.log.edits.size
+  manner.erase("Bo", edit stage, edit rng)
+  stage.snapshot()
+  (last, column) = (stage.log.edits.size, stage.versions.size - 1)
+  stage.cuts("Bo", stage.extent("n").1, 40)
+  expect stage.found(Span { first: 2, last })
+    == [(0, column, manner.old_length(), manner.new_length())]
+  expect stage.found(Span { first: 2, last: typed }) == []
+  expect stage.found(Span { first: typed + 1, last }) == []
+}
+
+test "a rewrite in a span isn't lost to its author's work next to it, before or after the span" {
+  var stage = Stage("Ann", 150)
+  for at in [200, 240, 280] {
+    stage.types("Bo", at, "n".repeat(40))
+    stage.cuts("Bo", at + 40, 50)
+  }
+
+  expect stage.found() == [(0, 6, 150, 120)]
+  expect stage.found(Span { first: 4, last: 5 }) == [(2, 4, 50, 40)]
+}
+
+test "a span may end during the cut, but has to start before the typing" {
+  var stage = Stage("Ann", 100)
+  for at in [200, 240] { stage.types("Bo", at, "n".repeat(40)) }
+  for _ in 0..2 { stage.cuts("Bo", 280, 50) }
+  expect stage.found(Span { first: 2, last: 4 }) == [(0, 3, 50, 80)]
+  expect stage.found(Span { first: 3, last: 5 }) == []
 }
