@@ -8,6 +8,7 @@ import ./figures
 import ./history
 import ./json_lines
 import ./snapshots { ColumnLimit, PauseLength, Percent, Policy }
+import ./spans { Bound }
 
 // The chart or its figures are all that's ever saved or printed, and only `run` does that.
 claim never uses files except [files.read, io.save_or_print]
@@ -23,11 +24,17 @@ data Options {
   major: Percent = 10,               // a major change, as a percentage of the longest version
   columns: ColumnLimit = 14,         // the most snapshots to draw
   callouts: Size = 6,                // the most rewritten passages to call out
+  from: Bound?,                      // zoom in, from this edit's number or RFC 3339 time
+  to: Bound?,                        // zoom in, up to and including this edit or time
   json: Bool,                        // give the chart's figures in its place, as JSON Lines
 }
 
 Options is cli.Cli {
-  log as "LOG", out as "-o --out FILE", major as "--major PERCENT"
+  log as "LOG",
+  out as "-o --out FILE",
+  major as "--major PERCENT",
+  from as "--from EDIT",
+  to as "--to EDIT"
 }
 
 type Failure = bad_log(Text) | cannot_start(Text) | write_failed(Text)
@@ -86,6 +93,9 @@ fn run(options: Options) {
     pause: options.pause,
     major_change: options.major,
     max_columns: options.columns,
+    span: spans.find(log.edits, options.from, options.to) catch e {
+      fail Failure.cannot_start("{e}")
+    },
   }
 
   traced = history.trace_edits(log, policy) catch e { fail Failure.cannot_start("{e}") }

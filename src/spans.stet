@@ -1,4 +1,7 @@
 // A stretch of the log to zoom in on.
+import time
+import ./edit_log { Edit }
+import ./wording
 
 // The numbers of its first and last edits, which both belong to it.
 pub data Span { first: Size, last: Size } where 1 <= first <= last
@@ -7,3 +10,59 @@ pub data Span { first: Size, last: Size } where 1 <= first <= last
 pub fn Span.start(self) -> Size { @first - 1 }
 
 pub fn Span.has_version(self, version: Int) -> Bool { @start() <= version <= @last }
+
+// One end of a span, as the command line gives it.
+pub type Bound = edit_number(Size) | time(Moment)
+
+pub Bound is Shown, FromText {
+  misfit = "must be an edit's number, or a time such as 2027-01-07T09:30:00Z"
+
+  fn text(self) -> Text {
+    match self {
+      :edit_number(number) => number.with_commas()
+      :time(moment) => time.format(moment)
+    }
+  }
+
+  fn read(text: Str) -> Bound? {
+    if wording.read_number(text) is some(number) { return :edit_number(number) }
+    :time(try time.parse(text))
+  }
+}
+
+pub type Problem = no_such_from(edits: Size) | no_such_to(edits: Size) | empty
+
+Problem is Shown {
+  fn text(self) -> LogLine {
+    match self {
+      :no_such_from(edits) => "--from isn't in the log, whose edits are numbered 1 to {edits}"
+      :no_such_to(edits) => "--to isn't in the log, whose edits are numbered 1 to {edits}"
+      :empty => "the span has no edits"
+    }
+  }
+}
+
+// With neither end given, there's no span. Times may go backward, so they're searched in order.
+pub fn find(edits: [Edit], from: Bound?, to: Bound?) -> Span? {
+  if from is none and to is none { return none }
+  if from is some(:edit_number(n)) and not (1 <= n <= edits.size) {
+    fail Problem.no_such_from(edits.size)
+  }
+
+  if to is some(:edit_number(n)) and not (1 <= n <= edits.size) {
+    fail Problem.no_such_to(edits.size)
+  }
+
+  first = match (from else :edit_number(1)) {
+    :edit_number(number) => number
+    :time(moment) => 1 + (edits.find_where(it => it.time >= moment) else fail Problem.empty)
+  }
+
+  last = match (to else :edit_number(edits.size)) {
+    :edit_number(number) => number
+    :time(moment) => 1 + (edits.find_last_where(it => it.time <= moment) else fail Problem.empty)
+  }
+
+  if first > last { fail Problem.empty }
+  Span { first, last }
+}

@@ -1,4 +1,4 @@
-// Turns times and text into short labels.
+// Turns times and text into short labels, and reads numbers as the labels print them.
 import time
 import unicode
 
@@ -24,6 +24,21 @@ pub fn duration(length: Duration) -> Text {
 
 expect [0.5s, 119s, 2m, 47h, 72h].map(length => duration(length))
   == ["500 ms", "119 s", "2 min", "47 h", "3 days"]
+
+// One that's too large for a Size is read as the largest, which is past the end of any log or text.
+pub fn read_number(text: Str) -> Size? {
+  groups = text.split(',').list()
+  if groups.size > 1 and not (1 <= groups[0].size <= 3 and groups[1..].all(it => it.size == 3)) {
+    return none
+  }
+
+  groups.join("").bytes.parse_size_clamped()
+}
+
+expect ["0", "1000", "119,110", "1,000,000"].filter_map(it => read_number(it))
+  == [0, 1000, 119_110, 1_000_000]
+
+expect ["", ",100", "10,00", "1000,000", "1,", "-1", "1.5"].all(it => read_number(it) is none)
 
 // Fits text on one line of this many columns.
 pub fn one_line(text: Str, columns: Int) -> Text { unicode.truncate(printable(text), columns) }
