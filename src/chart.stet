@@ -10,15 +10,20 @@ import ./flows
 import ./history { History }
 import ./layout { Layout, color, column_width, faint_ink, ink, margin, paper, plot_left }
 import ./snapshots { Snapshot, Version }
+import ./spans { Span }
 import ./wording
 
 // The height of the labels below the columns.
 const labels_height = 96
 
+const shade = "#c8c6c1"
+
 pub fn draw(log: EditLog, history: History, title: Str, max_callouts: Size) -> Text {
   width = layout.chart_width(history.columns.size)
   longest = history.columns.map(column => column.length).max() else panic("there's always a column")
-  (legend, legend_bottom) = draw_legend(log, history.columns[history.columns.size - 1], width)
+  (heading, heading_bottom) = draw_heading(log, history, title)
+  final = history.columns[history.columns.size - 1]
+  (legend, legend_bottom) = draw_legend(log, final, width, heading_bottom + 30)
   frame = Layout(history.columns.size, longest, legend_bottom + 36)
   chosen = cards.choose(log, history, max_callouts)
   (called_out, height) =
@@ -29,7 +34,7 @@ pub fn draw(log: EditLog, history: History, title: Str, max_callouts: Size) -> T
     <svg xmlns="http://www.w3.org/2000/svg" width="{width}" height="{height}" viewBox="0 0 {width} {height}" font-family="Helvetica, Arial, sans-serif" font-size="12" fill="{ink}">
     <title>{title}</title>
     <rect width="{width}" height="{height}" fill="{paper}"/>
-    {flows.draw_gradients(log.authors.size)}{draw_heading(log, history, title)}{legend}{draw_axis(frame, longest)}
+    {flows.draw_gradients(log.authors.size)}{heading}{legend}{draw_shading(history, frame)}{draw_axis(frame, longest)}
     <g transform="translate(0 {frame.top}) scale(1 {frame.scale})">
     {flows.draw(history, frame)}{draw_columns(log, history.columns, frame)}</g>
     {draw_labels(log, history.columns, frame)}{called_out}</svg>
@@ -38,25 +43,54 @@ pub fn draw(log: EditLog, history: History, title: Str, max_callouts: Size) -> T
   svg.xml()
 }
 
-fn draw_heading(log: EditLog, history: History, title: Str) -> Html {
+// Also returns where the last line is.
+fn draw_heading(log: EditLog, history: History, title: Str) -> (Html, Int) {
   edits = log.edits.size.with_noun("edit", "edits")
   authors = log.authors.size.with_noun("author", "authors")
   shown = history.columns.size.with_noun("snapshot", "snapshots")
   period = wording.period(log.edits[0].time, log.edits[log.edits.size - 1].time)
-  """
+  var heading: Html = """
     <text x="{margin}" y="44" font-size="22" font-weight="bold">{wording.one_line(title, 80)}</text>
     <text x="{margin}" y="66" font-size="13" fill="{faint_ink}">{edits} by {authors} · {period} · {shown}</text>
 
     """
+
+  span = history.span else return (heading, 66)
+  heading.add(
+    "<text x=\"{margin}\" y=\"86\" font-size=\"13\">Zoomed in on {describe(span, log)}</text>\n"
+  )
+  (heading, 86)
+}
+
+fn describe(span: Span, log: EditLog) -> Text {
+  period = wording.period(log.edits[span.first - 1].time, log.edits[span.last - 1].time)
+  if span.first == span.last { return "edit {span.first.with_commas()} ({period})" }
+  "edits {span.first.with_commas()} to {span.last.with_commas()} ({period})"
+}
+
+// Shades the gaps that are outside the span. That's behind the ribbons, which keep their colors.
+fn draw_shading(history: History, frame: Layout) -> Html {
+  span = history.span else return ""
+  var shading: Html = ""
+  for index in 1..history.columns.size {
+    if span.has_edit(history.columns[index].snapshot.version) { continue }
+    left = frame.right_of(index - 1)
+    shading.add("""
+      <rect class="outside" x="{left}" y="{frame.top}" width="{frame.left_of(index) - left}" height="{layout.plot_height}" fill="{shade}"/>
+
+      """)
+  }
+
+  shading
 }
 
 // Lists each author with their part of the final version, and returns where the last row ends.
-fn draw_legend(log: EditLog, final: Column, width: Int) -> (Html, Int) {
+fn draw_legend(log: EditLog, final: Column, width: Int, top: Int) -> (Html, Int) {
   var surviving = List.filled(log.authors.size, 0)
   for run in final.runs { surviving[run.author] += run.length }
 
   names = wording.labels(log.names(), 32)
-  var legend: Html = "", x = margin, y = 96
+  var legend: Html = "", x = margin, y = top
   for id, author in log.authors {
     name = names[id]
     share = "{surviving[id].with_commas()} of {author.typed.size.with_commas()} kept"

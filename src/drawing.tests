@@ -1,7 +1,7 @@
 // Picks out the parts of a chart, and checks them against the model's session. Positions are read
 // from the page and its axis, and nothing here calls the program's code.
 import ./model { Cell, Session }
-import ./svg { Element }
+import ./svg { Area, Element }
 
 // A mark on the axis.
 pub data Mark { position: Int, y: F64 }
@@ -105,6 +105,29 @@ pub fn Drawing.check_against(self, session: Session) {
     expect later.left() - earlier.left() == @columns[1].left() - @columns[0].left()
     for shape in flow.children { check_outline(shape, earlier.right(), later.left()) }
     @check_flow(flow, session.versions[earlier.version], session.versions[later.version])
+  }
+}
+
+// Just the gaps whose edits are outside these are shaded, from the plot's top to its foot.
+pub fn Drawing.check_shading(self, first_edit: Int, last_edit: Int) {
+  var expected = List<Area>()
+  for i, later in @columns[1..] {
+    if later.version < first_edit or @columns[i].version >= last_edit {
+      expected.push(Area { ..@plot(), left: @columns[i].right(), right: later.left() })
+    }
+  }
+
+  expect @root.all().filter(it => it.get("class") == "outside").map(it => it.area()) == expected
+}
+
+// The plot starts 10 pixels below a column's length, and ends 24 above its caption.
+pub fn Drawing.plot(self) -> Area {
+  (first, last) = (@columns[0], @columns[@columns.size - 1])
+  Area {
+    left: first.left(),
+    right: last.right(),
+    top: first.labels[0].y() + 10.0,
+    bottom: first.labels[1].y() - 24.0,
   }
 }
 

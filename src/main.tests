@@ -519,5 +519,26 @@ test "a span's chart matches the model of the whole session" (
   with_tool(() => {
     drawn = chart_of("--columns 7 --from {start} --to {end}", session.lines)
     drawn.check_against(session)
+    drawn.check_shading(start, end)
+  })
+}
+
+test "the heading gives the span, below the whole session's figures" with scenarios {
+  with_tool(() => {
+    for (options, zoom) in [
+      ("--from 7 --to 8", "edits 7 to 8 (2027-01-05 09:33:01 to 09:33:02 UTC)"),
+      ("--from 2027-01-05T09:33:04Z", "edit 10 (2027-01-05 09:33:04 to 09:33:04 UTC)"),
+    ] {
+      drawn = Drawing(run_command(options, input: sync_plan).stdout)
+      [_, session, span, ..] =
+        drawn.root.children.filter(part => part.name == "text") else panic("it has three lines")
+      expect session.text.starts_with("10 edits by 4 authors · 2027-01-05 09:30:00 to 09:33:04 UTC")
+      expect span.text == "Zoomed in on {zoom}"
+      expect session.y() + 15.0 < span.y() < drawn.legend[0].swatch.y() - 5.0
+    }
+
+    drawn = Drawing(run_command("", input: sync_plan).stdout)
+    expect not drawn.root.text.contains("Zoomed")
+    drawn.check_shading(1, 10)
   })
 }

@@ -9,7 +9,7 @@ pub data Span { first: Size, last: Size } where 1 <= first <= last
 // The version before the span.
 pub fn Span.start(self) -> Size { @first - 1 }
 
-pub fn Span.has_version(self, version: Int) -> Bool { @start() <= version <= @last }
+pub fn Span.has_edit(self, number: Int) -> Bool { @first <= number <= @last }
 
 // One end of a span, as the command line gives it.
 pub type Bound = edit_number(Size) | time(Moment)
