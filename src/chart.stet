@@ -6,6 +6,7 @@ import ./callouts
 import ./cards
 import ./columns { Column }
 import ./edit_log { EditLog }
+import ./extents { Extent }
 import ./flows
 import ./history { History }
 import ./layout { Layout, color, column_width, faint_ink, ink, margin, paper, plot_left }
@@ -18,33 +19,53 @@ const labels_height = 96
 
 const shade = "#c8c6c1"
 
-pub fn draw(log: EditLog, history: History, title: Str, max_callouts: Size) -> Text {
+// `crop` has the positions to enlarge, if that isn't all of them.
+pub fn draw(
+  log: EditLog,
+  history: History,
+  title: Str,
+  max_callouts: Size,
+  crop: Extent? = none,
+) -> Text {
   width = layout.chart_width(history.columns.size)
-  longest = history.columns.map(column => column.length).max() else panic("there's always a column")
-  (heading, heading_bottom) = draw_heading(log, history, title)
+  (heading, heading_bottom) = draw_heading(log, history, title, crop)
   final = history.columns[history.columns.size - 1]
   (legend, legend_bottom) = draw_legend(log, final, width, heading_bottom + 30)
-  frame = Layout(history.columns.size, longest, legend_bottom + 36)
+  frame = Layout(history.columns.size, history.longest_length(), legend_bottom + 36, crop)
   chosen = cards.choose(log, history, max_callouts)
   (called_out, height) =
     callouts.draw(log, history.columns, frame, chosen, frame.bottom() + labels_height)
 
-  // Inside the plot, y counts characters, so that no segment or ribbon is rounded.
   svg: Html = """
     <svg xmlns="http://www.w3.org/2000/svg" width="{width}" height="{height}" viewBox="0 0 {width} {height}" font-family="Helvetica, Arial, sans-serif" font-size="12" fill="{ink}">
     <title>{title}</title>
     <rect width="{width}" height="{height}" fill="{paper}"/>
-    {flows.draw_gradients(log.authors.size)}{heading}{legend}{draw_shading(history, frame)}{draw_axis(frame, longest)}
-    <g transform="translate(0 {frame.top}) scale(1 {frame.scale})">
-    {flows.draw(history, frame)}{draw_columns(log, history.columns, frame)}</g>
-    {draw_labels(log, history.columns, frame)}{called_out}</svg>
+    {flows.draw_gradients(log.authors.size)}{heading}{legend}{draw_shading(history, frame)}{draw_axis(frame)}
+    {draw_plot(log, history, frame)}
+    {draw_labels(log, history.columns, frame)}{draw_cut_off_marks(history.columns, frame)}{called_out}</svg>
 
     """
   svg.xml()
 }
 
+// Inside the plot, y counts characters, so that no segment or ribbon is rounded. It counts from the
+// plot's top, since a viewer's floats would misplace the far end of a long text once it's enlarged.
+fn draw_plot(log: EditLog, history: History, frame: Layout) -> Html {
+  transform = "translate(0 {frame.top}) scale(1 {frame.scale})"
+  opening: Html = if frame.is_cropped {
+    """
+      <clipPath id="part"><rect width="{frame.width}" height="{frame.view.length()}"/></clipPath>
+      <g transform="{transform}" clip-path="url(#part)">
+      """
+  } else {
+    "<g transform=\"{transform}\">"
+  }
+
+  "{opening}\n{flows.draw(history, frame)}{draw_columns(log, history.columns, frame)}</g>"
+}
+
 // Also returns where the last line is.
-fn draw_heading(log: EditLog, history: History, title: Str) -> (Html, Int) {
+fn draw_heading(log: EditLog, history: History, title: Str, crop: Extent?) -> (Html, Int) {
   edits = log.edits.size.with_noun("edit", "edits")
   authors = log.authors.size.with_noun("author", "authors")
   shown = history.columns.size.with_noun("snapshot", "snapshots")
@@ -55,9 +76,16 @@ fn draw_heading(log: EditLog, history: History, title: Str) -> (Html, Int) {
 
     """
 
-  span = history.span else return (heading, 66)
+  var zooms = List<Text>()
+  if history.span is some(span) { zooms.push(describe(span, log)) }
+  if crop is some(it) {
+    zooms.push("positions {it.start.with_commas()} up to {it.end.with_commas()}")
+  }
+
+  if zooms.is_empty() { return (heading, 66) }
+
   heading.add(
-    "<text x=\"{margin}\" y=\"86\" font-size=\"13\">Zoomed in on {describe(span, log)}</text>\n"
+    "<text x=\"{margin}\" y=\"86\" font-size=\"13\">Zoomed in on {zooms.join(" and ")}</text>\n"
   )
   (heading, 86)
 }
@@ -107,12 +135,13 @@ fn draw_legend(log: EditLog, final: Column, width: Int, top: Int) -> (Html, Int)
   (legend, y)
 }
 
-fn draw_axis(frame: Layout, longest: Size) -> Html {
+fn draw_axis(frame: Layout) -> Html {
   var axis: Html = """
     <text transform="translate({margin + 4} {(frame.top + frame.bottom()) / 2}) rotate(-90)" text-anchor="middle" fill="{faint_ink}">characters from the start of the document</text>
 
     """
-  for position in 0..=longest by layout.axis_step(longest) {
+  step = layout.axis_step(frame.view.length())
+  for position in frame.view.start.round_up(step)..=frame.view.end by step {
     y = frame.y(position).to_fixed(1)
     axis.add("""
       <path d="M{plot_left - 8} {y}H{frame.width - margin}" stroke="#e6e3dc"/>
@@ -139,7 +168,7 @@ fn draw_columns(log: EditLog, columns: [Column], frame: Layout) -> Html {
       }
 
       segments.add("""
-        <rect x="{frame.left_of(index)}" y="{segment.at}" width="{column_width}" height="{segment.length}" fill="{color(segment.author)}">{tooltip}</rect>
+        <rect x="{frame.left_of(index)}" y="{segment.at - frame.view.start}" width="{column_width}" height="{segment.length}" fill="{color(segment.author)}">{tooltip}</rect>
 
         """)
     }
@@ -173,7 +202,7 @@ fn draw_labels(log: EditLog, columns: [Column], frame: Layout) -> Html {
     }
 
     labels.add("""
-      <path d="M{x} {frame.y(column.length).to_fixed(1)}V{frame.bottom() + 8}" stroke="#b9bdc4" stroke-dasharray="1 3"/>
+      <path d="M{x} {frame.y_in_view(column.length).to_fixed(1)}V{frame.bottom() + 8}" stroke="#b9bdc4" stroke-dasharray="1 3"/>
       <g transform="translate({x} {frame.bottom()})" text-anchor="middle" font-size="11">
       <text y="{-10 - layout.plot_height}" font-size="12" font-weight="{weight}">{column.length.with_commas()}</text>
       <text y="24" font-weight="{weight}">{caption(snapshot, log.edits.size)}</text>
@@ -186,6 +215,26 @@ fn draw_labels(log: EditLog, columns: [Column], frame: Layout) -> Html {
   }
 
   labels
+}
+
+// Puts an arrowhead at each edge of the plot that a column has text beyond.
+fn draw_cut_off_marks(columns: [Column], frame: Layout) -> Html {
+  var marks: Html = ""
+  for index, column in columns {
+    left = frame.left_of(index)
+    if column.length > 0 and frame.view.start > 0 { marks.add(draw_arrowhead(left, frame.top, -1)) }
+    if column.length > frame.view.end { marks.add(draw_arrowhead(left, frame.bottom(), 1)) }
+  }
+
+  marks
+}
+
+fn draw_arrowhead(left: Int, edge: Int, direction: Int) -> Html {
+  (base, tip) = (edge + direction, edge + 7 * direction)
+  """
+    <path class="cut-off" d="M{left} {base}L{left + column_width / 2} {tip}L{left + column_width} {base}Z"/>
+
+    """
 }
 
 fn caption(snapshot: Snapshot, final: Version) -> Text {

@@ -1,4 +1,6 @@
 import ./drawing { Drawing }
+import ./json_lines
+import ./model { Step }
 import ./snapshots { Policy }
 
 // Pieces that would break XML or add markup, to be mixed with generated text.
@@ -34,4 +36,25 @@ test "text that looks like markup is shown as it was typed" {
   // These are the title, the heading, the legend, two tooltips and the card's two excerpts.
   expect shown.count(part => part.text.contains(text)) == 7
   expect shown.any(part => part.text == `<b a="'…xxxxxxxx rewrote their own text`)
+}
+
+test "a crop has the same columns and ribbons, enlarged to fill the plot" (
+  first: Step,
+  rest: List<Step>,
+  from: u8,
+  extra: u8,
+) {
+  session = model.play([Step { ..first, action: :insert, length: 59 }] + rest)
+  var log = EditLog.new()
+  for line in session.lines { json_lines.add_line(edit log, line) }
+
+  traced = history.trace_edits(log, Policy { pause: 30s, major_change: 10, max_columns: 5 })
+  start = Int(from) % traced.longest_length()
+  end = start + 1 + Int(extra) % (traced.longest_length() - start)
+  drawn = Drawing(draw(log, traced, "", 0, Extent { start, end }), (start, end))
+  drawn.check_against(session)
+  expect drawn.columns.map(it => it.version) == traced.columns.map(it => Int(it.snapshot.version))
+  expect drawn.root.children.any(
+    it => it.text == "Zoomed in on positions {start.with_commas()} up to {end.with_commas()}"
+  )
 }

@@ -17,12 +17,14 @@ pub data DrawnColumn {
   leader: Element,
 }
 
+// `crop` has the positions that are meant to be at the plot's top and foot, if it's cropped.
 pub data Drawing {
   root: Element,
   legend: List<LegendEntry>,
   marks: List<Mark>,
   columns: List<DrawnColumn>,
   flows: List<Element>,
+  crop: (Int, Int)?,
 }
 
 const column_width = 14.0
@@ -34,7 +36,7 @@ pub fn whole(text: Str) -> Int {
   text.replace(",", "").to_int() else panic("{text} isn't a whole number")
 }
 
-pub fn Drawing.new(source: Str) -> Drawing {
+pub fn Drawing.new(source: Str, crop: (Int, Int)? = none) -> Drawing {
   root = svg.parse(source)
   parts = root.children
   var legend = List<LegendEntry>(), marks = List<Mark>()
@@ -60,11 +62,24 @@ pub fn Drawing.new(source: Str) -> Drawing {
     leader: leaders[i],
   })
 
-  Drawing { root, legend, marks, columns, flows: plot.filter(part => part.get("class") == "flow") }
+  Drawing {
+    root,
+    legend,
+    marks,
+    columns,
+    flows: plot.filter(part => part.get("class") == "flow"),
+    crop,
+  }
 }
 
-// Where the axis puts a position in the document.
+// Where the axis puts a position in the document. A crop's marks are checked against this, since
+// they're too close together to say where a position far outside it is.
 pub fn Drawing.y_of(self, position: Int) -> F64 {
+  if @crop is some((start, end)) {
+    plot = @plot()
+    return plot.top + (plot.bottom - plot.top) * F64(position - start) / F64(end - start)
+  }
+
   (first, last) = (@marks[0], @marks[@marks.size - 1])
   if position == 0 { return first.y }
   first.y + (last.y - first.y) * F64(position) / F64(last.position)
@@ -81,20 +96,22 @@ pub fn DrawnColumn.right(self) -> F64 { @labels[0].x() + column_width / 2.0 }
 
 // Returns the position that a y inside the plot stands for, and checks that the axis agrees.
 fn Drawing.position(self, shape: Element, y: F64) -> Int {
-  position = whole("{y}")
+  position = whole("{y}") + (@crop?.0 else 0)
   expect is_near(shape.page_y(y), @y_of(position))
   position
 }
 
 pub fn Drawing.check_against(self, session: Session) {
   longest = session.versions.map(cells => cells.size).max() else 0
-  @check_axis(longest)
+  (start, end) = (@crop else (0, longest))
+  @check_axis(start, end)
+  @check_cut_off_marks(session, start, end)
   @check_legend(session)
   @check_page()
   expect @columns.last()?.version == session.lines.size
   expect @columns.any(column => session.versions[column.version].size == longest)
   for column in @columns {
-    @check_column(column, session.versions[column.version])
+    @check_column(column, session.versions[column.version], start, end)
     check_labels(column, session)
   }
 
@@ -135,7 +152,7 @@ pub fn Drawing.plot(self) -> Area {
 pub fn Drawing.check_page(self) {
   page = @root.area()
   expect svg.numbers(@root.get("viewBox")) == [0.0, 0.0, page.right, page.bottom]
-  for part in @root.all() {
+  for part in @unclipped() {
     area = part.area()
     expect 0.0 <= area.left <= area.right <= page.right
     expect 0.0 <= area.top <= area.bottom <= page.bottom
@@ -150,6 +167,38 @@ pub fn Drawing.check_page(self) {
       expect next.top > area.bottom or (next.top == area.top and next.left > words_end)
     }
   }
+}
+
+// Checks that a crop is clipped at the plot's top and foot, and returns all that's outside it.
+fn Drawing.unclipped(self) -> List<Element> {
+  clip = @root.children.find_where(it => it.name == "clipPath") else {
+    expect @crop is none
+    return @root.all()
+  }
+
+  (outline, group) = (@root.children[clip], @root.children[clip + 1])
+  expect group.get("clip-path") == "url(#{outline.get("id")})"
+  expect group.children.count(it => it.get("class") is "column" | "flow")
+    == @columns.size + @flows.size
+  (area, plot) = (Element { ..outline.children[0], to_page: group.to_page }.area(), @plot())
+  expect is_near(area.top, plot.top) and is_near(area.bottom, plot.bottom)
+  expect area.left <= plot.left and area.right >= plot.right
+  (@root.children[..clip] + @root.children[clip + 2..]).flat_map(it => it.all())
+}
+
+// An arrowhead points away from the plot wherever a column has a character beyond its edge.
+fn Drawing.check_cut_off_marks(self, session: Session, start: Int, end: Int) {
+  var expected = List<(F64, F64)>()
+  for column in @columns {
+    positions = List.filled_by(session.versions[column.version].size, i => i)
+    if positions.any(it => it < start) { expected.push((column.labels[0].x(), @plot().top - 7.0)) }
+    if positions.any(it => it >= end) {
+      expected.push((column.labels[0].x(), @plot().bottom + 7.0))
+    }
+  }
+
+  marks = @root.children.filter(it => it.get("class") == "cut-off")
+  expect marks.map(it => svg.numbers(it.get("d"))).map(points => (points[2], points[3])) == expected
 }
 
 fn Drawing.check_legend(self, session: Session) {
@@ -173,22 +222,23 @@ fn check_labels(column: DrawnColumn, session: Session) {
     == session.events[column.version - 1].second % 86_400
 }
 
-// The marks are even, and the longest version fills the room between a column's labels, which
+// The marks are even, and these positions fill the room between a column's labels, which
 // stand 10 pixels above the plot and 24 below it.
-fn Drawing.check_axis(self, longest: Int) {
-  step = @marks.get(1)?.position else 1
-  expect @marks.size == longest / step + 1 and @marks.size <= 9
+fn Drawing.check_axis(self, start: Int, end: Int) {
+  step = if @marks.size > 1 { @marks[1].position - @marks[0].position } else { 1 }
+  first = start.ceil_div(step)
+  expect @marks.size == end / step - first + 1 and @marks.size <= 9
   for i, mark in @marks {
-    expect mark.position == i * step and is_near(mark.y, @y_of(i * step))
+    expect mark.position == (first + i) * step and is_near(mark.y, @y_of(mark.position))
   }
 
   for column in @columns {
-    expect is_near(@y_of(0), column.labels[0].y() + 10.0)
-    expect longest == 0 or is_near(@y_of(longest), column.labels[1].y() - 24.0)
+    expect is_near(@y_of(start), column.labels[0].y() + 10.0)
+    expect end == 0 or is_near(@y_of(end), column.labels[1].y() - 24.0)
   }
 }
 
-fn Drawing.check_column(self, column: DrawnColumn, cells: [Cell]) {
+fn Drawing.check_column(self, column: DrawnColumn, cells: [Cell], top: Int, foot: Int) {
   var colors = List<Text>()
   for segment in column.segments {
     expect (segment.area().left, segment.area().right) == (column.left(), column.right())
@@ -207,7 +257,8 @@ fn Drawing.check_column(self, column: DrawnColumn, cells: [Cell]) {
 
   expect colors == cells.map(cell => @color_of(cell.person.name))
   leader = svg.numbers(column.leader.get("d"))
-  expect leader[0] == column.labels[0].x() and is_near(leader[1], @y_of(cells.size))
+  expect leader[0] == column.labels[0].x()
+    and is_near(leader[1], @y_of(cells.size.clamp(top, foot)))
 }
 
 // A band runs from one column's edge to the next one's, and is level at both ends.

@@ -1,4 +1,5 @@
-// Draws what's between the columns. Here x is in pixels, and y counts characters.
+// Draws what's between the columns. Here x is in pixels, and y counts characters from the plot's
+// top.
 import markup
 import ./extents { Extent }
 import ./history { History }
@@ -38,7 +39,7 @@ pub fn draw(history: History, frame: Layout) -> Html {
     // Where there are thin shapes, they're nearly all of them, so it's the others that are marked.
     var paths: Html = ""
     for shape in shapes_after(history, index) {
-      outline = band(left, shape.from, right, shape.to)
+      outline = band(frame, left, shape.from, right, shape.to)
       if is_fine_grained and not frame.is_thin(max(shape.from.length(), shape.to.length())) {
         paths.add(
           "<path class=\"{shape.class}\" d=\"{outline}\" fill=\"{shape.fill}\" fill-opacity=\"{ribbon_opacity}\" shape-rendering=\"auto\"/>\n"
@@ -92,7 +93,7 @@ fn draw_washes(joined: [Ribbon], frame: Layout, left: Int, right: Int) -> Html {
   var paths: Html = ""
   for wash in washes.behind(joined, frame) {
     paths.add("""
-      <path d="{band(left, wash.from, right, wash.to)}" fill="{color(wash.author)}" fill-opacity="{(thin_opacity * wash.share).to_fixed(2)}"/>
+      <path d="{band(frame, left, wash.from, right, wash.to)}" fill="{color(wash.author)}" fill-opacity="{(thin_opacity * wash.share).to_fixed(2)}"/>
 
       """)
   }
@@ -101,7 +102,8 @@ fn draw_washes(joined: [Ribbon], frame: Layout, left: Int, right: Int) -> Html {
 }
 
 // The path around an S-shaped band from one extent to another.
-fn band(left: Int, from: Extent, right: Int, to: Extent) -> Text {
+fn band(frame: Layout, left: Int, earlier: Extent, right: Int, later: Extent) -> Text {
+  (from, to) = (earlier.shifted(-frame.view.start), later.shifted(-frame.view.start))
   middle = (left + right) / 2
   "M{left} {from.start}C{middle} {from.start} {middle} {to.start} {right} {to.start}"
     + "V{to.end}C{middle} {to.end} {middle} {from.end} {left} {from.end}Z"

@@ -9,6 +9,10 @@ import ./spans { Span }
 // `ribbons[i]` joins column i to the next.
 pub data History { columns: List<Column>, ribbons: List<List<Ribbon>>, span: Span? }
 
+pub fn History.longest_length(self) -> Size {
+  @columns.map(column => column.length).max() else panic("there's always a column")
+}
+
 pub fn trace_edits(log: EditLog, policy: Policy) -> History {
   require log.edits.size > 0, (policy.span?.last else 0) <= log.edits.size
   claim if policy.span is none { succeeds }

@@ -1,4 +1,5 @@
 // Where things go in the chart, in pixels, and its colors.
+import ./extents { Extent }
 import ./runs { AuthorId }
 
 pub const margin = 32
@@ -14,14 +15,23 @@ const plot_right_margin = 72
 const min_plot_width = 1000
 const min_pitch = 88  // This leaves room for a column's labels.
 
-// `pitch` is the distance from one column to the next, and `scale` is a character's height.
-pub data Layout { width: Int, top: Int, first_x: Int, pitch: Int, scale: F64 }
+// `pitch` is the distance from one column to the next, and `scale` is a character's height. `view`
+// has the positions that fill the plot's height.
+pub data Layout {
+  width: Int,
+  top: Int,
+  first_x: Int,
+  pitch: Int,
+  scale: F64,
+  view: Extent,
+  is_cropped: Bool,
+}
 
 pub fn chart_width(column_count: Size) -> Int {
   plot_left + max(min_plot_width, (column_count - 1) * min_pitch) + column_width + plot_right_margin
 }
 
-pub fn Layout.new(column_count: Size, longest: Size, top: Int) -> Layout {
+pub fn Layout.new(column_count: Size, longest: Size, top: Int, crop: Extent? = none) -> Layout {
   width = chart_width(column_count)
   room = width - plot_left - column_width - plot_right_margin
   (first_x, pitch) = if column_count > 1 {
@@ -30,15 +40,20 @@ pub fn Layout.new(column_count: Size, longest: Size, top: Int) -> Layout {
     (plot_left + room / 2, 0)
   }
 
-  Layout { width, top, first_x, pitch, scale: F64(plot_height) / F64(max(longest, 1)) }
+  view = crop else Extent(0, longest)
+  scale = F64(plot_height) / F64(max(view.length(), 1))
+  Layout { width, top, first_x, pitch, scale, view, is_cropped: crop is not none }
 }
 
 pub fn Layout.left_of(self, column: Int) -> Int { @first_x + column * @pitch }
 pub fn Layout.right_of(self, column: Int) -> Int { @left_of(column) + column_width }
-pub fn Layout.y(self, position: Int) -> F64 { F64(@top) + F64(position) * @scale }
+pub fn Layout.y(self, position: Int) -> F64 { F64(@top) + F64(position - @view.start) * @scale }
 pub fn Layout.bottom(self) -> Int { @top + plot_height }
 pub fn Layout.height_of(self, length: Int) -> F64 { F64(length) * @scale }
 pub fn Layout.is_thin(self, length: Int) -> Bool { @height_of(length) < 1.0 }
+
+// Where a position is, or the plot's edge if it's beyond that.
+pub fn Layout.y_in_view(self, position: Int) -> F64 { @y(position.clamp(@view.start, @view.end)) }
 
 pub fn Layout.row(self, position: Int) -> Int {
   @height_of(position).floor().to_int() else panic("a position is in the plot")
@@ -54,18 +69,18 @@ pub fn Layout.is_fine_grained(self, lengths: [Size]) -> Bool {
 }
 
 // The distance between the axis's marks: 1, 2 or 5 times a power of ten, for at most eight steps.
-pub fn axis_step(longest: Size) -> Int {
+pub fn axis_step(length: Size) -> Int {
   var power = 1
   loop {
     for factor in [1, 2, 5] {
-      if longest <= factor * power * 8 { return factor * power }
+      if length <= factor * power * 8 { return factor * power }
     }
 
     power *= 10
   }
 }
 
-expect [0, 8, 9, 1600, 1601].map(longest => axis_step(longest)) == [1, 1, 2, 200, 500]
+expect [0, 8, 9, 1600, 1601].map(length => axis_step(length)) == [1, 1, 2, 200, 500]
 
 const palette: [Str; 12] = [
   "#2f6fb5", "#e8912d", "#2a9d7c", "#cf4f6b", "#8462c0", "#4db8dd", "#8d6442", "#a3b02c", "#ee8fc4",
