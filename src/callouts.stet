@@ -62,13 +62,13 @@ fn draw_marks(shown: [Card], frame: Layout) -> Html {
     rewrite = card.rewrite
     left = frame.right_of(rewrite.earlier_column) + 2
     right = frame.left_of(rewrite.later_column) - 2
-    from = frame.y(rewrite.before.at + rewrite.before.length / 2)
-    to = frame.y(rewrite.after.at + rewrite.after.length / 2)
+    (from, to) = (middle_of(rewrite.before, frame), middle_of(rewrite.after, frame))
 
     // The badge sits in the first gap between columns. If that's full, it has to cover another.
     gap = rewrite.earlier_column
     middle = (frame.right_of(gap) + frame.left_of(gap + 1)) / 2
-    on_link = Place { x: middle, y: from + (to - from) * F64(middle - left) / F64(right - left) }
+    crossing = from + (to - from) * F64(middle - left) / F64(right - left)
+    on_link = Place { x: middle, y: frame.kept_inside(crossing, badge_radius + 1) }
     edit neighbors = taken.get_or_insert(gap, [])
     free = free_place_near(on_link, neighbors, frame)
     if free is some(place) { neighbors.push(place) }
@@ -85,13 +85,24 @@ fn draw_marks(shown: [Card], frame: Layout) -> Html {
   "<g fill=\"none\" stroke=\"{ink}\" stroke-width=\"1.4\">\n{lines}</g>\n{badges}"
 }
 
+// The middle of what's in view of a passage. If none of it is, that's the edge that it's beyond.
+fn middle_of(passage: Passage, frame: Layout) -> F64 {
+  place = passage.extent()
+  frame.kept_inside(
+    frame.y((frame.nearest_in_view(place.start) + frame.nearest_in_view(place.end)) / 2),
+    1,
+  )
+}
+
 // Looks up and down the plot, and then to each side. The narrowest gap has room for three abreast.
 fn free_place_near(wanted: Place, taken: [Place], frame: Layout) -> Place? {
   for x in [wanted.x, wanted.x - badge_spacing, wanted.x + badge_spacing] {
     for distance in 0..=layout.plot_height by badge_spacing / 2 {
       for y in [wanted.y + F64(distance), wanted.y - F64(distance)] {
         is_taken = taken.any(other => other.x == x and (other.y - y).abs() < F64(badge_spacing))
-        if F64(frame.top) <= y <= F64(frame.bottom()) and not is_taken { return Place { x, y } }
+        is_inside =
+          F64(frame.top) <= y <= F64(frame.bottom()) and frame.kept_inside(y, badge_radius + 1) == y
+        if is_inside and not is_taken { return Place { x, y } }
       }
     }
   }
@@ -100,8 +111,11 @@ fn free_place_near(wanted: Place, taken: [Place], frame: Layout) -> Place? {
 }
 
 fn draw_box(frame: Layout, column: Size, passage: Passage) -> Html {
-  top = frame.y(passage.at) - 1.0
-  height = F64(passage.length) * frame.scale + 2.0
+  shown = frame.view.overlap(passage.extent())
+  if shown == 0 { return "" }
+  start = frame.y(frame.nearest_in_view(passage.at))
+  top = frame.kept_inside(start, 2) - 1.0
+  height = frame.kept_inside(start + frame.height_of(shown), 2) + 1.0 - top
   """
     <rect x="{frame.left_of(column) - 2}" y="{top.to_fixed(1)}" width="{column_width + 4}" height="{height.to_fixed(1)}" rx="2"/>
     """

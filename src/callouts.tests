@@ -2,6 +2,7 @@
 import ./chart
 import ./drawing { Drawing, is_near, whole }
 import ./edit_log { Operation }
+import ./extents { Extent }
 import ./history
 import ./json_lines
 import ./model { Cell, Person, Step }
@@ -330,4 +331,97 @@ test "each callout's boxes hold the text that its card counts" (replacements: Re
 
   // No character is called out twice.
   expect Set.of(cut).size == cut.size and Set.of(typed).size == typed.size
+}
+
+fn cropped_chart_of(log: EditLog, limit: Size, start: Int, end: Int) -> Drawing {
+  policy = Policy { pause: 30s, major_change: 100, max_columns: 99 }
+  Drawing(
+    chart.draw(log, history.trace_edits(log, policy), "", limit, Extent { start, end }),
+    (start, end),
+  )
+}
+
+fn Drawing.counts(self) -> List<Text> {
+  @root.all().filter(it => it.name == "text" and it.text.contains(" during ")).map(it => it.text)
+}
+
+fn Drawing.marks_named(self, name: Str) -> List<Element> {
+  @root.children
+    .filter(it => it.get("fill") == "none")
+    .flat_map(it => it.children)
+    .filter(it => it.name == name)
+}
+
+// The boxes, links and badges are all inside the plot, with room for their strokes.
+fn check_nothing_spills(drawn: Drawing) {
+  drawn.check_page()
+  var heights = drawn.marks_named("path")
+    .map(it => svg.numbers(it.get("d")))
+    .flat_map(it => [it[1], it[3], it[5]])
+  for shape in drawn.marks_named("rect") + drawn.root.children.filter(it => it.name == "circle") {
+    expect shape.area().bottom - shape.area().top >= 1.9
+    heights.append([shape.area().top, shape.area().bottom])
+  }
+
+  expect heights.all(y => drawn.plot().top + 0.7 <= y <= drawn.plot().bottom - 0.7)
+}
+
+test "a crop calls out a rewrite if either box overlaps it, and draws what's in view of each" (
+  from: u8,
+  extra: u8,
+) {
+  log = log_of([
+    ("Ann", [:insert(0, "a".repeat(500))]),
+    ("Bo", [:delete(50, 37), :insert(50, "b".repeat(47)), :insert(0, "c".repeat(100))]),
+  ])
+  start = each(Int(from), 0, 86, 87, 196, 197)
+  end = each(start + 1 + Int(extra), max(start + 1, 50), max(start + 1, 150), max(start + 1, 151))
+  drawn = cropped_chart_of(log, 6, start, end)
+  expected = [(0, max(50, start), min(87, end)), (1, max(150, start), min(197, end))].filter(
+    it => it.1 < it.2
+  )
+  expect drawn.counts()
+    == List.filled(min(expected.size, 1), Text("37 characters out and 47 in, during edits 2 to 3"))
+
+  boxes = drawn.marks_named("rect").map(it => it.area())
+  expect boxes.size == expected.size
+  for i, (column, top, bottom) in expected {
+    expect boxes[i].left == drawn.columns[column].left() - 2.0
+
+    // A box is a pixel outside its passage, but a pixel inside the plot, and at least two high.
+    plot = drawn.plot()
+    expect is_near(boxes[i].top, (drawn.y_of(top) - 1.0).clamp(plot.top + 1.0, plot.bottom - 3.0))
+    expect is_near(
+      boxes[i].bottom,
+      (drawn.y_of(bottom) + 1.0).clamp(plot.top + 3.0, plot.bottom - 1.0),
+    )
+  }
+
+  check_nothing_spills(drawn)
+}
+
+test "only the rewrites in a crop are counted, and the heaviest of those are shown" {
+  var replacements = List<Operation>()
+  for i, length in [50, 30, 33, 31, 49] {
+    replacements.append([:delete(i * 100, length), :insert(i * 100, "y".repeat(length))])
+  }
+
+  log = log_of([("Ann", [:insert(0, "x".repeat(500))]), ("Bo", replacements)])
+  drawn = cropped_chart_of(log, 2, 50, 400)
+  expect drawn.counts().map(it => it.first_bytes(2)) == ["33", "31"]
+  expect drawn.root.text.contains("the heaviest 2 of 3")
+}
+
+test "thin boxes and a crowd of badges don't spill out of a crop at either edge" (
+  start: u8,
+  extra: u8,
+) {
+  var replacements = List<Operation>()
+  for at in 10_000..10_600 by 60 {
+    replacements.append([:delete(at, 30), :insert(at, "y".repeat(30))])
+  }
+
+  log = log_of([("Ann", [:insert(0, "x".repeat(20_000))]), ("Bo", replacements)])
+  check_nothing_spills(cropped_chart_of(log, 99, 10_000 + Int(start), 20_000))
+  check_nothing_spills(cropped_chart_of(log, 99, 0, 10_001 + Int(extra)))
 }

@@ -1,6 +1,7 @@
 // Chooses the rewrites that are called out, and traces each of them back to its edits.
 import ./columns { Column }
 import ./edit_log { EditLog }
+import ./extents { Extent }
 import ./history { History }
 import ./rewrites { Rewrite }
 import ./runs { Run }
@@ -14,13 +15,17 @@ pub data Cards { shown: List<Card>, total: Size }
 // Text that the rewrite with this index counts.
 data Counted { run: Run, rewrite: Size }
 
-// Makes cards for the heaviest `limit` rewrites.
-pub fn choose(log: EditLog, history: History, limit: Size) -> Cards {
+// Makes cards for the heaviest `limit` rewrites, of those that have a box in any crop.
+pub fn choose(log: EditLog, history: History, limit: Size, crop: Extent? = none) -> Cards {
   if limit == 0 { return Cards { shown: [], total: 0 } }
-  found = if history.span is some(span) {
+  var found = if history.span is some(span) {
     rewrites.find_inside(log, history.columns, span)
   } else {
     rewrites.find(log, history.columns)
+  }
+
+  if crop is some(view) {
+    found.retain(it => view.overlap(it.before.extent()) > 0 or view.overlap(it.after.extent()) > 0)
   }
 
   heaviest = found.first_items(limit).sorted_by(it => (it.later_column, it.after.at))

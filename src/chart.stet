@@ -32,7 +32,7 @@ pub fn draw(
   final = history.columns[history.columns.size - 1]
   (legend, legend_bottom) = draw_legend(log, final, width, heading_bottom + 30)
   frame = Layout(history.columns.size, history.longest_length(), legend_bottom + 36, crop)
-  chosen = cards.choose(log, history, max_callouts)
+  chosen = cards.choose(log, history, max_callouts, crop)
   (called_out, height) =
     callouts.draw(log, history.columns, frame, chosen, frame.bottom() + labels_height)
 
@@ -202,7 +202,7 @@ fn draw_labels(log: EditLog, columns: [Column], frame: Layout) -> Html {
     }
 
     labels.add("""
-      <path d="M{x} {frame.y_in_view(column.length).to_fixed(1)}V{frame.bottom() + 8}" stroke="#b9bdc4" stroke-dasharray="1 3"/>
+      <path d="M{x} {frame.y(frame.nearest_in_view(column.length)).to_fixed(1)}V{frame.bottom() + 8}" stroke="#b9bdc4" stroke-dasharray="1 3"/>
       <g transform="translate({x} {frame.bottom()})" text-anchor="middle" font-size="11">
       <text y="{-10 - layout.plot_height}" font-size="12" font-weight="{weight}">{column.length.with_commas()}</text>
       <text y="24" font-weight="{weight}">{caption(snapshot, log.edits.size)}</text>

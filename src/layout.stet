@@ -52,8 +52,12 @@ pub fn Layout.bottom(self) -> Int { @top + plot_height }
 pub fn Layout.height_of(self, length: Int) -> F64 { F64(length) * @scale }
 pub fn Layout.is_thin(self, length: Int) -> Bool { @height_of(length) < 1.0 }
 
-// Where a position is, or the plot's edge if it's beyond that.
-pub fn Layout.y_in_view(self, position: Int) -> F64 { @y(position.clamp(@view.start, @view.end)) }
+pub fn Layout.nearest_in_view(self, position: Int) -> Int { position.clamp(@view.start, @view.end) }
+
+// Nothing may spill out of a crop, so there a mark's y is kept this far from the plot's edges.
+pub fn Layout.kept_inside(self, y: F64, clearance: Int) -> F64 {
+  if @is_cropped { y.clamp(F64(@top + clearance), F64(@bottom() - clearance)) } else { y }
+}
 
 pub fn Layout.row(self, position: Int) -> Int {
   @height_of(position).floor().to_int() else panic("a position is in the plot")

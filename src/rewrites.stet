@@ -20,6 +20,8 @@ const max_columns_apart = 24
 // characters in all.
 pub data Passage { at: Size, length: Size, changed: List<Run>, changed_length: Size }
 
+pub fn Passage.extent(self) -> Extent { Extent(@at, @length) }
+
 pub data Rewrite {
   earlier_column: Size,
   later_column: Size,
