@@ -20,6 +20,7 @@ text fades out. Heavily rewritten passages are boxed, numbered and quoted below 
 | `--columns N` | 14 | The most snapshots to draw, at least 2 |
 | `--callouts N` | 6 | The most rewritten passages to call out |
 | `--from EDIT`, `--to EDIT` | the log's ends | Zooms in on a span of edits, each end by its number or an RFC 3339 time |
+| `--part A-B` | | Enlarges the positions from A up to but not including B |
 | `--json` | | Gives the chart's figures in its place |
 
 It exits with 1 for a bad log, 2 for a bad option, an unreadable log or an output that's a log, and 3

@@ -3,10 +3,11 @@ import json
 import ./cards
 import ./columns { Column }
 import ./edit_log { EditLog }
+import ./extents { Extent }
 import ./history { History }
 import ./rewrites { Passage }
 
-pub fn write(log: EditLog, history: History, max_callouts: Size) -> Text {
+pub fn write(log: EditLog, history: History, max_callouts: Size, crop: Extent?) -> Text {
   var lines = ""
   for column in history.columns {
     line = json.object()
@@ -16,7 +17,7 @@ pub fn write(log: EditLog, history: History, max_callouts: Size) -> Text {
     lines.add("{line.finish()}\n")
   }
 
-  for index, card in cards.choose(log, history, max_callouts).shown {
+  for index, card in cards.choose(log, history, max_callouts, crop).shown {
     rewrite = card.rewrite
     line = json.object()
       .put("rewrite", index + 1)

@@ -7,6 +7,7 @@ import ./edit_log { EditLog }
 import ./figures
 import ./history
 import ./json_lines
+import ./parts { Part }
 import ./snapshots { ColumnLimit, PauseLength, Percent, Policy }
 import ./spans { Bound }
 
@@ -26,6 +27,7 @@ data Options {
   callouts: Size = 6,                // the most rewritten passages to call out
   from: Bound?,                      // zoom in, from this edit's number or RFC 3339 time
   to: Bound?,                        // zoom in, up to and including this edit or time
+  part: Part?,                       // enlarge the positions from A up to but not including B
   json: Bool,                        // give the chart's figures in its place, as JSON Lines
 }
 
@@ -34,7 +36,8 @@ Options is cli.Cli {
   out as "-o --out FILE",
   major as "--major PERCENT",
   from as "--from EDIT",
-  to as "--to EDIT"
+  to as "--to EDIT",
+  part as "--part A-B"
 }
 
 type Failure = bad_log(Text) | cannot_start(Text) | write_failed(Text)
@@ -99,10 +102,14 @@ fn run(options: Options) {
   }
 
   traced = history.trace_edits(log, policy) catch e { fail Failure.cannot_start("{e}") }
+  crop = options.part.map(it => it.within(traced.longest_length())) catch e {
+    fail Failure.cannot_start("{e}")
+  }
+
   output = if options.json {
-    figures.write(log, traced, options.callouts)
+    figures.write(log, traced, options.callouts, crop)
   } else {
-    chart.draw(log, traced, options.title, options.callouts)
+    chart.draw(log, traced, options.title, options.callouts, crop)
   }
 
   out = options.out?.path()
