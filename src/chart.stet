@@ -41,7 +41,8 @@ pub fn draw(
     <title>{title}</title>
     <rect width="{width}" height="{height}" fill="{paper}"/>
     {flows.draw_gradients(log.authors.size)}{heading}{legend}{draw_shading(history, frame)}{draw_axis(frame)}
-    {draw_plot(log, history, frame)}
+    {open_plot(frame)}
+    {flows.draw(history, frame)}{draw_columns(log, history.columns, frame)}</g>
     {draw_labels(log, history.columns, frame)}{draw_cut_off_marks(history.columns, frame)}{called_out}</svg>
 
     """
@@ -50,18 +51,13 @@ pub fn draw(
 
 // Inside the plot, y counts characters, so that no segment or ribbon is rounded. It counts from the
 // plot's top, since a viewer's floats would misplace the far end of a long text once it's enlarged.
-fn draw_plot(log: EditLog, history: History, frame: Layout) -> Html {
+fn open_plot(frame: Layout) -> Html {
   transform = "translate(0 {frame.top}) scale(1 {frame.scale})"
-  opening: Html = if frame.is_cropped {
+  if not frame.is_cropped { return "<g transform=\"{transform}\">" }
+  """
+    <clipPath id="part"><rect width="{frame.width}" height="{frame.view.length()}"/></clipPath>
+    <g transform="{transform}" clip-path="url(#part)">
     """
-      <clipPath id="part"><rect width="{frame.width}" height="{frame.view.length()}"/></clipPath>
-      <g transform="{transform}" clip-path="url(#part)">
-      """
-  } else {
-    "<g transform=\"{transform}\">"
-  }
-
-  "{opening}\n{flows.draw(history, frame)}{draw_columns(log, history.columns, frame)}</g>"
 }
 
 // Also returns where the last line is.

@@ -22,7 +22,7 @@ data Options {
   out: cli.FileOrDash?,              // save the chart here, and not to standard output
   title: Text = "Document history",  // the chart's heading
   pause: PauseLength = 30s,          // the shortest silence that's a pause
-  major: Percent = 10,               // a major change, as a percentage of the longest version
+  major: Percent = 10,               // a major change, in % of the longest version or the span
   columns: ColumnLimit = 14,         // the most snapshots to draw
   callouts: Size = 6,                // the most rewritten passages to call out
   from: Bound?,                      // zoom in, from this edit's number or RFC 3339 time
