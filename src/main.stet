@@ -91,6 +91,9 @@ fn run(options: Options) {
       and policy.max_columns == options.columns
   }
 
+  claim before spans.find(_, from, to) { from == options.from and to == options.to }
+  claim before snapshots.choose(_, policy) { last spans.find returned span and span == policy.span }
+
   log = read_log(options.log?.path())
   policy = Policy {
     pause: options.pause,

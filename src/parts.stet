@@ -26,6 +26,13 @@ EmptyPart is Shown {
 
 // Cuts the part back to the longest version's length.
 pub fn Part.within(self, longest: Size) -> Extent {
+  claim fails == (@start >= @end or @start >= longest)
+  claim if succeeds {
+    every position: Int {
+      (result.start <= position < result.end) == (@start <= position < @end and position < longest)
+    }
+  }
+
   end = min(@end, longest)
   if @start >= end { fail EmptyPart { longest } }
   Extent { start: @start, end }

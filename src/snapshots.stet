@@ -55,7 +55,7 @@ data Candidate { snapshot: Snapshot, work: Int, distance: Int, weight: F64 }
 
 pub fn choose(log: EditLog, policy: Policy) -> List<Snapshot> {
   require log.edits.size > 0, (policy.span?.last else 0) <= log.edits.size
-  claim if policy.span is none { succeeds }
+  claim if policy.span is none or policy.max_columns >= 4 { succeeds }
   claim if succeeds { result.any(snapshot => snapshot.version == log.edits.size) }
   claim if succeeds {
     any snapshot in result { is_longest(log.edits, snapshot.version) }
@@ -71,7 +71,13 @@ pub fn choose(log: EditLog, policy: Policy) -> List<Snapshot> {
   }
 
   claim if succeeds {
-    every snapshot in result { snapshot.is_labeled_truly(log.edits) }
+    every snapshot in result { snapshot.is_labeled_truly(log.edits, policy.span) }
+  }
+
+  // A span's ends have columns, and only the longest and final versions have any outside it.
+  claim if succeeds and policy.span is some(span) {
+    (span.first == 1 or result.any(snapshot => snapshot.version == span.first - 1))
+      and result.any(snapshot => snapshot.version == span.last)
   }
 
   longest = longest_version(log)
@@ -94,8 +100,11 @@ pub fn choose(log: EditLog, policy: Policy) -> List<Snapshot> {
       every i in 0..j { chosen[i].version != chosen[j].version }
     }
 
-    invariant every candidate in candidates { candidate.snapshot.is_labeled_truly(log.edits) }
-    invariant every done in chosen { done.is_labeled_truly(log.edits) }
+    invariant every candidate in candidates {
+      candidate.snapshot.is_labeled_truly(log.edits, policy.span)
+    }
+
+    invariant every done in chosen { done.is_labeled_truly(log.edits, policy.span) }
 
     best = candidates.max_by(candidate => F64(candidate.distance) * candidate.weight) else break
     snapshot = best.snapshot
@@ -129,12 +138,15 @@ pub spec fn is_longest(edits: [Edit], version: Int) -> Bool {
   }
 }
 
-// A column is only labeled as the longest or the final version if it is that.
-pub spec fn Snapshot.is_labeled_truly(self, edits: [Edit]) -> Bool {
+// A column is only labeled as the longest or the final version, or an end of the span, if it is
+// that. Any other is inside the span.
+pub spec fn Snapshot.is_labeled_truly(self, edits: [Edit], span: Span?) -> Bool {
   match @reason {
     :longest => is_longest(edits, @version)
     :final => @version == edits.size
-    else => true
+    :span_start => span is some(it) and @version == it.first - 1
+    :span_end => span is some(it) and @version == it.last
+    else => span is none or (span is some(it) and it.first <= @version < it.last)
   }
 }
 
@@ -186,10 +198,15 @@ fn find_candidates(
   longest: Version,
   policy: Policy,
 ) -> List<Candidate> {
+  require (policy.span?.last else 0) <= edits.size
   claim every candidate in result { candidate.snapshot.version <= edits.size }
   claim every candidate in result {
-    candidate.snapshot.reason is not :final
+    candidate.snapshot.reason is not :final | :span_start | :span_end
       and (candidate.snapshot.reason is not :longest or candidate.snapshot.version == longest)
+  }
+
+  claim if policy.span is some(it) {
+    every candidate in result { it.first <= candidate.snapshot.version < it.last }
   }
 
   span = policy.span else Span { first: 1, last: edits.size }

@@ -44,6 +44,21 @@ Problem is Shown {
 
 // With neither end given, there's no span. Times may go backward, so they're searched in order.
 pub fn find(edits: [Edit], from: Bound?, to: Bound?) -> Span? {
+  require edits.size > 0
+  claim if succeeds { (result is none) == (from is none and to is none) }
+  claim if succeeds and result is some(span) {
+    span.last <= edits.size and is_first(edits, from, span.first) and is_last(edits, to, span.last)
+  }
+
+  // A span that has any edits is never refused.
+  claim if fails {
+    every last in 1..=edits.size {
+      every first in 1..=last {
+        not (is_first(edits, from, first) and is_last(edits, to, last))
+      }
+    }
+  }
+
   if from is none and to is none { return none }
   if from is some(:edit_number(n)) and not (1 <= n <= edits.size) {
     fail Problem.no_such_from(edits.size)
@@ -65,4 +80,24 @@ pub fn find(edits: [Edit], from: Bound?, to: Bound?) -> Span? {
 
   if first > last { fail Problem.empty }
   Span { first, last }
+}
+
+// Whether `--from` names the edit of this number.
+pub spec fn is_first(edits: [Edit], from: Bound?, number: Int) -> Bool {
+  1 <= number <= edits.size and match from {
+    none => number == 1
+    some(:edit_number(given)) => number == given
+    some(:time(moment)) => edits[number - 1].time >= moment
+      and every i in 0..number - 1 { edits[i].time < moment }
+  }
+}
+
+// Whether `--to` names the edit of this number.
+pub spec fn is_last(edits: [Edit], to: Bound?, number: Int) -> Bool {
+  1 <= number <= edits.size and match to {
+    none => number == edits.size
+    some(:edit_number(given)) => number == given
+    some(:time(moment)) => edits[number - 1].time <= moment
+      and every i in number..edits.size { edits[i].time > moment }
+  }
 }
