@@ -1,0 +1,90 @@
+// These tests read the figures back, and compare them with the model's session.
+import random
+import ./history
+import ./json_lines
+import ./model { Action, Person, Session, Step }
+import ./snapshots { Policy }
+import ./spans { Span }
+
+data Box { column: Int, at: Int, length: Int }
+data Card { from: Int, to: Int, out: Int, added: Int, was: Box, now: Box }
+
+Box is json.Json
+Card is json.Json { added as "in" }
+
+// Types 590 characters, and then three people make small edits, all over each other's.
+fn busy_session(seed: u64) -> Session {
+  var rng = random.new(seed)
+  typing = Step {
+    person: :ann,
+    seconds_later: 0,
+    clock_ahead: 0,
+    action: :insert,
+    at: 0,
+    length: 59,
+    to: 0,
+  }
+
+  actions: List<Action> = [:insert, :insert, :insert, :insert_one, :delete, :delete, :delete, :move]
+  model.play(
+    List.filled(10, typing) + List.filled_by(80, _ => Step {
+      ..typing,
+      person: Person.all[rng.below(3)],
+      seconds_later: if rng.below(12) == 0 { 60 } else { 0 },
+      action: actions[rng.below(actions.size)],
+      at: u8(rng.below(3) * 110 + rng.below(20)),
+      length: u8(rng.below(60)),
+      to: u8(rng.below(256)),
+    })
+  )
+}
+
+fn figures_of(session: Session, span: Span?, crop: Extent?) -> (List<Text>, List<Card>) {
+  var log = EditLog.new()
+  for line in session.lines { json_lines.add_line(edit log, line) }
+
+  policy = Policy { pause: 30s, major_change: 30, max_columns: 12, span }
+  output = write(log, history.trace_edits(log, policy), 99, crop)
+  columns = output.lines().filter(it => it.starts_with(`{"column":`)).map(it => Text(it))
+  (columns, output.lines()[columns.size..].map(it => json.decode<Card>(it)))
+}
+
+test "a card's edits are the first and last that changed the text it counts, and are in any span" (
+  seed: u64,
+  from: u8,
+  extra: u8,
+) {
+  session = busy_session(seed)
+  (first, last) = session.span(from % 20, extra)
+  for span in [none, Span { first, last }] {
+    for card in figures_of(session, span, none).1 {
+      (before, after) = (session.versions[card.was.column], session.versions[card.now.column])
+      gone = before[card.was.at..card.was.at + card.was.length].filter(it => not after.has(it))
+      added = after[card.now.at..card.now.at + card.now.length].filter(it => not before.has(it))
+      expect (card.out, card.added) == (gone.size, added.size)
+
+      edits = session.edits_that_changed(gone, added)
+      expect card.from == edits.first() and card.to == edits.last()
+      if span is not none {
+        expect first - 1 <= card.was.column and card.now.column <= last
+      }
+    }
+  }
+}
+
+fn Box.has_any(self, crop: Extent) -> Bool {
+  List.filled_by(@length, i => @at + i).any(position => crop.start <= position < crop.end)
+}
+
+test "a part changes nothing but which cards are given" (seed: u64, start: u8, extra: u8) {
+  session = busy_session(seed)
+  crop = Extent(start, 1 + Int(extra) % 40)
+  (columns, all) = figures_of(session, none, none)
+  expect figures_of(session, none, crop)
+    == (columns, all.filter(it => it.was.has_any(crop) or it.now.has_any(crop)))
+}
+
+test "the busy sessions do have cards" {
+  expect List.filled_by(10, seed => figures_of(busy_session(u64(seed)), none, none).1.size).sum()
+    >= 20
+}
