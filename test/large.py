@@ -10,15 +10,20 @@ import xml.etree.ElementTree as ET
 SVG = "{http://www.w3.org/2000/svg}"
 
 
-def check(edits, *options):
-    """Checks the columns against the document's length after each edit."""
+def write_log(edits):
+    """Returns the document's length after each edit."""
     lengths = [0]
     with open("log", "w") as log:
         for index, edit in enumerate(edits):
             growth = {"insert": len(edit.get("text", "")), "delete": -edit.get("length", 0), "move": 0}
             lengths.append(lengths[-1] + growth[edit["op"]])
             print(json.dumps({"time": index * 100, "author": "Ann", **edit}), file=log)
+    return lengths
 
+
+def check(edits, *options):
+    """Checks the columns against the document's length after each edit."""
+    lengths = write_log(edits)
     subprocess.run([os.environ["PROGRAM"], "log", "-o", "chart.svg", *options], check=True)
     chart = ET.parse("chart.svg")
     drawn = {
@@ -79,6 +84,43 @@ replacements = [
 ]
 check([{"op": "insert", "at": 0, "text": "x" * 600_000}, *replacements], "--major", "100", "--callouts", "10000")
 assert open("chart.svg", encoding="utf-8").read().count(" rewrote ") == 10_000
+
+
+def figures(*options):
+    """Returns the columns and the cards."""
+    printed = subprocess.run([os.environ["PROGRAM"], "log", "--json", *options], check=True, capture_output=True)
+    lines = [json.loads(line) for line in printed.stdout.splitlines()]
+    return [it for it in lines if "column" in it], [it for it in lines if "rewrite" in it]
+
+
+_, cards = figures("--major", "100", "--callouts", "10000")
+assert [(it["from"], it["to"]) for it in cards] == [(n, n + 1) for n in range(2, 20_002, 2)]
+
+
+def rewrite_among_a_million():
+    """Bo rewrites 50 characters in edits 600,001 to 600,110, and Ann types above and below them."""
+    for at in range(600_000):
+        yield {"op": "insert", "at": at, "text": "x"}
+    for at in reversed(range(200_000, 200_050)):
+        yield {"author": "Bo", "op": "delete", "at": at, "length": 1}
+    for at in range(200_000, 200_060):
+        yield {"author": "Bo", "op": "insert", "at": at, "text": "y"}
+    for at in range(399_890):
+        yield {"op": "insert", "at": at, "text": "x"}
+
+
+# README.md's way from a card to a close view of its passage.
+lengths = write_log(rewrite_among_a_million())
+_, [card] = figures("--major", "7")
+assert (card["from"], card["to"], card["out"], card["in"]) == (600_001, 600_110, 50, 60)
+span = ["--from", f"{card['from']:,}", "--to", f"{card['to']:,}", "--major", "50"]
+columns, [card] = figures(*span)
+assert [it["column"] for it in columns] == [600_000, 600_055, 600_110, 1_000_000]
+assert all(it["length"] == lengths[it["column"]] for it in columns)
+assert card["was"] == {"column": 600_000, "at": 200_000, "length": 50}
+subprocess.run([os.environ["PROGRAM"], "log", "-o", "chart.svg", *span, "--part", "199,950-200,110"], check=True)
+boxes = [it for it in ET.parse("chart.svg").iter(SVG + "rect") if it.get("rx") == "2"]
+assert [round(float(it.get("height"))) for it in boxes] == [round(2 + n * 460 / 160) for n in (50, card["now"]["length"])]
 
 # A document that's always empty, and then a rewrite in which all the text is hostile to XML.
 check([{"op": "insert", "at": 0, "text": ""}])

@@ -58,16 +58,20 @@ def surviving_stretches(flow, scale):
     return stretches
 
 
-def check(name, edits):
+def render(edits, *options):
+    """Returns the picture, and the chart's groups."""
     with open("log", "w") as log:
         for index, edit in enumerate(edits):
             print(json.dumps({"time": index * 100, **edit}), file=log)
-    subprocess.run([os.environ["PROGRAM"], "log", "-o", "chart.svg"], check=True)
+    subprocess.run([os.environ["PROGRAM"], "log", "-o", "chart.svg", *options], check=True)
     browser = ["chromium", "--headless", "--no-sandbox", "--disable-gpu", "--user-data-dir=profile"]
     shot = ["--window-size=1400,800", "--screenshot=chart.png", "chart.svg"]
     subprocess.run(browser + shot, check=True, capture_output=True, timeout=300)
+    return read_png("chart.png"), list(ET.parse("chart.svg").iter(SVG + "g"))
 
-    ink, groups = read_png("chart.png"), list(ET.parse("chart.svg").iter(SVG + "g"))
+
+def check(name, edits):
+    ink, groups = render(edits)
     [plot] = re.findall(r"translate\(0 (\d+)\) scale\(1 ([^)]+)\)", "".join(it.get("transform", "") for it in groups))
     top, scale = int(plot[0]), float(plot[1])
     columns = [it for it in groups if it.get("class") == "column"]
@@ -121,7 +125,29 @@ def above_a_long_text(edits, length):
         yield {**edit, "time": index // 4_000 * 60_000}
 
 
+def check_crop():
+    """Enlarges ten characters that are far into a long text, one of which Bo types."""
+    edits = [
+        {"author": "Ann", "op": "insert", "at": 0, "text": "x" * 10_000_000},
+        {"author": "Bo", "op": "insert", "at": 9_999_903, "text": "y"},
+    ]
+    ink, groups = render(edits, "--part", "9,999,901-9,999,911")
+    [plot] = [it for it in groups if it.get("clip-path")]
+    top = int(re.match(r"translate\(0 (\d+)", plot.get("transform"))[1])
+    first, second = [int(it[0].get("x")) for it in groups if it.get("class") == "column"]
+
+    # These are how far Ann's and Bo's colors are from the paper's. A character is 46 pixels high.
+    ann, bo = 415, 332
+    is_exact = [ink[top + y][second + 7] for y in range(460)] == [ann] * 92 + [bo] * 46 + [ann] * 322
+    beyond = [*range(top - 9, top - 1), *range(top + 461, top + 470)]
+    spilled = sum(ink[y][x] != 0 for y in beyond for x in range(first + 30, second - 30))
+    is_marked = all(ink[y][x + 6] > 500 for y in (top - 3, top + 462) for x in (first, second))
+    print(f"a crop: exact {is_exact}, {spilled} pixels spilled, marked {is_marked}")
+    return is_exact and spilled == 0 and is_marked
+
+
 passed = [
+    check_crop(),
     check("5,000 inserts", taking_turns(5_000)),
     check("words", bursts(2_000, longest=10, move_chance=0)),
     check("paragraphs and moves", bursts(3_000, longest=600, move_chance=0.01)),
