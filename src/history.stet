@@ -15,7 +15,7 @@ pub fn History.longest_length(self) -> Size {
 
 pub fn trace_edits(log: EditLog, policy: Policy) -> History {
   require log.edits.size > 0, (policy.span?.last else 0) <= log.edits.size
-  claim if policy.span is none { succeeds }
+  claim if policy.span is none or policy.max_columns >= 4 { succeeds }
   claim if succeeds {
     result.columns.last() is some(final) and final.snapshot.version == log.edits.size
   }
@@ -24,8 +24,17 @@ pub fn trace_edits(log: EditLog, policy: Policy) -> History {
     any column in result.columns { is_longest(log.edits, column.snapshot.version) }
   }
 
-  claim if succeeds { result.columns.size <= policy.max_columns }
+  claim if succeeds and policy.span is some(span) {
+    (span.first == 1 or result.columns.any(column => column.snapshot.version == span.first - 1))
+      and result.columns.any(column => column.snapshot.version == span.last)
+  }
 
+  claim if succeeds {
+    every column in result.columns { column.snapshot.is_labeled_truly(log.edits, policy.span) }
+  }
+
+  claim if succeeds { result.span == policy.span }
+  claim if succeeds { result.columns.size <= policy.max_columns }
   claim if succeeds {
     every i in 1..result.columns.size {
       result.columns[i - 1].snapshot.version < result.columns[i].snapshot.version
