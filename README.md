@@ -16,7 +16,7 @@ text fades out. Heavily rewritten passages are boxed, numbered and quoted below 
 | `-o`, `--out FILE` | standard output | Where to save the chart |
 | `--title TEXT` | Document history | Its heading |
 | `--pause TIME` | 30s | The shortest silence that's a pause |
-| `--major PERCENT` | 10 | How much editing is a major change, as a percentage of the longest version |
+| `--major PERCENT` | 10 | How much editing is a major change, as a percentage of the longest version, or of all the editing in a span |
 | `--columns N` | 14 | The most snapshots to draw, at least 2 |
 | `--callouts N` | 6 | The most rewritten passages to call out |
 | `--from EDIT`, `--to EDIT` | the log's ends | Zooms in on a span of edits, each end by its number or an RFC 3339 time |
@@ -24,7 +24,41 @@ text fades out. Heavily rewritten passages are boxed, numbered and quoted below 
 | `--json` | | Gives the chart's figures in its place |
 
 It exits with 1 for a bad log, 2 for a bad option, an unreadable log or an output that's a log, and 3
-if it can't write the chart.
+if it can't write the chart. An edit's number that isn't in the log, an empty span or part, and too few
+`--columns` for a span are bad options. Numbers in `--from`, `--to` and `--part` may have commas.
+
+## From a card to a close view
+
+A card's edits run from the first that deleted its old text or typed its new text, to the last that did
+either. The example's first card says "during edits 28 to 31", so zoom in on those, and ask for the
+figures:
+
+    out/ribbons examples/garden.jsonl --from 28 --to 31 --json
+
+There's a line for each column, and then one for each card:
+
+    {"column":27,"length":1283,"why":"span start"}
+    {"column":28,"length":1141,"why":"major change"}
+    ...
+    {"rewrite":1,"from":28,"to":31,"out":142,"in":108,"was":{"column":27,"at":27,"length":142},"now":{"column":31,"at":27,"length":108}}
+
+A `column` is named by the edit that it follows, and `why` is its label. `was` and `now` are the card's
+boxes, which here take in the positions from 27 up to 169. Enlarge those, with a little to spare:
+
+    out/ribbons examples/garden.jsonl --from 28 --to 31 --part 10-190 -o out/close.svg
+
+Take the positions from the span's figures, and not the whole chart's, since edits above a passage shift
+it. A span has its own columns, so its card may count less than the first one did, or be split into
+several. `--major 100` leaves out most of the columns between its ends.
+
+- **A span** includes both of its ends. Given times, it runs from the first edit in the log at or after
+  `--from` to the last at or before `--to`, with every edit between. The versions before and after it
+  have columns, and so do the session's longest and final ones. Gaps outside it are shaded, and aren't
+  searched for rewrites. The legend, the colors and the edits' numbers are still the whole session's.
+- **A part** is only a crop, and its end is cut back to the longest version's length. An arrowhead marks
+  each column that's cut off. Only rewrites with a box in the part are called out or counted. What's out
+  of view is still in the file, and text that passes through the part between two columns shows as steep
+  stripes, so a small part is clearest with a short span.
 
 ## The log
 
@@ -58,7 +92,7 @@ The new text may be typed first, and the old deleted afterward, within these lim
   that's left between them can cost the callout.
 - The same author deletes the old text, with no edit of their own elsewhere in between. They may mend
   the new text, but typing in the old counts as elsewhere.
-- The old text is in a column from before the typing.
+- The old text is in a column from before the typing, so a span has to start before that too.
 - Other people's edits, pauses and snapshots may come between. But it can be missed if they move the
   two texts apart, or leave 24 or more characters in the midst of the old or at the typist's cursor.
 
@@ -78,27 +112,36 @@ to the drawing code:
   columns is in exactly one ribbon between them.
 - The last column is the final version, and a longest version has a column. The columns are in order,
   none is repeated, and there are no more than `--columns`.
+- All of that holds with any span, so a version has the same characters and authors in every chart. The
+  span's start and end have columns, and any other outside it is a longest or the final version.
 
 Proved of the command:
 - Each line that's parsed adds one edit, unless it's blank or refused. If one is refused, no chart is
   saved or printed.
-- The chart is only saved or printed after a check that it isn't going to a log. Recognizing a log is
-  only tested.
-- `--pause`, `--major` and `--columns` reach the choice of snapshots unchanged.
+- The chart, or its figures, are only saved or printed after a check that they aren't going to a log.
+  Recognizing a log is only tested.
+- `--pause`, `--major` and `--columns` reach the choice of snapshots unchanged. So does the span, which
+  has just the edits that `--from` and `--to` name, and is only refused if they name none.
+- Cutting a part back keeps just its positions that the longest length has room for, and refuses it just
+  when there are none. Cropping the chart to those is only tested.
 
 Only tested:
 - Splitting the log into lines, parsing their fields and the options, and the line number in a refusal.
 - All of the drawing. The tests read the SVG back, follow its transforms, and compare it with a model
   that keeps every character: where the segments, ribbons, tapers and callouts land against the axis
-  and the columns, their colors, and the figures in the legend, the labels and the cards. The room that
-  text takes is only estimated.
-- That thin runs leave no holes, and that columns stand out. A script has Chromium draw four sessions,
-  and is skipped if there's no `chromium`. No other viewer is tested.
-- Which pauses and major changes can have a column, against a model. Which of them win when there are
-  too many is tested on examples.
+  and the columns, their colors, and the figures in the legend, the labels and the cards. That goes for
+  spans and parts too. The room that text takes is only estimated.
+- That thin runs leave no holes, that columns stand out, and that a crop is exact and doesn't spill. A
+  script has Chromium draw five sessions, and is skipped if there's no `chromium`. No other viewer is
+  tested.
+- Which pauses and major changes can have a column, which label wins, and when two or three columns are
+  too few for a span, against a model. Which columns win when there are too many is tested on examples.
 - Which passages count as rewritten. On generated sessions, the tests check that each callout's counts
   are true, and that its passage reads differently. That none is missing is checked for one passage,
   rewritten in pieces or again and again, with the cut first or last.
+- That a card's edits are the first and last that changed the text it counts, that a span's cards come
+  from its own columns, and which cards a part keeps, against the model. The figures are compared with
+  the chart on the example.
 - That text from the log can't break the SVG or add markup.
 - That a log isn't overwritten, whether it came by name, link or pipe, and that a crash while saving
   leaves the old chart or the new one.
