@@ -2,7 +2,7 @@
 import random
 import ./history
 import ./json_lines
-import ./model { Action, Person, Session, Step }
+import ./model { Action, Cell, Person, Session, Step }
 import ./snapshots { Policy }
 import ./spans { Span }
 
@@ -12,19 +12,19 @@ data Card { from: Int, to: Int, out: Int, added: Int, was: Box, now: Box }
 Box is json.Json
 Card is json.Json { added as "in" }
 
+const typing = Step {
+  person: :ann,
+  seconds_later: 0,
+  clock_ahead: 0,
+  action: :insert,
+  at: 0,
+  length: 59,
+  to: 0,
+}
+
 // Types 590 characters, and then three people make small edits, all over each other's.
 fn busy_session(seed: u64) -> Session {
   var rng = random.new(seed)
-  typing = Step {
-    person: :ann,
-    seconds_later: 0,
-    clock_ahead: 0,
-    action: :insert,
-    at: 0,
-    length: 59,
-    to: 0,
-  }
-
   actions: List<Action> = [:insert, :insert, :insert, :insert_one, :delete, :delete, :delete, :move]
   model.play(
     List.filled(10, typing) + List.filled_by(80, _ => Step {
@@ -39,6 +39,23 @@ fn busy_session(seed: u64) -> Session {
   )
 }
 
+// Here half of the edits are moves. They keep to a grid, so one often starts where another ended.
+fn shuffled_session(seed: u64) -> Session {
+  var rng = random.new(seed)
+  actions: List<Action> = [:insert, :delete, :move, :move]
+  model.play(
+    List.filled(10, typing) + List.filled_by(24, i => Step {
+      ..typing,
+      person: Person.all[rng.below(2)],
+      seconds_later: if i == 0 or rng.below(8) == 0 { 60 } else { 0 },
+      action: actions[rng.below(actions.size)],
+      at: u8(12 * rng.below(21)),
+      length: u8(36 + 12 * rng.below(2)),
+      to: u8(12 * rng.below(21)),
+    })
+  )
+}
+
 fn figures_of(session: Session, span: Span?, crop: Extent?) -> (List<Text>, List<Card>) {
   var log = EditLog.new()
   for line in session.lines { json_lines.add_line(edit log, line) }
@@ -47,6 +64,14 @@ fn figures_of(session: Session, span: Span?, crop: Extent?) -> (List<Text>, List
   output = write(log, history.trace_edits(log, policy), 99, crop)
   columns = output.lines().filter(it => it.starts_with(`{"column":`)).map(it => Text(it))
   (columns, output.lines()[columns.size..].map(it => json.decode<Card>(it)))
+}
+
+// The old and the new text in the card's boxes.
+fn Card.text_in(self, session: Session) -> (List<Cell>, List<Cell>) {
+  (before, after) = (session.versions[@was.column], session.versions[@now.column])
+  gone = before[@was.at..@was.at + @was.length].filter(it => not after.has(it))
+  added = after[@now.at..@now.at + @now.length].filter(it => not before.has(it))
+  (gone, added)
 }
 
 test "a card's edits are the first and last that changed the text it counts, and are in any span" (
@@ -58,9 +83,7 @@ test "a card's edits are the first and last that changed the text it counts, and
   (first, last) = session.span(from % 20, extra)
   for span in [none, Span { first, last }] {
     for card in figures_of(session, span, none).1 {
-      (before, after) = (session.versions[card.was.column], session.versions[card.now.column])
-      gone = before[card.was.at..card.was.at + card.was.length].filter(it => not after.has(it))
-      added = after[card.now.at..card.now.at + card.now.length].filter(it => not before.has(it))
+      (gone, added) = card.text_in(session)
       expect (card.out, card.added) == (gone.size, added.size)
 
       edits = session.edits_that_changed(gone, added)
@@ -68,6 +91,21 @@ test "a card's edits are the first and last that changed the text it counts, and
       if span is not none {
         expect first - 1 <= card.was.column and card.now.column <= last
       }
+    }
+  }
+}
+
+test "a card's new text once stood by its old text, or by where that was cut, in any span" (
+  seed: u64,
+  from: u8,
+  extra: u8,
+) {
+  session = if each(true, false) { shuffled_session(seed) } else { busy_session(seed) }
+  (first, last) = session.span(from % 20, extra)
+  for span in [none, Span { first, last }] {
+    for card in figures_of(session, span, none).1 {
+      (gone, added) = card.text_in(session)
+      expect session.stood_by(card.was.column, card.now.column, gone, added)
     }
   }
 }

@@ -20,8 +20,8 @@ pub data Step {
 
 pub type Action = insert | insert_one | delete | move
 
-// `touched` counts the characters that the edit inserted, deleted or moved.
-pub data Event { person: Person, second: Int, touched: Int }
+// `touched` counts the characters that the edit inserted, deleted or moved, starting from `at`.
+pub data Event { person: Person, second: Int, action: Action, at: Int, touched: Int }
 
 // `versions[n]` is the document after n edits.
 pub data Session { lines: List<Text>, events: List<Event>, versions: List<List<Cell>> }
@@ -63,7 +63,14 @@ pub fn play(steps: [Step]) -> Session {
 
     now += Int(step.seconds_later)
     second = now + Int(step.clock_ahead)
-    session.events.push(Event { person: step.person, second, touched: length })
+    session.events.push(Event {
+      person: step.person,
+      second,
+      action: step.action,
+      at,
+      touched: length,
+    })
+
     session.lines.push(
       fields.put("at", at).put("author", step.person.name).put("time", second * 1000).finish()
     )
@@ -139,6 +146,66 @@ pub fn Session.edits_that_changed(self, gone: [Cell], added: [Cell]) -> List<Int
   }
 
   numbers
+}
+
+// Where a cell was cut. `at` counts the cells that are above that now.
+data Spot { cell: Cell, at: Int }
+
+// Whether, in any version from `earlier` to `later`, some of `added` stood by some of `gone`, or by
+// a spot where that was cut.
+pub fn Session.stood_by(self, earlier: Int, later: Int, gone: [Cell], added: [Cell]) -> Bool {
+  (before, after) = (Set.of(@versions[earlier]), Set.of(@versions[later]))
+  (old_text, new_text) = (Set.of(gone), Set.of(added))
+  var spots = List<Spot>()
+  for version in earlier + 1..=later {
+    spots = @spots_after(version, spots)
+    var cells = copy @versions[version]
+    for spot in reverse spots.sorted_by(it => it.at) { cells.insert(spot.at, spot.cell) }
+
+    var unchanged = 0, has_old = false, has_new = false
+    for cell in cells.filter(it => before.has(it) or after.has(it)) {
+      unchanged = if before.has(cell) and after.has(cell) { unchanged + 1 } else { 0 }
+      has_old = old_text.has(cell) or (has_old and unchanged < 24)
+      has_new = new_text.has(cell) or (has_new and unchanged < 24)
+      if has_old and has_new { return true }
+    }
+  }
+
+  false
+}
+
+// Takes the spots through the edit of this number, and adds its own.
+fn Session.spots_after(self, number: Int, spots: [Spot]) -> List<Spot> {
+  Event { action, at, touched, .. } = @events[number - 1]
+  (was, now) = (@versions[number - 1], @versions[number])
+  if was == now { return spots }
+  if action is :insert | :insert_one {
+    return spots.map(it => if it.at > at { Spot { ..it, at: it.at + touched } } else { it })
+  }
+
+  closed_up = spots.map(it => Spot { ..it, at: it.at - (it.at - at).clamp(0, touched) })
+  if action == :delete {
+    return closed_up + was[at..at + touched].map(cell => Spot { cell, at })
+  }
+
+  to = now.find(was[at]) else panic("a move deletes nothing")
+  stays_with_lower = @typed_by(now.get(to + touched)) > @typed_by(now.get(to - 1))
+  List.filled_by(spots.size, i => {
+    spot = closed_up[i]
+    if at < spots[i].at < at + touched {
+      Spot { ..spot, at: to + spots[i].at - at }
+    } else if spot.at > to or (spot.at == to and stays_with_lower) {
+      Spot { ..spot, at: spot.at + touched }
+    } else {
+      spot
+    }
+  })
+}
+
+// The number of the edit that typed a cell, or 0 beyond the document's ends.
+fn Session.typed_by(self, cell: Cell?) -> Int {
+  wanted = cell else return 0
+  @versions.find_where(cells => cells.has(wanted)) else panic("every cell was typed")
 }
 
 // Fits two numbers to the session, as the first and last edits of a span.

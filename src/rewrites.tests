@@ -238,6 +238,83 @@ test "a rewrite is found though the text above or below it has moved away" {
   expect found_in([[:delete(100, 50), typing(100, 50), :move(150, 50, 0)]]) == [(0, 1, 50, 50)]
 }
 
+table Paragraph | length: Int {
+  kept          | 24
+  line          | 60
+  aside         | 60
+}
+
+type Shuffle = move(u8, u8) | write_aside(u8) | copy_line(u8) | pause
+
+fn start_of(paragraphs: [Paragraph], index: Int) -> Int { paragraphs[..index].sum(it => it.length) }
+
+// Adds the step to the last group of edits, unless it would put an aside next to the line, or move
+// the line when it mustn't.
+fn Shuffle.make(
+  self,
+  edit paragraphs: List<Paragraph>,
+  edit groups: List<List<Operation>>,
+  may_move_line: Bool,
+) {
+  var next = copy paragraphs
+  operation: Operation = match self {
+    :move(one, other) => {
+      (from, to) = (Int(one) % next.size, Int(other) % next.size)
+      moved = next.remove(from)
+      if moved == :line and not may_move_line { return }
+      next.insert(to, moved)
+      :move(start_of(paragraphs, from), moved.length, start_of(next, to))
+    }
+    :write_aside(place) | :copy_line(place) => {
+      index = Int(place) % (next.size + 1)
+      next.insert(index, :aside)
+      :insert(
+        start_of(next, index),
+        if self is :copy_line(_) { "0123456789".repeat(6) } else { "x".repeat(60) },
+      )
+    }
+    :pause => {
+      if not groups[groups.size - 1].is_empty() { groups.push([]) }
+      return
+    }
+  }
+
+  line = next.find(:line) else panic("it's never removed")
+  if next.get(line - 1) == :aside or next.get(line + 1) == :aside { return }
+  paragraphs = next
+  groups[groups.size - 1].push(operation)
+}
+
+test "a rewrite is found, alone, however paragraphs are moved and whatever is written elsewhere" (
+  before: List<Shuffle>,
+  after: List<Shuffle>,
+) {
+  var paragraphs = List.filled(10, Paragraph.kept), groups: List<List<Operation>> = [[]]
+  paragraphs.insert(5, :line)
+  for step in before { step.make(edit paragraphs, edit groups, may_move_line: true) }
+
+  at = start_of(paragraphs, paragraphs.find(:line) else panic("it's never removed"))
+  ways: List<List<Operation>> = [
+    [:delete(at, 60), typing(at, 40)],
+    [typing(at, 40), :delete(at + 40, 60)],
+    [typing(at + 60, 40), :delete(at, 60)],
+  ]
+  column = groups.size
+  groups[column - 1].extend(ways[each(0..3)])
+  for step in after {
+    step.make(edit paragraphs, edit groups, may_move_line: false)
+  }
+
+  expect found_in(groups, authors: 3) == [(column - 1, column, 60, 40)]
+}
+
+test "text that's written elsewhere and deleted again isn't the passage's first draft" {
+  expect found_in([
+    [:delete(100, 50), :move(100, 50, 0), typing(0, 70)],
+    [:delete(0, 70), typing(150, 40)],
+  ]) == [(0, 2, 50, 40)]
+}
+
 test "the counts are of characters that really went and came" (steps: List<Step>) {
   session = model.play(steps)
   var log = EditLog.new(), versions = List<Int>()
