@@ -645,7 +645,7 @@ test "a rewrite keeps its card when its neighbor is moved and gets a summary abo
   with_tool(() => {
     for (options, figures) in [
       ("", "{first}\n{final}\n{card}\n"),
-      ("--from 2 --part 215-273", "{start}\n{final}\n{card}\n"),
+      ("--from 2 --major 100 --part 215-273", "{start}\n{final}\n{card}\n"),
       ("--part 0-37", "{first}\n{final}\n"),
     ] {
       expect run_command("--json {options}", input: log) == CommandResult { stdout: figures }

@@ -163,7 +163,7 @@ pub fn Session.stood_by(self, earlier: Int, later: Int, gone: [Cell], added: [Ce
     for spot in reverse spots.sorted_by(it => it.at) { cells.insert(spot.at, spot.cell) }
 
     var unchanged = 0, has_old = false, has_new = false
-    for cell in cells.filter(it => before.has(it) or after.has(it)) {
+    for cell in cells.filter(it => old_text.has(it) or after.has(it)) {
       unchanged = if before.has(cell) and after.has(cell) { unchanged + 1 } else { 0 }
       has_old = old_text.has(cell) or (has_old and unchanged < 24)
       has_new = new_text.has(cell) or (has_new and unchanged < 24)

@@ -2,9 +2,11 @@
 import ./columns { Column }
 import ./edit_log { EditLog }
 import ./extents { Extent }
+import ./nearby { Cut }
 import ./ribbons { Ribbon }
 import ./runs { PlacedRun, Run }
 import ./spans { Span }
+import ./weave { Weave }
 import ./write_first
 
 // Unchanged text of this length ends a passage. A few words that a rewrite spares don't.
@@ -28,6 +30,7 @@ pub data Rewrite {
   before: Passage,
   after: Passage,
   is_written_first: Bool = false,
+  has_lost_anchors: Bool = false,  // whether only the cut's spot links the two passages
 }
 
 // A passage with the anchors on each side of it, which are named by where they are in the earlier
@@ -49,7 +52,10 @@ pub fn find_inside(log: EditLog, columns: [Column], span: Span) -> List<Rewrite>
 pub fn find(log: EditLog, columns: [Column], span_start: Size = 0) -> List<Rewrite> {
   contents = columns.map(column => ribbons.in_typing_order(column.runs))
   placed = columns.map(column => runs.place(column.runs))
-  var found = written_first(log, columns, span_start, placed, contents)
+  versions = columns.map(column => Int(column.snapshot.version))
+  woven = Weave(log, versions)
+  var found = written_first(log, versions, span_start, placed, contents)
+  found.retain(it => it.took_its_place(woven, columns))
   for earlier in 0..columns.size - 1 {
     // Any other rewrite starts with a cut, so there's none to look for if nothing is deleted.
     surviving = ribbons.count_shared(contents[earlier + 1], columns[earlier].runs)
@@ -57,10 +63,10 @@ pub fn find(log: EditLog, columns: [Column], span_start: Size = 0) -> List<Rewri
 
     var drafts = List<List<Rewrite>>()
     for later in earlier + 1..min(earlier + 1 + max_columns_apart, columns.size) {
-      var seen = compare(columns, earlier, later)
+      var seen = compare(woven, columns, earlier, later, contents[later])
       for previous in drafts { drop_second_rewrites(edit seen, previous, contents[later]) }
       found.extend(seen)
-      drafts.push(seen)
+      drafts.push(seen.filter(it => not it.has_lost_anchors))
     }
   }
 
@@ -68,10 +74,9 @@ pub fn find(log: EditLog, columns: [Column], span_start: Size = 0) -> List<Rewri
   known = found.filter(it => it.is_written_first)
 
   // Most rewrites are seen from several pairs of columns. Of those that see the most of one, the
-  // first to end is kept, with all of its cut.
-  found.sort_by(
-    it => (-it.weight(), it.later_column, -it.before.changed_length, -it.earlier_column)
-  )
+  // first to end is kept, with all of its cut. A view with no anchors is the last resort, since the
+  // moves may have run several passages together.
+  found.sort_by(it => (it.has_lost_anchors, it.rank()))
   var deleted = Marks(log), added = Marks(log), distinct_rewrites = List<Rewrite>()
   for rewrite in take found {
     if deleted.has_any(rewrite.before.changed) or added.has_any(rewrite.after.changed) { continue }
@@ -83,7 +88,12 @@ pub fn find(log: EditLog, columns: [Column], span_start: Size = 0) -> List<Rewri
     distinct_rewrites.push(rewrite)
   }
 
+  distinct_rewrites.sort_by(it => it.rank())
   distinct_rewrites
+}
+
+fn Rewrite.rank(self) -> (Int, Int, Int, Int) {
+  (-@weight(), @later_column, -@before.changed_length, -@earlier_column)
 }
 
 fn Rewrite.weight(self) -> Int { min(@before.changed_length, @after.changed_length) }
@@ -91,16 +101,15 @@ fn Rewrite.weight(self) -> Int { min(@before.changed_length, @after.changed_leng
 // Returns the rewrites in which the new text came first, and which a column falls inside.
 fn written_first(
   log: EditLog,
-  columns: [Column],
+  versions: [Int],
   span_start: Size,
   placed: [List<PlacedRun>],
   contents: [List<PlacedRun>],
 ) -> List<Rewrite> {
-  versions = columns.map(column => Int(column.snapshot.version))
   write_first.find(log, versions, span_start).filter_map(replacement => {
     earlier = versions.partition_point(version => version <= replacement.began) - 1
     later = versions.partition_point(version => version < replacement.ended)
-    if earlier < 0 or later == columns.size or later == earlier + 1 { return none }
+    if earlier < 0 or later == versions.size or later == earlier + 1 { return none }
 
     (was, now) = replacement.passage_in(log.edits, versions[earlier], versions[later])
     before = passage_at(was, placed[earlier], contents[later])
@@ -216,7 +225,14 @@ fn Passage.letters(self, log: EditLog, column: [PlacedRun]) -> List<Char> {
   runs.slice(column, @at, @at + @length).flat_map(run => copy log.letters(run))
 }
 
-fn compare(columns: [Column], earlier_column: Size, later_column: Size) -> List<Rewrite> {
+// `latest` has the later column's runs, in typing order.
+fn compare(
+  woven: Weave,
+  columns: [Column],
+  earlier_column: Size,
+  later_column: Size,
+  latest: [PlacedRun],
+) -> List<Rewrite> {
   earlier = columns[earlier_column]
   later = columns[later_column]
   joined = ribbons.between(earlier.runs, later.runs)
@@ -224,11 +240,51 @@ fn compare(columns: [Column], earlier_column: Size, later_column: Size) -> List<
   by_above = Map.of(old_gaps, gap => (gap.above, gap.passage))
   by_below = Map.of(old_gaps, gap => (gap.below, gap.passage))
 
-  // Either anchor is enough to match two passages, since the other may have been moved away.
-  gaps(later, joined, anchor => anchor.from).filter_map(gap => {
-    before = try (by_above.get(gap.above) else by_below.get(gap.below))
-    Rewrite { earlier_column, later_column, before, after: gap.passage }
+  // Either anchor can match two passages, since the other may have been moved away. But it may be
+  // the one that was moved, and have nothing to do with the text that's beside it now.
+  new_gaps = gaps(later, joined, anchor => anchor.from)
+  anchored = new_gaps.filter_map(gap => {
+    for candidate in [by_above.get(gap.above), by_below.get(gap.below)] {
+      before = candidate else continue
+      rewrite = Rewrite { earlier_column, later_column, before, after: gap.passage }
+      if rewrite.took_its_place(woven, columns) { return rewrite }
+    }
+
+    none
   })
+
+  if not is_any_moved(woven, earlier, later) { return anchored }
+
+  // If moves have parted a passage from both anchors, its new text is what's at the cut's spot.
+  matched = Set.of(anchored.map(it => it.before.at))
+  unmatched = old_gaps.map(it => it.passage).filter(it => not matched.has(it.at))
+  old_text = unmatched.flat_map(it => it.changed).sorted_by(run => (run.author, run.start))
+  cut = Cut(woven, earlier, later, old_text)
+  anchored + unmatched.filter_map(before => {
+    text =
+      try cut.find_at_spot(before.changed, it => passage_with(it, new_gaps, latest) is not none)
+    after = passage_with(text, new_gaps, latest) else panic("it was wanted")
+    Rewrite { earlier_column, later_column, before, after, has_lost_anchors: true }
+  })
+}
+
+// If nothing was moved, the way that a rewrite is found already shows this.
+fn Rewrite.took_its_place(self, woven: Weave, columns: [Column]) -> Bool {
+  earlier = columns[@earlier_column]
+  later = columns[@later_column]
+  not is_any_moved(woven, earlier, later)
+    or Cut(woven, earlier, later, @before.changed).stood_by(@after.changed)
+}
+
+fn is_any_moved(woven: Weave, earlier: Column, later: Column) -> Bool {
+  woven.stage_of(earlier.snapshot.version) < woven.stage_of(later.snapshot.version)
+}
+
+// Which of a column's passages the text starts in, given that column's runs in typing order.
+fn passage_with(text: Run, in_order: [Gap], contents: [PlacedRun]) -> read Passage? {
+  at = ribbons.shared(contents, [text])[0].from
+  gap = try in_order.get(in_order.partition_point(it => it.passage.extent().end <= at))
+  if gap.passage.at <= at { gap.passage } else { none }
 }
 
 // Returns the passages of a column that lose at least half of their text, in order.

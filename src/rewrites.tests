@@ -238,9 +238,54 @@ test "a rewrite is found though the text above or below it has moved away" {
   expect found_in([[:delete(100, 50), typing(100, 50), :move(150, 50, 0)]]) == [(0, 1, 50, 50)]
 }
 
+test "a move may bring new text to within 23 unchanged characters of a cut, but 24 are too many" {
+  expect found_in([[:delete(100, 50), :move(100, 50, 0), typing(173, 40)]]) == [(0, 1, 50, 40)]
+  expect found_in([[:delete(100, 50), :move(100, 50, 0), typing(174, 40)]]) == []
+
+  // So are two stretches of 12 that the move puts together, even with a typo in them for a while.
+  joined: List<Operation> = [:delete(100, 50), :move(112, 50, 0), typing(174, 40)]
+  expect found_in([joined]) == []
+  expect found_in([joined + [typing(160, 1), :delete(160, 1)]]) == []
+}
+
+test "what's typed after a move doesn't count as having been there before it" {
+  // Only a keystroke that's taken back was ever at the spot.
+  expect found_in([
+    [:delete(100, 50), typing(100, 1), :move(100, 51, 0), typing(1, 40), :delete(0, 1)],
+  ]) == []
+
+  // The stretch that kept the new text from the spot is only broken once that has left. The
+  // typos are there to make one of the search's strides end at that break.
+  typo: List<Operation> = [typing(0, 1), :delete(0, 1)]
+  typos = List.filled(each(0..17), typo).flat_map(it => it)
+  expect found_in([typos + [:delete(100, 50), typing(130, 40), :move(130, 90, 0), typing(205, 1)]])
+    == []
+}
+
+test "a rewrite that has lost both anchors is found, but doesn't swallow one that has any" {
+  expect found_in([
+    [:move(50, 60, 200), :delete(200, 60), typing(200, 60), :delete(100, 30), typing(100, 30)],
+  ]) == [(0, 1, 60, 60), (0, 1, 30, 30)]
+
+  // From the first column to the last, these look like one rewrite.
+  expect found_in(
+    [[:delete(50, 50), typing(50, 50)], [:move(50, 90, 150)], [:delete(200, 40), typing(200, 40)]],
+    authors: 3,
+  ) == [(0, 1, 50, 50), (2, 3, 40, 40)]
+}
+
+test "text that's moved onto a spot goes below it, unless the text below is the newer" {
+  dropped: List<Operation> = [:delete(100, 50), :move(200, 50, 100)]
+  expect found_in([dropped + [typing(100, 40)]]) == [(0, 1, 50, 40)]
+  expect found_in([dropped + [typing(150, 40)]]) == []
+  expect found_in([[:delete(100, 50), typing(100, 30), :move(200, 50, 100), typing(100, 40)]])
+    == [(0, 1, 50, 30)]
+}
+
 table Paragraph | length: Int {
   kept          | 24
-  line          | 60
+  old_line      | 60
+  new_line      | 40
   aside         | 60
 }
 
@@ -249,19 +294,14 @@ type Shuffle = move(u8, u8) | write_aside(u8) | copy_line(u8) | pause
 fn start_of(paragraphs: [Paragraph], index: Int) -> Int { paragraphs[..index].sum(it => it.length) }
 
 // Adds the step to the last group of edits, unless it would put an aside next to the line, or move
-// the line when it mustn't.
-fn Shuffle.make(
-  self,
-  edit paragraphs: List<Paragraph>,
-  edit groups: List<List<Operation>>,
-  may_move_line: Bool,
-) {
+// the new line.
+fn Shuffle.make(self, edit paragraphs: List<Paragraph>, edit groups: List<List<Operation>>) {
   var next = copy paragraphs
   operation: Operation = match self {
     :move(one, other) => {
       (from, to) = (Int(one) % next.size, Int(other) % next.size)
       moved = next.remove(from)
-      if moved == :line and not may_move_line { return }
+      if moved == :new_line { return }
       next.insert(to, moved)
       :move(start_of(paragraphs, from), moved.length, start_of(next, to))
     }
@@ -279,7 +319,7 @@ fn Shuffle.make(
     }
   }
 
-  line = next.find(:line) else panic("it's never removed")
+  line = next.find_where(it => it is :old_line | :new_line) else panic("it's never removed")
   if next.get(line - 1) == :aside or next.get(line + 1) == :aside { return }
   paragraphs = next
   groups[groups.size - 1].push(operation)
@@ -290,10 +330,12 @@ test "a rewrite is found, alone, however paragraphs are moved and whatever is wr
   after: List<Shuffle>,
 ) {
   var paragraphs = List.filled(10, Paragraph.kept), groups: List<List<Operation>> = [[]]
-  paragraphs.insert(5, :line)
-  for step in before { step.make(edit paragraphs, edit groups, may_move_line: true) }
+  paragraphs.insert(5, :old_line)
+  for step in before { step.make(edit paragraphs, edit groups) }
 
-  at = start_of(paragraphs, paragraphs.find(:line) else panic("it's never removed"))
+  line = paragraphs.find(:old_line) else panic("it's never removed")
+  paragraphs[line] = :new_line
+  at = start_of(paragraphs, line)
   ways: List<List<Operation>> = [
     [:delete(at, 60), typing(at, 40)],
     [typing(at, 40), :delete(at + 40, 60)],
@@ -301,9 +343,7 @@ test "a rewrite is found, alone, however paragraphs are moved and whatever is wr
   ]
   column = groups.size
   groups[column - 1].extend(ways[each(0..3)])
-  for step in after {
-    step.make(edit paragraphs, edit groups, may_move_line: false)
-  }
+  for step in after { step.make(edit paragraphs, edit groups) }
 
   expect found_in(groups, authors: 3) == [(column - 1, column, 60, 40)]
 }

@@ -72,6 +72,15 @@ pub fn Rope.length(self) -> Size {
   if self is :node(node) { node.length } else { 0 }
 }
 
+// Returns a run of just that character, or none beyond the document's ends.
+pub fn Rope.character_at(self, at: Int) -> Run? {
+  :node(node) = self else return none
+  offset = at - node.left.length()
+  if offset < 0 { return node.left.character_at(at) }
+  if offset >= node.run.length { return node.right.character_at(offset - node.run.length) }
+  Run { ..node.run, start: node.run.start + offset, length: 1 }
+}
+
 // Returns the text that's deleted.
 pub fn Rope.apply(edit self, change: Change) -> Rope {
   proved require change.fits(@characters().size)

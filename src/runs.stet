@@ -41,6 +41,12 @@ pub fn Run.overlaps(self, other: Run) -> Bool {
   @author == other.author and max(@start, other.start) < min(@end(), other.end())
 }
 
+// Whether the text, whose runs are in typing order, has any of the run's characters.
+pub fn has_any(text: [Run], run: Run) -> Bool {
+  first = text.partition_point(it => (it.author, it.end()) <= (run.author, run.start))
+  text.get(first) is some(it) and it.overlaps(run)
+}
+
 pub fn Run.cut(self, at: Size) -> (Run, Run) {
   require at <= @length
   claim result.0.characters() == @characters()[..at]

@@ -208,6 +208,17 @@ test "others may type between the old text and the new" {
   expect stage.found() == [(0, 3, 50, 60)]
 }
 
+test "it's no rewrite if moved text has always kept the old and the new apart" {
+  between = each(23, 24)
+  var stage = Stage("Ann", 100)
+  stage.types("Bo", 50, "n".repeat(60))
+  stage.move("Cy", 400, between, 110)
+  stage.move("Cy", stage.extent("o").0, 100, 111 + between)
+  stage.delete("Cy", 110 + between, 1)
+  stage.cuts("Bo", 110 + between, 100)
+  expect stage.found() == if between < 24 { [(0, 2, 100, 60)] } else { [] }
+}
+
 test "it takes a column from before the typing that has the old text, and one from after the cut" {
   var stage = Stage("Ann", 0)
   stage.insert("Ann", 200, "o".repeat(50))
