@@ -52,7 +52,7 @@ def check_flows(chart, lengths):
             assert [start for start, _ in spans] + [length] == [0] + [end for _, end in spans]
 
 
-def session(count, authors, jump_chance):
+def session(count, authors, jump_chance, move_chance=0.001):
     """Yields keystrokes at a cursor that sometimes jumps, and passes to another author."""
     rng = random.Random(1)
     length = at = author = 0
@@ -60,7 +60,7 @@ def session(count, authors, jump_chance):
         if rng.random() < jump_chance:
             at, author = rng.randint(0, length), rng.randrange(authors)
         kind = rng.random()
-        if kind < 0.001:
+        if kind < move_chance:
             size = rng.randint(0, length - at)
             edit = {"op": "move", "at": at, "length": size, "to": rng.randint(0, length - size)}
         elif kind < 0.2 and at > 0:
@@ -121,6 +121,22 @@ assert card["was"] == {"column": 600_000, "at": 200_000, "length": 50}
 subprocess.run([os.environ["PROGRAM"], "log", "-o", "chart.svg", *span, "--part", "199,950-200,110"], check=True)
 boxes = [it for it in ET.parse("chart.svg").iter(SVG + "rect") if it.get("rx") == "2"]
 assert [round(float(it.get("height"))) for it in boxes] == [round(2 + n * 460 / 160) for n in (50, card["now"]["length"])]
+
+
+def moves_in_a_long_rewrite():
+    """A cut line's neighbor is moved below Cy's summary, and 150,000 edits are made in the line's place."""
+    yield {"op": "insert", "at": 0, "text": "x" * 300}
+    yield {"op": "delete", "at": 100, "length": 50}
+    yield {"op": "move", "at": 100, "length": 50, "to": 0}
+    yield {"author": "Cy", "op": "insert", "at": 0, "text": "s" * 70}
+    for edit in session(150_000, authors=12, jump_chance=0.003, move_chance=0.05):
+        yield {key: value + 220 if key in ("at", "to") else value for key, value in edit.items()}
+
+
+# The summary has to be ruled out after each of thousands of moves, which mustn't take a pass over the new text each.
+write_log(moves_in_a_long_rewrite())
+_, [card] = figures("--from", "2")
+assert (card["from"], card["out"], card["now"]["at"]) == (2, 50, 220)
 
 # A document that's always empty, and then a rewrite in which all the text is hostile to XML.
 check([{"op": "insert", "at": 0, "text": ""}])
