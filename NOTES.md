@@ -1,7 +1,7 @@
 # Notes
 
 ## Open questions
-None.
+- When text is moved exactly onto a cut's spot, which side of it is the spot on? For now, the spot stays with whichever neighbor a later edit typed, so it keeps to any text that replaced the cut. On a tie it stays with the one above, and at the document's start or end, with its only neighbor. Typing on the other side gets no card.
 
 ## Rules that must always hold
 1. Each column's segments add up to the document's exact character count at that moment.
@@ -14,6 +14,8 @@ None.
 8. A callout's counts are true, and its passage really reads differently afterward.
 9. Zooming never changes history. A version has the same characters, authors and colors in every chart.
 10. A card's edits take in every deletion and keystroke that it counts, and its first and last are among those.
+11. A card's new text took its old text's place, with any span or part. At some moment between its two columns, some of it stood by the old text or by a spot where that was cut, with no stretch of 24 unchanged characters between them.
+12. Text that never took a passage's place doesn't cost the real rewrite its card, as a heavier rewrite, an undo or an earlier draft.
 
 ## Other rules
 - A log is JSON Lines, with one edit on each line.
@@ -35,6 +37,9 @@ None.
 - Every segment and ribbon is drawn at its exact size, however thin. Where those under a pixel high stack up to two pixels or more, each pixel shows just one of them, so columns are solid and ribbons have no holes.
 - Such ribbons have a wash behind them, in their main author's color. It also covers gaps of under a pixel between them, and is fainter where more of the text was replaced.
 - A passage ends at 24 or more unchanged characters. It's heavily rewritten if at least 30 of its characters, and at least half of them, were deleted, and at least 30 new ones took their place.
+- A cut's spot goes along with a move only if the move takes the text on both sides of it. Text that's typed at a spot goes below it.
+- Unchanged characters are those in both of a card's columns, even if they were moved. So a move can join two short stretches into one of 24, which a typo or another passage's old text doesn't break.
+- If moves part a rewrite from the unchanged text on both sides, its new text is what's at the cut's spot in the later column. It gives way to any other rewrite that shares text with it, however light.
 - A passage that's written and rewritten between two columns isn't called out.
 - It's a rewrite when an author types new text directly before or after the old, and goes straight on to delete the old, with no edit of their own elsewhere in between. Other people's edits, pauses and any number of snapshots may come between. The old text has to be in a column from before the typing.
 - Mending the new text isn't an edit elsewhere, and nor is an edit of no characters. The old text may be deleted in any order, and stretches of under 24 characters may be spared. The cuts have to reach the new text, on each side that has any, before 30 more characters are typed.

@@ -75,9 +75,10 @@ it has been moved.
 Times may go backward, since it's the order of the lines that counts. But a clock that's ahead may
 make false pauses, so log every edit by one clock, such as the server's.
 
-A million keystrokes take about two seconds, or longer with thousands of authors, and make a chart of
-7 MB. Every run of text is drawn, however thin, so edits at random places make far larger ones: about
-1 KB for each edit. Runs that are too thin to see look grainy, since each pixel shows one of them.
+A million keystrokes take about two seconds, or longer with many moves, or with thousands of
+authors. They make a chart of 7 MB. Every run of text is drawn, however thin, so edits at random places
+make far larger ones: about 1 KB for each edit. Runs that are too thin to see look grainy, since each
+pixel shows one of them.
 
 ## Which rewrites are called out
 
@@ -86,6 +87,14 @@ deleted, and at least 30 new ones took their place. One that reads the same afte
 
 Only columns are compared, so a passage that's written and rewritten between two of them isn't called
 out. More `--columns`, or a shorter `--pause`, may show it.
+
+New text takes a passage's place only if, at some moment between the card's two columns, some of it stood
+by the old text, or by the spot where that was cut. "By" means that no stretch of 24 unchanged characters
+was between them. A spot goes along with a move only if the move takes the text on both sides of it. So
+what's written beside a neighbor that has been moved away doesn't count.
+
+That has a limit. If the new text itself is moved away before a column shows it, the rewrite may be
+missed, or other text at that spot taken for it.
 
 The new text may be typed first, and the old deleted afterward, within these limits:
 - The new text is typed directly before or after the old, and the deleting reaches it. Even a space
@@ -139,6 +148,8 @@ Only tested:
 - Which passages count as rewritten. On generated sessions, the tests check that each callout's counts
   are true, and that its passage reads differently. That none is missing is checked for one passage,
   rewritten in pieces or again and again, with the cut first or last.
+- That a card's new text took its old text's place, against a model that follows each cut's spot. That
+  other text doesn't cost a rewrite its card is checked for one line, among shuffled paragraphs.
 - That a card's edits are the first and last that changed the text it counts, that a span's cards come
   from its own columns, and which cards a part keeps, against the model. The figures are compared with
   the chart on the example.
