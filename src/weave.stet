@@ -3,7 +3,7 @@
 // Deleted text stays in the chain, and marks the spot where it was cut. So only a move changes the
 // order, and just at three links. The time from one move to the next is a stage. Every stage's
 // chain has all of the text, but a piece's place means nothing until it's been typed.
-import ./edit_log { EditLog }
+import ./edit_log { EditLog, replayed }
 import ./rope { Rope }
 import ./runs { AuthorId, Run }
 
@@ -71,8 +71,10 @@ fn steps_of(log: EditLog, versions: [Int]) -> List<Step> {
   var steps = List<Step>(), document = Rope.empty
   var insertions = List.filled(log.authors.size, List<Int>())
   var spells = Map<AuthorId, Size>()  // each author's latest typing, by its place in `steps`
-  for index, entry in log.edits[..versions.last() else 0] {
-    edit_number = index + 1
+  for index in 0..(versions.last() else 0) {
+    invariant index <= log.edits.size and document.characters() == replayed(log.edits[..index])
+
+    (entry, edit_number) = (log.edits[index], index + 1)
     var deleted = List<Run>()
     document.apply(entry.change).append_to(edit deleted)
     for run in deleted { steps.push(:delete(edit_number, run)) }
