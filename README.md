@@ -94,7 +94,8 @@ was between them. A spot goes along with a move only if the move takes the text 
 what's written beside a neighbor that has been moved away doesn't count.
 
 That has a limit. If the new text itself is moved away before a column shows it, the rewrite may be
-missed, or other text at that spot taken for it.
+missed, or other text at that spot taken for it. The search is also slow if moves gather thousands of cuts'
+spots in one place, and `--callouts 0` skips it.
 
 The new text may be typed first, and the old deleted afterward, within these limits:
 - The new text is typed directly before or after the old, and the deleting reaches it. Even a space
