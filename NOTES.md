@@ -1,14 +1,14 @@
 # Notes
 
 ## Open questions
-- When text is moved exactly onto a cut's spot, which side of it is the spot on? For now, the spot stays with whichever neighbor a later edit typed, so it keeps to any text that replaced the cut. On a tie it stays with the one above, and at the document's start or end, with its only neighbor. Typing on the other side gets no card.
+None.
 
 ## Rules that must always hold
 1. Each column's segments add up to the document's exact character count at that moment.
 2. A ribbon joins only the very same characters. Text that's deleted and typed again is new text.
 3. Every character that's in two neighboring columns is in exactly one ribbon between them.
 4. Text keeps the author who typed it, whoever moves it.
-5. The session's longest version and its final version are always among the snapshots, inside a span or outside.
+5. The session's longest version and its final version are always among the snapshots, inside a span or outside, and whether or not `--at` names them.
 6. A log with an edit that can't be replayed is refused, by its line number, and no chart is made of it.
 7. Nothing in a log can break the SVG or put markup in it, and the chart never overwrites a log.
 8. A callout's counts are true, and its passage really reads differently afterward.
@@ -16,6 +16,8 @@
 10. A card's edits take in every deletion and keystroke that it counts, and its first and last are among those.
 11. A card's new text took its old text's place, with any span or part. At some moment between its two columns, some of it stood by the old text or by a spot where that was cut, with no stretch of 24 unchanged characters between them.
 12. Text that never took a passage's place doesn't cost the real rewrite its card, as a heavier rewrite, an undo or an earlier draft.
+13. Every version that `--at` names has exactly one column, and none is dropped to make room.
+14. A named version has the same characters, authors and colors as in any other chart.
 
 ## Other rules
 - A log is JSON Lines, with one edit on each line.
@@ -29,7 +31,7 @@
 - A long name is shortened in the middle. Names that would then look the same are numbered by their places in the legend, as in `Ann #2`.
 - The legend says how many of the characters that each author typed are in the final version.
 - A pause is a silence of `--pause` or more, both since the previous edit and since the next author's own last edit. So a clock that's ahead doesn't make a pause of each change of author. The snapshot is of the version before the pause.
-- A column that's labeled as the longest version or an end of the span also shows any pause that follows it, on a line of its own. In `--json`, its `why` is just the label.
+- A column that's labeled as the longest version, an end of the span or "marked" also shows any pause that follows it, on a line of its own. In `--json`, its `why` is just the label.
 - A major change is `--major` percent of the longest version, or of all the editing in a span, rounded up. It's inserted, deleted or moved since the last version that could have a column, or the span's start. If one edit does that much, the version before it can have a column too.
 - If more versions could have a column than `--columns` allows, they're spread over the amount of editing, and longer pauses are preferred.
 - Of equally long versions, the last is the longest.
@@ -38,6 +40,7 @@
 - Such ribbons have a wash behind them, in their main author's color. It also covers gaps of under a pixel between them, and is fainter where more of the text was replaced.
 - A passage ends at 24 or more unchanged characters. It's heavily rewritten if at least 30 of its characters, and at least half of them, were deleted, and at least 30 new ones took their place.
 - A cut's spot goes along with a move only if the move takes the text on both sides of it. Text that's typed at a spot goes below it.
+- When text is moved exactly onto a cut's spot, the spot stays with whichever neighbor a later edit typed, so it keeps to any text that replaced the cut. On a tie it stays with the one above, and at the document's start or end, with its only neighbor. Typing on the other side gets no card.
 - Unchanged characters are those in both of a card's columns, even if they were moved. So a move can join two short stretches into one of 24, which a typo or another passage's old text doesn't break.
 - If moves part a rewrite from the unchanged text on both sides, its new text is what's at the cut's spot in the later column. It gives way to any other rewrite that shares text with it, however light.
 - A passage that's written and rewritten between two columns isn't called out.
@@ -53,6 +56,9 @@
 - The heaviest rewrites are those where the lesser of the deleted and the added counts is largest. A callout credits the rewrite to whoever typed the new text.
 - Either of `--from` and `--to` makes a span, even if it takes in the whole log. "longest" and "final" beat the span's labels, which beat the others.
 - Only the columns from a span's start to its end are compared, so a rewrite that crosses either end counts as far as it's inside. But new text that's written first needs the span to start before its typing does.
-- A comma in `--from`, `--to` or `--part` has to be where the chart would print it, so `1,000` is a number and `10,00` is refused.
-- A bad log is refused, with 1, before a span or a part is compared with it.
+- With `--at`, the columns needed are the named versions and the longest and final ones, each counted once. `--columns` doesn't rise to fit them, even if it's left at its default.
+- "longest" and "final" beat "marked". A named version that only ties with a later longest one is "marked", and the later one has its column too.
+- A comma in `--from`, `--to`, `--at` or `--part` has to be where the chart would print it, so `1,000` is a number and `10,00` is refused.
+- A bad log is refused, with 1, before a span, a part or an `--at` is compared with it. But `--at` with `--from` or `--to` is refused, with 2, before the log is read.
+- Of the `--at` values that name no edit, the message gives the first, as it was written.
 - With `--part`, a column with any text above or below the part has an arrowhead at that edge. A box stops at the plot's edge, and one that's wholly outside isn't drawn. The card and `--json` still give all of the passage.
