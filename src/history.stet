@@ -14,8 +14,8 @@ pub fn History.longest_length(self) -> Size {
 }
 
 pub fn trace_edits(log: EditLog, policy: Policy) -> History {
-  require log.edits.size > 0, (policy.span?.last else 0) <= log.edits.size
-  claim if policy.span is none or policy.max_columns >= 4 { succeeds }
+  require log.edits.size > 0, policy.fits(log.edits.size)
+  claim if policy.has_room_for_any_log() { succeeds }
   claim if succeeds {
     result.columns.last() is some(final) and final.snapshot.version == log.edits.size
   }
@@ -30,7 +30,7 @@ pub fn trace_edits(log: EditLog, policy: Policy) -> History {
   }
 
   claim if succeeds {
-    every column in result.columns { column.snapshot.is_labeled_truly(log.edits, policy.span) }
+    every column in result.columns { column.snapshot.is_labeled_truly(log.edits, policy) }
   }
 
   claim if succeeds { result.span == policy.span }

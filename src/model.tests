@@ -86,6 +86,7 @@ pub type Occasion =
   | final
   | span_start
   | span_end
+  | marked
   | pause(Int)
   | before_major_change
   | major_change
@@ -121,6 +122,24 @@ pub fn Session.occasions(
       found.push((version, :major_change))
     } else if @events[version].touched > 0 and @events[version].touched * 100 >= basis * percent {
       found.push((version, :before_major_change))
+    }
+  }
+
+  found
+}
+
+// Lists each version that has a column when `--at` names these.
+pub fn Session.named_occasions(self, named: [Int]) -> List<(Int, Occasion)> {
+  most = @versions.map(cells => cells.size).max() else 0
+  longest = @versions.find_last_where(cells => cells.size == most)
+  var found = List<(Int, Occasion)>()
+  for version in 1..=@events.size {
+    if version == longest {
+      found.push((version, :longest))
+    } else if version == @events.size {
+      found.push((version, :final))
+    } else if named.has(version) {
+      found.push((version, :marked))
     }
   }
 
@@ -206,6 +225,11 @@ fn Session.spots_after(self, number: Int, spots: [Spot]) -> List<Spot> {
 fn Session.typed_by(self, cell: Cell?) -> Int {
   wanted = cell else return 0
   @versions.find_where(cells => cells.has(wanted)) else panic("every cell was typed")
+}
+
+// Fits each number to the session, as an edit's.
+pub fn Session.edit_numbers(self, numbers: [u8]) -> List<Int> {
+  numbers.map(number => 1 + Int(number) % @events.size)
 }
 
 // Fits two numbers to the session, as the first and last edits of a span.

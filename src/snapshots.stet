@@ -12,13 +12,20 @@ pub data Policy {
   major_change: Percent,
   max_columns: ColumnLimit,
   span: Span? = none,
+  marked: List<Version> = [],  // if there are any, they take the place of pauses and major changes
 }
 
-pub data TooFewColumns { needed: Size }
+// Whether all that it asks for is in a log of this many edits.
+pub fn Policy.fits(self, edit_count: Size) -> Bool {
+  (@span?.last else 0) <= edit_count and @marked.all(version => version <= edit_count)
+}
+
+pub data TooFewColumns { needed: Size, is_for_span: Bool }
 
 TooFewColumns is Shown {
   fn text(self) -> LogLine {
-    "--columns must be at least {@needed}, for the span's ends and the longest and final versions"
+    wanted: LogLine = if @is_for_span { "the span's ends" } else { "the named versions" }
+    "--columns must be at least {@needed}, for {wanted} and the longest and final versions"
   }
 }
 
@@ -33,6 +40,7 @@ pub type Reason =
   | final
   | span_start
   | span_end
+  | marked
   | pause(Duration)
   | before_major_change
   | major_change
@@ -43,6 +51,7 @@ pub fn Snapshot.label(self, final: Version) -> Str {
     :final => "final"
     :span_start => "span start"
     :span_end => "span end"
+    :marked => "marked"
     :pause(_) => "pause"
     :before_major_change => "before change"
     :major_change => "major change"
@@ -54,8 +63,8 @@ pub fn Snapshot.label(self, final: Version) -> Str {
 data Candidate { snapshot: Snapshot, work: Int, distance: Int, weight: F64 }
 
 pub fn choose(log: EditLog, policy: Policy) -> List<Snapshot> {
-  require log.edits.size > 0, (policy.span?.last else 0) <= log.edits.size
-  claim if policy.span is none or policy.max_columns >= 4 { succeeds }
+  require log.edits.size > 0, policy.fits(log.edits.size)
+  claim if policy.has_room_for_any_log() { succeeds }
   claim if succeeds { result.any(snapshot => snapshot.version == log.edits.size) }
   claim if succeeds {
     any snapshot in result { is_longest(log.edits, snapshot.version) }
@@ -71,7 +80,7 @@ pub fn choose(log: EditLog, policy: Policy) -> List<Snapshot> {
   }
 
   claim if succeeds {
-    every snapshot in result { snapshot.is_labeled_truly(log.edits, policy.span) }
+    every snapshot in result { snapshot.is_labeled_truly(log.edits, policy) }
   }
 
   // A span's ends have columns, and only the longest and final versions have any outside it.
@@ -82,8 +91,12 @@ pub fn choose(log: EditLog, policy: Policy) -> List<Snapshot> {
 
   longest = longest_version(log)
   pauses = pauses_after(log.edits, policy.pause)
-  var chosen = required(longest, log.edits.size, policy.span, pauses)
-  if chosen.size > policy.max_columns { fail TooFewColumns { needed: chosen.size } }
+  var chosen = required(longest, log.edits.size, policy, pauses)
+  if chosen.size > policy.max_columns {
+    fail TooFewColumns { needed: chosen.size, is_for_span: policy.span is not none }
+  }
+
+  if not policy.marked.is_empty() { return chosen.sorted_by(snapshot => snapshot.version) }
 
   work = work_by_version(log.edits)
   var candidates = find_candidates(log.edits, work, pauses, longest, policy)
@@ -101,10 +114,10 @@ pub fn choose(log: EditLog, policy: Policy) -> List<Snapshot> {
     }
 
     invariant every candidate in candidates {
-      candidate.snapshot.is_labeled_truly(log.edits, policy.span)
+      candidate.snapshot.is_labeled_truly(log.edits, policy)
     }
 
-    invariant every done in chosen { done.is_labeled_truly(log.edits, policy.span) }
+    invariant every done in chosen { done.is_labeled_truly(log.edits, policy) }
 
     best = candidates.max_by(candidate => F64(candidate.distance) * candidate.weight) else break
     snapshot = best.snapshot
@@ -116,12 +129,19 @@ pub fn choose(log: EditLog, policy: Policy) -> List<Snapshot> {
 }
 
 // Returns the versions that must have a column, each with the strongest of its reasons.
-fn required(longest: Version, final: Version, span: Span?, pauses: [Duration?]) -> List<Snapshot> {
+fn required(
+  longest: Version,
+  final: Version,
+  policy: Policy,
+  pauses: [Duration?],
+) -> List<Snapshot> {
   var wanted: List<(Version, Reason)> = [(longest, :longest), (final, :final)]
-  if span is some(it) {
+  if policy.span is some(it) {
     if it.first > 1 { wanted.push((it.start(), :span_start)) }
     wanted.push((it.last, :span_end))
   }
+
+  for version in policy.marked { wanted.push((version, :marked)) }
 
   var found = List<Snapshot>()
   for (version, reason) in wanted {
@@ -132,21 +152,29 @@ fn required(longest: Version, final: Version, span: Span?, pauses: [Duration?]) 
   found
 }
 
+// Whether there's a column for each version that must have one, even if no two are the same.
+pub spec fn Policy.has_room_for_any_log(self) -> Bool {
+  @max_columns >= @marked.size + if @span is none { 2 } else { 4 }
+}
+
 pub spec fn is_longest(edits: [Edit], version: Int) -> Bool {
   1 <= version <= edits.size and every other in 1..=edits.size {
     replayed(edits[..other]).size <= replayed(edits[..version]).size
   }
 }
 
-// A column is only labeled as the longest or the final version, or an end of the span, if it is
-// that. Any other is inside the span.
-pub spec fn Snapshot.is_labeled_truly(self, edits: [Edit], span: Span?) -> Bool {
+// A column is only labeled as the longest or the final version, an end of the span or a marked
+// version, if it is that. Any other is inside the span, in a chart with no marked versions.
+pub spec fn Snapshot.is_labeled_truly(self, edits: [Edit], policy: Policy) -> Bool {
+  span = policy.span
   match @reason {
     :longest => is_longest(edits, @version)
     :final => @version == edits.size
     :span_start => span is some(it) and @version == it.first - 1
     :span_end => span is some(it) and @version == it.last
-    else => span is none or (span is some(it) and it.first <= @version < it.last)
+    :marked => policy.marked.has(@version)
+    else => policy.marked.is_empty()
+      and (span is none or (span is some(it) and it.first <= @version < it.last))
   }
 }
 

@@ -67,7 +67,17 @@ test "a version needs just one column, however many reasons it has" {
     == [(1, :longest), (3, :final)]
   expect picks(steps, Policy { ..two, span: Span { first: 3, last: 3 } }) fails TooFewColumns {
     needed: 3,
+    is_for_span: true,
   }
+}
+
+test "a marked version that ties with a later longest one doesn't take its column" {
+  steps: List<(Int, Str, Operation)> = [
+    (0, "a", typing(9)),
+    (0, "a", :move(0, 1, 5)),
+    (0, "a", :delete(0, 1)),
+  ]
+  expect picks(steps, Policy { ..usual, marked: [1] }) == [(1, :marked), (2, :longest), (3, :final)]
 }
 
 test "a clock that's ahead makes one false pause, and hides no real one" {
@@ -83,6 +93,7 @@ fn Reason.occasion(self) -> Occasion {
     :final => :final
     :span_start => :span_start
     :span_end => :span_end
+    :marked => :marked
     :pause(length) => :pause(length.seconds())
     :before_major_change => :before_major_change
     :major_change => :major_change
@@ -125,6 +136,33 @@ test "each pause and major change gets a column while there's room, and nothing 
     expect chosen == allowed.filter(pick => chosen.has(pick))
     expect needed.all(pick => chosen.has(pick))
     for snapshot in snapshots { check_pause(snapshot, session, seconds) }
+  }
+}
+
+test "just the marked, longest and final versions get columns, or the choice is refused" (
+  first: Step,
+  rest: List<Step>,
+  number: u8,
+  more_numbers: List<u8>,
+  percent: Percent,
+) {
+  session = model.play([first] + rest)
+  var log = EditLog.new()
+  for line in session.lines { json_lines.add_line(edit log, line) }
+
+  named = session.edit_numbers([number] + more_numbers)
+  expected = session.named_occasions(named)
+  marked = named.map(it => Version(it))
+  for max_columns in 2..=expected.size + 2 {
+    policy = Policy { pause: 30s, major_change: percent, max_columns, marked }
+    if max_columns < expected.size {
+      expect choose(log, policy) fails TooFewColumns { needed: expected.size, is_for_span: false }
+      continue
+    }
+
+    snapshots = choose(log, policy)
+    expect snapshots.map(it => (Int(it.version), it.reason.occasion())) == expected
+    for snapshot in snapshots { check_pause(snapshot, session, 30) }
   }
 }
 
