@@ -7,6 +7,7 @@ import ./edit_log { EditLog }
 import ./figures
 import ./history
 import ./json_lines
+import ./named_versions
 import ./parts { Part }
 import ./snapshots { ColumnLimit, PauseLength, Percent, Policy }
 import ./spans { Bound }
@@ -27,9 +28,10 @@ data Options {
   callouts: Size = 6,                // the most rewritten passages to call out
   from: Bound?,                      // zoom in, from this edit's number or RFC 3339 time
   to: Bound?,                        // zoom in, up to and including this edit or time
+  at: List<Text>,                    // draw the version after this edit, by its number or time
   part: Part?,                       // enlarge the positions from A up to but not including B
   json: Bool,                        // give the chart's figures in its place, as JSON Lines
-}
+} where at.is_empty() or (from is none and to is none), "--at can't be used with --from or --to"
 
 Options is cli.Cli {
   log as "LOG",
@@ -37,6 +39,7 @@ Options is cli.Cli {
   major as "--major PERCENT",
   from as "--from EDIT",
   to as "--to EDIT",
+  at as "--at EDIT",
   part as "--part A-B"
 }
 
@@ -94,6 +97,7 @@ fn run(options: Options) {
   claim before spans.find(_, from, to) { from == options.from and to == options.to }
   claim before snapshots.choose(_, policy) { last spans.find returned span and span == policy.span }
 
+  names = options.at.map(it => named_versions.Name(it)) catch e { fail Failure.cannot_start("{e}") }
   log = read_log(options.log?.path())
   policy = Policy {
     pause: options.pause,
@@ -102,6 +106,7 @@ fn run(options: Options) {
     span: spans.find(log.edits, options.from, options.to) catch e {
       fail Failure.cannot_start("{e}")
     },
+    marked: named_versions.find(log.edits, names) catch e { fail Failure.cannot_start("{e}") },
   }
 
   traced = history.trace_edits(log, policy) catch e { fail Failure.cannot_start("{e}") }

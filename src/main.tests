@@ -746,3 +746,110 @@ test "a cut's spot goes along with a move of the text on both sides" with scenar
     ],
   )
 }
+
+test "--at draws the named versions, and no pause or major change" with scenarios {
+  check_figures("--at 2 --at 4 --at 9 --at 10", sync_plan, [
+    `{"column":2,"length":129,"why":"marked"}`,
+    `{"column":4,"length":140,"why":"marked"}`,
+    `{"column":9,"length":296,"why":"longest"}`,
+    `{"column":10,"length":286,"why":"final"}`,
+    `{"rewrite":1,"from":3,"to":4,"out":47,"in":58,"was":{"column":2,"at":39,"length":47},"now":{"column":4,"at":39,"length":58}}`,
+  ])
+}
+
+test "they may come in any order, and one that's named twice needs one column" with scenarios {
+  check_figures("--columns 4 --at 10 --at 8 --at 6 --at 9 --at 2027-01-05T09:33:02Z", sync_plan, [
+    `{"column":6,"length":207,"why":"marked"}`,
+    `{"column":8,"length":195,"why":"marked"}`,
+    `{"column":9,"length":296,"why":"longest"}`,
+    `{"column":10,"length":286,"why":"final"}`,
+    `{"rewrite":1,"from":7,"to":8,"out":59,"in":47,"was":{"column":6,"at":148,"length":59},"now":{"column":8,"at":148,"length":47}}`,
+  ])
+}
+
+test "a time names the last edit in the log at or before it" with scenarios {
+  log = keystrokes("Ann", 0, "Draft\n", [0, 10, 5, 25, 20, 28]).join("\n")
+  check_figures(
+    "--pause 5s --at 2027-01-05T09:30:05Z --at 2027-01-05T09:30:22Z --at 2027-01-05T10:00:00Z",
+    log,
+    [
+      `{"column":3,"length":3,"why":"marked"}`,
+      `{"column":5,"length":5,"why":"marked"}`,
+      `{"column":6,"length":6,"why":"longest, final"}`,
+    ],
+  )
+}
+
+test "a part keeps the named columns, and leaves out a rewrite above it" with scenarios {
+  check_figures("--part 97-1,000 --at 2 --at 4 --at 6 --at 8 --at 9 --at 10", sync_plan, [
+    `{"column":2,"length":129,"why":"marked"}`,
+    `{"column":4,"length":140,"why":"marked"}`,
+    `{"column":6,"length":207,"why":"marked"}`,
+    `{"column":8,"length":195,"why":"marked"}`,
+    `{"column":9,"length":296,"why":"longest"}`,
+    `{"column":10,"length":286,"why":"final"}`,
+    `{"rewrite":1,"from":7,"to":8,"out":59,"in":47,"was":{"column":6,"at":148,"length":59},"now":{"column":8,"at":148,"length":47}}`,
+  ])
+}
+
+test "the longest and final versions have columns though they aren't named" with scenarios {
+  check_figures("--at 2 --at 4 --callouts 0 --major {each(1, 100)}", sync_plan, [
+    `{"column":2,"length":129,"why":"marked"}`,
+    `{"column":4,"length":140,"why":"marked"}`,
+    `{"column":9,"length":296,"why":"longest"}`,
+    `{"column":10,"length":286,"why":"final"}`,
+  ])
+}
+
+test "a named column is labeled as marked, and shows a pause that follows it" with scenarios {
+  with_tool(() => {
+    drawn = Drawing(run_command("--at 5 --at 6", input: sync_plan).stdout)
+    expect drawn.columns.map(column => column.labels.map(label => label.text).join("|")) == [
+      "148|marked|edit 5|09:31:03||117 s pause",
+      "207|marked|edit 6|09:33:00|",
+      "296|longest|edit 9|09:33:03|",
+      "286|final|edit 10|09:33:04|",
+    ]
+  })
+}
+
+test "an --at that names no edit is refused, and quoted as it was written" with scenarios {
+  numbers = "isn't in the log, whose edits are numbered 1 to 10"
+  too_early = "--at 2027-01-05T11:29:59.999+02:00"
+  check_refusals([
+    ("--at 9 --at 10 --at 11", "--at 11 {numbers}"),
+    ("--at 0", "--at 0 {numbers}"),
+    ("--at 1000 --at 11", "--at 1000 {numbers}"),
+    ("--at 1,000", "--at 1,000 {numbers}"),
+    ("--at 99999999999999999999", "--at 99999999999999999999 {numbers}"),
+    ("--at 2 {too_early}", "{too_early} is before every edit in the log"),
+  ])
+}
+
+test "so is an --at that's neither a number nor a time" with scenarios {
+  value = each("-1", "08:15", "2027-01-05")
+  why = "must be an edit's number, or a time such as 2027-01-07T09:30:00Z"
+  check_refusals([("--at 1 --at {value}", "--at {value} {why}")])
+}
+
+test "too few columns for the named versions are refused" with scenarios {
+  why = "for the named versions and the longest and final versions"
+  check_refusals([
+    ("--columns 3 --at 2 --at 4 --at 9 --at 10", "--columns must be at least 4, {why}"),
+    ("--columns 2 --at 2 --at 2", "--columns must be at least 3, {why}"),
+  ])
+}
+
+test "--at is refused beside --from or --to" with scenarios {
+  clash = "--at can't be used with --from or --to (see --help)"
+  check_refusals([("--from 3 --at 4 --at 9 --at 10", clash), ("--at 4 --to 10", clash)])
+}
+
+test "a bad log is refused before an --at is compared with it" with scenarios {
+  too_far = `{"time":1799141409000,"author":"Bo","op":"delete","at":30,"length":10}`
+  log = cut_and_typed("Sh").join("\n") + "\n{too_far}\n"
+  with_tool(() => {
+    expect run_command("--at 1 --at 4 --at 99", input: log)
+      == refusal(1, "line 5: the edit reaches position 40, but the document ends at 39")
+  })
+}

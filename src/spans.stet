@@ -30,6 +30,14 @@ pub Bound is Shown, FromText {
   }
 }
 
+// The number of the edit that this names, as `--to` or `--at`.
+pub fn Bound.last_edit(self, edits: [Edit]) -> Size? {
+  match self {
+    :edit_number(number) => if 1 <= number <= edits.size { number } else { none }
+    :time(moment) => 1 + try edits.find_last_where(it => it.time <= moment)
+  }
+}
+
 pub type Problem = no_such_from(edits: Size) | no_such_to(edits: Size) | empty
 
 Problem is Shown {
@@ -73,11 +81,7 @@ pub fn find(edits: [Edit], from: Bound?, to: Bound?) -> Span? {
     :time(moment) => 1 + (edits.find_where(it => it.time >= moment) else fail Problem.empty)
   }
 
-  last = match (to else :edit_number(edits.size)) {
-    :edit_number(number) => number
-    :time(moment) => 1 + (edits.find_last_where(it => it.time <= moment) else fail Problem.empty)
-  }
-
+  last = (to else :edit_number(edits.size)).last_edit(edits) else fail Problem.empty
   if first > last { fail Problem.empty }
   Span { first, last }
 }
