@@ -3,7 +3,7 @@ import random
 import ./history
 import ./json_lines
 import ./model { Action, Cell, Person, Session, Step }
-import ./snapshots { Policy }
+import ./snapshots { Policy, Version }
 import ./spans { Span }
 
 data Box { column: Int, at: Int, length: Int }
@@ -56,11 +56,17 @@ fn shuffled_session(seed: u64) -> Session {
   )
 }
 
-fn figures_of(session: Session, span: Span?, crop: Extent?) -> (List<Text>, List<Card>) {
+fn figures_of(
+  session: Session,
+  span: Span?,
+  crop: Extent?,
+  named: [Int] = [],
+) -> (List<Text>, List<Card>) {
   var log = EditLog.new()
   for line in session.lines { json_lines.add_line(edit log, line) }
 
-  policy = Policy { pause: 30s, major_change: 30, max_columns: 12, span }
+  marked = named.map(it => Version(it))
+  policy = Policy { pause: 30s, major_change: 30, max_columns: 12, span, marked }
   output = write(log, history.trace_edits(log, policy), 99, crop)
   columns = output.lines().filter(it => it.starts_with(`{"column":`)).map(it => Text(it))
   (columns, output.lines()[columns.size..].map(it => json.decode<Card>(it)))
@@ -108,6 +114,25 @@ test "a card's new text once stood by its old text, or by where that was cut, in
       expect session.stood_by(card.was.column, card.now.column, gone, added)
     }
   }
+}
+
+test "a card between named versions keeps both of those rules" (seed: u64, numbers: [u8; 8]) {
+  session = if each(true, false) { shuffled_session(seed) } else { busy_session(seed) }
+  for card in figures_of(session, none, none, session.edit_numbers(numbers)).1 {
+    (gone, added) = card.text_in(session)
+    expect (card.out, card.added) == (gone.size, added.size)
+
+    edits = session.edits_that_changed(gone, added)
+    expect card.from == edits.first() and card.to == edits.last()
+    expect session.stood_by(card.was.column, card.now.column, gone, added)
+  }
+}
+
+test "naming the versions that a chart already has gives the same cards" (seed: u64) {
+  session = if each(true, false) { shuffled_session(seed) } else { busy_session(seed) }
+  (columns, cards) = figures_of(session, none, none)
+  named = columns.map(line => json.parse(line).at("column").int())
+  expect figures_of(session, none, none, named).1 == cards
 }
 
 fn Box.has_any(self, crop: Extent) -> Bool {

@@ -853,3 +853,32 @@ test "a bad log is refused before an --at is compared with it" with scenarios {
       == refusal(1, "line 5: the edit reaches position 40, but the document ends at 39")
   })
 }
+
+test "a chart of named versions matches the model of the whole session" (
+  first: Step,
+  rest: List<Step>,
+  numbers: [u8; 4],
+) with scenarios {
+  session = model.play([first] + rest)
+  [a, b, c, timed] = session.edit_numbers(numbers) else panic("there are four")
+  second = session.events[timed - 1].second
+  by_time = 1 + (session.events.find_last_where(it => it.second <= second) else panic("one is"))
+  with_tool(() => {
+    drawn = chart_of("--at {a} --at {Moment.from_seconds(second)} --at {b} --at {c}", session.lines)
+    drawn.check_against(session)
+    drawn.check_shading(1, session.events.size)
+    expect drawn.columns.map(column => column.version)
+      == session.named_occasions([a, b, c, by_time]).map(pick => pick.0)
+  })
+}
+
+test "more named versions than the default columns are refused, and never thinned" with scenarios {
+  lines = List.filled(30, Text(hello))
+  options = List.filled_by(14, i => "--at {2 * i + 1}").join(" ")
+  why = "for the named versions and the longest and final versions"
+  with_tool(() => {
+    expect run_command(options, input: lines.join("\n"))
+      == refusal(2, "--columns must be at least 15, {why}")
+    expect chart_of("{options} --columns 15", lines).columns.size == 15
+  })
+}

@@ -122,6 +122,13 @@ subprocess.run([os.environ["PROGRAM"], "log", "-o", "chart.svg", *span, "--part"
 boxes = [it for it in ET.parse("chart.svg").iter(SVG + "rect") if it.get("rx") == "2"]
 assert [round(float(it.get("height"))) for it in boxes] == [round(2 + n * 460 / 160) for n in (50, card["now"]["length"])]
 
+# Fifty named versions, out of order. The time is edit 600,110's.
+named = [*range(600_000, 0, -12_500), 900_000]
+columns, [card] = figures("--columns", "51", "--at", "1970-01-01T16:40:10.9Z", *(f"--at={n:,}" for n in named))
+assert [it["column"] for it in columns] == sorted([*named, 600_110, 1_000_000])
+assert all(it["length"] == lengths[it["column"]] for it in columns)
+assert (card["from"], card["to"], card["out"], card["in"]) == (600_001, 600_110, 50, 60)
+
 
 def moves_in_a_long_rewrite():
     """A cut line's neighbor is moved below Cy's summary, and 150,000 edits are made in the line's place."""
