@@ -33,6 +33,12 @@ pub fn trace_edits(log: EditLog, policy: Policy) -> History {
     every column in result.columns { column.snapshot.is_labeled_truly(log.edits, policy) }
   }
 
+  claim if succeeds {
+    every version in policy.marked {
+      result.columns.any(column => column.snapshot.version == version)
+    }
+  }
+
   claim if succeeds { result.span == policy.span }
   claim if succeeds { result.columns.size <= policy.max_columns }
   claim if succeeds {

@@ -96,6 +96,13 @@ fn run(options: Options) {
 
   claim before spans.find(_, from, to) { from == options.from and to == options.to }
   claim before snapshots.choose(_, policy) { last spans.find returned span and span == policy.span }
+  claim before named_versions.find(_, given) {
+    given.size == options.at.size and every i, name in given { name.written == options.at[i] }
+  }
+
+  claim before snapshots.choose(_, policy) {
+    last named_versions.find returned versions and versions == policy.marked
+  }
 
   names = options.at.map(it => named_versions.Name(it)) catch e { fail Failure.cannot_start("{e}") }
   log = read_log(options.log?.path())

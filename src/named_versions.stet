@@ -2,7 +2,7 @@
 import system
 import ./edit_log { Edit }
 import ./snapshots { Version }
-import ./spans { Bound }
+import ./spans { Bound, is_last }
 
 // One value of `--at`. `written` is kept for a message to quote.
 pub data Name { bound: Bound, written: Text }
@@ -27,6 +27,17 @@ pub fn Name.new(written: Str) -> Name {
 
 // Returns a version for each name, in their order.
 pub fn find(edits: [Edit], names: [Name]) -> List<Version> {
+  claim if succeeds {
+    result.size == names.size and every i, name in names { is_last(edits, name.bound, result[i]) }
+  }
+
+  // They're only refused if one names no edit.
+  claim if fails {
+    any name in names {
+      every number in 1..=edits.size { not is_last(edits, name.bound, number) }
+    }
+  }
+
   var versions = List<Version>()
   for name in names {
     version = name.bound.last_edit(edits) else fail match name.bound {

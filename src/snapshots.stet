@@ -89,6 +89,11 @@ pub fn choose(log: EditLog, policy: Policy) -> List<Snapshot> {
       and result.any(snapshot => snapshot.version == span.last)
   }
 
+  // No marked version is dropped. The versions are in strict order, so each has just one column.
+  claim if succeeds {
+    every version in policy.marked { result.any(snapshot => snapshot.version == version) }
+  }
+
   longest = longest_version(log)
   pauses = pauses_after(log.edits, policy.pause)
   var chosen = required(longest, log.edits.size, policy, pauses)
@@ -135,6 +140,24 @@ fn required(
   policy: Policy,
   pauses: [Duration?],
 ) -> List<Snapshot> {
+  claim result.any(it => it.version == longest) and result.any(it => it.version == final)
+  claim every version in policy.marked { result.any(it => it.version == version) }
+  claim if policy.span is some(span) {
+    (span.first == 1 or result.any(it => it.version == span.first - 1))
+      and result.any(it => it.version == span.last)
+  }
+
+  claim every snapshot in result {
+    match snapshot.reason {
+      :longest => snapshot.version == longest
+      :final => snapshot.version == final
+      :span_start => policy.span is some(span) and snapshot.version == span.first - 1
+      :span_end => policy.span is some(span) and snapshot.version == span.last
+      :marked => policy.marked.has(snapshot.version)
+      else => false
+    }
+  }
+
   var wanted: List<(Version, Reason)> = [(longest, :longest), (final, :final)]
   if policy.span is some(it) {
     if it.first > 1 { wanted.push((it.start(), :span_start)) }
@@ -144,7 +167,9 @@ fn required(
   for version in policy.marked { wanted.push((version, :marked)) }
 
   var found = List<Snapshot>()
-  for (version, reason) in wanted {
+  for index, (version, reason) in wanted {
+    invariant every done in wanted[..index] { found.any(it => it.version == done.0) }
+
     if found.any(snapshot => snapshot.version == version) { continue }
     found.push(Snapshot { version, reason, hidden_pause: pauses[version - 1] })
   }
@@ -229,7 +254,7 @@ fn find_candidates(
   require (policy.span?.last else 0) <= edits.size
   claim every candidate in result { candidate.snapshot.version <= edits.size }
   claim every candidate in result {
-    candidate.snapshot.reason is not :final | :span_start | :span_end
+    candidate.snapshot.reason is not :final | :span_start | :span_end | :marked
       and (candidate.snapshot.reason is not :longest or candidate.snapshot.version == longest)
   }
 
