@@ -20,12 +20,35 @@ text fades out. Heavily rewritten passages are boxed, numbered and quoted below 
 | `--columns N` | 14 | The most snapshots to draw, at least 2 |
 | `--callouts N` | 6 | The most rewritten passages to call out |
 | `--from EDIT`, `--to EDIT` | the log's ends | Zooms in on a span of edits, each end by its number or an RFC 3339 time |
+| `--at EDIT` | | Draws the version after this edit, by its number or an RFC 3339 time. It may be given many times |
 | `--part A-B` | | Enlarges the positions from A up to but not including B |
 | `--json` | | Gives the chart's figures in its place |
 
 It exits with 1 for a bad log, 2 for a bad option, an unreadable log or an output that's a log, and 3
-if it can't write the chart. An edit's number that isn't in the log, an empty span or part, and too few
-`--columns` for a span are bad options. Numbers in `--from`, `--to` and `--part` may have commas.
+if it can't write the chart. An edit that isn't in the log, an empty span or part, too few `--columns`
+for a span or for `--at`, and `--at` with `--from` or `--to` are bad options. Numbers in `--from`, `--to`,
+`--at` and `--part` may have commas.
+
+## Drawing the versions that you name
+
+Give `--at` for each moment that matters, such as when a client went offline and when it came back. A
+time names the last edit in the log at or before it.
+
+    out/ribbons examples/sync_plan.jsonl --at 6 --at 2027-01-05T09:33:02Z -o out/offline.svg
+
+That chart has these columns, as `--json` lists them:
+
+    {"column":6,"length":207,"why":"marked"}
+    {"column":8,"length":195,"why":"marked"}
+    {"column":9,"length":296,"why":"longest"}
+    {"column":10,"length":286,"why":"final"}
+
+The longest and final versions are always drawn too, and keep their labels if you name them. Pauses and
+major changes add no columns, so `--major` has no effect, but a pause that follows a column is still
+shown. Rewrites are looked for between all of the columns.
+
+The values may come in any order, and a version that's named twice counts once. None is dropped to make
+room: if there are more than `--columns` allows, the command stops, and says how many it needs.
 
 ## From a card to a close view
 
@@ -78,7 +101,8 @@ make false pauses, so log every edit by one clock, such as the server's.
 A million keystrokes take about two seconds, or longer with many moves, or with thousands of
 authors. They make a chart of 7 MB. Every run of text is drawn, however thin, so edits at random places
 make far larger ones: about 1 KB for each edit. Runs that are too thin to see look grainy, since each
-pixel shows one of them.
+pixel shows one of them. Time and size also grow with the columns, so naming 200 versions of such a log
+can take half a minute, and make 175 MB.
 
 ## Which rewrites are called out
 
@@ -86,7 +110,7 @@ A passage is heavily rewritten if at least 30 of its characters, and at least ha
 deleted, and at least 30 new ones took their place. One that reads the same afterward isn't.
 
 Only columns are compared, so a passage that's written and rewritten between two of them isn't called
-out. More `--columns`, or a shorter `--pause`, may show it.
+out. More `--columns`, a shorter `--pause`, or an `--at` on each side of the rewrite may show it.
 
 New text takes a passage's place only if, at some moment between the card's two columns, some of it stood
 by the old text, or by the spot where that was cut. "By" means that no stretch of 24 unchanged characters
@@ -124,6 +148,8 @@ to the drawing code:
   none is repeated, and there are no more than `--columns`.
 - All of that holds with any span, so a version has the same characters and authors in every chart. The
   span's start and end have columns, and any other outside it is a longest or the final version.
+- It holds with `--at` too. Each named version has exactly one column, and any other column is a longest
+  or the final version.
 
 Proved of the command:
 - Each line that's parsed adds one edit, unless it's blank or refused. If one is refused, no chart is
@@ -132,6 +158,8 @@ Proved of the command:
   Recognizing a log is only tested.
 - `--pause`, `--major` and `--columns` reach the choice of snapshots unchanged. So does the span, which
   has just the edits that `--from` and `--to` name, and is only refused if they name none.
+- So does each `--at`, as the edit that it would name as `--to`. A value that's been parsed is only
+  refused as naming no edit if that's so.
 - Cutting a part back keeps just its positions that the longest length has room for, and refuses it just
   when there are none. Cropping the chart to those is only tested.
 
@@ -146,6 +174,7 @@ Only tested:
   tested.
 - Which pauses and major changes can have a column, which label wins, and when two or three columns are
   too few for a span, against a model. Which columns win when there are too many is tested on examples.
+- Just how many columns `--at` needs, and the label and the pause of each, against the model.
 - Which passages count as rewritten. On generated sessions, the tests check that each callout's counts
   are true, and that its passage reads differently. That none is missing is checked for one passage,
   rewritten in pieces or again and again, with the cut first or last.
