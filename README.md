@@ -134,8 +134,10 @@ Meaning isn't compared, so adding a paragraph and going straight on to cut its n
 
 ## What's proved, and what's tested
 
-Proved, from the edits that the lines were parsed into, up to the columns and ribbons that are handed
-to the drawing code:
+The proofs cover replaying the edits, and working out the columns and ribbons. Reading the log, drawing
+the chart, writing `--json` and finding rewrites are only tested, apart from what's listed here.
+
+Proved of the history:
 - An edit is accepted just when it fits inside the document. It's stored as it was given, with its
   time, kind, place, length and text, under the one author of that name.
 - Each column holds exactly the characters that replaying the edits up to it gives, and its segments
@@ -146,25 +148,28 @@ to the drawing code:
   columns is in exactly one ribbon between them.
 - The last column is the final version, and a longest version has a column. The columns are in order,
   none is repeated, and there are no more than `--columns`.
-- All of that holds with any span, so a version has the same characters and authors in every chart. The
-  span's start and end have columns, and any other outside it is a longest or the final version.
-- It holds with `--at` too. Each named version has exactly one column, and any other column is a longest
-  or the final version.
+- All of that holds with any span or `--at`, so a version has the same characters and authors in every
+  chart.
+- The versions just before and after a span have columns, except for the empty document before edit 1.
+  Any other column outside the span is a longest or the final version.
+- Each version that `--at` names has exactly one column, and any other column is a longest or the final
+  version.
 
 Proved of the command:
 - Each line that's parsed adds one edit, unless it's blank or refused. If one is refused, no chart is
   saved or printed.
-- The chart, or its figures, are only saved or printed after a check that they aren't going to a log.
-  Recognizing a log is only tested.
-- `--pause`, `--major` and `--columns` reach the choice of snapshots unchanged. So does the span, which
-  has just the edits that `--from` and `--to` name, and is only refused if they name none.
-- So does each `--at`, as the edit that it would name as `--to`. A value that's been parsed is only
-  refused as naming no edit if that's so.
-- Cutting a part back keeps just its positions that the longest length has room for, and refuses it just
-  when there are none. Cropping the chart to those is only tested.
+- Before the chart or its figures are written, there's always a check that they aren't going to a log.
+  Recognizing a log is only tested. The check can't save one from `> log`, since the shell empties the
+  file first.
+- Snapshots are chosen with the `--pause`, `--major` and `--columns` that you gave.
+- `--from`, `--to` and `--at` pick just the edits that they name, by number or by time. A span or an edit
+  that's in the log is never reported as missing, but it can still be refused for too few `--columns`.
+- `--part` keeps the positions that you ask for, up to a limit, and is refused just when that leaves none.
+  That the limit is the longest version's length is only tested.
 
 Only tested:
-- Splitting the log into lines, parsing their fields and the options, and the line number in a refusal.
+- Splitting the log into lines, that each edit is what its line says, the line number in a refusal, and
+  parsing the options.
 - All of the drawing. The tests read the SVG back, follow its transforms, and compare it with a model
   that keeps every character: where the segments, ribbons, tapers and callouts land against the axis
   and the columns, their colors, and the figures in the legend, the labels and the cards. That goes for
@@ -184,8 +189,8 @@ Only tested:
   from its own columns, and which cards a part keeps, against the model. The figures are compared with
   the chart on the example.
 - That text from the log can't break the SVG or add markup.
-- That a log isn't overwritten, whether it came by name, link or pipe, and that a crash while saving
-  leaves the old chart or the new one.
+- That `--out` doesn't overwrite a log, whether it came by name, link or pipe, and that a crash while
+  saving leaves the old chart or the new one.
 
 The proofs are about runs that finish. Indexes and arithmetic that the compiler can't show to be safe
 are checked at run time, and a failure there stops the program with exit code 101.
