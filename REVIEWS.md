@@ -95,3 +95,123 @@ README.md, NOTES.md or the ticket allows each of these, but they could hurt a us
    and then deletes the old one. The newline between them survives, and there's no card.
 7. **A log can still be lost.** `> log` empties it, which only NOTES.md said. And a file with a header line
    doesn't count as a log, so `tail -n +2 log | ribbons -o log` replaces it, and exits with 0.
+
+## 2027-01-08, second review, at 077eb91
+
+The code is as the first review found it. There are five more bugs: four in the cards, and a small one in
+authors' names. I saw no panic and no lost data.
+
+### What I tried
+- 10,000 keystroke sessions with typos, in which up to five authors work at once or in turn. Each rewrites,
+  restores, adds to or cuts a paragraph, in one of 20 ways. For half of them, I zoomed in on each card's edits.
+- 60,000 short sessions built from known rewrites: of neighboring lines, or typed first and then mended and cut
+  in pieces, while someone else edits in the passage. Then reverts, by hand.
+- 2,000 charts with controls, markup, emoji and right-to-left text in their names, titles and text, and 600
+  random sessions with spans and parts. All were well-formed XML.
+- Odd JSON (duplicate keys, deep nesting, huge numbers, bad UTF-8, a leap second), and the options' extremes.
+- Saving to a folder, a named pipe, a dangling link and a full device, and six saves to one file at once.
+- 19 patterns of editing for speed, at 80,000 edits each, and four of them at a million.
+- Two charts in Chromium: mixed scripts, and a crop of 10 characters out of five million.
+
+### Bug 3: a rewrite of the next line takes over another author's cut, and their card
+Bo replaces Ann's first line, typing first. An hour later, Cy replaces her second. It looks like bug 1, but
+here nothing is rewritten twice, and both new lines survive.
+
+    {"time":0,"author":"Ann","op":"insert","at":0,"text":"We will merge the drafts by hand every Friday.\nConflicts are settled in a meeting.\n"}
+    {"time":60000,"author":"Bo","op":"insert","at":0,"text":"The server joins both drafts as soon as a client is back.\n"}
+    {"time":61000,"author":"Bo","op":"delete","at":58,"length":47}
+    {"time":3600000,"author":"Cy","op":"delete","at":58,"length":36}
+    {"time":3601000,"author":"Cy","op":"insert","at":58,"text":"Each conflict is shown to both authors, who pick a version.\n"}
+
+**Right:** "Bo rewrote text from Ann" (47 out, 58 in, edits 2 to 3), and "Cy rewrote text from Ann" (36 out,
+60 in, edits 4 to 5). Bo's meets all of README.md's limits on typing first, and the two share no text. The
+program gives both if Cy types first too. Since they touch, NOTES.md could also allow one card for both
+authors (83 out, 118 in), which it gives if both cut first.
+
+**It gave** one card, "Cy rewrote text from Ann" (83 out, 60 in, edits 3 to 5), which quotes the line that Bo
+replaced. Bo is on no card.
+
+### Bug 4: someone else's small edit costs a rewrite that's written first its card
+Bo types a new line above Ann's, and deletes hers from its end, as backspacing would. After "every Friday." is
+gone, Cy deletes "hand ". Bo deletes the rest.
+
+    {"time":0,"author":"Ann","op":"insert","at":0,"text":"We will merge the drafts by hand every Friday.\nConflicts are settled in a meeting.\n"}
+    {"time":60000,"author":"Bo","op":"insert","at":0,"text":"The server joins both drafts as soon as a client is back.\n"}
+    {"time":61000,"author":"Bo","op":"delete","at":91,"length":14}
+    {"time":62000,"author":"Cy","op":"delete","at":86,"length":5}
+    {"time":63000,"author":"Bo","op":"delete","at":58,"length":28}
+
+**Right:** "Bo rewrote text from Ann" (47 out, 58 in, edits 2 to 5). Bo cut 42 characters himself, and NOTES.md
+lets him do that in any order. By README.md, other people's edits may come between, unless they move the two
+texts apart or leave 24 characters there. The program gives that card if Cy deletes "the " instead.
+
+**It gave** no cards. With a longer passage there may be one that leaves out all that Bo cut before Cy's edit.
+
+It also gave no cards if Cy moves one word out of the middle of the old line, which leaves the two texts
+touching. If Cy does that before Bo's first cut, Bo gets his card (43 out, 58 in), and that's right here too.
+
+    {"time":0,"author":"Ann","op":"insert","at":0,"text":"We will merge the drafts by hand every Friday.\nConflicts are settled in a meeting.\n"}
+    {"time":60000,"author":"Bo","op":"insert","at":0,"text":"The server joins both drafts as soon as a client is back.\n"}
+    {"time":61000,"author":"Bo","op":"delete","at":91,"length":14}
+    {"time":62000,"author":"Cy","op":"move","at":72,"length":4,"to":123}
+    {"time":63000,"author":"Bo","op":"delete","at":58,"length":29}
+
+### Bug 5: a rewrite and its revert both lose their cards if a neighbor was moved
+Bo replaces Ann's first line, and Cy moves her second above it. An hour later, Ann puts her line back. Unlike
+in bug 2, both cut first. Draw it with `--at 1 --at 4`.
+
+    {"time":0,"author":"Ann","op":"insert","at":0,"text":"We will merge the drafts by hand every Friday.\nConflicts are settled in a meeting.\n"}
+    {"time":60000,"author":"Bo","op":"delete","at":0,"length":47}
+    {"time":61000,"author":"Bo","op":"insert","at":0,"text":"The server joins both drafts as soon as a client is back.\n"}
+    {"time":62000,"author":"Cy","op":"move","at":58,"length":36,"to":0}
+    {"time":3600000,"author":"Ann","op":"delete","at":36,"length":58}
+    {"time":3601000,"author":"Ann","op":"insert","at":36,"text":"We will merge the drafts by hand every Friday.\n"}
+
+**Right:** "Bo rewrote text from Ann" (47 out, 58 in, edits 2 to 3), and "Ann rewrote text from Bo" (58 out,
+47 in, edits 5 to 6). Column 4 shows the line rewritten, so by NOTES.md it isn't an undo. The program gives
+both cards from the same columns if Ann's last edit says "Monday".
+
+**It gave** no cards.
+
+### Bug 6: restoring a line is called a heavy rewrite if a word had been added to it
+Bo adds "not " to Ann's line. An hour later, Ann pastes her original over it.
+
+    {"time":0,"author":"Ann","op":"insert","at":0,"text":"We will merge the drafts by hand every Friday.\n"}
+    {"time":60000,"author":"Bo","op":"insert","at":8,"text":"not "}
+    {"time":3600000,"author":"Ann","op":"delete","at":0,"length":51}
+    {"time":3601000,"author":"Ann","op":"insert","at":0,"text":"We will merge the drafts by hand every Friday.\n"}
+
+**Right:** no cards. Columns 1 and 4 read the same, letter for letter, and neither column between them shows
+the line rewritten. NOTES.md calls that an undo, and says that "no rewrite counts that cut or that typing".
+The program gives no card if Bo deletes a word, or replaces one.
+
+**It gave** "Ann rewrote text from Ann and Bo" (51 out, 47 in, edits 3 to 4).
+
+### Bug 7: two names that look the same aren't numbered
+One client writes an accent as part of its letter, and another as a combining mark.
+
+    {"time":0,"author":"Jos\u00e9","op":"insert","at":0,"text":"We will merge the drafts by hand every Friday.\n"}
+    {"time":60000,"author":"Jose\u0301","op":"delete","at":0,"length":47}
+    {"time":61000,"author":"Jose\u0301","op":"insert","at":0,"text":"The server joins both drafts as soon as a client is back.\n"}
+
+**Right:** "José #1" and "José #2". They're two authors, and NOTES.md says that names which would look the same
+are numbered, as `"Ann"` and `"Ann "` are.
+
+**It gave** "José" twice in the legend, and "José rewrote text from José". A zero-width space does the same.
+
+### More for the owner to decide
+README.md or NOTES.md allows each of these, but they could hurt a user.
+
+8. **Clients that rewrite at the same time can get no cards, with no options.** Bo, Cy and Di each cut a line, at
+   separate places, and then each types its replacement, in the same order. Every edit has a column, so each
+   rewrite "stands still for two in a row". `--at 1` gives all three cards. That's item 3's rule, but it needs no
+   extra columns, and it's an ordinary test of a collaborative editor.
+9. **A card's numbers can suggest the wrong author.** `client-2@example.com` writes a line, and
+   `client-1@example.com` replaces it. The card says "client…le.com #2 rewrote text from client…le.com #1", which
+   reads as the reverse. Those are places in the legend, but the legend has the names in full, with no numbers.
+10. **The starting document can lose its column to far shorter pauses, and a card with it.** Ann loads 20,000
+    characters. An hour later Bo replaces a line, typing first, and then Cy makes 100 cuts of 100 characters, a
+    minute apart. Neither version 1 nor the hour's pause is drawn, and Bo has no card. `--at 1` gives it.
+11. **An ordinary random test can take over a minute.** Four authors made a million edits of up to 80 characters at
+    random places in a document of about 2,000, and a fifth of them were moves. `--json` took 65 s, and 2 s with
+    `--callouts 0`. README.md says "about two seconds, or longer with many moves".
