@@ -882,3 +882,52 @@ test "more named versions than the default columns are refused, and never thinne
     expect chart_of("{options} --columns 15", lines).columns.size == 15
   })
 }
+
+const old_line = "We will merge the drafts by hand every Friday.\n"
+const next_line = "Conflicts are settled in a meeting.\n"
+const new_next_line = "Each conflict is shown to both authors, who pick a version.\n"
+
+// Checks each card's heading and figures, with no options.
+fn check_credits(log: Str, cards: [(Str, Str)]) {
+  with_tool(() => {
+    words = Drawing(run_command("", input: log).stdout).root.all().filter(it => it.name == "text")
+    expect words.map(it => it.text).filter(it => it.contains(" rewrote "))
+      == cards.map(it => Text(it.0))
+    figures = run_command("--json", input: log).stdout
+    expect figures.lines().filter(it => it.contains("rewrite")) == cards.map(it => it.1)
+  })
+}
+
+// Bo, Cy and Di each cut a line, and then these three type in their places.
+fn cutting_at_once(typists: [Str; 3]) -> Text {
+  text = plan.replace("Questions", next_line + "Questions")
+  revising(text + "Nobody checks the merged draft afterward.\n", [
+    ("Bo", :delete(37, 47)),
+    ("Cy", :delete(141, 36)),
+    ("Di", :delete(184, 42)),
+    (typists[0], :insert(37, new_line)),
+    (typists[1], :insert(199, new_next_line)),
+    (typists[2], :insert(302, "A script compares every client's copy at the end.\n")),
+  ])
+}
+
+test "clients that rewrite at the same time each get a card" with scenarios {
+  check_credits(cutting_at_once(["Bo", "Cy", "Di"]), [
+    (
+      "Bo rewrote text from Ann",
+      `{"rewrite":1,"from":2,"to":5,"out":47,"in":58,"was":{"column":1,"at":37,"length":47},"now":{"column":5,"at":37,"length":58}}`,
+    ),
+    (
+      "Cy rewrote text from Ann",
+      `{"rewrite":2,"from":3,"to":6,"out":36,"in":60,"was":{"column":2,"at":141,"length":36},"now":{"column":6,"at":199,"length":60}}`,
+    ),
+    (
+      "Di rewrote text from Ann",
+      `{"rewrite":3,"from":4,"to":7,"out":42,"in":50,"was":{"column":3,"at":184,"length":42},"now":{"column":7,"at":302,"length":50}}`,
+    ),
+  ])
+}
+
+test "they get none if each types where another cut" with scenarios {
+  check_credits(cutting_at_once(["Cy", "Di", "Bo"]), [])
+}
