@@ -4,16 +4,13 @@ import ./edit_log { EditLog }
 import ./extents { Extent }
 import ./history { History }
 import ./rewrites { Rewrite }
-import ./runs { Run }
+import ./text_index { TextIndex }
 
 // The edits are the first and the last that deleted or typed any text that the rewrite counts.
 pub data Card { rewrite: Rewrite, first_edit: Int, last_edit: Int }
 
 // `shown` is in the order that they happened, and `total` counts those that were left out too.
 pub data Cards { shown: List<Card>, total: Size }
-
-// Text that the rewrite with this index counts.
-data Counted { run: Run, rewrite: Size }
 
 // Makes cards for the heaviest `limit` rewrites, of those that have a box in any crop.
 pub fn choose(log: EditLog, history: History, limit: Size, crop: Extent? = none) -> Cards {
@@ -35,16 +32,17 @@ pub fn choose(log: EditLog, history: History, limit: Size, crop: Extent? = none)
 // This goes through the log just once, however many rewrites there are.
 fn trace_back(log: EditLog, columns: [Column], chosen: [Rewrite]) -> List<Card> {
   var numbers = List.filled(chosen.size, List<Int>())
-  cut = in_typing_order(chosen.map(it => it.before.changed))
+  cut = TextIndex(chosen.map(it => it.before.changed))
   for column in columns {
     for deletion in column.deletions {
-      note_edit(edit numbers, cut, deletion.run, deletion.edit_number)
+      for it in cut.find(deletion.run) { numbers[it.text].push(deletion.edit_number) }
     }
   }
 
-  typed = in_typing_order(chosen.map(it => it.after.changed))
+  typed = TextIndex(chosen.map(it => it.after.changed))
   for index, entry in log.edits {
-    if entry.change is :insert(_, run) { note_edit(edit numbers, typed, run, index + 1) }
+    :insert(_, run) = entry.change else continue
+    for it in typed.find(run) { numbers[it.text].push(index + 1) }
   }
 
   List.filled_by(chosen.size, i => Card {
@@ -52,20 +50,4 @@ fn trace_back(log: EditLog, columns: [Column], chosen: [Rewrite]) -> List<Card> 
     first_edit: numbers[i].min() else panic("some edit changed the passage"),
     last_edit: numbers[i].max() else panic("some edit changed the passage"),
   })
-}
-
-// No character is called out twice, so these runs don't overlap.
-fn in_typing_order(texts: [List<Run>]) -> List<Counted> {
-  var counted = List<Counted>()
-  for rewrite, text in texts { counted.append(text.map(run => Counted { run, rewrite })) }
-  counted.sorted_by(it => (it.run.author, it.run.start))
-}
-
-// Adds the edit's number to the list of each rewrite that counts any of its text.
-fn note_edit(edit numbers: List<List<Int>>, counted: [Counted], text: Run, edit_number: Int) {
-  first = counted.partition_point(it => (it.run.author, it.run.end()) <= (text.author, text.start))
-  for it in counted[first..] {
-    if not it.run.overlaps(text) { break }
-    numbers[it.rewrite].push(edit_number)
-  }
 }

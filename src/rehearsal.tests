@@ -41,6 +41,7 @@ pub fn Rehearsal.make(edit self, name: Str, line: Int, operation: Operation) {
     :delete(at, count) => :delete(start + at, count)
     :move(at, count, to) => :move(start + at, count, start + to)
   })
+
   @lines[line] += @log.length() - length
 }
 
@@ -50,7 +51,8 @@ pub fn Rehearsal.first_with(self, length: Int, line: Int, from: Int) -> Int {
 }
 
 pub fn Rehearsal.credits(self) -> List<Credit> {
-  shown = columns.replay(@log, @versions.map(version => Snapshot { version, reason: :major_change }))
+  shown =
+    columns.replay(@log, @versions.map(version => Snapshot { version, reason: :major_change }))
   found = rewrites.find(@log, shown).sorted_by(it => (it.earlier_column, it.before.at))
   found.map(it => Credit {
     earlier: it.earlier_column,
@@ -62,7 +64,10 @@ pub fn Rehearsal.credits(self) -> List<Credit> {
 
 fn Rehearsal.shares_of(self, text: [Run]) -> List<(Text, Int)> {
   var shares = Map<Text, Int>()
-  for run in text { shares.get_or_insert(@log.authors[run.author].name, 0) += run.length }
+  for run in text {
+    shares.get_or_insert(@log.authors[run.author].name, 0) += run.length
+  }
+
   shares.map((name, count) => (name, count))
 }
 
@@ -88,7 +93,10 @@ pub fn any_length(edit rng: random.Rng) -> Int { 30 + rng.below([1, 40, 400][rng
 // Deletes text in up to three edits, forward or backward.
 pub fn cutting(at: Int, length: Int, edit rng: random.Rng) -> List<Operation> {
   parts = in_parts(length, edit rng)
-  if rng.below(2) == 0 { return parts.map(((start, end)) => Operation.delete(at, end - start)) }
+  if rng.below(2) == 0 {
+    return parts.map(((start, end)) => Operation.delete(at, end - start))
+  }
+
   parts.reversed().map(((start, end)) => Operation.delete(at + start, end - start))
 }
 
