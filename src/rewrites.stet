@@ -1,11 +1,12 @@
 // Finds the passages that were heavily rewritten, by comparing nearby columns.
 import ./columns { Column }
-import ./edit_log { EditLog }
+import ./edit_log { Edit, EditLog }
 import ./extents { Extent }
 import ./nearby { Cut }
 import ./ribbons { Ribbon }
-import ./runs { PlacedRun, Run }
+import ./runs { AuthorId, PlacedRun, Run }
 import ./spans { Span }
+import ./stints { Stint, StintId, Stints }
 import ./weave { Weave }
 import ./write_first
 
@@ -36,6 +37,9 @@ pub data Rewrite {
 // A passage with the anchors on each side of it, which are named by where they are in the earlier
 // column. At the document's start or end, there's none.
 data Gap { passage: Passage, above: Size?, below: Size? }
+
+// What happened from column to column. `contents` has each one's runs, in typing order.
+data Timeline { edits: [Edit], versions: [Int], contents: [List<PlacedRun>], stints: Stints }
 
 // Compares only the columns from the span's start to its end.
 pub fn find_inside(log: EditLog, columns: [Column], span: Span) -> List<Rewrite> {
@@ -71,6 +75,8 @@ pub fn find(log: EditLog, columns: [Column], span_start: Size = 0) -> List<Rewri
   }
 
   drop_undos(edit found, log, placed)
+  if found.is_empty() { return [] }
+  timeline = Timeline { edits: log.edits, versions, contents, stints: Stints(log, columns) }
   known = found.filter(it => it.is_written_first)
 
   // Most rewrites are seen from several pairs of columns. Of those that see the most of one, the
@@ -81,7 +87,7 @@ pub fn find(log: EditLog, columns: [Column], span_start: Size = 0) -> List<Rewri
   for rewrite in take found {
     if deleted.has_any(rewrite.before.changed) or added.has_any(rewrite.after.changed) { continue }
     is_real = rewrite.is_written_first
-      or (rewrite.is_one_piece_of_work(contents) and not rewrite.misreads(known))
+      or (rewrite.is_one_piece_of_work(timeline) and not rewrite.misreads(known))
     if not is_real { continue }
     deleted.add(rewrite.before.changed)
     added.add(rewrite.after.changed)
@@ -168,7 +174,8 @@ fn passage_at(place: Extent, column: [PlacedRun], other: [PlacedRun]) -> Passage
 
 // Follows the old and the new text through the columns between. Without this, a paragraph that was
 // added would count as the rewrite of its neighbor, if that was cut some time before or after.
-fn Rewrite.is_one_piece_of_work(self, contents: [List<PlacedRun>]) -> Bool {
+fn Rewrite.is_one_piece_of_work(self, timeline: Timeline) -> Bool {
+  contents = timeline.contents
   var old_left = @before.changed_length, typed = 0, was_idle = false
   for column in @earlier_column + 1..=@later_column {
     now_left = ribbons.count_shared(contents[column], @before.changed)
@@ -183,12 +190,38 @@ fn Rewrite.is_one_piece_of_work(self, contents: [List<PlacedRun>]) -> Bool {
 
     // It doesn't stand still twice running. Typing more than was cut may just be carrying on.
     is_replaced = typed >= @before.changed_length - old_left
-    is_idle = now_left == old_left and (now_typed == typed or is_replaced)
+    is_still = now_left == old_left and (now_typed == typed or is_replaced)
+
+    // It may wait for other people, unless it's a whole rewrite already, and the rest is another.
+    is_over = min(@before.changed_length - old_left, typed) >= min_change
+      and (is_replaced or old_left >= min_change)
+    is_idle = is_still and (is_over or not @is_held_up_at(column, timeline))
     if is_idle and was_idle { return false }
     (old_left, typed, was_idle) = (now_left, now_typed, is_idle)
   }
 
   true
+}
+
+// Whether other people's edits lead up to this column, while someone who has begun to cut the
+// passage has yet to finish replacing it.
+fn Rewrite.is_held_up_at(self, column: Size, timeline: Timeline) -> Bool {
+  contents = timeline.contents[column]
+  @done_in(timeline.stints).any((_, stint) => {
+    ribbons.count_shared(contents, stint.cut) < stint.cut_length()
+      and ribbons.count_shared(contents, stint.typed) < stint.typed_length()
+      and timeline.has_others_between(column - 1, column, stint.author)
+  })
+}
+
+// The stints that did enough of both its cutting and its typing for a rewrite, with their parts.
+fn Rewrite.done_in(self, all: Stints) -> Map<StintId, Stint> {
+  all.parts_in(@before.changed, @after.changed)
+    .filter((_, it) => min(it.cut_length(), it.typed_length()) >= min_change)
+}
+
+fn Timeline.has_others_between(self, earlier: Size, later: Size, author: AuthorId) -> Bool {
+  @edits[@versions[earlier]..@versions[later]].any(it => it.author != author)
 }
 
 // Once half of a rewrite's new text is gone, what takes its place is a rewrite of that text, and
