@@ -52,7 +52,7 @@ None.
 - Otherwise, new text that a snapshot shows beside more than three quarters of the old doesn't count as replacing it.
 - Any other rewrite starts with a cut and ends with typing. It can go on for 24 columns, unless it stands still for two in a row. Once the cut is over, it ends at the first column with as much new text as was cut. Rewrites that touch, and follow each other that closely, are called out as one.
 - When an author cuts text and goes straight on to type in its place, with no edit of their own elsewhere in between, the rewrite isn't standing still while other people edit elsewhere. That author has to cut 30 of its characters and type 30. An edit is elsewhere if it's 24 or more characters from what they've cut and typed there.
-- Other people's edits don't keep a rewrite going once it has 30 characters out and 30 in, and either has as much new text as was cut, or 30 more are still to be cut. Those are another rewrite.
+- Other people's edits don't keep a rewrite going once it has 30 characters out and 30 in, and either has as much new text as was cut, or 30 more are still to be cut. Those are another rewrite. The typing of the one and the cut of the other don't make a rewrite that's written first, unless its card takes in all of both.
 - Once half of a rewrite's new text has been deleted, whatever replaces that is another rewrite.
 - A passage that reads the same in two columns, letter for letter, is an undo, unless a column between them shows it rewritten. The restored text belongs to whoever put it back, and no rewrite counts that cut or that typing.
 - A callout's badge stays in the plot. The gap between two columns has room for a few dozen, and after that they overlap.

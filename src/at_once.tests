@@ -124,3 +124,40 @@ test "other people's edits don't keep a finished rewrite going" {
   expect credits_for(cuts("Bo", 100, 50) + types("Bo", 100, typed) + others(2) + next)
     == [Credit((0, 2), "Ann", 50, "Bo", typed), Credit((4, 6), "Ann", 45, "Bo", 60)]
 }
+
+test "an author who replaces one line after another has a card for each, if others part them" (
+  seed: u64,
+) {
+  var rng = random.new(seed), expected = List<Credit>()
+  lines = List.filled_by(2 + rng.below(3), _ => "o".repeat(any_length(edit rng)))
+  var stage = Rehearsal(lines + [".".repeat(50)])
+  outer_line = [0, lines.size - 1][rng.below(2)]
+  for line, text in lines {
+    (earlier, typed) = (stage.last_column(), any_length(edit rng))
+    stage.make("Bo", line, :delete(0, text.size))
+    if line == outer_line or rng.below(2) == 0 { stage.snapshot() }
+    stage.make("Bo", line, :insert(0, "n".repeat(typed)))
+    stage.snapshot()
+    expected.push(Credit((earlier, stage.last_column()), "Ann", text.size, "Bo", typed))
+    for _ in 0..2 {
+      stage.make("Cy", lines.size, :insert(50, "c"))
+      stage.snapshot()
+    }
+  }
+
+  expect stage.credits() == expected
+}
+
+test "with no column inside the first or the last of those, one card counts them all" {
+  var stage = Rehearsal(["o".repeat(50), "o".repeat(45), ".".repeat(50)])
+  for line in 0..2 {
+    stage.make("Bo", line, :delete(0, stage.lines[line]))
+    stage.make("Bo", line, :insert(0, "n".repeat(40)))
+    for _ in 0..3 {
+      stage.make("Cy", 2, :insert(50, "c"))
+      stage.snapshot()
+    }
+  }
+
+  expect stage.credits() == [Credit((0, 4), "Ann", 95, "Bo", 80)]
+}

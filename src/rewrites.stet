@@ -77,6 +77,7 @@ pub fn find(log: EditLog, columns: [Column], span_start: Size = 0) -> List<Rewri
   drop_undos(edit found, log, placed)
   if found.is_empty() { return [] }
   timeline = Timeline { edits: log.edits, versions, contents, stints: Stints(log, columns) }
+  found = found.filter(it => not (it.is_written_first and it.bridges_two_of(found, timeline)))
   known = found.filter(it => it.is_written_first)
 
   // Most rewrites are seen from several pairs of columns. Of those that see the most of one, the
@@ -127,6 +128,39 @@ fn written_first(
 
     Rewrite { earlier_column: earlier, later_column: later, before, after, is_written_first: true }
   })
+}
+
+// An author who cuts and replaces a line, and then the next, also types and goes straight on to
+// cut. If other people's edits have parted those two rewrites, that isn't a third, written first.
+fn Rewrite.bridges_two_of(self, found: [Rewrite], timeline: Timeline) -> Bool {
+  @done_in(timeline.stints).any((id, stint) => {
+    var first_ends = @later_column, second_starts = @earlier_column, leaves_some_out = false
+    for it in found {
+      is_first = it.earlier_column <= @earlier_column < it.later_column < @later_column
+        and it.after.shares_text_with(@after)
+      is_second = @earlier_column < it.earlier_column < @later_column <= it.later_column
+        and it.before.shares_text_with(@before)
+      if not ((is_first or is_second) and it.is_cut_first_in(id, timeline)) { continue }
+
+      if is_first { first_ends = min(first_ends, it.later_column) }
+      if is_second { second_starts = max(second_starts, it.earlier_column) }
+      if it.earlier_column < @earlier_column or @later_column < it.later_column {
+        leaves_some_out = true
+      }
+    }
+
+    leaves_some_out
+      and first_ends < second_starts
+      and timeline.has_others_between(first_ends, second_starts, stint.author)
+  })
+}
+
+fn Rewrite.is_cut_first_in(self, stint: StintId, timeline: Timeline) -> Bool {
+  not @is_written_first and @is_one_piece_of_work(timeline) and @done_in(timeline.stints).has(stint)
+}
+
+fn Passage.shares_text_with(self, other: Passage) -> Bool {
+  @changed.any(run => runs.has_any(other.changed, run))
 }
 
 // Whether this only looks like a rewrite because it borrows the cut or the typing of some that were
