@@ -931,3 +931,96 @@ test "clients that rewrite at the same time each get a card" with scenarios {
 test "they get none if each types where another cut" with scenarios {
   check_credits(cutting_at_once(["Cy", "Di", "Bo"]), [])
 }
+
+// The last two edits come an hour after the first two.
+fn in_turn(text: Str, edits: [(Str, Operation); 4]) -> Text {
+  revising(text, edits)
+    .replace("1799141462000", "1799145000000")
+    .replace("1799141463000", "1799145001000")
+}
+
+test "two rewrites in a row have a card each, whichever author types first" with scenarios {
+  line = "The server joins the two drafts.\n"
+  log = each(
+    in_turn(old_line, [
+      ("Bo", :insert(0, line)),
+      ("Bo", :delete(33, 47)),
+      ("Cy", :delete(0, 33)),
+      ("Cy", :insert(0, new_line)),
+    ]),
+    in_turn(old_line, [
+      ("Bo", :delete(0, 47)),
+      ("Bo", :insert(0, line)),
+      ("Cy", :insert(33, new_line)),
+      ("Cy", :delete(0, 33)),
+    ]),
+  )
+  check_credits(log, [
+    (
+      "Bo rewrote text from Ann",
+      `{"rewrite":1,"from":2,"to":3,"out":47,"in":33,"was":{"column":1,"at":0,"length":47},"now":{"column":3,"at":0,"length":33}}`,
+    ),
+    (
+      "Cy rewrote text from Bo",
+      `{"rewrite":2,"from":4,"to":5,"out":33,"in":58,"was":{"column":3,"at":0,"length":33},"now":{"column":5,"at":0,"length":58}}`,
+    ),
+  ])
+}
+
+test "so they do if the second is much longer" with scenarios {
+  long_line = plan[84..188]
+  log = in_turn(plan.replace(long_line, ""), [
+    ("Bo", :insert(37, "The server joins the two drafts.\n")),
+    ("Bo", :delete(70, 47)),
+    ("Cy", :delete(37, 33)),
+    ("Cy", :insert(37, long_line)),
+  ])
+  check_credits(log, [
+    (
+      "Bo rewrote text from Ann",
+      `{"rewrite":1,"from":2,"to":3,"out":47,"in":33,"was":{"column":1,"at":37,"length":47},"now":{"column":3,"at":37,"length":33}}`,
+    ),
+    (
+      "Cy rewrote text from Bo",
+      `{"rewrite":2,"from":4,"to":5,"out":33,"in":104,"was":{"column":3,"at":37,"length":33},"now":{"column":5,"at":37,"length":104}}`,
+    ),
+  ])
+}
+
+test "a rewrite of the next line doesn't take over another author's cut" with scenarios {
+  log = in_turn(old_line + next_line, [
+    ("Bo", :insert(0, new_line)),
+    ("Bo", :delete(58, 47)),
+    ("Cy", :delete(58, 36)),
+    ("Cy", :insert(58, new_next_line)),
+  ])
+  check_credits(log, [
+    (
+      "Bo rewrote text from Ann",
+      `{"rewrite":1,"from":2,"to":3,"out":47,"in":58,"was":{"column":1,"at":0,"length":47},"now":{"column":3,"at":0,"length":58}}`,
+    ),
+    (
+      "Cy rewrote text from Ann",
+      `{"rewrite":2,"from":4,"to":5,"out":36,"in":60,"was":{"column":3,"at":58,"length":36},"now":{"column":5,"at":58,"length":60}}`,
+    ),
+  ])
+}
+
+test "a rewrite and its revert have a card each, though both are written first" with scenarios {
+  log = in_turn(old_line, [
+    ("Bo", :insert(0, new_line)),
+    ("Bo", :delete(58, 47)),
+    ("Ann", :insert(58, old_line)),
+    ("Ann", :delete(0, 58)),
+  ])
+  check_credits(log, [
+    (
+      "Bo rewrote text from Ann",
+      `{"rewrite":1,"from":2,"to":3,"out":47,"in":58,"was":{"column":1,"at":0,"length":47},"now":{"column":3,"at":0,"length":58}}`,
+    ),
+    (
+      "Ann rewrote text from Bo",
+      `{"rewrite":2,"from":4,"to":5,"out":58,"in":47,"was":{"column":3,"at":0,"length":58},"now":{"column":5,"at":0,"length":47}}`,
+    ),
+  ])
+}
