@@ -1,7 +1,7 @@
 // These tests are of rewrites that other people's edits interrupt.
 import random
 import ./edit_log { Operation }
-import ./rehearsal { Credit, Rehearsal, any_length, credits_for, cutting, typing }
+import ./rehearsal { Credit, Rehearsal, any_length, credits_for, cuts, cutting, types, typing }
 
 // `earlier` is the last column before the cut, and `emptied` is the first after it.
 data Client {
@@ -55,12 +55,6 @@ test "each client that cuts a line and replaces it gets its card, whatever comes
   stage.snapshot()
   expect stage.credits() == clients.map(it => it.credit(stage)).sorted_by(it => it.earlier)
 }
-
-fn types(name: Str, at: Size, count: Size) -> List<(Str, Operation)> {
-  [(name, :insert(at, "n".repeat(count)))]
-}
-
-fn cuts(name: Str, at: Size, count: Size) -> List<(Str, Operation)> { [(name, :delete(at, count))] }
 
 // Cy types this many letters, far below.
 fn others(count: Size) -> List<(Str, Operation)> { List.filled(count, types("Cy", 250, 1)[0]) }

@@ -87,6 +87,14 @@ pub fn credits_for(edits: [(Str, Operation)]) -> List<Credit> {
   rehearsal.credits()
 }
 
+pub fn types(name: Str, at: Size, count: Size) -> List<(Str, Operation)> {
+  [(name, :insert(at, "n".repeat(count)))]
+}
+
+pub fn cuts(name: Str, at: Size, count: Size) -> List<(Str, Operation)> {
+  [(name, :delete(at, count))]
+}
+
 // A length that counts as a rewrite. One is often several times another.
 pub fn any_length(edit rng: random.Rng) -> Int { 30 + rng.below([1, 40, 400][rng.below(3)]) }
 
