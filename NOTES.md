@@ -19,6 +19,7 @@ None.
 13. Every version that `--at` names has exactly one column, and none is dropped to make room.
 14. A named version has the same characters, authors and colors as in any other chart.
 15. Within the limit of 24 columns, other people's typing and deleting elsewhere doesn't cost an author the card for a passage that they cut and went straight on to replace.
+16. When two authors rewrite the same passage or neighboring ones in turn, with a column between, neither is credited with the other's work, and neither is left off the cards. That's so at any lengths that count as a rewrite, whether each cuts or types first, and even if the second restores the original.
 
 ## Other rules
 - A log is JSON Lines, with one edit on each line.
@@ -50,10 +51,11 @@ None.
 - If a column falls inside such a rewrite, its boxes take in all that its author cut and typed at that place between their two columns, but not what others did beside it.
 - No character is called out twice. If two rewrites share text, the heavier is kept. But one that's written first also beats one that only borrows its cut or its typing, unless that began with an earlier cut, or goes beyond its columns and is over twice as heavy.
 - Otherwise, new text that a snapshot shows beside more than three quarters of the old doesn't count as replacing it.
-- Any other rewrite starts with a cut and ends with typing. It can go on for 24 columns, unless it stands still for two in a row. Once the cut is over, it ends at the first column with as much new text as was cut. Rewrites that touch, and follow each other that closely, are called out as one.
+- Any other rewrite starts with a cut and ends with typing. It can go on for 24 columns, unless it stands still for two in a row. Once the cut is over, it ends at the first column with as much new text as was cut. Rewrites that touch, and follow each other that closely, are called out as one if the same people typed them. Those of different authors have a card each, even if both cut first, unless no pair of columns shows them apart.
 - When an author cuts text and goes straight on to type in its place, with no edit of their own elsewhere in between, the rewrite isn't standing still while other people edit elsewhere. That author has to cut 30 of its characters and type 30. An edit is elsewhere if it's 24 or more characters from what they've cut and typed there.
 - Other people's edits don't keep a rewrite going once it has 30 characters out and 30 in, and either has as much new text as was cut, or 30 more are still to be cut. Those are another rewrite. The typing of the one and the cut of the other don't make a rewrite that's written first, unless its card takes in all of both.
-- Once half of a rewrite's new text has been deleted, whatever replaces that is another rewrite.
+- Once an author's rewrite is done, and someone else has made one beside it, what they do there next is no part of the first. It may still share its card, if the two touch.
+- Once half of a rewrite's new text has been deleted, whatever replaces that is another rewrite, whoever makes it, and whether it's cut or typed first.
 - A passage that reads the same in two columns, letter for letter, is an undo, unless a column between them shows it rewritten. The restored text belongs to whoever put it back, and no rewrite counts that cut or that typing.
 - A callout's badge stays in the plot. The gap between two columns has room for a few dozen, and after that they overlap.
 - The heaviest rewrites are those where the lesser of the deleted and the added counts is largest. A callout credits the rewrite to whoever typed the new text.

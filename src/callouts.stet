@@ -162,8 +162,7 @@ fn draw_excerpt(top: Int, label: Str, author: AuthorId, text: Str) -> Html {
 
 // Returns who wrote the text, starting with whoever wrote most of it.
 fn authors_of(text: [Run]) -> List<AuthorId> {
-  var totals = Map<AuthorId, Int>()
-  for run in text { totals.get_or_insert(run.author, 0) += run.length }
+  totals = runs.count_by_author(text)
   totals.keys().sorted_by(author => (-totals[author], author))
 }
 

@@ -8,6 +8,14 @@ pub type Edges = open | closed
 
 pub fn Extent.new(start: Int, length: Int) -> Extent { Extent { start, end: start + length } }
 
+// Where an edit is made, in the version before it.
+pub fn place_of(change: Change) -> Extent {
+  match change {
+    :insert(at, _) => Extent(at, 0)
+    :delete(at, length) | :move(at, length, _) => Extent(at, length)
+  }
+}
+
 pub fn Extent.length(self) -> Int { @end - @start }
 
 pub fn Extent.shifted(self, offset: Int) -> Extent { Extent(@start + offset, @length()) }
@@ -44,13 +52,13 @@ pub fn Extent.before(self, change: Change, edges: Edges) -> Extent {
   }
 }
 
-fn Extent.with_inserted(self, at: Int, length: Int, edges: Edges) -> Extent {
+pub fn Extent.with_inserted(self, at: Int, length: Int, edges: Edges) -> Extent {
   is_inside = if edges == :open { @start <= at <= @end } else { @start < at < @end }
   if is_inside { return Extent { ..self, end: @end + length } }
   if at <= @start { @shifted(length) } else { self }
 }
 
-fn Extent.without(self, at: Int, length: Int) -> Extent {
+pub fn Extent.without(self, at: Int, length: Int) -> Extent {
   Extent {
     start: @start - (@start - at).clamp(0, length),
     end: @end - (@end - at).clamp(0, length),

@@ -7,6 +7,7 @@ import ./ribbons { Ribbon }
 import ./runs { AuthorId, PlacedRun, Run }
 import ./spans { Span }
 import ./stints { Stint, StintId, Stints }
+import ./turns { Turns }
 import ./weave { Weave }
 import ./write_first
 
@@ -58,7 +59,8 @@ pub fn find(log: EditLog, columns: [Column], span_start: Size = 0) -> List<Rewri
   placed = columns.map(column => runs.place(column.runs))
   versions = columns.map(column => Int(column.snapshot.version))
   woven = Weave(log, versions)
-  var found = written_first(log, versions, span_start, placed, contents)
+  timeline = Timeline { edits: log.edits, versions, contents, stints: Stints(log, columns) }
+  var found = written_first(log, timeline, span_start, placed)
   found.retain(it => it.took_its_place(woven, columns))
   for earlier in 0..columns.size - 1 {
     // Any other rewrite starts with a cut, so there's none to look for if nothing is deleted.
@@ -74,29 +76,63 @@ pub fn find(log: EditLog, columns: [Column], span_start: Size = 0) -> List<Rewri
     }
   }
 
+  // An undo counts however long it took.
+  found.retain(it => it.is_one_piece_of_work(timeline) or it.reads_the_same(log, placed))
+
+  // This comes before the undos, since parts of a rewrite and its revert may read the same.
+  found = keep_turns_apart(found, log, timeline)
   drop_undos(edit found, log, placed)
-  if found.is_empty() { return [] }
-  timeline = Timeline { edits: log.edits, versions, contents, stints: Stints(log, columns) }
-  found = found.filter(it => not (it.is_written_first and it.bridges_two_of(found, timeline)))
-  known = found.filter(it => it.is_written_first)
 
   // Most rewrites are seen from several pairs of columns. Of those that see the most of one, the
   // first to end is kept, with all of its cut. A view with no anchors is the last resort, since the
   // moves may have run several passages together.
   found.sort_by(it => (it.has_lost_anchors, it.rank()))
-  var deleted = Marks(log), added = Marks(log), distinct_rewrites = List<Rewrite>()
-  for rewrite in take found {
-    if deleted.has_any(rewrite.before.changed) or added.has_any(rewrite.after.changed) { continue }
-    is_real = rewrite.is_written_first
-      or (rewrite.is_one_piece_of_work(timeline) and not rewrite.misreads(known))
-    if not is_real { continue }
-    deleted.add(rewrite.before.changed)
-    added.add(rewrite.after.changed)
-    distinct_rewrites.push(rewrite)
+  distinct(found, log, timeline).sorted_by(it => it.rank())
+}
+
+// Leaves out the views that mix up rewrites which were made in turn.
+fn keep_turns_apart(found: [Rewrite], log: EditLog, timeline: Timeline) -> List<Rewrite> {
+  // One that bridges two rewrites is no turn itself, and is only kept if it takes in all of both.
+  var bridges = List<Rewrite>(), rest = List<Rewrite>()
+  for it in found {
+    if it.bridged(found, timeline) is some(whole) {
+      if whole == (it.earlier_column, it.later_column) { bridges.push(it) }
+    } else {
+      rest.push(it)
+    }
   }
 
-  distinct_rewrites.sort_by(it => it.rank())
-  distinct_rewrites
+  plainest = distinct(plainest_first(rest, timeline), log, timeline)
+  taken = Turns(plainest, timeline.stints)
+  (bridges + rest).filter(it => not taken.are_mixed_in(it))
+}
+
+// Returns the real rewrites. Of those that share text, it keeps the first.
+fn distinct(found: [Rewrite], log: EditLog, timeline: Timeline) -> List<Rewrite> {
+  known = found.filter(it => it.is_written_first)
+  var deleted = Marks(log), added = Marks(log), kept = List<Rewrite>()
+  for rewrite in found {
+    if deleted.has_any(rewrite.before.changed) or added.has_any(rewrite.after.changed) { continue }
+    if not rewrite.is_one_piece_of_work(timeline) { continue }
+    if not rewrite.is_written_first and rewrite.misreads(known) { continue }
+    deleted.add(rewrite.before.changed)
+    added.add(rewrite.after.changed)
+    kept.push(rewrite)
+  }
+
+  kept
+}
+
+// Orders the views by how likely each is to be of one rewrite alone.
+fn plainest_first(found: [Rewrite], timeline: Timeline) -> List<Rewrite> {
+  keys = found.map(it => {
+    parts = timeline.stints.parts_in(it.before.changed, it.after.changed)
+    hands = Set.of(parts.map((_, part) => part.author) + it.after.changed.map(run => run.author))
+    doubts = (it.has_lost_anchors, not it.is_written_first, hands.size)
+    (doubts, it.later_column - it.earlier_column, it.rank())
+  })
+
+  List.filled_by(found.size, i => i).sorted_by(i => keys[i]).map(i => found[i])
 }
 
 fn Rewrite.rank(self) -> (Int, Int, Int, Int) {
@@ -108,12 +144,12 @@ fn Rewrite.weight(self) -> Int { min(@before.changed_length, @after.changed_leng
 // Returns the rewrites in which the new text came first, and which a column falls inside.
 fn written_first(
   log: EditLog,
-  versions: [Int],
+  timeline: Timeline,
   span_start: Size,
   placed: [List<PlacedRun>],
-  contents: [List<PlacedRun>],
 ) -> List<Rewrite> {
-  write_first.find(log, versions, span_start).filter_map(replacement => {
+  (versions, contents) = (timeline.versions, timeline.contents)
+  write_first.find(log, timeline.stints, versions, span_start).filter_map(replacement => {
     earlier = versions.partition_point(version => version <= replacement.began) - 1
     later = versions.partition_point(version => version < replacement.ended)
     if earlier < 0 or later == versions.size or later == earlier + 1 { return none }
@@ -132,9 +168,12 @@ fn written_first(
 
 // An author who cuts and replaces a line, and then the next, also types and goes straight on to
 // cut. If other people's edits have parted those two rewrites, that isn't a third, written first.
-fn Rewrite.bridges_two_of(self, found: [Rewrite], timeline: Timeline) -> Bool {
-  @done_in(timeline.stints).any((id, stint) => {
-    var first_ends = @later_column, second_starts = @earlier_column, leaves_some_out = false
+// Returns the columns that the two lie between.
+fn Rewrite.bridged(self, found: [Rewrite], timeline: Timeline) -> (Size, Size)? {
+  if not @is_written_first { return none }
+  for id, stint in @done_in(timeline.stints) {
+    var first_ends = @later_column, second_starts = @earlier_column
+    var whole = (@earlier_column, @later_column)
     for it in found {
       is_first = it.earlier_column <= @earlier_column < it.later_column < @later_column
         and it.after.shares_text_with(@after)
@@ -144,19 +183,22 @@ fn Rewrite.bridges_two_of(self, found: [Rewrite], timeline: Timeline) -> Bool {
 
       if is_first { first_ends = min(first_ends, it.later_column) }
       if is_second { second_starts = max(second_starts, it.earlier_column) }
-      if it.earlier_column < @earlier_column or @later_column < it.later_column {
-        leaves_some_out = true
-      }
+      whole = (min(whole.0, it.earlier_column), max(whole.1, it.later_column))
     }
 
-    leaves_some_out
-      and first_ends < second_starts
-      and timeline.has_others_between(first_ends, second_starts, stint.author)
-  })
+    if first_ends < second_starts
+        and timeline.has_others_between(first_ends, second_starts, stint.author) {
+      return whole
+    }
+  }
+
+  none
 }
 
 fn Rewrite.is_cut_first_in(self, stint: StintId, timeline: Timeline) -> Bool {
-  not @is_written_first and @is_one_piece_of_work(timeline) and @done_in(timeline.stints).has(stint)
+  not @is_written_first
+    and @done_in(timeline.stints).get(stint) is some(part)
+    and part.has_cut_by(timeline.contents[@earlier_column + 1])
 }
 
 fn Passage.shares_text_with(self, other: Passage) -> Bool {
@@ -209,6 +251,7 @@ fn passage_at(place: Extent, column: [PlacedRun], other: [PlacedRun]) -> Passage
 // Follows the old and the new text through the columns between. Without this, a paragraph that was
 // added would count as the rewrite of its neighbor, if that was cut some time before or after.
 fn Rewrite.is_one_piece_of_work(self, timeline: Timeline) -> Bool {
+  if @is_written_first { return true }
   contents = timeline.contents
   var old_left = @before.changed_length, typed = 0, was_idle = false
   for column in @earlier_column + 1..=@later_column {
@@ -242,8 +285,8 @@ fn Rewrite.is_one_piece_of_work(self, timeline: Timeline) -> Bool {
 fn Rewrite.is_held_up_at(self, column: Size, timeline: Timeline) -> Bool {
   contents = timeline.contents[column]
   @done_in(timeline.stints).any((_, stint) => {
-    ribbons.count_shared(contents, stint.cut) < stint.cut_length()
-      and ribbons.count_shared(contents, stint.typed) < stint.typed_length()
+    stint.has_cut_by(contents)
+      and stint.types_after(contents)
       and timeline.has_others_between(column - 1, column, stint.author)
   })
 }

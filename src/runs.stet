@@ -47,6 +47,12 @@ pub fn has_any(text: [Run], run: Run) -> Bool {
   text.get(first) is some(it) and it.overlaps(run)
 }
 
+pub fn count_by_author(text: [Run]) -> Map<AuthorId, Int> {
+  var totals = Map<AuthorId, Int>()
+  for run in text { totals.get_or_insert(run.author, 0) += run.length }
+  totals
+}
+
 pub fn Run.cut(self, at: Size) -> (Run, Run) {
   require at <= @length
   claim result.0.characters() == @characters()[..at]

@@ -2,28 +2,35 @@
 // Columns can't show that, since other people's edits may put any number of them in its midst.
 import ./columns { Column, Deletion }
 import ./edit_log { EditLog }
-import ./extents { Extent }
+import ./extents { Extent, place_of }
 import ./rewrites { anchor_length, min_change }
+import ./ribbons
 import ./rope { Change }
-import ./runs { AuthorId, Run }
+import ./runs { AuthorId, PlacedRun, Run }
 import ./text_index { TextIndex }
 
 pub data Stint { author: AuthorId, cut: List<Run> = [], typed: List<Run> = [] }
 pub type StintId = Size
 
-// Only has those that cut enough for a rewrite.
-pub type Stints { authors: List<AuthorId>, cut: TextIndex, typed: TextIndex }
+// Only has those that cut enough for a rewrite. `typed_since` is what each typed once it had.
+pub type Stints {
+  authors: List<AuthorId>,
+  cut: TextIndex,
+  typed: TextIndex,
+  typed_since: TextIndex,
+}
 
-// A stint that's being followed. `place` covers its edits, and `erased` is how much of that its
-// author has deleted since they last typed.
-data Ongoing { stint: Stint, place: Extent, cut_length: Int = 0, erased: Int = 0 }
+// A stint as it's followed. `erased` is how much of the text at its place its author has deleted
+// since they last typed.
+data Ongoing { stint: Stint, cut_length: Int = 0, erased: Int = 0, typed_since: List<Run> = [] }
 
 pub fn Stints.new(log: EditLog, columns: [Column]) -> Stints {
   found = find(log, columns)
   Stints {
-    authors: found.map(it => it.author),
-    cut: TextIndex(found.map(it => it.cut)),
-    typed: TextIndex(found.map(it => it.typed)),
+    authors: found.map(it => it.stint.author),
+    cut: TextIndex(found.map(it => it.stint.cut)),
+    typed: TextIndex(found.map(it => it.stint.typed)),
+    typed_since: TextIndex(found.map(it => it.typed_since)),
   }
 }
 
@@ -41,10 +48,21 @@ pub fn Stints.parts_in(self, cut: [Run], typed: [Run]) -> Map<StintId, Stint> {
   parts
 }
 
+pub fn Stints.follows_a_cut(self, typed: Run) -> Bool { not @typed_since.find(typed).is_empty() }
+
 pub fn Stint.cut_length(self) -> Int { @cut.sum(run => run.length) }
 pub fn Stint.typed_length(self) -> Int { @typed.sum(run => run.length) }
 
-fn find(log: EditLog, columns: [Column]) -> List<Stint> {
+// These take a column's runs, in typing order.
+pub fn Stint.has_cut_by(self, column: [PlacedRun]) -> Bool {
+  ribbons.count_shared(column, @cut) < @cut_length()
+}
+
+pub fn Stint.types_after(self, column: [PlacedRun]) -> Bool {
+  ribbons.count_shared(column, @typed) < @typed_length()
+}
+
+fn find(log: EditLog, columns: [Column]) -> List<Ongoing> {
   edits = log.edits[..columns.last()?.snapshot.version else 0]
   var last_edit = List.filled(log.authors.size, 0)
   for index, entry in edits {
@@ -52,77 +70,81 @@ fn find(log: EditLog, columns: [Column]) -> List<Stint> {
   }
 
   deletions = columns.flat_map(column => column.deletions)
-  var ongoing = List<Ongoing>(), found = List<Stint>(), next_deletion = 0
-  for index, entry in edits {
-    if entry.change.length() == 0 { continue }
-    var own = ongoing.size
-    for i, edit it in ongoing {
-      if it.stint.author == entry.author { own = i } else { it.keep_up_with(entry.change) }
-    }
+  var found = List<Ongoing>(), next_deletion = 0
 
-    if own == ongoing.size { ongoing.push(Ongoing(entry.author, entry.change)) }
-    if not ongoing[own].is_carried_on_by(entry.change) {
-      replace(edit ongoing[own], Ongoing(entry.author, entry.change)).end(edit found)
+  // A stint's place covers its edits. Every edit shifts all of the places, so they're kept
+  // together.
+  var ongoing = List<Ongoing>(), places = List<Extent>(), slots = Map<AuthorId, Size>()
+  for index, entry in edits {
+    (author, change) = (entry.author, entry.change)
+    if change.length() == 0 { continue }
+    own = slots.get_or_insert(author, ongoing.size)
+    if own == ongoing.size {
+      ongoing.push(Ongoing(author))
+      places.push(place_of(change))
+    } else if is_elsewhere(change, places[own]) {
+      replace(edit ongoing[own], Ongoing(author)).end(edit found)
+      places[own] = place_of(change)
     }
 
     first_deletion = next_deletion
     while deletions.get(next_deletion)?.edit_number == index + 1 { next_deletion += 1 }
-    ongoing[own].follow(entry.change, deletions[first_deletion..next_deletion])
-    if index == last_edit[entry.author] { ongoing.swap_remove(own).end(edit found) }
+    ongoing[own].follow(change, deletions[first_deletion..next_deletion], edit places[own])
+    keep_up_with(change, edit places)
+
+    if index == last_edit[author] {
+      slots[ongoing[ongoing.size - 1].stint.author] = own
+      _ = places.swap_remove(own)
+      ongoing.swap_remove(own).end(edit found)
+    }
   }
 
   found
 }
 
-fn Ongoing.new(author: AuthorId, change: Change) -> Ongoing {
-  Ongoing { stint: Stint { author }, place: place_of(change) }
-}
+fn Ongoing.new(author: AuthorId) -> Ongoing { Ongoing { stint: Stint { author } } }
 
-// Takes in an edit that carries it on.
-fn Ongoing.follow(edit self, change: Change, deleted: [Deletion]) {
+// Takes in an edit that carries it on. The place is in the version before that.
+fn Ongoing.follow(edit self, change: Change, deleted: [Deletion], edit place: Extent) {
   here = place_of(change)
   if change is :insert(_, run) {
     runs.append_run(edit @stint.typed, run)
+    if @cut_length >= min_change { runs.append_run(edit @typed_since, run) }
     @erased = 0
   } else if change is :delete(_, length) {
     for it in deleted { @stint.cut.push(it.run) }
     @cut_length += length
-    @erased += @place.overlap(here)
+    @erased += place.overlap(here)
   }
 
-  @place = @place.stretched_over(here).after(change, :open)
+  place = place.stretched_over(here)
 
   // Deleting this much isn't mending, so the rest of what the author typed is now elsewhere. If
   // that replaced nothing, as when it's the whole document, it's no part of the stint at all.
   if @erased >= min_change {
     if @cut_length - @erased < min_change { @stint.typed.clear() }
-    (@place, @erased) = (Extent(here.start, 0), 0)
+    (place, @erased) = (here, 0)
   }
 }
 
-fn Ongoing.is_carried_on_by(self, change: Change) -> Bool {
-  if change is :move(at, length, to) { return @place.holds_move(at, length, to) }
-  @place.distance(place_of(change)) < anchor_length
+fn Ongoing.end(take self, edit found: List<Ongoing>) {
+  if @cut_length >= min_change { found.push(self) }
 }
 
-// Takes in someone else's edit. The place may be just a spot, which goes along with a move of the
-// text on both sides of it.
-fn Ongoing.keep_up_with(edit self, change: Change) {
-  @place = match change {
-    :move(at, length, to) if at < @place.start and @place.end < at + length =>
-      @place.shifted(to - at)
-    else => @place.after(change, :open)
-  }
+fn is_elsewhere(change: Change, place: Extent) -> Bool {
+  if change is :move(at, length, to) { return not place.holds_move(at, length, to) }
+  place.distance(place_of(change)) >= anchor_length
 }
 
-fn Ongoing.end(take self, edit found: List<Stint>) {
-  if @cut_length >= min_change { found.push(@stint) }
-}
-
-// Where an edit is made, in the version before it.
-fn place_of(change: Change) -> Extent {
+fn keep_up_with(change: Change, edit places: [Extent]) {
   match change {
-    :insert(at, _) => Extent(at, 0)
-    :delete(at, length) | :move(at, length, _) => Extent(at, length)
+    :insert(at, run) => for edit it in places { it = it.with_inserted(at, run.length, :open) }
+    :delete(at, length) => for edit it in places { it = it.without(at, length) }
+
+    // A place may be just a spot, which goes along with a move of the text on both sides of it.
+    :move(at, length, to) => for edit it in places {
+      is_inside = at < it.start and it.end < at + length
+      it = if is_inside { it.shifted(to - at) } else { it.after(change, :open) }
+    }
   }
 }

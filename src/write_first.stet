@@ -5,6 +5,7 @@ import ./extents { Edges, Extent }
 import ./rewrites { anchor_length, min_change }
 import ./rope { Change }
 import ./runs { AuthorId }
+import ./stints { Stints }
 
 // `began` is the version before the typing, and `ended` is the one that the extents are in.
 pub type Replacement {
@@ -30,22 +31,34 @@ type Draft {
   spared: Int = 0,            // the old text left standing between the cuts that belong to it
   has_strayed: Bool = false,  // whether there's a cut that doesn't belong to it, or not yet
   typed_astray: Int = 0,      // how much has been typed while there was one
+  rival: AuthorId? = none,    // who else has edited beside it since its author's last edit
+  follows_a_cut: Bool,        // whether its author had already cut a passage there when it began
 }
 
 // `versions` are those that have columns, in order. What's done after the last of them is left out,
 // so that a cut which goes on past a span's end can't take a rewrite out of the span.
-pub fn find(log: EditLog, versions: [Int], span_start: Size) -> List<Replacement> {
+pub fn find(
+  log: EditLog,
+  all_stints: Stints,
+  versions: [Int],
+  span_start: Size,
+) -> List<Replacement> {
   edits = log.edits[..versions.last() else 0]
   var last_cut = List.filled(log.authors.size, 0)
   for version, entry in edits {
     if entry.change is :delete(_, _) { last_cut[entry.author] = version }
   }
 
-  var drafts = List<Draft>(), found = List<Replacement>()
+  var drafts = List<Draft>(), found = List<Replacement>(), have_rivals = Set<AuthorId>()
   for version, entry in edits {
+    if have_rivals.swap_remove(entry.author) {
+      found.append(end_last_turn(edit drafts, entry, edits[..version]))
+    }
+
     for i in reverse 0..drafts.size {
       if drafts[i].sleeps_through(entry) { continue }
       if drafts[i].follow(entry, version) and version < last_cut[drafts[i].so_far.author] {
+        if drafts[i].rival is not none { have_rivals.add(drafts[i].so_far.author) }
         continue
       }
 
@@ -60,10 +73,51 @@ pub fn find(log: EditLog, versions: [Int], span_start: Size) -> List<Replacement
     if drafts.any(it => it.is_in_hand(entry.author) and it.so_far.began >= column) { continue }
     typed = Extent(at, run.length)
     carries_on = drafts.any(it => it.is_in_hand(entry.author) and it.is_carried_on_by(typed))
-    drafts.push(Draft(entry.author, version, typed, carries_on))
+    drafts.push(Draft(entry.author, version, typed, carries_on, all_stints.follows_a_cut(run)))
   }
 
   one_at_a_time(found, span_start)
+}
+
+// If an author's rewrite is done, and someone else has made one beside it, their next edit begins
+// another. Ends the drafts that it can't belong to, and returns what those found.
+fn end_last_turn(edit drafts: List<Draft>, next: Edit, earlier: [Edit]) -> List<Replacement> {
+  own = drafts.filter(it => it.so_far.author == next.author)
+  overtaken =
+    own.filter(it => it.rival is some(rival) and has_taken_a_turn(rival, next.author, earlier))
+  if overtaken.is_empty() { return [] }
+
+  drafts.retain(it => it.so_far.author != next.author)
+  is_done = overtaken.any(it => it.is_done_before(next.change))
+  var found = List<Replacement>()
+  for it in own {
+    if not is_done and not (it.follows_a_cut and it.so_far.carries_on) {
+      drafts.push(it)
+    } else if it.found is some(replacement) {
+      found.push(replacement)
+    }
+  }
+
+  found
+}
+
+// Typing that follows a cut may still be written first, if what comes next is another cut.
+fn Draft.is_done_before(self, next: Change) -> Bool {
+  @found is not none
+    or (@follows_a_cut and @so_far.typed.length() >= min_change and next is :insert(_, _))
+}
+
+// Whether the rival has cut and typed enough for a rewrite since the author's last edit.
+fn has_taken_a_turn(rival: AuthorId, author: AuthorId, edits: [Edit]) -> Bool {
+  var cut = 0, typed = 0
+  for entry in reverse edits {
+    if entry.author == author { break }
+    if entry.author != rival { continue }
+    if entry.change is :delete(_, length) { cut += length }
+    if entry.change is :insert(_, run) { typed += run.length }
+  }
+
+  min(cut, typed) >= min_change
 }
 
 // Several drafts may have seen the same cut. The one to keep began where its author began typing,
@@ -105,12 +159,19 @@ fn Replacement.edges_for(self, entry: Edit) -> Edges {
   if entry.author == @author and entry.change is not :move(_, _, _) { :open } else { :closed }
 }
 
-fn Draft.new(author: AuthorId, began: Size, typed: Extent, carries_on: Bool) -> Draft {
+fn Draft.new(
+  author: AuthorId,
+  began: Size,
+  typed: Extent,
+  carries_on: Bool,
+  follows_a_cut: Bool,
+) -> Draft {
   Draft {
     so_far: Replacement { author, began, ended: began + 1, typed, reach: typed, carries_on },
     fresh: typed,
     nearby: around(typed),
     bounds: around(typed),
+    follows_a_cut,
   }
 }
 
@@ -149,6 +210,12 @@ fn Draft.wake(edit self) {
 fn Draft.follow(edit self, entry: Edit, version: Size) -> Bool {
   @so_far.ended = version + 1
   @wake()
+  if entry.author == @so_far.author {
+    @rival = none
+  } else if @so_far.reach.distance(extents.place_of(entry.change)) < anchor_length {
+    @rival = entry.author
+  }
+
   if entry.author != @so_far.author or entry.change.length() == 0 {
     length = @so_far.reach.length()
     @apply(entry.change, :closed)
@@ -232,8 +299,10 @@ fn Draft.apply(edit self, change: Change, edges: Edges) {
   @fresh = @fresh.after(change, :open)
   @nearby = @nearby.after(change, :open)
   if @nearby.overlap(@fresh) == 0 { @nearby = around(@fresh) }  // A move has left it behind.
-  @bounds =
-    @nearby.stretched_over(@fresh).stretched_over(@so_far.reach).stretched_over(@so_far.typed)
+  @bounds = @nearby
+    .stretched_over(@fresh)
+    .stretched_over(around(@so_far.reach))
+    .stretched_over(@so_far.typed)
 }
 
 fn around(text: Extent) -> Extent {
