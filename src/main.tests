@@ -1024,3 +1024,17 @@ test "a rewrite and its revert have a card each, though both are written first" 
     ),
   ])
 }
+
+test "a card has the names that the legend has" with scenarios {
+  (writer, typist) = ("client-2@example.com", "client-1@example.com")
+  log = revising(plan[..84] + plan[188..], [
+    (typist, :delete(37, 47)),
+    (typist, :insert(37, new_line)),
+  ])
+  with_tool(() => {
+    expect run_command("-o chart.svg", input: log.replace("Ann", writer)) == CommandResult {}
+    chart = read_file("chart.svg") else panic("it was saved")
+    expect Drawing(chart).legend.map(it => it.name) == [writer, typist]
+    expect chart.contains(">{typist} rewrote text from {writer}<")
+  })
+}
