@@ -83,7 +83,8 @@ fn check_placement(drawn: Drawing, shown: [Callout]) {
     for other in shown[..i] {
       expect (other.badge.x() - badge.x()).abs() >= 20.0
         or (other.badge.y() - badge.y()).abs() >= 20.0
-      expect callout.card.y() - other.card.y() >= 80.0
+      foot = other.card.all().map(it => it.area().bottom).max_by(y => y) else panic("it has parts")
+      expect callout.card.y() - foot >= 5.0
         or (callout.card.y() == other.card.y() and callout.card.x() - other.card.x() >= 560.0)
     }
   }
@@ -237,6 +238,77 @@ test "two authors never look the same" (before: u8, after: u8, one: Text, other:
   (rewriter, writer) = callouts_in(drawn)[0].words[1].cut_text(" rewrote text from ")
   expect writer is not none and writer != rewriter
   expect drawn.columns[0].segments[0].text != drawn.columns[2].segments[0].text
+}
+
+// Each letter comes with its width in a heading, in pixels, in Helvetica Bold or a usual fallback.
+const letters: [(Str, F64); 6] = [
+  ("i", 3.7),
+  ("n", 8.0),
+  ("O", 10.2),
+  ("W", 12.3),
+  ("Ю", 13.4),
+  ("日", 13.0),
+]
+
+test "a card's names are the legend's, and its heading fits, however long they are" (
+  choice: u8,
+  lengths: [u8; 4],
+  counts: [(u8, u8); 5],
+) {
+  (letter, width) = letters[Int(choice) % letters.size]
+  names = List.filled_by(4, i => {
+    half = letter.repeat(20 - Int(lengths[i]) % 20)
+    "{half}{i}{half}"
+  })
+
+  // Each passage is written by the first few people, and rewritten by the last few.
+  teams = counts.map(
+    it => (
+      [0, 1, 2].first_items(1 + it.0 % 3).map(id => id),
+      [3, 2, 1].first_items(1 + it.1 % 3).map(id => id),
+    )
+  )
+  var log = log_of(names.map(name => (name[..], [Operation.insert(0, "")])))
+  for i, (writers, typists) in teams {
+    (early, late) = (Moment.from_seconds(600 + 120 * i), Moment.from_seconds(660 + 120 * i))
+    log.add(early, names[0], :insert(0, ".".repeat(200)))
+    for id in writers { log.add(early, names[id], :insert(0, "x".repeat(40))) }
+    log.add(late, names[3], :delete(0, 40 * writers.size))
+    for rank, id in typists { log.add(late, names[id], :insert(0, "y".repeat(40 - rank))) }
+  }
+
+  drawn = chart_of(log, 6)
+  shown = callouts_in(drawn)
+  expect shown.map(it => it.words[1])
+    == teams.map(it => "{drawn.credit(it.1)} rewrote text from {drawn.credit(it.0)}")
+  check_placement(drawn, shown)
+  for callout in shown {
+    heading = callout.card.children[2]
+    lines = if heading.children.is_empty() { [heading] } else { heading.children }
+    for line in lines {
+      // The other words average over 5 pixels a letter.
+      count = line.text.count(letter)
+      length = F64(count) * width + F64(line.text.char_count() - count) * 5.0
+      expect line.x() + length <= callout.card.x() + 560.0
+    }
+
+    // No name is split, and the counts and the excerpts make way for the heading.
+    for it in drawn.legend {
+      expect lines.sum(line => line.text.count(it.name)) == heading.text.count(it.name)
+    }
+
+    rows = (lines + [3, 6, 9].map(i => callout.card.children[i])).map(it => it.y())
+    for i in 1..rows.size { expect rows[i] - rows[i - 1] >= 16.0 }
+  }
+}
+
+fn Drawing.credit(self, authors: [Int]) -> Text {
+  first = @legend[authors[0]].name
+  match authors {
+    [_] => first
+    [_, second] => "{first} and {@legend[second].name}"
+    else => "{first} and {authors.size - 1} others"
+  }
 }
 
 test "the heaviest rewrites are numbered down the page, and their badges keep apart" {
