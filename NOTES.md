@@ -20,6 +20,7 @@ None.
 14. A named version has the same characters, authors and colors as in any other chart.
 15. Within the limit of 24 columns, other people's typing and deleting elsewhere doesn't cost an author the card for a passage that they cut and went straight on to replace.
 16. When two authors rewrite the same passage or neighboring ones in turn, with a column between, neither is credited with the other's work, and neither is left off the cards. That's so at any lengths that count as a rewrite, whether each cuts or types first, and even if the second restores the original.
+17. Each name on a card is written just as it is in the legend.
 
 ## Other rules
 - A log is JSON Lines, with one edit on each line.
@@ -31,6 +32,7 @@ None.
 - Half of a surrogate pair, such as `\ud83d`, is read as the one character U+FFFD.
 - Authors are told apart by their exact names, which can't be empty. They get colors in the order of their first edits. The first 372 differ, and then they repeat.
 - A long name is shortened in the middle. Names that would then look the same are numbered by their places in the legend, as in `Ann #2`.
+- A card names one or two authors on each side, and of any more, just the main one. A heading that's too long for its card takes more lines, and no name is split.
 - The legend says how many of the characters that each author typed are in the final version.
 - A pause is a silence of `--pause` or more, both since the previous edit and since the next author's own last edit. So a clock that's ahead doesn't make a pause of each change of author. The snapshot is of the version before the pause.
 - A column that's labeled as the longest version, an end of the span or "marked" also shows any pause that follows it, on a line of its own. In `--json`, its `why` is just the label.

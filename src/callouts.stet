@@ -5,12 +5,14 @@ import ./cards { Card, Cards }
 import ./columns { Column }
 import ./edit_log { EditLog }
 import ./layout { Layout, color, column_width, faint_ink, ink, margin }
-import ./rewrites { Passage }
+import ./rewrites { Passage, Rewrite }
 import ./runs { AuthorId, Run }
 import ./wording
 
 const card_width = 560
-const card_height = 92
+const card_height = 92  // with a heading of one line
+const line_height = 17
+const text_left = 30
 const badge_radius = 10
 const badge_spacing = 2 * badge_radius + 2
 
@@ -21,9 +23,10 @@ const excerpt_characters = 1000
 // The center of a badge.
 data Place { x: Int, y: F64 }
 
-// The cards start at `top`. Also returns where they end.
+// `names` are those in the legend, and the cards start at `top`. Also returns where they end.
 pub fn draw(
   log: EditLog,
+  names: [Text],
   columns: [Column],
   frame: Layout,
   chosen: Cards,
@@ -43,16 +46,18 @@ pub fn draw(
     {draw_marks(shown, frame)}
     """
 
-  names = wording.labels(log.names(), 16)
   per_row = (frame.width - 2 * margin) / card_width
+  var y = top + 28, row_height = 0
   for index, card in shown {
+    if index % per_row == 0 { (y, row_height) = (y + row_height, 0) }
     x = margin + index % per_row * ((frame.width - 2 * margin) / per_row)
-    y = top + 28 + index / per_row * card_height
-    contents = draw_card(log, names, columns, card, index + 1)
+    heading = in_lines(heading_of(card.rewrite, names))
+    contents = draw_card(log, heading, columns, card, index + 1)
     drawn.add("<g transform=\"translate({x} {y})\">\n{contents}</g>\n")
+    row_height = max(row_height, card_height + (heading.size - 1) * line_height)
   }
 
-  (drawn, top + 40 + shown.size.ceil_div(per_row) * card_height)
+  (drawn, y + row_height + 12)
 }
 
 // Boxes each passage before and after, and links the boxes by a dashed line with a badge on it.
@@ -129,26 +134,33 @@ fn draw_badge(x: Int, y: F64, number: Int) -> Html {
     """
 }
 
-fn draw_card(log: EditLog, names: [Text], columns: [Column], card: Card, number: Int) -> Html {
+fn draw_card(log: EditLog, heading: [Text], columns: [Column], card: Card, number: Int) -> Html {
   rewrite = card.rewrite
   (before, after) = (rewrite.before, rewrite.after)
   earlier = columns[rewrite.earlier_column]
   later = columns[rewrite.later_column]
   counts = "{before.changed_length.with_commas()} characters out and {after.changed_length.with_commas()} in"
   edits = "during edits {card.first_edit.with_commas()} to {card.last_edit.with_commas()}"
-  old_authors = authors_of(before.changed)
-  new_authors = authors_of(after.changed)
-  whose = if old_authors.size == 1 and old_authors == new_authors {
-    "their own text"
-  } else {
-    "text from {credit(names, old_authors)}"
-  }
+  (writer, typist) = (authors_of(before.changed)[0], authors_of(after.changed)[0])
+  drop = (heading.size - 1) * line_height
 
   """
-    {draw_badge(badge_radius, 12.0, number)}<text x="30" y="16" font-size="13" font-weight="bold">{credit(names, new_authors)} rewrote {whose}</text>
-    <text x="30" y="33" fill="{faint_ink}">{counts}, {edits}</text>
-    {draw_excerpt(42, "was", old_authors[0], excerpt(log, earlier, before))}{draw_excerpt(60, "now", new_authors[0], excerpt(log, later, after))}
+    {draw_badge(badge_radius, 12.0, number)}<text x="{text_left}" y="16" font-size="13" font-weight="bold">{draw_lines(heading)}</text>
+    <text x="{text_left}" y="{drop + 33}" fill="{faint_ink}">{counts}, {edits}</text>
+    {draw_excerpt(drop + 42, "was", writer, excerpt(log, earlier, before))}{draw_excerpt(drop + 60, "now", typist, excerpt(log, later, after))}
     """
+}
+
+// The spaces between the lines let the heading be copied or searched for as one sentence.
+fn draw_lines(heading: [Text]) -> Html {
+  if heading is [line] { return "{line}" }
+  var drawn: Html = ""
+  for index, line in heading {
+    if index > 0 { drawn.add(" ") }
+    drawn.add("<tspan x=\"{text_left}\" y=\"{16 + index * line_height}\">{line}</tspan>")
+  }
+
+  drawn
 }
 
 fn draw_excerpt(top: Int, label: Str, author: AuthorId, text: Str) -> Html {
@@ -166,14 +178,47 @@ fn authors_of(text: [Run]) -> List<AuthorId> {
   totals.keys().sorted_by(author => (-totals[author], author))
 }
 
-// A card has room for a second name only if it's short.
-fn credit(names: [Text], authors: [AuthorId]) -> Text {
+// Returns the heading in phrases, which a line mustn't split.
+fn heading_of(rewrite: Rewrite, names: [Text]) -> List<Text> {
+  (writers, typists) = (authors_of(rewrite.before.changed), authors_of(rewrite.after.changed))
+  if writers.size == 1 and writers == typists {
+    return credit(names, typists) + ["rewrote their own text"]
+  }
+
+  credit(names, typists) + ["rewrote text from"] + credit(names, writers)
+}
+
+fn credit(names: [Text], authors: [AuthorId]) -> List<Text> {
   first = names[authors[0]]
   match authors {
-    [_] => first
-    [_, second] if unicode.display_width(names[second]) <= 12 => "{first} and {names[second]}"
-    else => "{first} and {(authors.size - 1).with_noun("other", "others")}"
+    [_] => [first]
+    [_, second] => [first, "and {names[second]}"]
+    else => [first, "and {(authors.size - 1).with_commas()} others"]
   }
+}
+
+fn in_lines(phrases: [Text]) -> List<Text> {
+  var lines = List<Text>()
+  for phrase in phrases {
+    if edit lines.last() is some(line) and text_left + width_of("{line} {phrase}") <= card_width {
+      line.add(" {phrase}")
+    } else {
+      lines.push(phrase)
+    }
+  }
+
+  lines
+}
+
+// A generous guess at a heading's width in pixels, since the viewer chooses the font.
+fn width_of(heading: Str) -> Int {
+  heading.char_list().sum(letter => match letter {
+    ' ' | '.' | '-' | 'f' | 'i' | 'j' | 'l' | 'r' | 't' => 6
+    'm' | 'w' | 'M' | 'W' | '@' | '%' => 14
+    'a'..='z' | '0'..='9' => 9
+    '!'..='~' => 11
+    else => [0, 14, 18][unicode.char_width(letter)]
+  })
 }
 
 fn excerpt(log: EditLog, column: Column, passage: Passage) -> Text {

@@ -225,8 +225,10 @@ fn chart_of_rewrite(writer: Str, rewriter: Str) -> Drawing {
 }
 
 test "long names keep both of their ends" {
-  drawn = chart_of_rewrite("load-test-client-01", "load-test-client-02")
-  expect callouts_in(drawn)[0].words[1] == "load-te…lient-02 rewrote text from load-te…lient-01"
+  drawn =
+    chart_of_rewrite("nightly-offline-load-test-client-01", "nightly-offline-load-test-client-02")
+  expect callouts_in(drawn)[0].words[1]
+    == "nightly-offline…d-test-client-02 rewrote text from nightly-offline…d-test-client-01"
 }
 
 test "two authors never look the same" (before: u8, after: u8, one: Text, other: Text) {
@@ -268,13 +270,13 @@ test "a card's names are the legend's, and its heading fits, however long they a
       [3, 2, 1].first_items(1 + it.1 % 3).map(id => id),
     )
   )
-  var log = log_of(names.map(name => (name[..], [Operation.insert(0, "")])))
+  var log = log_of(names.map(name => (name[..], [Operation.insert(0, ".".repeat(50))])))
   for i, (writers, typists) in teams {
     (early, late) = (Moment.from_seconds(600 + 120 * i), Moment.from_seconds(660 + 120 * i))
-    log.add(early, names[0], :insert(0, ".".repeat(200)))
-    for id in writers { log.add(early, names[id], :insert(0, "x".repeat(40))) }
-    log.add(late, names[3], :delete(0, 40 * writers.size))
-    for rank, id in typists { log.add(late, names[id], :insert(0, "y".repeat(40 - rank))) }
+    at = 200 - 40 * i
+    for id in writers { log.add(early, names[id], :insert(at, "x".repeat(40))) }
+    log.add(late, names[3], :delete(at, 40 * writers.size))
+    for rank, id in typists { log.add(late, names[id], :insert(at, "y".repeat(40 - rank))) }
   }
 
   drawn = chart_of(log, 6)

@@ -30,11 +30,12 @@ pub fn draw(
   width = layout.chart_width(history.columns.size)
   (heading, heading_bottom) = draw_heading(log, history, title, crop)
   final = history.columns[history.columns.size - 1]
-  (legend, legend_bottom) = draw_legend(log, final, width, heading_bottom + 30)
+  names = wording.labels(log.names(), 32)
+  (legend, legend_bottom) = draw_legend(log, names, final, width, heading_bottom + 30)
   frame = Layout(history.columns.size, history.longest_length(), legend_bottom + 36, crop)
   chosen = cards.choose(log, history, max_callouts, crop)
   (called_out, height) =
-    callouts.draw(log, history.columns, frame, chosen, frame.bottom() + labels_height)
+    callouts.draw(log, names, history.columns, frame, chosen, frame.bottom() + labels_height)
 
   svg: Html = """
     <svg xmlns="http://www.w3.org/2000/svg" width="{width}" height="{height}" viewBox="0 0 {width} {height}" font-family="Helvetica, Arial, sans-serif" font-size="12" fill="{ink}">
@@ -109,11 +110,10 @@ fn draw_shading(history: History, frame: Layout) -> Html {
 }
 
 // Lists each author with their part of the final version, and returns where the last row ends.
-fn draw_legend(log: EditLog, final: Column, width: Int, top: Int) -> (Html, Int) {
+fn draw_legend(log: EditLog, names: [Text], final: Column, width: Int, top: Int) -> (Html, Int) {
   var surviving = List.filled(log.authors.size, 0)
   for run in final.runs { surviving[run.author] += run.length }
 
-  names = wording.labels(log.names(), 32)
   var legend: Html = "", x = margin, y = top
   for id, author in log.authors {
     name = names[id]

@@ -26,16 +26,22 @@ fn Drawing.markup(self) -> List<(Text, List<Text>)> {
 
 test "no text changes the chart's markup" (pieces: List<(u8, Text)>) {
   text = pieces.map(((choice, filler)) => hostile[Int(choice) % hostile.size] + filler).join("")
-  expect chart_with(text).markup() == chart_with("plain").markup()
+  drawn = chart_with(text)
+
+  // A wide name gives the card's heading a second line.
+  is_wrapped =
+    drawn.root.all().any(it => it.name == "tspan" and it.text == "rewrote their own text")
+  expect drawn.markup() == chart_with(if is_wrapped { "W".repeat(60) } else { "plain" }).markup()
 }
 
 test "text that looks like markup is shown as it was typed" {
   text = `<b a="'">&amp;`
   shown = chart_with(text).root.all().filter(part => part.name is "text" | "title")
 
-  // These are the title, the heading, the legend, two tooltips and the card's two excerpts.
-  expect shown.count(part => part.text.contains(text)) == 7
-  expect shown.any(part => part.text == `<b a="'…xxxxxxxx rewrote their own text`)
+  // These are the title, the heading, the legend, two tooltips, and the card's heading and
+  // excerpts.
+  expect shown.count(part => part.text.contains(text)) == 8
+  expect shown.any(part => part.text == `<b a="'">&amp;x…xxxxxxxxxxxxxxxx rewrote their own text`)
 }
 
 test "a crop has the same columns and ribbons, enlarged to fill the plot" (
