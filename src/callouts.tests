@@ -304,6 +304,16 @@ test "a card's names are the legend's, and its heading fits, however long they a
   }
 }
 
+test "the legend has room for a name of wide letters too" (choice: u8, length: u8) {
+  (letter, width) = letters[Int(choice) % letters.size]
+  [first, second] = chart_of_rewrite(letter.repeat(32 - Int(length) % 32), "Bo").legend
+    else panic("there are two authors")
+
+  // The legend's letters are 12 pixels high, where a heading's are 13.
+  words = F64(first.name.count(letter)) * width * 12.0 / 13.0 + F64(first.share.size) * 5.5
+  expect first.swatch.area().right + 6.0 + words < second.swatch.area().left
+}
+
 fn Drawing.credit(self, authors: [Int]) -> Text {
   first = @legend[authors[0]].name
   match authors {
