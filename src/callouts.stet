@@ -1,6 +1,5 @@
 // Marks rewritten passages in the plot, and describes each on a numbered card below it.
 import markup
-import unicode
 import ./cards { Card, Cards }
 import ./columns { Column }
 import ./edit_log { EditLog }
@@ -200,7 +199,8 @@ fn credit(names: [Text], authors: [AuthorId]) -> List<Text> {
 fn in_lines(phrases: [Text]) -> List<Text> {
   var lines = List<Text>()
   for phrase in phrases {
-    if edit lines.last() is some(line) and text_left + width_of("{line} {phrase}") <= card_width {
+    if edit lines.last() is some(line)
+        and text_left + wording.heading_width("{line} {phrase}") <= card_width {
       line.add(" {phrase}")
     } else {
       lines.push(phrase)
@@ -208,17 +208,6 @@ fn in_lines(phrases: [Text]) -> List<Text> {
   }
 
   lines
-}
-
-// A generous guess at a heading's width in pixels, since the viewer chooses the font.
-fn width_of(heading: Str) -> Int {
-  heading.char_list().sum(letter => match letter {
-    ' ' | '.' | '-' | 'f' | 'i' | 'j' | 'l' | 'r' | 't' => 6
-    'm' | 'w' | 'M' | 'W' | '@' | '%' => 14
-    'a'..='z' | '0'..='9' => 9
-    '!'..='~' => 11
-    else => [0, 14, 18][unicode.char_width(letter)]
-  })
 }
 
 fn excerpt(log: EditLog, column: Column, passage: Passage) -> Text {

@@ -118,7 +118,8 @@ fn draw_legend(log: EditLog, names: [Text], final: Column, width: Int, top: Int)
   for id, author in log.authors {
     name = names[id]
     share = "{surviving[id].with_commas()} of {author.typed.size.with_commas()} kept"
-    entry_width = 44 + 8 * unicode.display_width(name) + 6 * share.size
+    name_width = max(8 * unicode.display_width(name), wording.heading_width(name) * 5 / 6)
+    entry_width = 44 + name_width + 6 * share.size
     if x + entry_width > width - margin { (x, y) = (margin, y + 22) }
     legend.add("""
       <rect x="{x}" y="{y - 11}" width="13" height="13" rx="3" fill="{color(id)}"/>

@@ -46,6 +46,18 @@ pub fn one_line(text: Str, columns: Int) -> Text { unicode.truncate(printable(te
 expect one_line(" a\n\n b\u{202e}", 9) == "a b\u{fffd}"
 expect one_line("日本語の文", 7) == "日本語…"
 
+// A generous guess at the width of bold text that's 13 pixels high, since the viewer chooses the
+// font.
+pub fn heading_width(text: Str) -> Int {
+  text.char_list().sum(letter => match letter {
+    ' ' | '.' | '-' | 'f' | 'i' | 'j' | 'l' | 'r' | 't' => 6
+    'm' | 'w' | 'M' | 'W' | '@' | '%' => 14
+    'a'..='z' | '0'..='9' => 9
+    '!'..='~' => 11
+    else => [0, 14, 18][unicode.char_width(letter)]
+  })
+}
+
 // Fits each name in this many columns. Those that would then look the same are numbered by their
 // places in the list.
 pub fn labels(names: [Text], columns: Int) -> List<Text> {
