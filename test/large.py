@@ -145,6 +145,26 @@ write_log(moves_in_a_long_rewrite())
 _, [card] = figures("--from", "2")
 assert (card["from"], card["out"], card["now"]["at"]) == (2, 50, 220)
 
+# Five thousand clients each cut a line, and then each types its replacement.
+cuts = [{"author": f"client {i}", "op": "delete", "at": 40 * i, "length": 40} for i in range(5_000)]
+typings = [{"author": f"client {i}", "op": "insert", "at": 80 * i, "text": "y" * 40} for i in range(5_000)]
+write_log([{"op": "insert", "at": 0, "text": "x" * 400_000}, *cuts, *typings])
+_, cards = figures("--from", "2", "--callouts", "10000")
+assert [(it["from"], it["to"]) for it in cards] == [(n, n + 5_000) for n in range(2, 5_002)]
+
+
+def revert_war(turns):
+    """Bo and Ann each type their line above the other's, and delete that."""
+    yield {"op": "insert", "at": 0, "text": "A" * 40}
+    for author in ["Bo", "Ann"] * (turns // 2):
+        yield {"author": author, "op": "insert", "at": 0, "text": author[0] * 40}
+        yield {"author": author, "op": "delete", "at": 40, "length": 40}
+
+
+write_log(revert_war(2_000))
+_, cards = figures("--columns", "5000", "--callouts", "10000")
+assert [(it["from"], it["to"]) for it in cards] == [(n, n + 1) for n in range(2, 4_002, 2)]
+
 # A document that's always empty, and then a rewrite in which all the text is hostile to XML.
 check([{"op": "insert", "at": 0, "text": ""}])
 hostile = "]]></text><a b='&\"\x00\x1b\ufffe\uffff\u202e" * 3
