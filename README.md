@@ -112,6 +112,18 @@ deleted, and at least 30 new ones took their place. One that reads the same afte
 Only columns are compared, so a passage that's written and rewritten between two of them isn't called
 out. More `--columns`, a shorter `--pause`, or an `--at` on each side of the rewrite may show it.
 
+But more columns can cost a card as well as find one, since a rewrite that starts with its cut has limits:
+- It can go on for 24 columns. After that, its card counts only a part of it, or there's none.
+- It can't stand still for two columns in a row. It isn't standing still while other people edit elsewhere,
+  so long as its author goes straight on from the cut to type in its place, with no edit of their own
+  elsewhere in between. If someone else does the typing, or the author edits elsewhere first, those columns
+  count. "Elsewhere" is 24 or more characters away.
+- Once the cut is over, it ends at the first column with as much new text as was cut.
+
+When authors rewrite the same passage or neighboring ones in turn, each has their own card, so long as there's
+a column between their rewrites. That's so even if the second restores the original. One author's rewrites of
+neighboring passages may share a card. A card names its authors just as the legend does.
+
 New text takes a passage's place only if, at some moment between the card's two columns, some of it stood
 by the old text, or by the spot where that was cut. "By" means that no stretch of 24 unchanged characters
 was between them. A spot goes along with a move only if the move takes the text on both sides of it. So
@@ -129,6 +141,7 @@ The new text may be typed first, and the old deleted afterward, within these lim
 - The old text is in a column from before the typing, so a span has to start before that too.
 - Other people's edits, pauses and snapshots may come between. But it can be missed if they move the
   two texts apart, or leave 24 or more characters in the midst of the old or at the typist's cursor.
+  It also ends early if one of them makes a whole rewrite beside it, once it counts as one itself.
 
 Meaning isn't compared, so adding a paragraph and going straight on to cut its neighbor counts too.
 
@@ -183,6 +196,9 @@ Only tested:
 - Which passages count as rewritten. On generated sessions, the tests check that each callout's counts
   are true, and that its passage reads differently. That none is missing is checked for one passage,
   rewritten in pieces or again and again, with the cut first or last.
+- That authors get just their own cards, on generated sessions of known rewrites: up to five turns at two
+  neighboring lines, and up to six clients that cut and replace separate lines at once.
+- That a card's names are the legend's, and that its heading fits, by the widths of Helvetica's letters.
 - That a card's new text took its old text's place, against a model that follows each cut's spot. That
   other text doesn't cost a rewrite its card is checked for one line, among shuffled paragraphs.
 - That a card's edits are the first and last that changed the text it counts, that a span's cards come
