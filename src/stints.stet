@@ -12,17 +12,18 @@ import ./text_index { TextIndex }
 pub data Stint { author: AuthorId, cut: List<Run> = [], typed: List<Run> = [] }
 pub type StintId = Size
 
-// Only has those that cut enough for a rewrite. `typed_since` is what each typed once it had.
+// Only has those that cut enough for a rewrite. `replacing_from` has the serial number of the first
+// character that each typed once it had.
 pub type Stints {
   authors: List<AuthorId>,
   cut: TextIndex,
   typed: TextIndex,
-  typed_since: TextIndex,
+  replacing_from: List<Size?>,
 }
 
 // A stint as it's followed. `erased` is how much of the text at its place its author has deleted
 // since they last typed.
-data Ongoing { stint: Stint, cut_length: Int = 0, erased: Int = 0, typed_since: List<Run> = [] }
+data Ongoing { stint: Stint, cut_length: Int = 0, erased: Int = 0, replacing_from: Size? = none }
 
 pub fn Stints.new(log: EditLog, columns: [Column]) -> Stints {
   found = find(log, columns)
@@ -30,7 +31,7 @@ pub fn Stints.new(log: EditLog, columns: [Column]) -> Stints {
     authors: found.map(it => it.stint.author),
     cut: TextIndex(found.map(it => it.stint.cut)),
     typed: TextIndex(found.map(it => it.stint.typed)),
-    typed_since: TextIndex(found.map(it => it.typed_since)),
+    replacing_from: found.map(it => it.replacing_from),
   }
 }
 
@@ -48,7 +49,9 @@ pub fn Stints.parts_in(self, cut: [Run], typed: [Run]) -> Map<StintId, Stint> {
   parts
 }
 
-pub fn Stints.follows_a_cut(self, typed: Run) -> Bool { not @typed_since.find(typed).is_empty() }
+pub fn Stints.follows_a_cut(self, typed: Run) -> Bool {
+  @typed.find(typed).any(it => @replacing_from[it.text] is some(first) and first <= typed.start)
+}
 
 pub fn Stint.cut_length(self) -> Int { @cut.sum(run => run.length) }
 pub fn Stint.typed_length(self) -> Int { @typed.sum(run => run.length) }
@@ -109,7 +112,7 @@ fn Ongoing.follow(edit self, change: Change, deleted: [Deletion], edit place: Ex
   here = place_of(change)
   if change is :insert(_, run) {
     runs.append_run(edit @stint.typed, run)
-    if @cut_length >= min_change { runs.append_run(edit @typed_since, run) }
+    if @cut_length >= min_change { @replacing_from = @replacing_from else run.start }
     @erased = 0
   } else if change is :delete(_, length) {
     for it in deleted { @stint.cut.push(it.run) }

@@ -35,6 +35,9 @@ type Draft {
   follows_a_cut: Bool,        // whether its author had already cut a passage there when it began
 }
 
+// `by_author` has the indexes of the edits that each author has made so far.
+data Past { edits: [Edit], by_author: List<List<Size>> }
+
 // `versions` are those that have columns, in order. What's done after the last of them is left out,
 // so that a cut which goes on past a span's end can't take a rewrite out of the span.
 pub fn find(
@@ -50,11 +53,13 @@ pub fn find(
   }
 
   var drafts = List<Draft>(), found = List<Replacement>(), have_rivals = Set<AuthorId>()
+  var past = Past { edits, by_author: List.filled(log.authors.size, List<Size>()) }
   for version, entry in edits {
     if have_rivals.swap_remove(entry.author) {
-      found.append(end_last_turn(edit drafts, entry, edits[..version]))
+      found.append(end_last_turn(edit drafts, entry, past))
     }
 
+    past.by_author[entry.author].push(version)
     for i in reverse 0..drafts.size {
       if drafts[i].sleeps_through(entry) { continue }
       if drafts[i].follow(entry, version) and version < last_cut[drafts[i].so_far.author] {
@@ -81,10 +86,10 @@ pub fn find(
 
 // If an author's rewrite is done, and someone else has made one beside it, their next edit begins
 // another. Ends the drafts that it can't belong to, and returns what those found.
-fn end_last_turn(edit drafts: List<Draft>, next: Edit, earlier: [Edit]) -> List<Replacement> {
+fn end_last_turn(edit drafts: List<Draft>, next: Edit, past: Past) -> List<Replacement> {
   own = drafts.filter(it => it.so_far.author == next.author)
   overtaken =
-    own.filter(it => it.rival is some(rival) and has_taken_a_turn(rival, next.author, earlier))
+    own.filter(it => it.rival is some(rival) and past.has_taken_a_turn(rival, next.author))
   if overtaken.is_empty() { return [] }
 
   drafts.retain(it => it.so_far.author != next.author)
@@ -108,11 +113,12 @@ fn Draft.is_done_before(self, next: Change) -> Bool {
 }
 
 // Whether the rival has cut and typed enough for a rewrite since the author's last edit.
-fn has_taken_a_turn(rival: AuthorId, author: AuthorId, edits: [Edit]) -> Bool {
+fn Past.has_taken_a_turn(self, rival: AuthorId, author: AuthorId) -> Bool {
+  since = @by_author[author].last() else panic("the author has a draft")
   var cut = 0, typed = 0
-  for entry in reverse edits {
-    if entry.author == author { break }
-    if entry.author != rival { continue }
+  for index in reverse @by_author[rival] {
+    if index < since or min(cut, typed) >= min_change { break }
+    entry = @edits[index]
     if entry.change is :delete(_, length) { cut += length }
     if entry.change is :insert(_, run) { typed += run.length }
   }
