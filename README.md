@@ -3,7 +3,8 @@
 Replays a log of edits to a shared document, and draws its history as an SVG. Each column is a
 snapshot, as tall as the document was long, and colored by author. Ribbons join the characters that
 survive from one column to the next, and cross where text was moved. New text fades in, and deleted
-text fades out. Heavily rewritten passages are boxed, numbered and quoted below the chart.
+text fades out. Heavily rewritten passages are boxed, numbered and quoted below the chart. The legend
+says how many of the characters that each author typed are in the final version.
 
 ## Running it
 
@@ -106,8 +107,10 @@ can take half a minute, and make 175 MB.
 
 ## Which rewrites are called out
 
-A passage is heavily rewritten if at least 30 of its characters, and at least half of them, were
-deleted, and at least 30 new ones took their place. One that reads the same afterward isn't.
+A passage ends at 24 or more unchanged characters. It's heavily rewritten if at least 30 of its
+characters, and at least half of them, were deleted, and at least 30 new ones took their place. One
+that reads the same afterward isn't. The heaviest rewrites get the cards, going by the lesser of what
+each deleted and what it added.
 
 Only columns are compared, so a passage that's written and rewritten between two of them isn't called
 out. More `--columns`, a shorter `--pause`, or an `--at` on each side of the rewrite may show it.
@@ -117,7 +120,7 @@ But more columns can cost a card as well as find one, since a rewrite that start
 - It can't stand still for two columns in a row. It isn't standing still while other people edit elsewhere,
   so long as its author goes straight on from the cut to type in its place, with no edit of their own
   elsewhere in between. If someone else does the typing, or the author edits elsewhere first, those columns
-  count. "Elsewhere" is 24 or more characters away.
+  count. "Elsewhere" is 24 or more characters from what they've cut and typed there.
 - Once the cut is over, it ends at the first column with as much new text as was cut.
 
 When authors rewrite the same passage or neighboring ones in turn, each has their own card, so long as there's
