@@ -138,9 +138,10 @@ fn draw_card(log: EditLog, heading: [Text], columns: [Column], card: Card, numbe
   (before, after) = (rewrite.before, rewrite.after)
   earlier = columns[rewrite.earlier_column]
   later = columns[rewrite.later_column]
-  counts = "{before.changed_length.with_commas()} characters out and {after.changed_length.with_commas()} in"
+  counts =
+    "{before.changed.size.with_commas()} characters out and {after.changed.size.with_commas()} in"
   edits = "during edits {card.first_edit.with_commas()} to {card.last_edit.with_commas()}"
-  (writer, typist) = (authors_of(before.changed)[0], authors_of(after.changed)[0])
+  (writer, typist) = (authors_of(before.changed.runs)[0], authors_of(after.changed.runs)[0])
   drop = (heading.size - 1) * line_height
 
   """
@@ -179,7 +180,8 @@ fn authors_of(text: [Run]) -> List<AuthorId> {
 
 // Returns the heading in phrases, which a line mustn't split.
 fn heading_of(rewrite: Rewrite, names: [Text]) -> List<Text> {
-  (writers, typists) = (authors_of(rewrite.before.changed), authors_of(rewrite.after.changed))
+  (writers, typists) =
+    (authors_of(rewrite.before.changed.runs), authors_of(rewrite.after.changed.runs))
   if writers.size == 1 and writers == typists {
     return credit(names, typists) + ["rewrote their own text"]
   }

@@ -23,8 +23,8 @@ pub fn write(log: EditLog, history: History, max_callouts: Size, crop: Extent?) 
       .put("rewrite", index + 1)
       .put("from", card.first_edit)
       .put("to", card.last_edit)
-      .put("out", rewrite.before.changed_length)
-      .put("in", rewrite.after.changed_length)
+      .put("out", rewrite.before.changed.size)
+      .put("in", rewrite.after.changed.size)
       .object("was", box(history.columns[rewrite.earlier_column], rewrite.before))
       .object("now", box(history.columns[rewrite.later_column], rewrite.after))
     lines.add("{line.finish()}\n")

@@ -1,4 +1,5 @@
 // Finds the new text that stood by a passage, which two columns can't show once text is moved.
+import ./character_sets { CharacterSet }
 import ./columns { Column }
 import ./rewrites { anchor_length }
 import ./runs { Run }
@@ -7,19 +8,18 @@ import ./weave { PieceId, Side, Weave }
 // How many times longer each level's strides are. As a prime, it seldom falls in step with a log.
 const stride_growth = 17
 
-// Old text that's in the column of one version, and is gone from that of a later one. Its runs are
-// in typing order.
-pub data Cut { weave: read Weave, earlier: Size, later: Size, text: [Run] }
+// Old text that's in the column of one version, and is gone from that of a later one.
+pub data Cut { weave: read Weave, earlier: Size, later: Size, text: read CharacterSet }
 
 // The weave mustn't be empty, so there has to be a move between some of its columns.
-pub fn Cut.new(woven: Weave, earlier: Column, later: Column, text: [Run]) -> Cut {
+pub fn Cut.new(woven: Weave, earlier: Column, later: Column, text: CharacterSet) -> Cut {
   Cut { weave: woven, earlier: earlier.snapshot.version, later: later.snapshot.version, text }
 }
 
-// Whether any of the new text, which is in typing order too, ever stood by the old text or by a
-// spot where that was cut, with no stretch of `anchor_length` unchanged characters between them.
-pub fn Cut.stood_by(self, typed: [Run]) -> Bool {
-  @search(@text, @weave.stage_of(@earlier), run => runs.has_any(typed, run)) is not none
+// Whether any of the new text ever stood by the old text or by a spot where that was cut,
+// with no stretch of `anchor_length` unchanged characters between them.
+pub fn Cut.stood_by(self, typed: CharacterSet) -> Bool {
+  @search(@text.runs, @weave.stage_of(@earlier), run => typed.has_any(run)) is not none
 }
 
 // Returns some new text that's wanted, and in the later column is by a spot where this part of the
@@ -97,7 +97,7 @@ fn Cut.step(self, walk: Walk, stage: Size, is_wanted: fn(Run) -> Bool) -> Leg {
   var since_stage = link.since_stage, next = Walk { ..walk, at: link.neighbor }
   if piece.is_in(@earlier) and piece.is_in(@later) {
     next.unchanged += piece.run.length
-  } else if piece.is_in(@earlier) and runs.has_any(@text, piece.run) {
+  } else if piece.is_in(@earlier) and @text.has_any(piece.run) {
     return Leg { since_stage, outcome: :stopped }  // That piece has walks of its own.
   } else if piece.is_in(@later) and @weave.stage_of(piece.typed_by) <= stage {
     if is_wanted(piece.run) { return Leg { since_stage, outcome: :found(piece.run) } }

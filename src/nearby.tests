@@ -58,21 +58,21 @@ test "what stood by what is just as in the model" (seed: u64) {
   (deleted, typed) =
     (before.filter(it => not after.has(it)), after.filter(it => not before.has(it)))
   for gone in deleted.chunks(1 + deleted.size / 3) {
-    text = runs_of(log, gone)
+    text = characters_of(log, gone)
     cut = Cut { weave: woven, earlier, later, text }
     for added in typed.chunks(1 + typed.size / 4) {
-      expect cut.stood_by(runs_of(log, added)) == session.stood_by(earlier, later, gone, added)
+      expect cut.stood_by(characters_of(log, added))
+        == session.stood_by(earlier, later, gone, added)
     }
   }
 }
 
-// A run for each cell, in typing order.
-fn runs_of(log: EditLog, cells: [Cell]) -> List<Run> {
+fn characters_of(log: EditLog, cells: [Cell]) -> CharacterSet {
   var by_id = List<Run>()
   for entry in log.edits {
     :insert(_, run) = entry.change else continue
     for start in run.start..run.end() { by_id.push(Run { ..run, start, length: 1 }) }
   }
 
-  cells.map(it => by_id[it.id]).sorted_by(it => (it.author, it.start))
+  CharacterSet(cells.map(it => by_id[it.id]))
 }

@@ -1,4 +1,5 @@
 // Finds the passages that were heavily rewritten, by comparing nearby columns.
+import ./character_sets { CharacterSet, GrowingSet, TextIndex }
 import ./columns { Column }
 import ./edit_log { Edit, EditLog }
 import ./extents { Extent }
@@ -20,9 +21,8 @@ pub const min_change = 30
 // This bounds the work. At the default --major, retyping a whole document takes 20 columns.
 const max_columns_apart = 24
 
-// A stretch of a column. `changed` is its text that the other column lacks, of `changed_length`
-// characters in all.
-pub data Passage { at: Size, length: Size, changed: List<Run>, changed_length: Size }
+// A stretch of a column. `changed` is its text that the other column lacks.
+pub data Passage { at: Size, length: Size, changed: CharacterSet }
 
 pub fn Passage.extent(self) -> Extent { Extent(@at, @length) }
 
@@ -39,8 +39,8 @@ pub data Rewrite {
 // column. At the document's start or end, there's none.
 data Gap { passage: Passage, above: Size?, below: Size? }
 
-// What happened from column to column. `contents` has each one's runs, in typing order.
-data Timeline { edits: [Edit], versions: [Int], contents: [List<PlacedRun>], stints: Stints }
+// What happened from column to column. `contents` has each one's characters.
+data Timeline { edits: [Edit], versions: [Int], contents: [CharacterSet], stints: Stints }
 
 // Compares only the columns from the span's start to its end.
 pub fn find_inside(log: EditLog, columns: [Column], span: Span) -> List<Rewrite> {
@@ -55,7 +55,7 @@ pub fn find_inside(log: EditLog, columns: [Column], span: Span) -> List<Rewrite>
 
 // Returns the rewrites, heaviest first.
 pub fn find(log: EditLog, columns: [Column], span_start: Size = 0) -> List<Rewrite> {
-  contents = columns.map(column => ribbons.in_typing_order(column.runs))
+  contents = columns.map(column => CharacterSet(column.runs))
   placed = columns.map(column => runs.place(column.runs))
   versions = columns.map(column => Int(column.snapshot.version))
   woven = Weave(log, versions)
@@ -64,12 +64,12 @@ pub fn find(log: EditLog, columns: [Column], span_start: Size = 0) -> List<Rewri
   found.retain(it => it.took_its_place(woven, columns))
   for earlier in 0..columns.size - 1 {
     // Any other rewrite starts with a cut, so there's none to look for if nothing is deleted.
-    surviving = ribbons.count_shared(contents[earlier + 1], columns[earlier].runs)
+    surviving = contents[earlier + 1].count_in(columns[earlier].runs)
     if surviving == columns[earlier].length { continue }
 
     var drafts = List<List<Rewrite>>()
     for later in earlier + 1..min(earlier + 1 + max_columns_apart, columns.size) {
-      var seen = compare(woven, columns, earlier, later, contents[later])
+      var seen = compare(woven, columns, earlier, later)
       for previous in drafts { drop_second_rewrites(edit seen, previous, contents[later]) }
       found.extend(seen)
       drafts.push(seen.filter(it => not it.has_lost_anchors))
@@ -110,13 +110,12 @@ fn keep_turns_apart(found: [Rewrite], log: EditLog, timeline: Timeline) -> List<
 // Returns the real rewrites. Of those that share text, it keeps the first.
 fn distinct(found: [Rewrite], log: EditLog, timeline: Timeline) -> List<Rewrite> {
   known = found.filter(it => it.is_written_first)
-  var deleted = Marks(log), added = Marks(log), kept = List<Rewrite>()
+  var counted = CountedText(log), kept = List<Rewrite>()
   for rewrite in found {
-    if deleted.has_any(rewrite.before.changed) or added.has_any(rewrite.after.changed) { continue }
+    if counted.overlaps(rewrite) { continue }
     if not rewrite.is_one_piece_of_work(timeline) { continue }
     if not rewrite.is_written_first and rewrite.misreads(known) { continue }
-    deleted.add(rewrite.before.changed)
-    added.add(rewrite.after.changed)
+    counted.add(rewrite)
     kept.push(rewrite)
   }
 
@@ -126,8 +125,9 @@ fn distinct(found: [Rewrite], log: EditLog, timeline: Timeline) -> List<Rewrite>
 // Orders the views by how likely each is to be of one rewrite alone.
 fn plainest_first(found: [Rewrite], timeline: Timeline) -> List<Rewrite> {
   keys = found.map(it => {
-    parts = timeline.stints.parts_in(it.before.changed, it.after.changed)
-    hands = Set.of(parts.map((_, part) => part.author) + it.after.changed.map(run => run.author))
+    parts = timeline.stints.parts_in(it.before.changed.runs, it.after.changed.runs)
+    hands =
+      Set.of(parts.map((_, part) => part.author) + it.after.changed.runs.map(run => run.author))
     doubts = (it.has_lost_anchors, not it.is_written_first, hands.size)
     (doubts, it.later_column - it.earlier_column, it.rank())
   })
@@ -136,10 +136,10 @@ fn plainest_first(found: [Rewrite], timeline: Timeline) -> List<Rewrite> {
 }
 
 fn Rewrite.rank(self) -> (Int, Int, Int, Int) {
-  (-@weight(), @later_column, -@before.changed_length, -@earlier_column)
+  (-@weight(), @later_column, -@before.changed.size, -@earlier_column)
 }
 
-fn Rewrite.weight(self) -> Int { min(@before.changed_length, @after.changed_length) }
+fn Rewrite.weight(self) -> Int { min(@before.changed.size, @after.changed.size) }
 
 // Returns the rewrites in which the new text came first, and which a column falls inside.
 fn written_first(
@@ -157,10 +157,9 @@ fn written_first(
     (was, now) = replacement.passage_in(log.edits, versions[earlier], versions[later])
     before = passage_at(was, placed[earlier], contents[later])
     after = passage_at(now, placed[later], contents[earlier])
-    typed = after.changed.filter(run => run.author == replacement.author).sum(run => run.length)
-    if min(before.changed_length, typed) < min_change or not before.is_half_changed() {
-      return none
-    }
+    typed =
+      after.changed.runs.filter(run => run.author == replacement.author).sum(run => run.length)
+    if min(before.changed.size, typed) < min_change or not before.is_half_changed() { return none }
 
     Rewrite { earlier_column: earlier, later_column: later, before, after, is_written_first: true }
   })
@@ -202,19 +201,18 @@ fn Rewrite.is_cut_first_in(self, stint: StintId, timeline: Timeline) -> Bool {
 }
 
 fn Passage.shares_text_with(self, other: Passage) -> Bool {
-  @changed.any(run => runs.has_any(other.changed, run))
+  @changed.runs.any(run => other.changed.has_any(run))
 }
 
 // Whether this only looks like a rewrite because it borrows the cut or the typing of some that were
 // written first.
 fn Rewrite.misreads(self, known: [Rewrite]) -> Bool {
-  (cut, typed) = (ribbons.in_typing_order(@before.changed), ribbons.in_typing_order(@after.changed))
-  var cut_left = Int(@before.changed_length), typed_left = Int(@after.changed_length)
+  var cut_left = Int(@before.changed.size), typed_left = Int(@after.changed.size)
   var their_weight = 0, splits_one = false, goes_beyond = true
   for other in known {
     if other.later_column <= @earlier_column or @later_column <= other.earlier_column { continue }
-    same_cut = ribbons.count_shared(cut, other.before.changed)
-    same_typed = ribbons.count_shared(typed, other.after.changed)
+    same_cut = @before.changed.count_in(other.before.changed.runs)
+    same_typed = @after.changed.count_in(other.after.changed.runs)
     if same_cut + same_typed == 0 { continue }
     their_weight += other.weight()
 
@@ -223,7 +221,7 @@ fn Rewrite.misreads(self, known: [Rewrite]) -> Bool {
 
     cut_left -= same_cut
     typed_left -= same_typed
-    if same_cut < other.before.changed_length or same_typed < other.after.changed_length {
+    if same_cut < other.before.changed.size or same_typed < other.after.changed.size {
       splits_one = true
     }
 
@@ -237,15 +235,9 @@ fn Rewrite.misreads(self, known: [Rewrite]) -> Bool {
   splits_one and min(cut_left, typed_left) < min_change
 }
 
-// `other` has the runs of the column to compare it with, in typing order.
-fn passage_at(place: Extent, column: [PlacedRun], other: [PlacedRun]) -> Passage {
-  var changed = List<Run>(), at = place.start
-  for ribbon in ribbons.shared(other, runs.slice(column, place.start, place.end)) {
-    changed.append(runs.slice(column, at, place.start + ribbon.to))
-    at = place.start + ribbon.to + ribbon.length
-  }
-
-  Passage(place.start, place.end, changed + runs.slice(column, at, place.end))
+// `other` is the column to compare it with.
+fn passage_at(place: Extent, column: [PlacedRun], other: CharacterSet) -> Passage {
+  Passage(place.start, place.end, other.missing_parts(runs.slice(column, place.start, place.end)))
 }
 
 // Follows the old and the new text through the columns between. Without this, a paragraph that was
@@ -253,24 +245,24 @@ fn passage_at(place: Extent, column: [PlacedRun], other: [PlacedRun]) -> Passage
 fn Rewrite.is_one_piece_of_work(self, timeline: Timeline) -> Bool {
   if @is_written_first { return true }
   contents = timeline.contents
-  var old_left = @before.changed_length, typed = 0, was_idle = false
+  var old_left = @before.changed.size, typed = 0, was_idle = false
   for column in @earlier_column + 1..=@later_column {
-    now_left = ribbons.count_shared(contents[column], @before.changed)
-    now_typed = ribbons.count_shared(contents[column], @after.changed)
+    now_left = contents[column].count_in(@before.changed.runs)
+    now_typed = contents[column].count_in(@after.changed.runs)
 
     // It starts with a cut, and ends with typing.
     if column == @earlier_column + 1 and now_left == old_left { return false }
     if column == @later_column and now_typed == typed { return false }
 
     // The new text isn't seen beside the old.
-    if now_left * 4 > @before.changed_length * 3 and now_typed * 4 >= @weight() * 3 { return false }
+    if now_left * 4 > @before.changed.size * 3 and now_typed * 4 >= @weight() * 3 { return false }
 
     // It doesn't stand still twice running. Typing more than was cut may just be carrying on.
-    is_replaced = typed >= @before.changed_length - old_left
+    is_replaced = typed >= @before.changed.size - old_left
     is_still = now_left == old_left and (now_typed == typed or is_replaced)
 
     // It may wait for other people, unless it's a whole rewrite already, and the rest is another.
-    is_over = min(@before.changed_length - old_left, typed) >= min_change
+    is_over = min(@before.changed.size - old_left, typed) >= min_change
       and (is_replaced or old_left >= min_change)
     is_idle = is_still and (is_over or not @is_held_up_at(column, timeline))
     if is_idle and was_idle { return false }
@@ -293,7 +285,7 @@ fn Rewrite.is_held_up_at(self, column: Size, timeline: Timeline) -> Bool {
 
 // The stints that did enough of both its cutting and its typing for a rewrite, with their parts.
 fn Rewrite.done_in(self, all: Stints) -> Map<StintId, Stint> {
-  all.parts_in(@before.changed, @after.changed)
+  all.parts_in(@before.changed.runs, @after.changed.runs)
     .filter((_, it) => min(it.cut_length(), it.typed_length()) >= min_change)
 }
 
@@ -303,9 +295,9 @@ fn Timeline.has_others_between(self, earlier: Size, later: Size, author: AuthorI
 
 // Once half of a rewrite's new text is gone, what takes its place is a rewrite of that text, and
 // not of the original. All of these rewrites start from one column.
-fn drop_second_rewrites(edit seen: List<Rewrite>, previous: [Rewrite], latest: [PlacedRun]) {
+fn drop_second_rewrites(edit seen: List<Rewrite>, previous: [Rewrite], latest: CharacterSet) {
   finished = previous
-    .filter(it => ribbons.count_shared(latest, it.after.changed) * 2 <= it.after.changed_length)
+    .filter(it => latest.count_in(it.after.changed.runs) * 2 <= it.after.changed.size)
     .map(it => it.before)
     .sorted_by(passage => passage.at)
   seen.retain(rewrite => not overlaps_any(rewrite.before, finished))
@@ -314,16 +306,12 @@ fn drop_second_rewrites(edit seen: List<Rewrite>, previous: [Rewrite], latest: [
 // A passage that reads the same afterward was only put back. So it isn't rewritten in any other
 // pair of columns either, such as one that catches it half typed.
 fn drop_undos(edit found: List<Rewrite>, log: EditLog, placed: [List<PlacedRun>]) {
-  var deleted = Marks(log), restored = Marks(log)
+  var undone = CountedText(log)
   for rewrite in found {
-    if not rewrite.reads_the_same(log, placed) { continue }
-    deleted.add(rewrite.before.changed)
-    restored.add(rewrite.after.changed)
+    if rewrite.reads_the_same(log, placed) { undone.add(rewrite) }
   }
 
-  found.retain(
-    it => not deleted.has_any(it.before.changed) and not restored.has_any(it.after.changed)
-  )
+  found.retain(it => not undone.overlaps(it))
 }
 
 fn Rewrite.reads_the_same(self, log: EditLog, placed: [List<PlacedRun>]) -> Bool {
@@ -335,13 +323,11 @@ fn Passage.letters(self, log: EditLog, column: [PlacedRun]) -> List<Char> {
   runs.slice(column, @at, @at + @length).flat_map(run => copy log.letters(run))
 }
 
-// `latest` has the later column's runs, in typing order.
 fn compare(
   woven: Weave,
   columns: [Column],
   earlier_column: Size,
   later_column: Size,
-  latest: [PlacedRun],
 ) -> List<Rewrite> {
   earlier = columns[earlier_column]
   later = columns[later_column]
@@ -368,12 +354,13 @@ fn compare(
   // If moves have parted a passage from both anchors, its new text is what's at the cut's spot.
   matched = Set.of(anchored.map(it => it.before.at))
   unmatched = old_gaps.map(it => it.passage).filter(it => not matched.has(it.at))
-  old_text = unmatched.flat_map(it => it.changed).sorted_by(run => (run.author, run.start))
+  if unmatched.is_empty() { return anchored }
+  old_text = CharacterSet(unmatched.flat_map(it => it.changed.runs))
+  new_text = TextIndex(new_gaps.map(it => it.passage.changed.runs[..]))
   cut = Cut(woven, earlier, later, old_text)
   anchored + unmatched.filter_map(before => {
-    text =
-      try cut.find_at_spot(before.changed, it => passage_with(it, new_gaps, latest) is not none)
-    after = passage_with(text, new_gaps, latest) else panic("it was wanted")
+    text = try cut.find_at_spot(before.changed.runs, it => not new_text.find(it).is_empty())
+    after = new_gaps[new_text.find(text)[0].text].passage
     Rewrite { earlier_column, later_column, before, after, has_lost_anchors: true }
   })
 }
@@ -390,20 +377,13 @@ fn is_any_moved(woven: Weave, earlier: Column, later: Column) -> Bool {
   woven.stage_of(earlier.snapshot.version) < woven.stage_of(later.snapshot.version)
 }
 
-// Which of a column's passages the text starts in, given that column's runs in typing order.
-fn passage_with(text: Run, in_order: [Gap], contents: [PlacedRun]) -> read Passage? {
-  at = ribbons.shared(contents, [text])[0].from
-  gap = try in_order.get(in_order.partition_point(it => it.passage.extent().end <= at))
-  if gap.passage.at <= at { gap.passage } else { none }
-}
-
 // Returns the passages of a column that lose at least half of their text, in order.
 fn cut_passages(column: Column, leaving: [Ribbon]) -> List<Gap> {
   gaps(column, ribbons.backward(leaving), anchor => anchor.to)
     .filter(gap => gap.passage.is_half_changed())
 }
 
-fn Passage.is_half_changed(self) -> Bool { @changed_length * 2 >= @length }
+fn Passage.is_half_changed(self) -> Bool { @changed.size * 2 >= @length }
 
 fn overlaps_any(passage: Passage, in_order: [Passage]) -> Bool {
   first = in_order.partition_point(other => other.at + other.length <= passage.at)
@@ -431,14 +411,12 @@ fn gaps(column: Column, arriving: [Ribbon], name: fn(Ribbon) -> Size) -> List<Ga
 
   changed.append(runs.slice(placed, at, column.length))
   found.push(Gap { passage: Passage(start, column.length, changed), above, below: none })
-  found.retain(gap => gap.passage.changed_length >= min_change)
+  found.retain(gap => gap.passage.changed.size >= min_change)
   found
 }
 
 fn Passage.new(start: Size, end: Size, take changed: List<Run>) -> Passage {
-  changed.sort_by(run => (run.author, run.start))  // This makes it far quicker to look up.
-  changed_length = changed.sum(run => run.length)
-  Passage { at: start, length: end - start, changed, changed_length }
+  Passage { at: start, length: end - start, changed: CharacterSet(changed) }
 }
 
 // Joins the ribbons that touch, whoever wrote them. Each keeps the author of its first.
@@ -455,17 +433,20 @@ fn unchanged_stretches(arriving: [Ribbon]) -> List<Ribbon> {
   stretches
 }
 
-// A set of characters, by author and serial number.
-type Marks { marked: List<List<Bool>> }
+// The old and the new text of some rewrites.
+type CountedText { cut: GrowingSet, typed: GrowingSet }
 
-fn Marks.new(log: EditLog) -> Marks {
-  Marks { marked: log.authors.map(author => List.filled(author.typed.size, false)) }
+fn CountedText.new(log: EditLog) -> CountedText {
+  CountedText { cut: GrowingSet(log), typed: GrowingSet(log) }
 }
 
-fn Marks.has_any(self, text: [Run]) -> Bool {
-  text.any(run => @marked[run.author][run.start..run.end()].has(true))
+fn CountedText.add(edit self, rewrite: Rewrite) {
+  for run in rewrite.before.changed.runs { @cut.add(run) }
+  for run in rewrite.after.changed.runs { @typed.add(run) }
 }
 
-fn Marks.add(edit self, text: [Run]) {
-  for run in text { @marked[run.author][run.start..run.end()].fill(true) }
+// Whether the rewrite counts any of the same deleting or typing.
+fn CountedText.overlaps(self, rewrite: Rewrite) -> Bool {
+  rewrite.before.changed.runs.any(run => @cut.has_any(run))
+    or rewrite.after.changed.runs.any(run => @typed.has_any(run))
 }

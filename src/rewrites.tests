@@ -37,7 +37,7 @@ fn found_in(groups: [List<Operation>], authors: Int = 1) -> List<(Int, Int, Int,
 }
 
 fn Rewrite.summary(self) -> (Int, Int, Int, Int) {
-  (@earlier_column, @later_column, @before.changed_length, @after.changed_length)
+  (@earlier_column, @later_column, @before.changed.size, @after.changed.size)
 }
 
 test "a rewrite deletes and adds at least 30 characters, anywhere in the document" {
@@ -365,9 +365,9 @@ test "the counts are of characters that really went and came" (steps: List<Step>
     Rewrite { earlier_column, later_column, before, after, .. } = rewrite
     earlier = session.versions[versions[earlier_column]]
     later = session.versions[versions[later_column]]
-    expect before.changed_length
+    expect before.changed.size
       == earlier[before.at..before.at + before.length].count(cell => not later.has(cell))
-    expect after.changed_length
+    expect after.changed.size
       == later[after.at..after.at + after.length].count(cell => not earlier.has(cell))
   }
 }

@@ -67,7 +67,7 @@ pub fn between(earlier: [Run], later: [Run]) -> List<Ribbon> {
   ribbons
 }
 
-pub fn in_typing_order(column: [Run]) -> List<PlacedRun> {
+fn in_typing_order(column: [Run]) -> List<PlacedRun> {
   spec document = characters_of(column)
   spec is_sound = has_no_repeats(document) and has_no_empty_run(column)
   claim every source in result { source.is_in(document) }
@@ -89,7 +89,7 @@ pub fn in_typing_order(column: [Run]) -> List<PlacedRun> {
     places_hold_different_text(placed[i], placed[j], document)
   }
 
-  placed.sorted_by(source => (source.run.author, source.run.start))
+  placed.sorted_by(source => source.run.typing_order())
 }
 
 // Adds the ribbons that end in the target.
@@ -106,9 +106,7 @@ fn append_overlaps(edit ribbons: List<Ribbon>, sources: [PlacedRun], target: Pla
     }
   }
 
-  first = sources.partition_point(
-    source => (source.run.author, source.run.end()) <= (target.run.author, target.run.start)
-  )
+  first = sources.partition_point(source => source.run.precedes(target.run))
   for index, source in sources[first..] {
     invariant every to: Int {
       arrivals(ribbons, to)
@@ -118,17 +116,6 @@ fn append_overlaps(edit ribbons: List<Ribbon>, sources: [PlacedRun], target: Pla
     shared = overlap(source, target) else break
     append_ribbon(edit ribbons, shared)
   }
-}
-
-// The ribbons from a column to the text, given that column's runs in typing order.
-pub fn shared(sources: [PlacedRun], text: [Run]) -> List<Ribbon> {
-  var ribbons = List<Ribbon>()
-  for target in runs.place(text) { append_overlaps(edit ribbons, sources, target) }
-  ribbons
-}
-
-pub fn count_shared(sources: [PlacedRun], text: [Run]) -> Int {
-  shared(sources, text).sum(ribbon => ribbon.length)
 }
 
 // The same ribbons as seen from the other side, with `from` and `to` swapped, in order of `to`.

@@ -41,11 +41,18 @@ pub fn Run.overlaps(self, other: Run) -> Bool {
   @author == other.author and max(@start, other.start) < min(@end(), other.end())
 }
 
-// Whether the text, whose runs are in typing order, has any of the run's characters.
-pub fn has_any(text: [Run], run: Run) -> Bool {
-  first = text.partition_point(it => (it.author, it.end()) <= (run.author, run.start))
-  text.get(first) is some(it) and it.overlaps(run)
+// Sorting by this key puts runs in typing order: by author, and then as that author typed them.
+pub fn Run.typing_order(self) -> (AuthorId, Size) { (@author, @start) }
+
+// Whether all of this run comes before the other, in typing order.
+pub fn Run.precedes(self, other: Run) -> Bool { (@author, @end()) <= (other.author, other.start) }
+
+// The same author's characters from one serial number up to another.
+pub fn Run.between(self, start: Size, end: Int) -> Run {
+  Run { ..self, start, length: end - start }
 }
+
+pub fn total_length(text: [Run]) -> Int { text.sum(run => run.length) }
 
 pub fn count_by_author(text: [Run]) -> Map<AuthorId, Int> {
   var totals = Map<AuthorId, Int>()

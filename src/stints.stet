@@ -1,13 +1,12 @@
 // Finds what each author cut and typed at one place, with no edit of their own elsewhere between.
 // Columns can't show that, since other people's edits may put any number of them in its midst.
+import ./character_sets { CharacterSet, TextIndex }
 import ./columns { Column, Deletion }
 import ./edit_log { EditLog }
 import ./extents { Extent, place_of }
 import ./rewrites { anchor_length, min_change }
-import ./ribbons
 import ./rope { Change }
-import ./runs { AuthorId, PlacedRun, Run }
-import ./text_index { TextIndex }
+import ./runs { AuthorId, Run }
 
 pub data Stint { author: AuthorId, cut: List<Run> = [], typed: List<Run> = [] }
 pub type StintId = Size
@@ -29,8 +28,8 @@ pub fn Stints.new(log: EditLog, columns: [Column]) -> Stints {
   found = find(log, columns)
   Stints {
     authors: found.map(it => it.stint.author),
-    cut: TextIndex(found.map(it => it.stint.cut)),
-    typed: TextIndex(found.map(it => it.stint.typed)),
+    cut: TextIndex(found.map(it => it.stint.cut[..])),
+    typed: TextIndex(found.map(it => it.stint.typed[..])),
     replacing_from: found.map(it => it.replacing_from),
   }
 }
@@ -53,16 +52,15 @@ pub fn Stints.follows_a_cut(self, typed: Run) -> Bool {
   @typed.find(typed).any(it => @replacing_from[it.text] is some(first) and first <= typed.start)
 }
 
-pub fn Stint.cut_length(self) -> Int { @cut.sum(run => run.length) }
-pub fn Stint.typed_length(self) -> Int { @typed.sum(run => run.length) }
+pub fn Stint.cut_length(self) -> Int { runs.total_length(@cut) }
+pub fn Stint.typed_length(self) -> Int { runs.total_length(@typed) }
 
-// These take a column's runs, in typing order.
-pub fn Stint.has_cut_by(self, column: [PlacedRun]) -> Bool {
-  ribbons.count_shared(column, @cut) < @cut_length()
+pub fn Stint.has_cut_by(self, column: CharacterSet) -> Bool {
+  column.count_in(@cut) < @cut_length()
 }
 
-pub fn Stint.types_after(self, column: [PlacedRun]) -> Bool {
-  ribbons.count_shared(column, @typed) < @typed_length()
+pub fn Stint.types_after(self, column: CharacterSet) -> Bool {
+  column.count_in(@typed) < @typed_length()
 }
 
 fn find(log: EditLog, columns: [Column]) -> List<Ongoing> {

@@ -196,7 +196,7 @@ fn Weave.link_up(edit self, steps: [Step]) {
 // The piece that this text starts in.
 fn Weave.piece_at(self, text: Run?) -> PieceId {
   run = text else return ends
-  @pieces.partition_point(it => (it.run.author, it.run.start) <= (run.author, run.start)) - 1
+  @pieces.partition_point(it => it.run.typing_order() <= run.typing_order()) - 1
 }
 
 fn Weave.neighbor(self, id: PieceId, side: Side) -> PieceId { @pieces[id].neighbors[Int(side)] }

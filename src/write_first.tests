@@ -53,7 +53,7 @@ fn Stage.found(edit self, span: Span? = none) -> List<(Int, Int, Int, Int)> {
   }
 
   found.map(
-    it => (it.earlier_column, it.later_column, it.before.changed_length, it.after.changed_length)
+    it => (it.earlier_column, it.later_column, it.before.changed.size, it.after.changed.size)
   )
 }
 
