@@ -4,7 +4,7 @@ import ./cards { Card, Cards }
 import ./columns { Column }
 import ./edit_log { EditLog }
 import ./layout { Layout, color, column_width, faint_ink, ink, margin }
-import ./rewrites { Passage, Rewrite }
+import ./rewrites/candidates { Passage, Rewrite }
 import ./runs { AuthorId, Run }
 import ./wording
 
@@ -141,7 +141,7 @@ fn draw_card(log: EditLog, heading: [Text], columns: [Column], card: Card, numbe
   counts =
     "{before.changed.size.with_commas()} characters out and {after.changed.size.with_commas()} in"
   edits = "during edits {card.first_edit.with_commas()} to {card.last_edit.with_commas()}"
-  (writer, typist) = (authors_of(before.changed.runs)[0], authors_of(after.changed.runs)[0])
+  (writer, typist) = (authors_of(rewrite.old_text())[0], authors_of(rewrite.new_text())[0])
   drop = (heading.size - 1) * line_height
 
   """
@@ -180,8 +180,7 @@ fn authors_of(text: [Run]) -> List<AuthorId> {
 
 // Returns the heading in phrases, which a line mustn't split.
 fn heading_of(rewrite: Rewrite, names: [Text]) -> List<Text> {
-  (writers, typists) =
-    (authors_of(rewrite.before.changed.runs), authors_of(rewrite.after.changed.runs))
+  (writers, typists) = (authors_of(rewrite.old_text()), authors_of(rewrite.new_text()))
   if writers.size == 1 and writers == typists {
     return credit(names, typists) + ["rewrote their own text"]
   }

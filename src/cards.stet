@@ -4,7 +4,8 @@ import ./columns { Column }
 import ./edit_log { EditLog }
 import ./extents { Extent }
 import ./history { History }
-import ./rewrites { Rewrite }
+import ./rewrites
+import ./rewrites/candidates { Rewrite }
 
 // The edits are the first and the last that deleted or typed any text that the rewrite counts.
 pub data Card { rewrite: Rewrite, first_edit: Int, last_edit: Int }
@@ -32,14 +33,14 @@ pub fn choose(log: EditLog, history: History, limit: Size, crop: Extent? = none)
 // This goes through the log just once, however many rewrites there are.
 fn trace_back(log: EditLog, columns: [Column], chosen: [Rewrite]) -> List<Card> {
   var numbers = List.filled(chosen.size, List<Int>())
-  cut = TextIndex(chosen.map(it => it.before.changed.runs[..]))
+  cut = TextIndex(chosen.map(it => it.old_text()))
   for column in columns {
     for deletion in column.deletions {
       for it in cut.find(deletion.run) { numbers[it.text].push(deletion.edit_number) }
     }
   }
 
-  typed = TextIndex(chosen.map(it => it.after.changed.runs[..]))
+  typed = TextIndex(chosen.map(it => it.new_text()))
   for index, entry in log.edits {
     :insert(_, run) = entry.change else continue
     for it in typed.find(run) { numbers[it.text].push(index + 1) }

@@ -5,7 +5,7 @@ import ./columns { Column }
 import ./edit_log { EditLog }
 import ./extents { Extent }
 import ./history { History }
-import ./rewrites { Passage }
+import ./rewrites/candidates { Passage }
 
 pub fn write(log: EditLog, history: History, max_callouts: Size, crop: Extent?) -> Text {
   var lines = ""

@@ -57,8 +57,8 @@ pub fn Rehearsal.credits(self) -> List<Credit> {
   found.map(it => Credit {
     earlier: it.earlier_column,
     later: it.later_column,
-    cut: @shares_of(it.before.changed.runs),
-    typed: @shares_of(it.after.changed.runs),
+    cut: @shares_of(it.old_text()),
+    typed: @shares_of(it.new_text()),
   })
 }
 

@@ -1,39 +1,21 @@
 // Finds the passages that were heavily rewritten, by comparing nearby columns.
-import ./character_sets { CharacterSet, GrowingSet, TextIndex }
+import ./character_sets { CharacterSet, TextIndex }
 import ./columns { Column }
 import ./edit_log { Edit, EditLog }
 import ./extents { Extent }
-import ./nearby { Cut }
+import ./rewrites/candidates { CountedText, Passage, Rewrite }
+import ./rewrites/nearby { Cut }
+import ./rewrites/rules { anchor_length, is_enough_for_a_rewrite, is_half_gone, min_change }
+import ./rewrites/stints { Stint, StintId, Stints }
+import ./rewrites/turns { Turns }
+import ./rewrites/weave { Weave }
+import ./rewrites/write_first
 import ./ribbons { Ribbon }
 import ./runs { AuthorId, PlacedRun, Run }
 import ./spans { Span }
-import ./stints { Stint, StintId, Stints }
-import ./turns { Turns }
-import ./weave { Weave }
-import ./write_first
-
-// Unchanged text of this length ends a passage. A few words that a rewrite spares don't.
-pub const anchor_length = 24
-
-// A rewrite deletes at least this many characters, and adds as many.
-pub const min_change = 30
 
 // This bounds the work. At the default --major, retyping a whole document takes 20 columns.
 const max_columns_apart = 24
-
-// A stretch of a column. `changed` is its text that the other column lacks.
-pub data Passage { at: Size, length: Size, changed: CharacterSet }
-
-pub fn Passage.extent(self) -> Extent { Extent(@at, @length) }
-
-pub data Rewrite {
-  earlier_column: Size,
-  later_column: Size,
-  before: Passage,
-  after: Passage,
-  is_written_first: Bool = false,
-  has_lost_anchors: Bool = false,  // whether only the cut's spot links the two passages
-}
 
 // A passage with the anchors on each side of it, which are named by where they are in the earlier
 // column. At the document's start or end, there's none.
@@ -61,7 +43,7 @@ pub fn find(log: EditLog, columns: [Column], span_start: Size = 0) -> List<Rewri
   woven = Weave(log, versions)
   timeline = Timeline { edits: log.edits, versions, contents, stints: Stints(log, columns) }
   var found = written_first(log, timeline, span_start, placed)
-  found.retain(it => it.took_its_place(woven, columns))
+  found.retain(it => took_its_place(it, woven, columns))
   for earlier in 0..columns.size - 1 {
     // Any other rewrite starts with a cut, so there's none to look for if nothing is deleted.
     surviving = contents[earlier + 1].count_in(columns[earlier].runs)
@@ -72,12 +54,12 @@ pub fn find(log: EditLog, columns: [Column], span_start: Size = 0) -> List<Rewri
       var seen = compare(woven, columns, earlier, later)
       for previous in drafts { drop_second_rewrites(edit seen, previous, contents[later]) }
       found.extend(seen)
-      drafts.push(seen.filter(it => not it.has_lost_anchors))
+      drafts.push(seen.filter(it => it.evidence != :cut_spot))
     }
   }
 
   // An undo counts however long it took.
-  found.retain(it => it.is_one_piece_of_work(timeline) or it.reads_the_same(log, placed))
+  found.retain(it => is_one_piece_of_work(it, timeline) or reads_the_same(it, log, placed))
 
   // This comes before the undos, since parts of a rewrite and its revert may read the same.
   found = keep_turns_apart(found, log, timeline)
@@ -86,8 +68,8 @@ pub fn find(log: EditLog, columns: [Column], span_start: Size = 0) -> List<Rewri
   // Most rewrites are seen from several pairs of columns. Of those that see the most of one, the
   // first to end is kept, with all of its cut. A view with no anchors is the last resort, since the
   // moves may have run several passages together.
-  found.sort_by(it => (it.has_lost_anchors, it.rank()))
-  distinct(found, log, timeline).sorted_by(it => it.rank())
+  found.sort_by(it => (it.evidence == :cut_spot, rank(it)))
+  distinct(found, log, timeline).sorted_by(it => rank(it))
 }
 
 // Leaves out the views that mix up rewrites which were made in turn.
@@ -95,7 +77,7 @@ fn keep_turns_apart(found: [Rewrite], log: EditLog, timeline: Timeline) -> List<
   // One that bridges two rewrites is no turn itself, and is only kept if it takes in all of both.
   var bridges = List<Rewrite>(), rest = List<Rewrite>()
   for it in found {
-    if it.bridged(found, timeline) is some(whole) {
+    if bridged(it, found, timeline) is some(whole) {
       if whole == (it.earlier_column, it.later_column) { bridges.push(it) }
     } else {
       rest.push(it)
@@ -109,12 +91,12 @@ fn keep_turns_apart(found: [Rewrite], log: EditLog, timeline: Timeline) -> List<
 
 // Returns the real rewrites. Of those that share text, it keeps the first.
 fn distinct(found: [Rewrite], log: EditLog, timeline: Timeline) -> List<Rewrite> {
-  known = found.filter(it => it.is_written_first)
+  known = found.filter(it => it.evidence == :written_first)
   var counted = CountedText(log), kept = List<Rewrite>()
   for rewrite in found {
     if counted.overlaps(rewrite) { continue }
-    if not rewrite.is_one_piece_of_work(timeline) { continue }
-    if not rewrite.is_written_first and rewrite.misreads(known) { continue }
+    if not is_one_piece_of_work(rewrite, timeline) { continue }
+    if rewrite.evidence != :written_first and misreads(rewrite, known) { continue }
     counted.add(rewrite)
     kept.push(rewrite)
   }
@@ -125,21 +107,18 @@ fn distinct(found: [Rewrite], log: EditLog, timeline: Timeline) -> List<Rewrite>
 // Orders the views by how likely each is to be of one rewrite alone.
 fn plainest_first(found: [Rewrite], timeline: Timeline) -> List<Rewrite> {
   keys = found.map(it => {
-    parts = timeline.stints.parts_in(it.before.changed.runs, it.after.changed.runs)
-    hands =
-      Set.of(parts.map((_, part) => part.author) + it.after.changed.runs.map(run => run.author))
-    doubts = (it.has_lost_anchors, not it.is_written_first, hands.size)
-    (doubts, it.later_column - it.earlier_column, it.rank())
+    parts = timeline.stints.parts_in(it.old_text(), it.new_text())
+    hands = Set.of(parts.map((_, part) => part.author) + it.new_text().map(run => run.author))
+    doubts = (it.evidence == :cut_spot, it.evidence != :written_first, hands.size)
+    (doubts, it.later_column - it.earlier_column, rank(it))
   })
 
   List.filled_by(found.size, i => i).sorted_by(i => keys[i]).map(i => found[i])
 }
 
-fn Rewrite.rank(self) -> (Int, Int, Int, Int) {
-  (-@weight(), @later_column, -@before.changed.size, -@earlier_column)
+fn rank(rewrite: Rewrite) -> (Int, Int, Int, Int) {
+  (-rewrite.weight(), rewrite.later_column, -rewrite.before.changed.size, -rewrite.earlier_column)
 }
-
-fn Rewrite.weight(self) -> Int { min(@before.changed.size, @after.changed.size) }
 
 // Returns the rewrites in which the new text came first, and which a column falls inside.
 fn written_first(
@@ -159,26 +138,40 @@ fn written_first(
     after = passage_at(now, placed[later], contents[earlier])
     typed =
       after.changed.runs.filter(run => run.author == replacement.author).sum(run => run.length)
-    if min(before.changed.size, typed) < min_change or not before.is_half_changed() { return none }
+    if not is_enough_for_a_rewrite(before.changed.size, typed) or not before.is_half_changed() {
+      return none
+    }
 
-    Rewrite { earlier_column: earlier, later_column: later, before, after, is_written_first: true }
+    Rewrite {
+      earlier_column: earlier,
+      later_column: later,
+      before,
+      after,
+      evidence: :written_first,
+    }
   })
 }
 
 // An author who cuts and replaces a line, and then the next, also types and goes straight on to
 // cut. If other people's edits have parted those two rewrites, that isn't a third, written first.
 // Returns the columns that the two lie between.
-fn Rewrite.bridged(self, found: [Rewrite], timeline: Timeline) -> (Size, Size)? {
-  if not @is_written_first { return none }
-  for id, stint in @done_in(timeline.stints) {
-    var first_ends = @later_column, second_starts = @earlier_column
-    var whole = (@earlier_column, @later_column)
+fn bridged(rewrite: Rewrite, found: [Rewrite], timeline: Timeline) -> (Size, Size)? {
+  if rewrite.evidence != :written_first { return none }
+  for id, stint in done_in(rewrite, timeline.stints) {
+    var first_ends = rewrite.later_column, second_starts = rewrite.earlier_column
+    var whole = (rewrite.earlier_column, rewrite.later_column)
     for it in found {
-      is_first = it.earlier_column <= @earlier_column < it.later_column < @later_column
-        and it.after.shares_text_with(@after)
-      is_second = @earlier_column < it.earlier_column < @later_column <= it.later_column
-        and it.before.shares_text_with(@before)
-      if not ((is_first or is_second) and it.is_cut_first_in(id, timeline)) { continue }
+      is_first = it.earlier_column
+          <= rewrite.earlier_column
+          < it.later_column
+          < rewrite.later_column
+        and it.after.shares_text_with(rewrite.after)
+      is_second = rewrite.earlier_column
+          < it.earlier_column
+          < rewrite.later_column
+          <= it.later_column
+        and it.before.shares_text_with(rewrite.before)
+      if not ((is_first or is_second) and is_cut_first_in(it, id, timeline)) { continue }
 
       if is_first { first_ends = min(first_ends, it.later_column) }
       if is_second { second_starts = max(second_starts, it.earlier_column) }
@@ -194,30 +187,30 @@ fn Rewrite.bridged(self, found: [Rewrite], timeline: Timeline) -> (Size, Size)? 
   none
 }
 
-fn Rewrite.is_cut_first_in(self, stint: StintId, timeline: Timeline) -> Bool {
-  not @is_written_first
-    and @done_in(timeline.stints).get(stint) is some(part)
-    and part.has_cut_by(timeline.contents[@earlier_column + 1])
-}
-
-fn Passage.shares_text_with(self, other: Passage) -> Bool {
-  @changed.runs.any(run => other.changed.has_any(run))
+fn is_cut_first_in(rewrite: Rewrite, stint: StintId, timeline: Timeline) -> Bool {
+  rewrite.evidence != :written_first
+    and done_in(rewrite, timeline.stints).get(stint) is some(part)
+    and part.has_cut_by(timeline.contents[rewrite.earlier_column + 1])
 }
 
 // Whether this only looks like a rewrite because it borrows the cut or the typing of some that were
 // written first.
-fn Rewrite.misreads(self, known: [Rewrite]) -> Bool {
-  var cut_left = Int(@before.changed.size), typed_left = Int(@after.changed.size)
+fn misreads(rewrite: Rewrite, known: [Rewrite]) -> Bool {
+  var cut_left = Int(rewrite.before.changed.size), typed_left = Int(rewrite.after.changed.size)
   var their_weight = 0, splits_one = false, goes_beyond = true
   for other in known {
-    if other.later_column <= @earlier_column or @later_column <= other.earlier_column { continue }
-    same_cut = @before.changed.count_in(other.before.changed.runs)
-    same_typed = @after.changed.count_in(other.after.changed.runs)
+    if other.later_column <= rewrite.earlier_column
+        or rewrite.later_column <= other.earlier_column {
+      continue
+    }
+
+    same_cut = rewrite.before.changed.count_in(other.old_text())
+    same_typed = rewrite.after.changed.count_in(other.new_text())
     if same_cut + same_typed == 0 { continue }
     their_weight += other.weight()
 
     // Typing that follows a cut of its own isn't borrowed, though the text beside it was cut next.
-    if same_cut == 0 and @earlier_column < other.earlier_column { continue }
+    if same_cut == 0 and rewrite.earlier_column < other.earlier_column { continue }
 
     cut_left -= same_cut
     typed_left -= same_typed
@@ -225,14 +218,15 @@ fn Rewrite.misreads(self, known: [Rewrite]) -> Bool {
       splits_one = true
     }
 
-    if other.earlier_column <= @earlier_column and @later_column <= other.later_column {
+    if other.earlier_column <= rewrite.earlier_column
+        and rewrite.later_column <= other.later_column {
       goes_beyond = false
     }
   }
 
   // They may be just the start or the end of a far heavier rewrite.
-  if goes_beyond and @weight() > 2 * their_weight { return false }
-  splits_one and min(cut_left, typed_left) < min_change
+  if goes_beyond and rewrite.weight() > 2 * their_weight { return false }
+  splits_one and not is_enough_for_a_rewrite(cut_left, typed_left)
 }
 
 // `other` is the column to compare it with.
@@ -242,29 +236,31 @@ fn passage_at(place: Extent, column: [PlacedRun], other: CharacterSet) -> Passag
 
 // Follows the old and the new text through the columns between. Without this, a paragraph that was
 // added would count as the rewrite of its neighbor, if that was cut some time before or after.
-fn Rewrite.is_one_piece_of_work(self, timeline: Timeline) -> Bool {
-  if @is_written_first { return true }
+fn is_one_piece_of_work(rewrite: Rewrite, timeline: Timeline) -> Bool {
+  if rewrite.evidence == :written_first { return true }
   contents = timeline.contents
-  var old_left = @before.changed.size, typed = 0, was_idle = false
-  for column in @earlier_column + 1..=@later_column {
-    now_left = contents[column].count_in(@before.changed.runs)
-    now_typed = contents[column].count_in(@after.changed.runs)
+  var old_left = rewrite.before.changed.size, typed = 0, was_idle = false
+  for column in rewrite.earlier_column + 1..=rewrite.later_column {
+    now_left = contents[column].count_in(rewrite.old_text())
+    now_typed = contents[column].count_in(rewrite.new_text())
 
     // It starts with a cut, and ends with typing.
-    if column == @earlier_column + 1 and now_left == old_left { return false }
-    if column == @later_column and now_typed == typed { return false }
+    if column == rewrite.earlier_column + 1 and now_left == old_left { return false }
+    if column == rewrite.later_column and now_typed == typed { return false }
 
     // The new text isn't seen beside the old.
-    if now_left * 4 > @before.changed.size * 3 and now_typed * 4 >= @weight() * 3 { return false }
+    if now_left * 4 > rewrite.before.changed.size * 3 and now_typed * 4 >= rewrite.weight() * 3 {
+      return false
+    }
 
     // It doesn't stand still twice running. Typing more than was cut may just be carrying on.
-    is_replaced = typed >= @before.changed.size - old_left
+    is_replaced = typed >= rewrite.before.changed.size - old_left
     is_still = now_left == old_left and (now_typed == typed or is_replaced)
 
     // It may wait for other people, unless it's a whole rewrite already, and the rest is another.
-    is_over = min(@before.changed.size - old_left, typed) >= min_change
+    is_over = is_enough_for_a_rewrite(rewrite.before.changed.size - old_left, typed)
       and (is_replaced or old_left >= min_change)
-    is_idle = is_still and (is_over or not @is_held_up_at(column, timeline))
+    is_idle = is_still and (is_over or not is_held_up_at(rewrite, column, timeline))
     if is_idle and was_idle { return false }
     (old_left, typed, was_idle) = (now_left, now_typed, is_idle)
   }
@@ -274,9 +270,9 @@ fn Rewrite.is_one_piece_of_work(self, timeline: Timeline) -> Bool {
 
 // Whether other people's edits lead up to this column, while someone who has begun to cut the
 // passage has yet to finish replacing it.
-fn Rewrite.is_held_up_at(self, column: Size, timeline: Timeline) -> Bool {
+fn is_held_up_at(rewrite: Rewrite, column: Size, timeline: Timeline) -> Bool {
   contents = timeline.contents[column]
-  @done_in(timeline.stints).any((_, stint) => {
+  done_in(rewrite, timeline.stints).any((_, stint) => {
     stint.has_cut_by(contents)
       and stint.types_after(contents)
       and timeline.has_others_between(column - 1, column, stint.author)
@@ -284,9 +280,9 @@ fn Rewrite.is_held_up_at(self, column: Size, timeline: Timeline) -> Bool {
 }
 
 // The stints that did enough of both its cutting and its typing for a rewrite, with their parts.
-fn Rewrite.done_in(self, all: Stints) -> Map<StintId, Stint> {
-  all.parts_in(@before.changed.runs, @after.changed.runs)
-    .filter((_, it) => min(it.cut_length(), it.typed_length()) >= min_change)
+fn done_in(rewrite: Rewrite, all: Stints) -> Map<StintId, Stint> {
+  all.parts_in(rewrite.old_text(), rewrite.new_text())
+    .filter((_, it) => is_enough_for_a_rewrite(it.cut_length(), it.typed_length()))
 }
 
 fn Timeline.has_others_between(self, earlier: Size, later: Size, author: AuthorId) -> Bool {
@@ -297,7 +293,7 @@ fn Timeline.has_others_between(self, earlier: Size, later: Size, author: AuthorI
 // not of the original. All of these rewrites start from one column.
 fn drop_second_rewrites(edit seen: List<Rewrite>, previous: [Rewrite], latest: CharacterSet) {
   finished = previous
-    .filter(it => latest.count_in(it.after.changed.runs) * 2 <= it.after.changed.size)
+    .filter(it => is_half_gone(it.after.changed.size, latest.count_in(it.new_text())))
     .map(it => it.before)
     .sorted_by(passage => passage.at)
   seen.retain(rewrite => not overlaps_any(rewrite.before, finished))
@@ -308,19 +304,20 @@ fn drop_second_rewrites(edit seen: List<Rewrite>, previous: [Rewrite], latest: C
 fn drop_undos(edit found: List<Rewrite>, log: EditLog, placed: [List<PlacedRun>]) {
   var undone = CountedText(log)
   for rewrite in found {
-    if rewrite.reads_the_same(log, placed) { undone.add(rewrite) }
+    if reads_the_same(rewrite, log, placed) { undone.add(rewrite) }
   }
 
   found.retain(it => not undone.overlaps(it))
 }
 
-fn Rewrite.reads_the_same(self, log: EditLog, placed: [List<PlacedRun>]) -> Bool {
-  @before.length == @after.length
-    and @before.letters(log, placed[@earlier_column]) == @after.letters(log, placed[@later_column])
+fn reads_the_same(rewrite: Rewrite, log: EditLog, placed: [List<PlacedRun>]) -> Bool {
+  rewrite.before.length == rewrite.after.length
+    and letters(rewrite.before, log, placed[rewrite.earlier_column])
+      == letters(rewrite.after, log, placed[rewrite.later_column])
 }
 
-fn Passage.letters(self, log: EditLog, column: [PlacedRun]) -> List<Char> {
-  runs.slice(column, @at, @at + @length).flat_map(run => copy log.letters(run))
+fn letters(passage: Passage, log: EditLog, column: [PlacedRun]) -> List<Char> {
+  runs.slice(column, passage.at, passage.at + passage.length).flat_map(run => copy log.letters(run))
 }
 
 fn compare(
@@ -342,8 +339,15 @@ fn compare(
   anchored = new_gaps.filter_map(gap => {
     for candidate in [by_above.get(gap.above), by_below.get(gap.below)] {
       before = candidate else continue
-      rewrite = Rewrite { earlier_column, later_column, before, after: gap.passage }
-      if rewrite.took_its_place(woven, columns) { return rewrite }
+      rewrite = Rewrite {
+        earlier_column,
+        later_column,
+        before,
+        after: gap.passage,
+        evidence: :same_anchor,
+      }
+
+      if took_its_place(rewrite, woven, columns) { return rewrite }
     }
 
     none
@@ -361,16 +365,16 @@ fn compare(
   anchored + unmatched.filter_map(before => {
     text = try cut.find_at_spot(before.changed.runs, it => not new_text.find(it).is_empty())
     after = new_gaps[new_text.find(text)[0].text].passage
-    Rewrite { earlier_column, later_column, before, after, has_lost_anchors: true }
+    Rewrite { earlier_column, later_column, before, after, evidence: :cut_spot }
   })
 }
 
 // If nothing was moved, the way that a rewrite is found already shows this.
-fn Rewrite.took_its_place(self, woven: Weave, columns: [Column]) -> Bool {
-  earlier = columns[@earlier_column]
-  later = columns[@later_column]
+fn took_its_place(rewrite: Rewrite, woven: Weave, columns: [Column]) -> Bool {
+  earlier = columns[rewrite.earlier_column]
+  later = columns[rewrite.later_column]
   not is_any_moved(woven, earlier, later)
-    or Cut(woven, earlier, later, @before.changed).stood_by(@after.changed)
+    or Cut(woven, earlier, later, rewrite.before.changed).stood_by(rewrite.after.changed)
 }
 
 fn is_any_moved(woven: Weave, earlier: Column, later: Column) -> Bool {
@@ -382,8 +386,6 @@ fn cut_passages(column: Column, leaving: [Ribbon]) -> List<Gap> {
   gaps(column, ribbons.backward(leaving), anchor => anchor.to)
     .filter(gap => gap.passage.is_half_changed())
 }
-
-fn Passage.is_half_changed(self) -> Bool { @changed.size * 2 >= @length }
 
 fn overlaps_any(passage: Passage, in_order: [Passage]) -> Bool {
   first = in_order.partition_point(other => other.at + other.length <= passage.at)
@@ -415,10 +417,6 @@ fn gaps(column: Column, arriving: [Ribbon], name: fn(Ribbon) -> Size) -> List<Ga
   found
 }
 
-fn Passage.new(start: Size, end: Size, take changed: List<Run>) -> Passage {
-  Passage { at: start, length: end - start, changed: CharacterSet(changed) }
-}
-
 // Joins the ribbons that touch, whoever wrote them. Each keeps the author of its first.
 fn unchanged_stretches(arriving: [Ribbon]) -> List<Ribbon> {
   var stretches = List<Ribbon>()
@@ -431,22 +429,4 @@ fn unchanged_stretches(arriving: [Ribbon]) -> List<Ribbon> {
   }
 
   stretches
-}
-
-// The old and the new text of some rewrites.
-type CountedText { cut: GrowingSet, typed: GrowingSet }
-
-fn CountedText.new(log: EditLog) -> CountedText {
-  CountedText { cut: GrowingSet(log), typed: GrowingSet(log) }
-}
-
-fn CountedText.add(edit self, rewrite: Rewrite) {
-  for run in rewrite.before.changed.runs { @cut.add(run) }
-  for run in rewrite.after.changed.runs { @typed.add(run) }
-}
-
-// Whether the rewrite counts any of the same deleting or typing.
-fn CountedText.overlaps(self, rewrite: Rewrite) -> Bool {
-  rewrite.before.changed.runs.any(run => @cut.has_any(run))
-    or rewrite.after.changed.runs.any(run => @typed.has_any(run))
 }

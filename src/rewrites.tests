@@ -33,11 +33,11 @@ fn found_in(groups: [List<Operation>], authors: Int = 1) -> List<(Int, Int, Int,
     versions.push(log.edits.size)
   }
 
-  find(log, columns_at(log, versions)).map(it => it.summary())
+  find(log, columns_at(log, versions)).map(it => summary(it))
 }
 
-fn Rewrite.summary(self) -> (Int, Int, Int, Int) {
-  (@earlier_column, @later_column, @before.changed.size, @after.changed.size)
+fn summary(it: Rewrite) -> (Int, Int, Int, Int) {
+  (it.earlier_column, it.later_column, it.before.changed.size, it.after.changed.size)
 }
 
 test "a rewrite deletes and adds at least 30 characters, anywhere in the document" {
@@ -138,7 +138,7 @@ test "only a span's columns are compared, so a rewrite counts as far as it's ins
     (1, 1, []),
   ]
   for (first, last, expected) in cases {
-    expect find_inside(log, shown, Span { first, last }).map(it => it.summary()) == expected
+    expect find_inside(log, shown, Span { first, last }).map(it => summary(it)) == expected
   }
 }
 

@@ -1,8 +1,8 @@
 // Finds the new text that stood by a passage, which two columns can't show once text is moved.
-import ./character_sets { CharacterSet }
-import ./columns { Column }
-import ./rewrites { anchor_length }
-import ./runs { Run }
+import ../character_sets { CharacterSet }
+import ../columns { Column }
+import ../runs { Run }
+import ./rules { anchor_length }
 import ./weave { PieceId, Side, Weave }
 
 // How many times longer each level's strides are. As a prime, it seldom falls in step with a log.

@@ -1,10 +1,10 @@
 // Finds where an author typed new text, and went straight on to delete the text beside it. Columns
 // can't show that, since they look the same if a paragraph is added and its neighbor is cut later.
-import ./edit_log { Edit, EditLog }
-import ./extents { Edges, Extent }
-import ./rewrites { anchor_length, min_change }
-import ./rope { Change }
-import ./runs { AuthorId }
+import ../edit_log { Edit, EditLog }
+import ../extents { Edges, Extent }
+import ../rope { Change }
+import ../runs { AuthorId }
+import ./rules { anchor_length, is_enough_for_a_rewrite, is_half_gone, min_change }
 import ./stints { Stints }
 
 // `began` is the version before the typing, and `ended` is the one that the extents are in.
@@ -117,13 +117,13 @@ fn Past.has_taken_a_turn(self, rival: AuthorId, author: AuthorId) -> Bool {
   since = @by_author[author].last() else panic("the author has a draft")
   var cut = 0, typed = 0
   for index in reverse @by_author[rival] {
-    if index < since or min(cut, typed) >= min_change { break }
+    if index < since or is_enough_for_a_rewrite(cut, typed) { break }
     entry = @edits[index]
     if entry.change is :delete(_, length) { cut += length }
     if entry.change is :insert(_, run) { typed += run.length }
   }
 
-  min(cut, typed) >= min_change
+  is_enough_for_a_rewrite(cut, typed)
 }
 
 // Several drafts may have seen the same cut. The one to keep began where its author began typing,
@@ -246,7 +246,7 @@ fn Draft.follow(edit self, entry: Edit, version: Size) -> Bool {
     @apply(entry.change, :open)
   }
 
-  @so_far.typed.length() * 2 > (@found?.typed.length() else 0)
+  not is_half_gone(@found?.typed.length() else 0, @so_far.typed.length())
 }
 
 fn Draft.is_at_new_text(self, change: Change) -> Bool {
@@ -296,7 +296,7 @@ fn Draft.is_a_replacement(self) -> Bool {
     return false
   }
 
-  min(cut, typed) >= min_change
+  is_enough_for_a_rewrite(cut, typed)
 }
 
 fn Draft.apply(edit self, change: Change, edges: Edges) {

@@ -1,7 +1,7 @@
 // These tests are of rewrites that other people's edits interrupt.
 import random
-import ./edit_log { Operation }
-import ./rehearsal { Credit, Rehearsal, any_length, credits_for, cuts, cutting, types, typing }
+import ../edit_log { Operation }
+import ../rehearsal { Credit, Rehearsal, any_length, credits_for, cuts, cutting, types, typing }
 
 // `earlier` is the last column before the cut, and `emptied` is the first after it.
 data Client {

@@ -1,7 +1,7 @@
 // These tests are of rewrites that follow each other at one place, with a column between them.
 import random
-import ./edit_log { Operation }
-import ./rehearsal { Credit, Rehearsal, any_length, credits_for, cuts, cutting, types, typing }
+import ../edit_log { Operation }
+import ../rehearsal { Credit, Rehearsal, any_length, credits_for, cuts, cutting, types, typing }
 
 type Order = cut_first | type_above | type_below
 

@@ -1,7 +1,7 @@
 import random
-import ./edit_log { EditLog }
-import ./json_lines
-import ./model { Action, Cell, Person, Session, Step }
+import ../edit_log { EditLog }
+import ../json_lines
+import ../model { Action, Cell, Person, Session, Step }
 
 // Edits keep to a grid, so that they often meet at an edge, and typing is often carried on or
 // mended.

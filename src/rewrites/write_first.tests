@@ -1,11 +1,11 @@
 // These tests act out rewrites in which the new text comes first. Each part of the document has
 // its own letter, so they can look for it: "o" for the old text, "n" for the new, "." for the rest.
 import random
-import ./columns
-import ./edit_log { EditLog }
-import ./rewrites
-import ./snapshots { Snapshot }
-import ./spans { Span }
+import ../columns
+import ../edit_log { EditLog }
+import ../rewrites
+import ../snapshots { Snapshot }
+import ../spans { Span }
 
 data Stage { log: EditLog = EditLog.new(), text: Text = "", versions: List<Int> = [] }
 

@@ -1,8 +1,9 @@
 // Keeps apart the rewrites that were made in turn at one place. Two columns can't show that there
 // was more than one, so comparing them may pair the cut of one with the typing of another.
-import ./character_sets { TextIndex }
-import ./rewrites { Rewrite, min_change }
-import ./runs { AuthorId, Run }
+import ../character_sets { TextIndex }
+import ../runs { AuthorId, Run }
+import ./candidates { Rewrite }
+import ./rules { is_half_gone, min_change }
 import ./stints { StintId, Stints }
 
 type TurnId = Size
@@ -24,13 +25,13 @@ pub type Turns {
 
 // Takes one view of each turn. No two of them may share any text.
 pub fn Turns.new(views: [Rewrite], all_stints: Stints) -> Turns {
-  cut = TextIndex(views.map(it => it.before.changed.runs[..]))
-  typed = TextIndex(views.map(it => it.after.changed.runs[..]))
+  cut = TextIndex(views.map(it => it.old_text()))
+  typed = TextIndex(views.map(it => it.new_text()))
   var turns = List<Turn>(), with_turns = Set<StintId>()
   for view in views {
-    typists = runs.count_by_author(view.after.changed.runs)
+    typists = runs.count_by_author(view.new_text())
     authors = typists.filter((_, count) => count >= min_change).keys()
-    parts = all_stints.parts_in(view.before.changed.runs, view.after.changed.runs)
+    parts = all_stints.parts_in(view.old_text(), view.new_text())
     with_turns.extend(parts.filter((_, it) => authors.has(it.author)).keys())
     replaced = replaced_by(view, views, typed)
     turns.push(Turn { authors, stints: Set.of(parts.keys()), replaced })
@@ -42,7 +43,7 @@ pub fn Turns.new(views: [Rewrite], all_stints: Stints) -> Turns {
 // Whether it counts some of two turns that are by different authors, or of which one replaced the
 // other.
 pub fn Turns.are_mixed_in(self, rewrite: Rewrite) -> Bool {
-  (cut, typed) = (rewrite.before.changed.runs, rewrite.after.changed.runs)
+  (cut, typed) = (rewrite.old_text(), rewrite.new_text())
   counted = Set.of(count_in(@cut, cut).keys() + count_in(@typed, typed).keys())
   first = counted.keys().first() else return false
   authors = @turns[first].authors
@@ -65,8 +66,11 @@ pub fn Turns.are_mixed_in(self, rewrite: Rewrite) -> Bool {
 
 // The turns that lose half of their new text to this rewrite.
 fn replaced_by(rewrite: Rewrite, views: [Rewrite], typed: TextIndex) -> List<TurnId> {
-  count_in(typed, rewrite.before.changed.runs)
-    .filter((turn, count) => count * 2 >= views[turn].after.changed.size)
+  count_in(typed, rewrite.old_text())
+    .filter((turn, count) => {
+      length = views[turn].after.changed.size
+      is_half_gone(length, length - count)
+    })
     .keys()
 }
 

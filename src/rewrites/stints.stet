@@ -1,12 +1,12 @@
 // Finds what each author cut and typed at one place, with no edit of their own elsewhere between.
 // Columns can't show that, since other people's edits may put any number of them in its midst.
-import ./character_sets { CharacterSet, TextIndex }
-import ./columns { Column, Deletion }
-import ./edit_log { EditLog }
-import ./extents { Extent, place_of }
-import ./rewrites { anchor_length, min_change }
-import ./rope { Change }
-import ./runs { AuthorId, Run }
+import ../character_sets { CharacterSet, TextIndex }
+import ../columns { Column, Deletion }
+import ../edit_log { EditLog }
+import ../extents { Extent, place_of }
+import ../rope { Change }
+import ../runs { AuthorId, Run }
+import ./rules { anchor_length, min_change }
 
 pub data Stint { author: AuthorId, cut: List<Run> = [], typed: List<Run> = [] }
 pub type StintId = Size

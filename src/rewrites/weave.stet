@@ -3,9 +3,9 @@
 // Deleted text stays in the chain, and marks the spot where it was cut. So only a move changes the
 // order, and just at three links. The time from one move to the next is a stage. Every stage's
 // chain has all of the text, but a piece's place means nothing until it's been typed.
-import ./edit_log { EditLog, replayed }
-import ./rope { Rope }
-import ./runs { AuthorId, Run }
+import ../edit_log { EditLog, replayed }
+import ../rope { Rope }
+import ../runs { AuthorId, Run }
 
 pub type Weave {
   pub readonly pieces: List<Piece>,  // `ends`, and then the text in typing order
