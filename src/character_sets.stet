@@ -75,6 +75,8 @@ pub fn TextIndex.new(texts: [[Run]]) -> TextIndex {
   }
 }
 
+pub fn TextIndex.has_any(self, run: Run) -> Bool { @all.has_any(run) }
+
 // Returns the parts of the run that are in any of the texts.
 pub fn TextIndex.find(self, run: Run) -> List<Entry> {
   var found = List<Entry>()

@@ -1,28 +1,16 @@
 // Finds the passages that were heavily rewritten, by comparing nearby columns.
-import ./character_sets { CharacterSet, TextIndex }
+import ./character_sets { CharacterSet }
 import ./columns { Column }
-import ./edit_log { Edit, EditLog }
+import ./edit_log { EditLog }
 import ./extents { Extent }
 import ./rewrites/candidates { CountedText, Passage, Rewrite }
-import ./rewrites/nearby { Cut }
-import ./rewrites/rules { anchor_length, is_enough_for_a_rewrite, is_half_gone, min_change }
-import ./rewrites/stints { Stint, StintId, Stints }
+import ./rewrites/comparisons
+import ./rewrites/rules { is_enough_for_a_rewrite, is_half_gone, min_change }
+import ./rewrites/stints { StintId }
+import ./rewrites/timeline { Timeline }
 import ./rewrites/turns { Turns }
-import ./rewrites/weave { Weave }
 import ./rewrites/write_first
-import ./ribbons { Ribbon }
-import ./runs { AuthorId, PlacedRun, Run }
 import ./spans { Span }
-
-// This bounds the work. At the default --major, retyping a whole document takes 20 columns.
-const max_columns_apart = 24
-
-// A passage with the anchors on each side of it, which are named by where they are in the earlier
-// column. At the document's start or end, there's none.
-data Gap { passage: Passage, above: Size?, below: Size? }
-
-// What happened from column to column. `contents` has each one's characters.
-data Timeline { edits: [Edit], versions: [Int], contents: [CharacterSet], stints: Stints }
 
 // Compares only the columns from the span's start to its end.
 pub fn find_inside(log: EditLog, columns: [Column], span: Span) -> List<Rewrite> {
@@ -37,43 +25,30 @@ pub fn find_inside(log: EditLog, columns: [Column], span: Span) -> List<Rewrite>
 
 // Returns the rewrites, heaviest first.
 pub fn find(log: EditLog, columns: [Column], span_start: Size = 0) -> List<Rewrite> {
-  contents = columns.map(column => CharacterSet(column.runs))
-  placed = columns.map(column => runs.place(column.runs))
-  versions = columns.map(column => Int(column.snapshot.version))
-  woven = Weave(log, versions)
-  timeline = Timeline { edits: log.edits, versions, contents, stints: Stints(log, columns) }
-  var found = written_first(log, timeline, span_start, placed)
-  found.retain(it => took_its_place(it, woven, columns))
+  timeline = Timeline(log, columns)
+  var found = write_first.propose(timeline, span_start)
   for earlier in 0..columns.size - 1 {
-    // Any other rewrite starts with a cut, so there's none to look for if nothing is deleted.
-    surviving = contents[earlier + 1].count_in(columns[earlier].runs)
-    if surviving == columns[earlier].length { continue }
-
-    var drafts = List<List<Rewrite>>()
-    for later in earlier + 1..min(earlier + 1 + max_columns_apart, columns.size) {
-      var seen = compare(woven, columns, earlier, later)
-      for previous in drafts { drop_second_rewrites(edit seen, previous, contents[later]) }
-      found.extend(seen)
-      drafts.push(seen.filter(it => it.evidence != :cut_spot))
-    }
+    var by_end = comparisons.propose_from(earlier, timeline)
+    drop_second_rewrites(edit by_end, timeline)
+    for seen in take by_end { found.append(seen) }
   }
 
   // An undo counts however long it took.
-  found.retain(it => is_one_piece_of_work(it, timeline) or reads_the_same(it, log, placed))
+  found.retain(it => is_one_piece_of_work(it, timeline) or reads_the_same(it, timeline))
 
   // This comes before the undos, since parts of a rewrite and its revert may read the same.
-  found = keep_turns_apart(found, log, timeline)
-  drop_undos(edit found, log, placed)
+  found = keep_turns_apart(found, timeline)
+  drop_undos(edit found, timeline)
 
   // Most rewrites are seen from several pairs of columns. Of those that see the most of one, the
   // first to end is kept, with all of its cut. A view with no anchors is the last resort, since the
   // moves may have run several passages together.
   found.sort_by(it => (it.evidence == :cut_spot, rank(it)))
-  distinct(found, log, timeline).sorted_by(it => rank(it))
+  distinct(found, timeline).sorted_by(it => rank(it))
 }
 
 // Leaves out the views that mix up rewrites which were made in turn.
-fn keep_turns_apart(found: [Rewrite], log: EditLog, timeline: Timeline) -> List<Rewrite> {
+fn keep_turns_apart(found: [Rewrite], timeline: Timeline) -> List<Rewrite> {
   // One that bridges two rewrites is no turn itself, and is only kept if it takes in all of both.
   var bridges = List<Rewrite>(), rest = List<Rewrite>()
   for it in found {
@@ -84,15 +59,15 @@ fn keep_turns_apart(found: [Rewrite], log: EditLog, timeline: Timeline) -> List<
     }
   }
 
-  plainest = distinct(plainest_first(rest, timeline), log, timeline)
+  plainest = distinct(plainest_first(rest, timeline), timeline)
   taken = Turns(plainest, timeline.stints)
   (bridges + rest).filter(it => not taken.are_mixed_in(it))
 }
 
 // Returns the real rewrites. Of those that share text, it keeps the first.
-fn distinct(found: [Rewrite], log: EditLog, timeline: Timeline) -> List<Rewrite> {
+fn distinct(found: [Rewrite], timeline: Timeline) -> List<Rewrite> {
   known = found.filter(it => it.evidence == :written_first)
-  var counted = CountedText(log), kept = List<Rewrite>()
+  var counted = CountedText(timeline.log), kept = List<Rewrite>()
   for rewrite in found {
     if counted.overlaps(rewrite) { continue }
     if not is_one_piece_of_work(rewrite, timeline) { continue }
@@ -120,44 +95,12 @@ fn rank(rewrite: Rewrite) -> (Int, Int, Int, Int) {
   (-rewrite.weight(), rewrite.later_column, -rewrite.before.changed.size, -rewrite.earlier_column)
 }
 
-// Returns the rewrites in which the new text came first, and which a column falls inside.
-fn written_first(
-  log: EditLog,
-  timeline: Timeline,
-  span_start: Size,
-  placed: [List<PlacedRun>],
-) -> List<Rewrite> {
-  (versions, contents) = (timeline.versions, timeline.contents)
-  write_first.find(log, timeline.stints, versions, span_start).filter_map(replacement => {
-    earlier = versions.partition_point(version => version <= replacement.began) - 1
-    later = versions.partition_point(version => version < replacement.ended)
-    if earlier < 0 or later == versions.size or later == earlier + 1 { return none }
-
-    (was, now) = replacement.passage_in(log.edits, versions[earlier], versions[later])
-    before = passage_at(was, placed[earlier], contents[later])
-    after = passage_at(now, placed[later], contents[earlier])
-    typed =
-      after.changed.runs.filter(run => run.author == replacement.author).sum(run => run.length)
-    if not is_enough_for_a_rewrite(before.changed.size, typed) or not before.is_half_changed() {
-      return none
-    }
-
-    Rewrite {
-      earlier_column: earlier,
-      later_column: later,
-      before,
-      after,
-      evidence: :written_first,
-    }
-  })
-}
-
 // An author who cuts and replaces a line, and then the next, also types and goes straight on to
 // cut. If other people's edits have parted those two rewrites, that isn't a third, written first.
 // Returns the columns that the two lie between.
 fn bridged(rewrite: Rewrite, found: [Rewrite], timeline: Timeline) -> (Size, Size)? {
   if rewrite.evidence != :written_first { return none }
-  for id, stint in done_in(rewrite, timeline.stints) {
+  for id, stint in timeline.stints_that_made(rewrite) {
     var first_ends = rewrite.later_column, second_starts = rewrite.earlier_column
     var whole = (rewrite.earlier_column, rewrite.later_column)
     for it in found {
@@ -189,7 +132,7 @@ fn bridged(rewrite: Rewrite, found: [Rewrite], timeline: Timeline) -> (Size, Siz
 
 fn is_cut_first_in(rewrite: Rewrite, stint: StintId, timeline: Timeline) -> Bool {
   rewrite.evidence != :written_first
-    and done_in(rewrite, timeline.stints).get(stint) is some(part)
+    and timeline.stints_that_made(rewrite).get(stint) is some(part)
     and part.has_cut_by(timeline.contents[rewrite.earlier_column + 1])
 }
 
@@ -227,11 +170,6 @@ fn misreads(rewrite: Rewrite, known: [Rewrite]) -> Bool {
   // They may be just the start or the end of a far heavier rewrite.
   if goes_beyond and rewrite.weight() > 2 * their_weight { return false }
   splits_one and not is_enough_for_a_rewrite(cut_left, typed_left)
-}
-
-// `other` is the column to compare it with.
-fn passage_at(place: Extent, column: [PlacedRun], other: CharacterSet) -> Passage {
-  Passage(place.start, place.end, other.missing_parts(runs.slice(column, place.start, place.end)))
 }
 
 // Follows the old and the new text through the columns between. Without this, a paragraph that was
@@ -272,161 +210,60 @@ fn is_one_piece_of_work(rewrite: Rewrite, timeline: Timeline) -> Bool {
 // passage has yet to finish replacing it.
 fn is_held_up_at(rewrite: Rewrite, column: Size, timeline: Timeline) -> Bool {
   contents = timeline.contents[column]
-  done_in(rewrite, timeline.stints).any((_, stint) => {
+  timeline.stints_that_made(rewrite).any((_, stint) => {
     stint.has_cut_by(contents)
       and stint.types_after(contents)
       and timeline.has_others_between(column - 1, column, stint.author)
   })
 }
 
-// The stints that did enough of both its cutting and its typing for a rewrite, with their parts.
-fn done_in(rewrite: Rewrite, all: Stints) -> Map<StintId, Stint> {
-  all.parts_in(rewrite.old_text(), rewrite.new_text())
-    .filter((_, it) => is_enough_for_a_rewrite(it.cut_length(), it.typed_length()))
-}
-
-fn Timeline.has_others_between(self, earlier: Size, later: Size, author: AuthorId) -> Bool {
-  @edits[@versions[earlier]..@versions[later]].any(it => it.author != author)
-}
-
 // Once half of a rewrite's new text is gone, what takes its place is a rewrite of that text, and
-// not of the original. All of these rewrites start from one column.
-fn drop_second_rewrites(edit seen: List<Rewrite>, previous: [Rewrite], latest: CharacterSet) {
-  finished = previous
-    .filter(it => is_half_gone(it.after.changed.size, latest.count_in(it.new_text())))
-    .map(it => it.before)
-    .sorted_by(passage => passage.at)
-  seen.retain(rewrite => not overlaps_any(rewrite.before, finished))
+// not of the original. These all start at one column, and each list ends at a later one than the
+// last.
+fn drop_second_rewrites(edit by_end: [List<Rewrite>], timeline: Timeline) {
+  for index in 1..by_end.size {
+    later = by_end[index].first()?.later_column else continue
+    for previous in 0..index {
+      finished = by_end[previous]
+        .filter_map(it => if is_over_by(it, timeline.contents[later]) {
+          it.before.extent()
+        } else {
+          none
+        })
+        .sorted_by(it => it.start)
+      by_end[index].retain(it => not overlaps_any(it.before.extent(), finished))
+    }
+  }
+}
+
+// A candidate that rests only on a cut's spot is too doubtful to rule out another.
+fn is_over_by(candidate: Rewrite, column: CharacterSet) -> Bool {
+  candidate.evidence != :cut_spot
+    and is_half_gone(candidate.after.changed.size, column.count_in(candidate.new_text()))
 }
 
 // A passage that reads the same afterward was only put back. So it isn't rewritten in any other
 // pair of columns either, such as one that catches it half typed.
-fn drop_undos(edit found: List<Rewrite>, log: EditLog, placed: [List<PlacedRun>]) {
-  var undone = CountedText(log)
+fn drop_undos(edit found: List<Rewrite>, timeline: Timeline) {
+  var undone = CountedText(timeline.log)
   for rewrite in found {
-    if reads_the_same(rewrite, log, placed) { undone.add(rewrite) }
+    if reads_the_same(rewrite, timeline) { undone.add(rewrite) }
   }
 
   found.retain(it => not undone.overlaps(it))
 }
 
-fn reads_the_same(rewrite: Rewrite, log: EditLog, placed: [List<PlacedRun>]) -> Bool {
+fn reads_the_same(rewrite: Rewrite, timeline: Timeline) -> Bool {
   rewrite.before.length == rewrite.after.length
-    and letters(rewrite.before, log, placed[rewrite.earlier_column])
-      == letters(rewrite.after, log, placed[rewrite.later_column])
+    and letters(rewrite.before, rewrite.earlier_column, timeline)
+      == letters(rewrite.after, rewrite.later_column, timeline)
 }
 
-fn letters(passage: Passage, log: EditLog, column: [PlacedRun]) -> List<Char> {
-  runs.slice(column, passage.at, passage.at + passage.length).flat_map(run => copy log.letters(run))
+fn letters(passage: Passage, column: Size, timeline: Timeline) -> List<Char> {
+  timeline.text_at(column, passage.extent()).flat_map(run => copy timeline.log.letters(run))
 }
 
-fn compare(
-  woven: Weave,
-  columns: [Column],
-  earlier_column: Size,
-  later_column: Size,
-) -> List<Rewrite> {
-  earlier = columns[earlier_column]
-  later = columns[later_column]
-  joined = ribbons.between(earlier.runs, later.runs)
-  old_gaps = cut_passages(earlier, joined)
-  by_above = Map.of(old_gaps, gap => (gap.above, gap.passage))
-  by_below = Map.of(old_gaps, gap => (gap.below, gap.passage))
-
-  // Either anchor can match two passages, since the other may have been moved away. But it may be
-  // the one that was moved, and have nothing to do with the text that's beside it now.
-  new_gaps = gaps(later, joined, anchor => anchor.from)
-  anchored = new_gaps.filter_map(gap => {
-    for candidate in [by_above.get(gap.above), by_below.get(gap.below)] {
-      before = candidate else continue
-      rewrite = Rewrite {
-        earlier_column,
-        later_column,
-        before,
-        after: gap.passage,
-        evidence: :same_anchor,
-      }
-
-      if took_its_place(rewrite, woven, columns) { return rewrite }
-    }
-
-    none
-  })
-
-  if not is_any_moved(woven, earlier, later) { return anchored }
-
-  // If moves have parted a passage from both anchors, its new text is what's at the cut's spot.
-  matched = Set.of(anchored.map(it => it.before.at))
-  unmatched = old_gaps.map(it => it.passage).filter(it => not matched.has(it.at))
-  if unmatched.is_empty() { return anchored }
-  old_text = CharacterSet(unmatched.flat_map(it => it.changed.runs))
-  new_text = TextIndex(new_gaps.map(it => it.passage.changed.runs[..]))
-  cut = Cut(woven, earlier, later, old_text)
-  anchored + unmatched.filter_map(before => {
-    text = try cut.find_at_spot(before.changed.runs, it => not new_text.find(it).is_empty())
-    after = new_gaps[new_text.find(text)[0].text].passage
-    Rewrite { earlier_column, later_column, before, after, evidence: :cut_spot }
-  })
-}
-
-// If nothing was moved, the way that a rewrite is found already shows this.
-fn took_its_place(rewrite: Rewrite, woven: Weave, columns: [Column]) -> Bool {
-  earlier = columns[rewrite.earlier_column]
-  later = columns[rewrite.later_column]
-  not is_any_moved(woven, earlier, later)
-    or Cut(woven, earlier, later, rewrite.before.changed).stood_by(rewrite.after.changed)
-}
-
-fn is_any_moved(woven: Weave, earlier: Column, later: Column) -> Bool {
-  woven.stage_of(earlier.snapshot.version) < woven.stage_of(later.snapshot.version)
-}
-
-// Returns the passages of a column that lose at least half of their text, in order.
-fn cut_passages(column: Column, leaving: [Ribbon]) -> List<Gap> {
-  gaps(column, ribbons.backward(leaving), anchor => anchor.to)
-    .filter(gap => gap.passage.is_half_changed())
-}
-
-fn overlaps_any(passage: Passage, in_order: [Passage]) -> Bool {
-  first = in_order.partition_point(other => other.at + other.length <= passage.at)
-  in_order.get(first) is some(other) and other.at < passage.at + passage.length
-}
-
-// Splits a column at its anchors, and returns the passages in which enough has changed.
-fn gaps(column: Column, arriving: [Ribbon], name: fn(Ribbon) -> Size) -> List<Gap> {
-  placed = runs.place(column.runs)
-  var found = List<Gap>(), changed = List<Run>(), above: Size? = none, start = 0, at = 0
-  for stretch in unchanged_stretches(arriving) {
-    changed.append(runs.slice(placed, at, stretch.to))
-    at = stretch.to + stretch.length
-    if stretch.length < anchor_length { continue }
-
-    found.push(Gap {
-      passage: Passage(start, stretch.to, replace(edit changed, [])),
-      above,
-      below: name(stretch),
-    })
-
-    above = name(stretch)
-    start = at
-  }
-
-  changed.append(runs.slice(placed, at, column.length))
-  found.push(Gap { passage: Passage(start, column.length, changed), above, below: none })
-  found.retain(gap => gap.passage.changed.size >= min_change)
-  found
-}
-
-// Joins the ribbons that touch, whoever wrote them. Each keeps the author of its first.
-fn unchanged_stretches(arriving: [Ribbon]) -> List<Ribbon> {
-  var stretches = List<Ribbon>()
-  for ribbon in arriving {
-    if edit stretches.last() is some(last) and last.touches(ribbon) {
-      last.length += ribbon.length
-    } else {
-      stretches.push(ribbon)
-    }
-  }
-
-  stretches
+fn overlaps_any(place: Extent, in_order: [Extent]) -> Bool {
+  first = in_order.partition_point(other => other.end <= place.start)
+  in_order.get(first) is some(other) and other.start < place.end
 }

@@ -1,6 +1,5 @@
 // Finds the new text that stood by a passage, which two columns can't show once text is moved.
 import ../character_sets { CharacterSet }
-import ../columns { Column }
 import ../runs { Run }
 import ./rules { anchor_length }
 import ./weave { PieceId, Side, Weave }
@@ -8,13 +7,9 @@ import ./weave { PieceId, Side, Weave }
 // How many times longer each level's strides are. As a prime, it seldom falls in step with a log.
 const stride_growth = 17
 
-// Old text that's in the column of one version, and is gone from that of a later one.
+// Old text that's in the column of one version, and is gone from that of a later one. The weave
+// mustn't be empty, so there has to be a move between some of its columns.
 pub data Cut { weave: read Weave, earlier: Size, later: Size, text: read CharacterSet }
-
-// The weave mustn't be empty, so there has to be a move between some of its columns.
-pub fn Cut.new(woven: Weave, earlier: Column, later: Column, text: CharacterSet) -> Cut {
-  Cut { weave: woven, earlier: earlier.snapshot.version, later: later.snapshot.version, text }
-}
 
 // Whether any of the new text ever stood by the old text or by a spot where that was cut,
 // with no stretch of `anchor_length` unchanged characters between them.

@@ -1,11 +1,12 @@
 // Finds where an author typed new text, and went straight on to delete the text beside it. Columns
 // can't show that, since they look the same if a paragraph is added and its neighbor is cut later.
-import ../edit_log { Edit, EditLog }
+import ../edit_log { Edit }
 import ../extents { Edges, Extent }
 import ../rope { Change }
 import ../runs { AuthorId }
+import ./candidates { Passage, Rewrite }
 import ./rules { anchor_length, is_enough_for_a_rewrite, is_half_gone, min_change }
-import ./stints { Stints }
+import ./timeline { Timeline }
 
 // `began` is the version before the typing, and `ended` is the one that the extents are in.
 pub type Replacement {
@@ -38,14 +39,47 @@ type Draft {
 // `by_author` has the indexes of the edits that each author has made so far.
 data Past { edits: [Edit], by_author: List<List<Size>> }
 
-// `versions` are those that have columns, in order. What's done after the last of them is left out,
-// so that a cut which goes on past a span's end can't take a rewrite out of the span.
-pub fn find(
-  log: EditLog,
-  all_stints: Stints,
-  versions: [Int],
-  span_start: Size,
-) -> List<Replacement> {
+// Returns the rewrites in which the new text came first, and which a column falls inside. Comparing
+// columns finds those that none falls inside.
+pub fn propose(timeline: Timeline, span_start: Size) -> List<Rewrite> {
+  one_at_a_time(find_replacements(timeline), span_start)
+    .filter_map(it => as_candidate(it, timeline))
+}
+
+fn as_candidate(replacement: Replacement, timeline: Timeline) -> Rewrite? {
+  versions = timeline.versions
+  earlier = versions.partition_point(version => version <= replacement.began) - 1
+  later = versions.partition_point(version => version < replacement.ended)
+  if earlier < 0 or later == versions.size or later == earlier + 1 { return none }
+
+  (was, now) = replacement.passage_in(timeline.log.edits, versions[earlier], versions[later])
+  before = passage_at(was, earlier, later, timeline)
+  after = passage_at(now, later, earlier, timeline)
+  typed = runs.total_length(after.changed.runs.filter(run => run.author == replacement.author))
+  if not (is_enough_for_a_rewrite(before.changed.size, typed) and before.is_half_changed()) {
+    return none
+  }
+
+  candidate = Rewrite {
+    earlier_column: earlier,
+    later_column: later,
+    before,
+    after,
+    evidence: :written_first,
+  }
+
+  if timeline.is_in_place(candidate) { candidate } else { none }
+}
+
+fn passage_at(place: Extent, column: Size, other_column: Size, timeline: Timeline) -> Passage {
+  changed = timeline.contents[other_column].missing_parts(timeline.text_at(column, place))
+  Passage(place.start, place.end, changed)
+}
+
+// What's done after the last column is left out, so that a cut which goes on past a span's end
+// can't take a rewrite out of the span.
+fn find_replacements(timeline: Timeline) -> List<Replacement> {
+  (log, versions) = (timeline.log, timeline.versions)
   edits = log.edits[..versions.last() else 0]
   var last_cut = List.filled(log.authors.size, 0)
   for version, entry in edits {
@@ -78,10 +112,10 @@ pub fn find(
     if drafts.any(it => it.is_in_hand(entry.author) and it.so_far.began >= column) { continue }
     typed = Extent(at, run.length)
     carries_on = drafts.any(it => it.is_in_hand(entry.author) and it.is_carried_on_by(typed))
-    drafts.push(Draft(entry.author, version, typed, carries_on, all_stints.follows_a_cut(run)))
+    drafts.push(Draft(entry.author, version, typed, carries_on, timeline.stints.follows_a_cut(run)))
   }
 
-  one_at_a_time(found, span_start)
+  found
 }
 
 // If an author's rewrite is done, and someone else has made one beside it, their next edit begins
@@ -147,7 +181,7 @@ fn Replacement.rank(self, span_start: Size) -> (Bool, Bool, Int) {
 
 // Returns where the passage is in a version from before the typing, and in one from after the cut.
 // It takes in whatever else its author cut or typed there between the two.
-pub fn Replacement.passage_in(self, edits: [Edit], earlier: Int, later: Int) -> (Extent, Extent) {
+fn Replacement.passage_in(self, edits: [Edit], earlier: Int, later: Int) -> (Extent, Extent) {
   var after = @typed
   for entry in edits[@ended..later] { after = after.after(entry.change, @edges_for(entry)) }
 
