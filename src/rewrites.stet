@@ -3,12 +3,15 @@ import ./character_sets { CharacterSet }
 import ./columns { Column }
 import ./edit_log { EditLog }
 import ./extents { Extent }
-import ./rewrites/candidates { CountedText, Passage, Rewrite }
+import ./rewrites/candidates { CountedText, Rewrite }
 import ./rewrites/comparisons
-import ./rewrites/rules { is_enough_for_a_rewrite, is_half_gone, min_change }
+import ./rewrites/pace
+import ./rewrites/ranks
+import ./rewrites/rules { is_enough_for_a_rewrite, is_half_gone }
 import ./rewrites/stints { StintId }
 import ./rewrites/timeline { Timeline }
 import ./rewrites/turns { Turns }
+import ./rewrites/undos
 import ./rewrites/write_first
 import ./spans { Span }
 
@@ -34,17 +37,13 @@ pub fn find(log: EditLog, columns: [Column], span_start: Size = 0) -> List<Rewri
   }
 
   // An undo counts however long it took.
-  found.retain(it => is_one_piece_of_work(it, timeline) or reads_the_same(it, timeline))
+  found.retain(it => pace.is_one_piece_of_work(it, timeline) or undos.is_undo(it, timeline))
 
   // This comes before the undos, since parts of a rewrite and its revert may read the same.
   found = keep_turns_apart(found, timeline)
-  drop_undos(edit found, timeline)
+  undos.drop_all(edit found, timeline)
 
-  // Most rewrites are seen from several pairs of columns. Of those that see the most of one, the
-  // first to end is kept, with all of its cut. A view with no anchors is the last resort, since the
-  // moves may have run several passages together.
-  found.sort_by(it => (it.evidence == :cut_spot, rank(it)))
-  distinct(found, timeline).sorted_by(it => rank(it))
+  ranks.heaviest_first(distinct(ranks.best_first(found), timeline))
 }
 
 // Leaves out the views that mix up rewrites which were made in turn.
@@ -59,7 +58,7 @@ fn keep_turns_apart(found: [Rewrite], timeline: Timeline) -> List<Rewrite> {
     }
   }
 
-  plainest = distinct(plainest_first(rest, timeline), timeline)
+  plainest = distinct(ranks.plainest_first(rest, timeline), timeline)
   taken = Turns(plainest, timeline.stints)
   (bridges + rest).filter(it => not taken.are_mixed_in(it))
 }
@@ -70,29 +69,13 @@ fn distinct(found: [Rewrite], timeline: Timeline) -> List<Rewrite> {
   var counted = CountedText(timeline.log), kept = List<Rewrite>()
   for rewrite in found {
     if counted.overlaps(rewrite) { continue }
-    if not is_one_piece_of_work(rewrite, timeline) { continue }
+    if not pace.is_one_piece_of_work(rewrite, timeline) { continue }
     if rewrite.evidence != :written_first and misreads(rewrite, known) { continue }
     counted.add(rewrite)
     kept.push(rewrite)
   }
 
   kept
-}
-
-// Orders the views by how likely each is to be of one rewrite alone.
-fn plainest_first(found: [Rewrite], timeline: Timeline) -> List<Rewrite> {
-  keys = found.map(it => {
-    parts = timeline.stints.parts_in(it.old_text(), it.new_text())
-    hands = Set.of(parts.map((_, part) => part.author) + it.new_text().map(run => run.author))
-    doubts = (it.evidence == :cut_spot, it.evidence != :written_first, hands.size)
-    (doubts, it.later_column - it.earlier_column, rank(it))
-  })
-
-  List.filled_by(found.size, i => i).sorted_by(i => keys[i]).map(i => found[i])
-}
-
-fn rank(rewrite: Rewrite) -> (Int, Int, Int, Int) {
-  (-rewrite.weight(), rewrite.later_column, -rewrite.before.changed.size, -rewrite.earlier_column)
 }
 
 // An author who cuts and replaces a line, and then the next, also types and goes straight on to
@@ -172,51 +155,6 @@ fn misreads(rewrite: Rewrite, known: [Rewrite]) -> Bool {
   splits_one and not is_enough_for_a_rewrite(cut_left, typed_left)
 }
 
-// Follows the old and the new text through the columns between. Without this, a paragraph that was
-// added would count as the rewrite of its neighbor, if that was cut some time before or after.
-fn is_one_piece_of_work(rewrite: Rewrite, timeline: Timeline) -> Bool {
-  if rewrite.evidence == :written_first { return true }
-  contents = timeline.contents
-  var old_left = rewrite.before.changed.size, typed = 0, was_idle = false
-  for column in rewrite.earlier_column + 1..=rewrite.later_column {
-    now_left = contents[column].count_in(rewrite.old_text())
-    now_typed = contents[column].count_in(rewrite.new_text())
-
-    // It starts with a cut, and ends with typing.
-    if column == rewrite.earlier_column + 1 and now_left == old_left { return false }
-    if column == rewrite.later_column and now_typed == typed { return false }
-
-    // The new text isn't seen beside the old.
-    if now_left * 4 > rewrite.before.changed.size * 3 and now_typed * 4 >= rewrite.weight() * 3 {
-      return false
-    }
-
-    // It doesn't stand still twice running. Typing more than was cut may just be carrying on.
-    is_replaced = typed >= rewrite.before.changed.size - old_left
-    is_still = now_left == old_left and (now_typed == typed or is_replaced)
-
-    // It may wait for other people, unless it's a whole rewrite already, and the rest is another.
-    is_over = is_enough_for_a_rewrite(rewrite.before.changed.size - old_left, typed)
-      and (is_replaced or old_left >= min_change)
-    is_idle = is_still and (is_over or not is_held_up_at(rewrite, column, timeline))
-    if is_idle and was_idle { return false }
-    (old_left, typed, was_idle) = (now_left, now_typed, is_idle)
-  }
-
-  true
-}
-
-// Whether other people's edits lead up to this column, while someone who has begun to cut the
-// passage has yet to finish replacing it.
-fn is_held_up_at(rewrite: Rewrite, column: Size, timeline: Timeline) -> Bool {
-  contents = timeline.contents[column]
-  timeline.stints_that_made(rewrite).any((_, stint) => {
-    stint.has_cut_by(contents)
-      and stint.types_after(contents)
-      and timeline.has_others_between(column - 1, column, stint.author)
-  })
-}
-
 // Once half of a rewrite's new text is gone, what takes its place is a rewrite of that text, and
 // not of the original. These all start at one column, and each list ends at a later one than the
 // last.
@@ -240,27 +178,6 @@ fn drop_second_rewrites(edit by_end: [List<Rewrite>], timeline: Timeline) {
 fn is_over_by(candidate: Rewrite, column: CharacterSet) -> Bool {
   candidate.evidence != :cut_spot
     and is_half_gone(candidate.after.changed.size, column.count_in(candidate.new_text()))
-}
-
-// A passage that reads the same afterward was only put back. So it isn't rewritten in any other
-// pair of columns either, such as one that catches it half typed.
-fn drop_undos(edit found: List<Rewrite>, timeline: Timeline) {
-  var undone = CountedText(timeline.log)
-  for rewrite in found {
-    if reads_the_same(rewrite, timeline) { undone.add(rewrite) }
-  }
-
-  found.retain(it => not undone.overlaps(it))
-}
-
-fn reads_the_same(rewrite: Rewrite, timeline: Timeline) -> Bool {
-  rewrite.before.length == rewrite.after.length
-    and letters(rewrite.before, rewrite.earlier_column, timeline)
-      == letters(rewrite.after, rewrite.later_column, timeline)
-}
-
-fn letters(passage: Passage, column: Size, timeline: Timeline) -> List<Char> {
-  timeline.text_at(column, passage.extent()).flat_map(run => copy timeline.log.letters(run))
 }
 
 fn overlaps_any(place: Extent, in_order: [Extent]) -> Bool {
