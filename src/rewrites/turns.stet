@@ -1,76 +1,60 @@
-// Keeps apart the rewrites that were made in turn at one place. Two columns can't show that there
-// was more than one, so comparing them may pair the cut of one with the typing of another.
+// Finds who rewrote what, where rewrites were made in turn at one place.
 import ../character_sets { TextIndex }
 import ../runs { AuthorId, Run }
 import ./candidates { Rewrite }
 import ./rules { is_half_gone, min_change }
 import ./stints { StintId, Stints }
 
-type TurnId = Size
+pub type TurnId = Size
 
-data Turn {
+pub data Turn {
   authors: List<AuthorId>,  // those who typed enough for a rewrite, in order
   stints: Set<StintId>,     // all that had any part in it
   replaced: List<TurnId>,
 }
 
 pub type Turns {
-  views: [Rewrite],
-  turns: List<Turn>,
+  pub readonly all: List<Turn> = [],
   cut: TextIndex,
   typed: TextIndex,
-  stints: read Stints,
-  with_turns: Set<StintId>,  // the stints in which their authors took one
+  typed_lengths: List<Size>,
+  with_turns: Set<StintId> = Set(),
 }
 
-// Takes one view of each turn. No two of them may share any text.
-pub fn Turns.new(views: [Rewrite], all_stints: Stints) -> Turns {
-  cut = TextIndex(views.map(it => it.old_text()))
-  typed = TextIndex(views.map(it => it.new_text()))
-  var turns = List<Turn>(), with_turns = Set<StintId>()
-  for view in views {
-    typists = runs.count_by_author(view.new_text())
-    authors = typists.filter((_, count) => count >= min_change).keys()
-    parts = all_stints.parts_in(view.old_text(), view.new_text())
-    with_turns.extend(parts.filter((_, it) => authors.has(it.author)).keys())
-    replaced = replaced_by(view, views, typed)
-    turns.push(Turn { authors, stints: Set.of(parts.keys()), replaced })
+// Takes one candidate for each turn. No two of them may share any text.
+pub fn Turns.new(candidates: [Rewrite], all_stints: Stints) -> Turns {
+  var turns = Turns {
+    cut: TextIndex(candidates.map(it => it.old_text())),
+    typed: TextIndex(candidates.map(it => it.new_text())),
+    typed_lengths: candidates.map(it => it.after.changed.size),
   }
 
-  Turns { views, turns, cut, typed, stints: all_stints, with_turns }
+  for candidate in candidates {
+    typists = runs.count_by_author(candidate.new_text())
+    authors = typists.filter((_, count) => count >= min_change).keys()
+    parts = all_stints.parts_in(candidate.old_text(), candidate.new_text())
+    turns.with_turns.extend(parts.filter((_, it) => authors.has(it.author)).keys())
+    replaced = turns.replaced_by(candidate)
+    turns.all.push(Turn { authors, stints: Set.of(parts.keys()), replaced })
+  }
+
+  turns
 }
 
-// Whether it counts some of two turns that are by different authors, or of which one replaced the
-// other.
-pub fn Turns.are_mixed_in(self, rewrite: Rewrite) -> Bool {
-  (cut, typed) = (rewrite.old_text(), rewrite.new_text())
-  counted = Set.of(count_in(@cut, cut).keys() + count_in(@typed, typed).keys())
-  first = counted.keys().first() else return false
-  authors = @turns[first].authors
-  if counted.any(it => @turns[it].authors != authors) { return true }
+// Whether the stint's own author took a turn in it.
+pub fn Turns.has_one_in(self, stint: StintId) -> Bool { @with_turns.has(stint) }
 
-  replaced =
-    replaced_by(rewrite, @views, @typed) + counted.keys().flat_map(it => @turns[it].replaced)
-  if replaced.any(it => counted.has(it)) { return true }
-
-  // The rest of another author's stint is a part of their turn too, such as a typo that they mend
-  // later. But if these authors didn't cut for themselves, that stint may have made their cut.
-  parts = @stints.parts_in(cut, typed)
-  parts.any((_, it) => authors.has(it.author) and it.cut_length() >= min_change)
-    and parts.any((id, part) => {
-      @with_turns.has(id)
-        and not authors.has(part.author)
-        and not counted.any(it => @turns[it].stints.has(id))
-    })
+// The turns that the candidate shares any cutting or typing with.
+pub fn Turns.counted_by(self, candidate: Rewrite) -> Set<TurnId> {
+  Set.of(
+    count_in(@cut, candidate.old_text()).keys() + count_in(@typed, candidate.new_text()).keys()
+  )
 }
 
-// The turns that lose half of their new text to this rewrite.
-fn replaced_by(rewrite: Rewrite, views: [Rewrite], typed: TextIndex) -> List<TurnId> {
-  count_in(typed, rewrite.old_text())
-    .filter((turn, count) => {
-      length = views[turn].after.changed.size
-      is_half_gone(length, length - count)
-    })
+// The turns that lose half of their new text to the candidate.
+pub fn Turns.replaced_by(self, candidate: Rewrite) -> List<TurnId> {
+  count_in(@typed, candidate.old_text())
+    .filter((turn, lost) => is_half_gone(@typed_lengths[turn], @typed_lengths[turn] - lost))
     .keys()
 }
 
