@@ -1,9 +1,10 @@
 // Follows one author's typing, edit by edit, to see whether they go straight on to delete the text
-// beside it.
+// beside it. places.stet says how a draft differs from a stint.
 import ../edit_log { Edit }
 import ../extents { Edges, Extent, place_of }
 import ../rope { Change }
 import ../runs { AuthorId }
+import ./places { is_elsewhere, is_near }
 import ./rules { anchor_length, is_enough_for_a_rewrite, is_half_gone, min_change }
 
 // Typing that's being followed, in case it turns out to be a replacement.
@@ -78,11 +79,7 @@ pub fn Draft.sleeps_through(edit self, entry: Edit) -> Bool {
 pub fn Draft.follow(edit self, entry: Edit, version: Size) -> Bool {
   (change, is_own) = (entry.change, entry.author == @start.author)
   @site.catch_up()
-  if is_own {
-    @rival = none
-  } else if @site.reach.distance(place_of(change)) < anchor_length {
-    @rival = entry.author
-  }
+  if is_own { @rival = none } else if is_near(change, @site.reach) { @rival = entry.author }
 
   if not is_own or change.length() == 0 {
     length = @site.reach.length()
@@ -155,9 +152,10 @@ fn Cutting.has_reached_new_text(self, site: Site) -> Bool {
     and (@is_below or site.reach.end <= site.fresh.end)
 }
 
+// Typing a little way off isn't elsewhere, but it's in the old text, so it isn't mending either.
 fn Site.is_at_new_text(self, change: Change) -> Bool {
-  if change is :move(at, length, to) { return @typed.holds_move(at, length, to) }
-  @fresh.distance(place_of(change)) == 0 and @typed.distance(place_of(change)) < anchor_length
+  not is_elsewhere(change, @typed)
+    and (change is :move(_, _, _) or @fresh.distance(place_of(change)) == 0)
 }
 
 // Takes in the author's own edit to the new text.

@@ -1,12 +1,14 @@
 // Finds what each author cut and typed at one place, with no edit of their own elsewhere between.
 // Columns can't show that, since other people's edits may put any number of them in its midst.
+// places.stet says how a stint differs from a draft.
 import ../character_sets { CharacterSet, TextIndex }
 import ../columns { Column, Deletion }
 import ../edit_log { EditLog }
 import ../extents { Extent, place_of }
 import ../rope { Change }
 import ../runs { AuthorId, Run }
-import ./rules { anchor_length, min_change }
+import ./places { is_elsewhere, keep_up_with, last_by_author }
+import ./rules { min_change }
 
 pub data Stint { author: AuthorId, cut: List<Run> = [], typed: List<Run> = [] }
 pub type StintId = Size
@@ -65,11 +67,7 @@ pub fn Stint.types_after(self, column: CharacterSet) -> Bool {
 
 fn find(log: EditLog, columns: [Column]) -> List<Ongoing> {
   edits = log.edits[..columns.last()?.snapshot.version else 0]
-  var last_edit = List.filled(log.authors.size, 0)
-  for index, entry in edits {
-    if entry.change.length() > 0 { last_edit[entry.author] = index }
-  }
-
+  last_edit = last_by_author(edits, log.authors.size, change => change.length() > 0)
   deletions = columns.flat_map(column => column.deletions)
   var found = List<Ongoing>(), next_deletion = 0
 
@@ -130,22 +128,4 @@ fn Ongoing.follow(edit self, change: Change, deleted: [Deletion], edit place: Ex
 
 fn Ongoing.end(take self, edit found: List<Ongoing>) {
   if @cut_length >= min_change { found.push(self) }
-}
-
-fn is_elsewhere(change: Change, place: Extent) -> Bool {
-  if change is :move(at, length, to) { return not place.holds_move(at, length, to) }
-  place.distance(place_of(change)) >= anchor_length
-}
-
-fn keep_up_with(change: Change, edit places: [Extent]) {
-  match change {
-    :insert(at, run) => for edit it in places { it = it.with_inserted(at, run.length, :open) }
-    :delete(at, length) => for edit it in places { it = it.without(at, length) }
-
-    // A place may be just a spot, which goes along with a move of the text on both sides of it.
-    :move(at, length, to) => for edit it in places {
-      is_inside = at < it.start and it.end < at + length
-      it = if is_inside { it.shifted(to - at) } else { it.after(change, :open) }
-    }
-  }
 }

@@ -1,14 +1,44 @@
-// Finds who rewrote what, where rewrites were made in turn at one place.
+// A turn is an author's own rewrite, at a place where others may rewrite before or after them. An
+// author has taken one if they typed enough for a rewrite, in place of enough that was cut.
+//
+// That's asked at two stages. `Past` asks while drafts are followed, when there are no candidates
+// yet, so it can only count the author's own edits. `Turns` asks once there are, so it knows which
+// text each turn replaced, even if someone else made the cut.
 import ../character_sets { TextIndex }
+import ../edit_log { Edit }
 import ../runs { AuthorId, Run }
 import ./candidates { Rewrite }
-import ./rules { is_half_gone, min_change }
+import ./rules { is_enough_for_a_rewrite, is_half_gone }
 import ./stints { StintId, Stints }
+
+// `by_author` has the indexes of the edits that each author has made so far.
+pub type Past { edits: [Edit], by_author: List<List<Size>> }
+
+pub fn Past.new(edits: [Edit], author_count: Size) -> Past {
+  Past { edits, by_author: List.filled(author_count, List<Size>()) }
+}
+
+pub fn Past.add(edit self, index: Size) { @by_author[@edits[index].author].push(index) }
+
+// Whether the rival has taken a turn since the author's last edit.
+pub fn Past.has_taken_a_turn(self, rival: AuthorId, author: AuthorId) -> Bool {
+  since = @by_author[author].last() else panic("the author has a draft")
+  var cut = 0, typed = 0
+  for index in reverse @by_author[rival] {
+    if index < since { break }
+    change = @edits[index].change
+    if change is :delete(_, length) { cut += length }
+    if change is :insert(_, run) { typed += run.length }
+    if is_enough_for_a_rewrite(cut, typed) { return true }
+  }
+
+  false
+}
 
 pub type TurnId = Size
 
 pub data Turn {
-  authors: List<AuthorId>,  // those who typed enough for a rewrite, in order
+  authors: List<AuthorId>,  // those who took it, in order
   stints: Set<StintId>,     // all that had any part in it
   replaced: List<TurnId>,
 }
@@ -30,8 +60,9 @@ pub fn Turns.new(candidates: [Rewrite], all_stints: Stints) -> Turns {
   }
 
   for candidate in candidates {
-    typists = runs.count_by_author(candidate.new_text())
-    authors = typists.filter((_, count) => count >= min_change).keys()
+    authors = runs.count_by_author(candidate.new_text())
+      .filter((_, typed) => is_enough_for_a_rewrite(candidate.before.changed.size, typed))
+      .keys()
     parts = all_stints.parts_in(candidate.old_text(), candidate.new_text())
     turns.with_turns.extend(parts.filter((_, it) => authors.has(it.author)).keys())
     replaced = turns.replaced_by(candidate)

@@ -5,11 +5,10 @@ import ../extents { Extent }
 import ../runs { AuthorId }
 import ./candidates { Passage, Rewrite }
 import ./drafts { Draft, Replacement, Start }
+import ./places { last_by_author }
 import ./rules { is_enough_for_a_rewrite }
 import ./timeline { Timeline }
-
-// `by_author` has the indexes of the edits that each author has made so far.
-data Past { edits: [Edit], by_author: List<List<Size>> }
+import ./turns { Past }
 
 // Returns the rewrites in which the new text came first, and which a column falls inside. Comparing
 // columns finds those that none falls inside.
@@ -54,19 +53,15 @@ fn passage_at(place: Extent, column: Size, other_column: Size, timeline: Timelin
 fn find_replacements(timeline: Timeline) -> List<Replacement> {
   (log, versions) = (timeline.log, timeline.versions)
   edits = log.edits[..versions.last() else 0]
-  var last_cut = List.filled(log.authors.size, 0)
-  for version, entry in edits {
-    if entry.change is :delete(_, _) { last_cut[entry.author] = version }
-  }
-
+  last_cut = last_by_author(edits, log.authors.size, change => change is :delete(_, _))
   var ongoing = List<Draft>(), found = List<Replacement>(), have_rivals = Set<AuthorId>()
-  var past = Past { edits, by_author: List.filled(log.authors.size, List<Size>()) }
+  var past = Past(edits, log.authors.size)
   for version, entry in edits {
     if have_rivals.swap_remove(entry.author) {
       found.append(end_last_turn(edit ongoing, entry, past))
     }
 
-    past.by_author[entry.author].push(version)
+    past.add(version)
     for i in reverse 0..ongoing.size {
       if ongoing[i].sleeps_through(entry) { continue }
       if ongoing[i].follow(entry, version) and version < last_cut[ongoing[i].start.author] {
@@ -112,20 +107,6 @@ fn end_last_turn(edit ongoing: List<Draft>, next: Edit, past: Past) -> List<Repl
   }
 
   found
-}
-
-// Whether the rival has cut and typed enough for a rewrite since the author's last edit.
-fn Past.has_taken_a_turn(self, rival: AuthorId, author: AuthorId) -> Bool {
-  since = @by_author[author].last() else panic("the author has a draft")
-  var cut = 0, typed = 0
-  for index in reverse @by_author[rival] {
-    if index < since or is_enough_for_a_rewrite(cut, typed) { break }
-    entry = @edits[index]
-    if entry.change is :delete(_, length) { cut += length }
-    if entry.change is :insert(_, run) { typed += run.length }
-  }
-
-  is_enough_for_a_rewrite(cut, typed)
 }
 
 // Several drafts may have seen the same cut, and this keeps the best of them.
