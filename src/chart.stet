@@ -5,13 +5,13 @@ import unicode
 import ./callouts
 import ./cards
 import ./columns { Column }
-import ./edit_log { EditLog }
+import ./edit_log { EditLog, Version }
 import ./extents { Extent }
 import ./flows
 import ./history { History }
 import ./layout { Layout, color, column_width, faint_ink, ink, margin, paper, plot_left }
-import ./snapshots { Snapshot, Version }
-import ./spans { Span }
+import ./selections { Span }
+import ./snapshots { Snapshot }
 import ./wording
 
 // The height of the labels below the columns.

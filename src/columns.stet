@@ -1,8 +1,8 @@
 // Replays a log, and keeps the document as it was at each snapshot.
-import ./edit_log { EditLog, replayed }
+import ./edit_log { EditLog, Version, replayed }
 import ./rope { Rope }
 import ./runs { AuthorId, Character, Run, characters_of, has_no_empty_run }
-import ./snapshots { Snapshot, Version }
+import ./snapshots { Snapshot }
 
 // `deletions` has all that was deleted since the previous column, in the order of the edits.
 pub data Column { snapshot: Snapshot, runs: List<Run>, length: Size, deletions: List<Deletion> }

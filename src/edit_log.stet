@@ -8,6 +8,9 @@ pub type Operation =
   | delete(at: Size, length: Size)
   | move(at: Size, length: Size, to: Size)
 
+// Version n is the document after the first n edits.
+pub type Version = Size where it >= 1
+
 pub data Edit { time: Moment, author: AuthorId, change: Change, length_after: Size }
 
 // `typed` has all that the author ever inserted, so a character's serial number is its index there.

@@ -1,10 +1,11 @@
 // These tests read the figures back, and compare them with the model's session.
 import random
+import ./edit_log { Version }
 import ./history
 import ./json_lines
 import ./model { Action, Cell, Person, Session, Step }
-import ./snapshots { Policy, Version }
-import ./spans { Span }
+import ./selections { Selection, Span }
+import ./snapshots { Policy }
 
 data Box { column: Int, at: Int, length: Int }
 data Card { from: Int, to: Int, out: Int, added: Int, was: Box, now: Box }
@@ -58,19 +59,19 @@ fn shuffled_session(seed: u64) -> Session {
 
 fn figures_of(
   session: Session,
-  span: Span?,
-  crop: Extent?,
-  named: [Int] = [],
+  selection: Selection,
+  crop: Extent? = none,
 ) -> (List<Text>, List<Card>) {
   var log = EditLog.new()
   for line in session.lines { json_lines.add_line(edit log, line) }
 
-  marked = named.map(it => Version(it))
-  policy = Policy { pause: 30s, major_change: 30, max_columns: 12, span, marked }
+  policy = Policy { pause: 30s, major_change: 30, max_columns: 12, selection }
   output = write(log, history.trace_edits(log, policy), 99, crop)
   columns = output.lines().filter(it => it.starts_with(`{"column":`)).map(it => Text(it))
   (columns, output.lines()[columns.size..].map(it => json.decode<Card>(it)))
 }
+
+fn naming(numbers: [Int]) -> Selection { :named(numbers.map(it => Version(it))) }
 
 // The old and the new text in the card's boxes.
 fn Card.text_in(self, session: Session) -> (List<Cell>, List<Cell>) {
@@ -87,14 +88,14 @@ test "a card's edits are the first and last that changed the text it counts, and
 ) {
   session = busy_session(seed)
   (first, last) = session.span(from % 20, extra)
-  for span in [none, Span { first, last }] {
-    for card in figures_of(session, span, none).1 {
+  for selection in [Selection.whole_log, :span(Span { first, last })] {
+    for card in figures_of(session, selection).1 {
       (gone, added) = card.text_in(session)
       expect (card.out, card.added) == (gone.size, added.size)
 
       edits = session.edits_that_changed(gone, added)
       expect card.from == edits.first() and card.to == edits.last()
-      if span is not none {
+      if selection is :span(_) {
         expect first - 1 <= card.was.column and card.now.column <= last
       }
     }
@@ -108,8 +109,8 @@ test "a card's new text once stood by its old text, or by where that was cut, in
 ) {
   session = if each(true, false) { shuffled_session(seed) } else { busy_session(seed) }
   (first, last) = session.span(from % 20, extra)
-  for span in [none, Span { first, last }] {
-    for card in figures_of(session, span, none).1 {
+  for selection in [Selection.whole_log, :span(Span { first, last })] {
+    for card in figures_of(session, selection).1 {
       (gone, added) = card.text_in(session)
       expect session.stood_by(card.was.column, card.now.column, gone, added)
     }
@@ -118,7 +119,7 @@ test "a card's new text once stood by its old text, or by where that was cut, in
 
 test "a card between named versions keeps both of those rules" (seed: u64, numbers: [u8; 8]) {
   session = if each(true, false) { shuffled_session(seed) } else { busy_session(seed) }
-  for card in figures_of(session, none, none, session.edit_numbers(numbers)).1 {
+  for card in figures_of(session, naming(session.edit_numbers(numbers))).1 {
     (gone, added) = card.text_in(session)
     expect (card.out, card.added) == (gone.size, added.size)
 
@@ -130,9 +131,9 @@ test "a card between named versions keeps both of those rules" (seed: u64, numbe
 
 test "naming the versions that a chart already has gives the same cards" (seed: u64) {
   session = if each(true, false) { shuffled_session(seed) } else { busy_session(seed) }
-  (columns, cards) = figures_of(session, none, none)
+  (columns, cards) = figures_of(session, :whole_log)
   named = columns.map(line => json.parse(line).at("column").int())
-  expect figures_of(session, none, none, named).1 == cards
+  expect figures_of(session, naming(named)).1 == cards
 }
 
 fn Box.has_any(self, crop: Extent) -> Bool {
@@ -142,12 +143,12 @@ fn Box.has_any(self, crop: Extent) -> Bool {
 test "a part changes nothing but which cards are given" (seed: u64, start: u8, extra: u8) {
   session = busy_session(seed)
   crop = Extent(start, 1 + Int(extra) % 40)
-  (columns, all) = figures_of(session, none, none)
-  expect figures_of(session, none, crop)
+  (columns, all) = figures_of(session, :whole_log)
+  expect figures_of(session, :whole_log, crop)
     == (columns, all.filter(it => it.was.has_any(crop) or it.now.has_any(crop)))
 }
 
 test "the busy sessions do have cards" {
-  expect List.filled_by(10, seed => figures_of(busy_session(u64(seed)), none, none).1.size).sum()
+  expect List.filled_by(10, seed => figures_of(busy_session(u64(seed)), :whole_log).1.size).sum()
     >= 20
 }

@@ -3,8 +3,8 @@ import ./columns { Column }
 import ./edit_log { EditLog, replayed }
 import ./ribbons { Ribbon, carry_each_survivor_once }
 import ./runs { has_no_repeats }
+import ./selections { Span }
 import ./snapshots { Policy, is_longest }
-import ./spans { Span }
 
 // `ribbons[i]` joins column i to the next.
 pub data History { columns: List<Column>, ribbons: List<List<Ribbon>>, span: Span? }
@@ -14,7 +14,7 @@ pub fn History.longest_length(self) -> Size {
 }
 
 pub fn trace_edits(log: EditLog, policy: Policy) -> History {
-  require log.edits.size > 0, policy.fits(log.edits.size)
+  require log.edits.size > 0, policy.selection.fits(log.edits.size)
   claim if policy.has_room_for_any_log() { succeeds }
   claim if succeeds {
     result.columns.last() is some(final) and final.snapshot.version == log.edits.size
@@ -24,7 +24,7 @@ pub fn trace_edits(log: EditLog, policy: Policy) -> History {
     any column in result.columns { is_longest(log.edits, column.snapshot.version) }
   }
 
-  claim if succeeds and policy.span is some(span) {
+  claim if succeeds and policy.selection is :span(span) {
     (span.first == 1 or result.columns.any(column => column.snapshot.version == span.first - 1))
       and result.columns.any(column => column.snapshot.version == span.last)
   }
@@ -33,13 +33,13 @@ pub fn trace_edits(log: EditLog, policy: Policy) -> History {
     every column in result.columns { column.snapshot.is_labeled_truly(log.edits, policy) }
   }
 
-  claim if succeeds {
-    every version in policy.marked {
+  claim if succeeds and policy.selection is :named(versions) {
+    every version in versions {
       result.columns.any(column => column.snapshot.version == version)
     }
   }
 
-  claim if succeeds { result.span == policy.span }
+  claim if succeeds { result.span == policy.selection.as_span() }
   claim if succeeds { result.columns.size <= policy.max_columns }
   claim if succeeds {
     every i in 1..result.columns.size {
@@ -86,5 +86,5 @@ pub fn trace_edits(log: EditLog, policy: Policy) -> History {
     joined.push(ribbons.between(shown[i].runs, shown[i + 1].runs))
   }
 
-  History { columns: shown, ribbons: joined, span: policy.span }
+  History { columns: shown, ribbons: joined, span: policy.selection.as_span() }
 }

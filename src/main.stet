@@ -4,13 +4,13 @@ import io
 import system
 import ./chart
 import ./edit_log { EditLog }
+import ./edit_names { EditName }
 import ./figures
 import ./history
 import ./json_lines
-import ./named_versions
-import ./parts { Part }
-import ./snapshots { ColumnLimit, PauseLength, Percent, Policy }
-import ./spans { Bound }
+import ./parts { EmptyPart, Part }
+import ./selections { Refusal, Request }
+import ./snapshots { ColumnLimit, PauseLength, Percent, Policy, TooFewColumns }
 
 // The chart or its figures are all that's ever saved or printed, and only `run` does that.
 claim never uses files except [files.read, io.save_or_print]
@@ -26,8 +26,8 @@ data Options {
   major: Percent = 10,               // a major change, in % of the longest version or the span
   columns: ColumnLimit = 14,         // the most snapshots to draw
   callouts: Size = 6,                // the most rewritten passages to call out
-  from: Bound?,                      // zoom in, from this edit's number or RFC 3339 time
-  to: Bound?,                        // zoom in, up to and including this edit or time
+  from: EditName?,                   // zoom in, from this edit's number or RFC 3339 time
+  to: EditName?,                     // zoom in, up to and including this edit or time
   at: List<Text>,                    // draw the version after this edit, by its number or time
   part: Part?,                       // enlarge the positions from A up to but not including B
   json: Bool,                        // give the chart's figures in its place, as JSON Lines
@@ -94,33 +94,22 @@ fn run(options: Options) {
       and policy.max_columns == options.columns
   }
 
-  claim before spans.find(_, from, to) { from == options.from and to == options.to }
-  claim before snapshots.choose(_, policy) { last spans.find returned span and span == policy.span }
-  claim before named_versions.find(_, given) {
-    given.size == options.at.size and every i, name in given { name.written == options.at[i] }
-  }
-
+  claim before Request.find_in(request, _) { request.is_for(options.from, options.to, options.at) }
   claim before snapshots.choose(_, policy) {
-    last named_versions.find returned versions and versions == policy.marked
+    last Request.find_in returned selection and selection == policy.selection
   }
 
-  names = options.at.map(it => named_versions.Name(it)) catch e { fail Failure.cannot_start("{e}") }
+  request = Request(options.from, options.to, options.at)
   log = read_log(options.log?.path())
   policy = Policy {
     pause: options.pause,
     major_change: options.major,
     max_columns: options.columns,
-    span: spans.find(log.edits, options.from, options.to) catch e {
-      fail Failure.cannot_start("{e}")
-    },
-    marked: named_versions.find(log.edits, names) catch e { fail Failure.cannot_start("{e}") },
+    selection: request.find_in(log.edits),
   }
 
-  traced = history.trace_edits(log, policy) catch e { fail Failure.cannot_start("{e}") }
-  crop = options.part.map(it => it.within(traced.longest_length())) catch e {
-    fail Failure.cannot_start("{e}")
-  }
-
+  traced = history.trace_edits(log, policy)
+  crop = options.part.map(it => it.within(traced.longest_length()))
   output = if options.json {
     figures.write(log, traced, options.callouts, crop)
   } else {
@@ -141,10 +130,11 @@ fn run(options: Options) {
 fn main() -> u8 {
   options = cli.read<Options>("ribbons") catch e { return cli.report(e) }
   run(options) catch failure {
-    (exit_code, message) = match failure {
-      :bad_log(why) => (u8(1), why)
-      :cannot_start(why) => (u8(2), why)
-      :write_failed(why) => (u8(3), why)
+    (exit_code, message): (u8, Text) = match failure {
+      Failure(:bad_log(why)) => (1, why)
+      Failure(:cannot_start(why)) => (2, why)
+      Refusal(_) | TooFewColumns(_) | EmptyPart(_) => (2, "{failure}")
+      Failure(:write_failed(why)) => (3, why)
     }
 
     return io.report(exit_code, "ribbons: {system.unquoted_line(message)}")

@@ -11,7 +11,7 @@ import ./rewrites/timeline { Timeline }
 import ./rewrites/turns { Turns }
 import ./rewrites/undos
 import ./rewrites/write_first
-import ./spans { Span }
+import ./selections { Span }
 
 // Returns the rewrites, heaviest first.
 pub fn find(log: EditLog, columns: [Column], span_start: Size = 0) -> List<Rewrite> {

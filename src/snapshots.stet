@@ -1,7 +1,7 @@
 // Chooses which versions of the document get a column.
-import ./edit_log { Edit, EditLog, replayed }
+import ./edit_log { Edit, EditLog, Version, replayed }
 import ./runs { AuthorId }
-import ./spans { Span }
+import ./selections { Selection, Span }
 
 pub type Percent = Int where 1 <= it <= 100
 pub type ColumnLimit = Int where it >= 2, "must be at least 2, for the longest and final versions"
@@ -11,26 +11,22 @@ pub data Policy {
   pause: PauseLength,
   major_change: Percent,
   max_columns: ColumnLimit,
-  span: Span? = none,
-  marked: List<Version> = [],  // if there are any, they take the place of pauses and major changes
+  selection: Selection = :whole_log,
 }
 
-// Whether all that it asks for is in a log of this many edits.
-pub fn Policy.fits(self, edit_count: Size) -> Bool {
-  (@span?.last else 0) <= edit_count and @marked.all(version => version <= edit_count)
-}
-
-pub data TooFewColumns { needed: Size, is_for_span: Bool }
+pub data TooFewColumns { needed: Size, selection: Selection }
 
 TooFewColumns is Shown {
   fn text(self) -> LogLine {
-    wanted: LogLine = if @is_for_span { "the span's ends" } else { "the named versions" }
-    "--columns must be at least {@needed}, for {wanted} and the longest and final versions"
+    others: LogLine = match @selection {
+      :whole_log => ""
+      :span(_) => "the span's ends and "
+      :named(_) => "the named versions and "
+    }
+
+    "--columns must be at least {@needed}, for {others}the longest and final versions"
   }
 }
-
-// Version n is the document after the first n edits.
-pub type Version = Size where it >= 1
 
 // `hidden_pause` follows a version that has a column for a stronger reason.
 pub data Snapshot { version: Version, reason: Reason, hidden_pause: Duration? = none }
@@ -63,7 +59,7 @@ pub fn Snapshot.label(self, final: Version) -> Str {
 data Candidate { snapshot: Snapshot, work: Int, distance: Int, weight: F64 }
 
 pub fn choose(log: EditLog, policy: Policy) -> List<Snapshot> {
-  require log.edits.size > 0, policy.fits(log.edits.size)
+  require log.edits.size > 0, policy.selection.fits(log.edits.size)
   claim if policy.has_room_for_any_log() { succeeds }
   claim if succeeds { result.any(snapshot => snapshot.version == log.edits.size) }
   claim if succeeds {
@@ -84,24 +80,24 @@ pub fn choose(log: EditLog, policy: Policy) -> List<Snapshot> {
   }
 
   // A span's ends have columns, and only the longest and final versions have any outside it.
-  claim if succeeds and policy.span is some(span) {
+  claim if succeeds and policy.selection is :span(span) {
     (span.first == 1 or result.any(snapshot => snapshot.version == span.first - 1))
       and result.any(snapshot => snapshot.version == span.last)
   }
 
   // No marked version is dropped. The versions are in strict order, so each has just one column.
-  claim if succeeds {
-    every version in policy.marked { result.any(snapshot => snapshot.version == version) }
+  claim if succeeds and policy.selection is :named(versions) {
+    every version in versions { result.any(snapshot => snapshot.version == version) }
   }
 
   longest = longest_version(log)
   pauses = pauses_after(log.edits, policy.pause)
   var chosen = required(longest, log.edits.size, policy, pauses)
   if chosen.size > policy.max_columns {
-    fail TooFewColumns { needed: chosen.size, is_for_span: policy.span is not none }
+    fail TooFewColumns { needed: chosen.size, selection: policy.selection }
   }
 
-  if not policy.marked.is_empty() { return chosen.sorted_by(snapshot => snapshot.version) }
+  if policy.selection is :named(_) { return chosen.sorted_by(snapshot => snapshot.version) }
 
   work = work_by_version(log.edits)
   var candidates = find_candidates(log.edits, work, pauses, longest, policy)
@@ -141,8 +137,11 @@ fn required(
   pauses: [Duration?],
 ) -> List<Snapshot> {
   claim result.any(it => it.version == longest) and result.any(it => it.version == final)
-  claim every version in policy.marked { result.any(it => it.version == version) }
-  claim if policy.span is some(span) {
+  claim if policy.selection is :named(versions) {
+    every version in versions { result.any(it => it.version == version) }
+  }
+
+  claim if policy.selection is :span(span) {
     (span.first == 1 or result.any(it => it.version == span.first - 1))
       and result.any(it => it.version == span.last)
   }
@@ -151,20 +150,22 @@ fn required(
     match snapshot.reason {
       :longest => snapshot.version == longest
       :final => snapshot.version == final
-      :span_start => policy.span is some(span) and snapshot.version == span.first - 1
-      :span_end => policy.span is some(span) and snapshot.version == span.last
-      :marked => policy.marked.has(snapshot.version)
+      :span_start => policy.selection is :span(span) and snapshot.version == span.first - 1
+      :span_end => policy.selection is :span(span) and snapshot.version == span.last
+      :marked => policy.selection is :named(versions) and versions.has(snapshot.version)
       else => false
     }
   }
 
   var wanted: List<(Version, Reason)> = [(longest, :longest), (final, :final)]
-  if policy.span is some(it) {
-    if it.first > 1 { wanted.push((it.start(), :span_start)) }
-    wanted.push((it.last, :span_end))
+  match policy.selection {
+    :whole_log => {}
+    :span(span) => {
+      if span.first > 1 { wanted.push((span.start(), :span_start)) }
+      wanted.push((span.last, :span_end))
+    }
+    :named(versions) => for version in versions { wanted.push((version, :marked)) }
   }
-
-  for version in policy.marked { wanted.push((version, :marked)) }
 
   var found = List<Snapshot>()
   for index, (version, reason) in wanted {
@@ -179,7 +180,12 @@ fn required(
 
 // Whether there's a column for each version that must have one, even if no two are the same.
 pub spec fn Policy.has_room_for_any_log(self) -> Bool {
-  @max_columns >= @marked.size + if @span is none { 2 } else { 4 }
+  @max_columns
+    >= 2 + match @selection {
+      :whole_log => 0
+      :span(_) => 2
+      :named(versions) => versions.size
+    }
 }
 
 pub spec fn is_longest(edits: [Edit], version: Int) -> Bool {
@@ -191,15 +197,15 @@ pub spec fn is_longest(edits: [Edit], version: Int) -> Bool {
 // A column is only labeled as the longest or the final version, an end of the span or a marked
 // version, if it is that. Any other is inside the span, in a chart with no marked versions.
 pub spec fn Snapshot.is_labeled_truly(self, edits: [Edit], policy: Policy) -> Bool {
-  span = policy.span
+  selection = policy.selection
   match @reason {
     :longest => is_longest(edits, @version)
     :final => @version == edits.size
-    :span_start => span is some(it) and @version == it.first - 1
-    :span_end => span is some(it) and @version == it.last
-    :marked => policy.marked.has(@version)
-    else => policy.marked.is_empty()
-      and (span is none or (span is some(it) and it.first <= @version < it.last))
+    :span_start => selection is :span(span) and @version == span.first - 1
+    :span_end => selection is :span(span) and @version == span.last
+    :marked => selection is :named(versions) and versions.has(@version)
+    else =>
+      selection is :whole_log or (selection is :span(span) and span.first <= @version < span.last)
   }
 }
 
@@ -251,22 +257,22 @@ fn find_candidates(
   longest: Version,
   policy: Policy,
 ) -> List<Candidate> {
-  require (policy.span?.last else 0) <= edits.size
+  require policy.selection.fits(edits.size)
   claim every candidate in result { candidate.snapshot.version <= edits.size }
   claim every candidate in result {
     candidate.snapshot.reason is not :final | :span_start | :span_end | :marked
       and (candidate.snapshot.reason is not :longest or candidate.snapshot.version == longest)
   }
 
-  claim if policy.span is some(it) {
+  claim if policy.selection is :span(it) {
     every candidate in result { it.first <= candidate.snapshot.version < it.last }
   }
 
-  span = policy.span else Span { first: 1, last: edits.size }
-  basis = if policy.span is none {
-    edits[longest - 1].length_after
-  } else {
+  span = policy.selection.as_span() else Span { first: 1, last: edits.size }
+  basis = if policy.selection is :span(_) {
     work[span.last] - work[span.start()]
+  } else {
+    edits[longest - 1].length_after
   }
 
   major = max((basis * policy.major_change).ceil_div(100), 1)

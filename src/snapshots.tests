@@ -1,4 +1,4 @@
-import ./edit_log { Operation }
+import ./edit_log { Operation, Version }
 import ./json_lines
 import ./model { Occasion, Session, Step }
 
@@ -50,7 +50,7 @@ test "equal pauses are thinned evenly" {
 
 test "so are those of a span, whatever was done outside it" {
   steps = List.filled_by(100, i => (i * 60, "a"[..], typing(if 20 <= i < 60 { 1 } else { 50 })))
-  policy = Policy { ..usual, max_columns: 6, span: Span { first: 21, last: 60 } }
+  policy = Policy { ..usual, max_columns: 6, selection: :span(Span { first: 21, last: 60 }) }
   expect picks(steps, policy).map(pick => pick.0) == [20, 30, 40, 50, 60, 100]
 }
 
@@ -61,14 +61,14 @@ test "a version needs just one column, however many reasons it has" {
     (0, "a", :delete(0, 1)),
   ]
   two = Policy { ..usual, max_columns: 2 }
-  expect picks(steps, Policy { ..two, span: Span { first: 2, last: 3 } })
+  expect picks(steps, Policy { ..two, selection: :span(Span { first: 2, last: 3 }) })
     == [(1, :longest), (3, :final)]
-  expect picks(steps, Policy { ..two, span: Span { first: 1, last: 1 } })
+  expect picks(steps, Policy { ..two, selection: :span(Span { first: 1, last: 1 }) })
     == [(1, :longest), (3, :final)]
-  expect picks(steps, Policy { ..two, span: Span { first: 3, last: 3 } }) fails TooFewColumns {
-    needed: 3,
-    is_for_span: true,
-  }
+  expect picks(steps, Policy {
+    ..two,
+    selection: :span(Span { first: 3, last: 3 }),
+  }) fails TooFewColumns { needed: 3, selection: :span(Span { first: 3, last: 3 }) }
 }
 
 test "a marked version that ties with a later longest one doesn't take its column" {
@@ -77,7 +77,8 @@ test "a marked version that ties with a later longest one doesn't take its colum
     (0, "a", :move(0, 1, 5)),
     (0, "a", :delete(0, 1)),
   ]
-  expect picks(steps, Policy { ..usual, marked: [1] }) == [(1, :marked), (2, :longest), (3, :final)]
+  expect picks(steps, Policy { ..usual, selection: :named([1]) })
+    == [(1, :marked), (2, :longest), (3, :final)]
 }
 
 test "a clock that's ahead makes one false pause, and hides no real one" {
@@ -114,7 +115,12 @@ test "each pause and major change gets a column while there's room, and nothing 
 
   seconds = 1 + Int(extra_seconds)
   ends = zoom.map(((from, extra)) => session.span(from, extra))
-  span = ends.map(((from, to)) => Span { first: from, last: to })
+  selection: Selection = if ends is some((from, to)) {
+    :span(Span { first: from, last: to })
+  } else {
+    :whole_log
+  }
+
   allowed = session.occasions(seconds, percent, ends)
   needed = allowed.filter(pick => pick.1 is :longest | :final | :span_start | :span_end)
   for max_columns in [2 + Int(extra_columns) % 8, 2 + allowed.size] {
@@ -122,7 +128,7 @@ test "each pause and major change gets a column while there's room, and nothing 
       pause: Duration.from_seconds(seconds),
       major_change: percent,
       max_columns,
-      span,
+      selection,
     }
 
     if max_columns < needed.size {
@@ -152,11 +158,11 @@ test "just the marked, longest and final versions get columns, or the choice is 
 
   named = session.edit_numbers([number] + more_numbers)
   expected = session.named_occasions(named)
-  marked = named.map(it => Version(it))
+  selection = Selection.named(named.map(it => Version(it)))
   for max_columns in 2..=expected.size + 2 {
-    policy = Policy { pause: 30s, major_change: percent, max_columns, marked }
+    policy = Policy { pause: 30s, major_change: percent, max_columns, selection }
     if max_columns < expected.size {
-      expect choose(log, policy) fails TooFewColumns { needed: expected.size, is_for_span: false }
+      expect choose(log, policy) fails TooFewColumns { needed: expected.size, selection }
       continue
     }
 

@@ -4,8 +4,8 @@ import random
 import ../columns
 import ../edit_log { EditLog }
 import ../rewrites
+import ../selections { Span }
 import ../snapshots { Snapshot }
-import ../spans { Span }
 
 data Stage { log: EditLog = EditLog.new(), text: Text = "", versions: List<Int> = [] }
 
