@@ -11,11 +11,17 @@ import ./wording
 const card_width = 560
 const card_height = 92  // with a heading of one line
 const line_height = 17
-const text_left = 30
 const badge_radius = 10
 const badge_spacing = 2 * badge_radius + 2
 
-// An excerpt is one line of this many columns, made from the start of its passage.
+// Across a card come its badge and then its text. An excerpt has a bar in its author's color, "was"
+// or "now", and then the quote.
+const text_left = 2 * badge_radius + 10
+const excerpt_label_left = text_left + 10
+const quote_left = excerpt_label_left + 30
+
+// A quote is one line of this many columns, which fit in the rest of the card. It's made from the
+// start of its passage, with plenty to spare for the blanks that are dropped.
 const excerpt_columns = 68
 const excerpt_characters = 1000
 
@@ -165,9 +171,9 @@ fn draw_lines(heading: [Text]) -> Html {
 
 fn draw_excerpt(top: Int, label: Str, author: AuthorId, text: Str) -> Html {
   """
-    <rect x="30" y="{top}" width="4" height="15" fill="{color(author)}"/>
-    <text x="40" y="{top + 11}" fill="{faint_ink}">{label}</text>
-    <text x="70" y="{top + 11}" font-family="Menlo, Consolas, monospace" font-size="11">{text}</text>
+    <rect x="{text_left}" y="{top}" width="4" height="15" fill="{color(author)}"/>
+    <text x="{excerpt_label_left}" y="{top + 11}" fill="{faint_ink}">{label}</text>
+    <text x="{quote_left}" y="{top + 11}" font-family="Menlo, Consolas, monospace" font-size="11">{text}</text>
 
     """
 }

@@ -1,7 +1,6 @@
 // Draws a history as an SVG.
 import markup
 import time
-import unicode
 import ./callouts
 import ./cards
 import ./columns { Column }
@@ -14,8 +13,28 @@ import ./selections { Span }
 import ./snapshots { Snapshot }
 import ./wording
 
-// The height of the labels below the columns.
-const labels_height = 96
+// Text is cut to a number of columns, of which a letter such as 日 takes two. A name in the legend
+// or on a card has room for most e-mail addresses, and still fits on one line of a card. A tooltip
+// covers nothing for long, so it can show more.
+const name_columns = 32
+const tooltip_name_columns = 64
+const title_columns = 80  // This much ordinary text fits across the narrowest chart.
+
+// The rows of labels below a column, by how far their baselines are from the plot.
+const caption_row = 24
+const edit_row = 40
+const label_spacing = 15
+const clock_row = edit_row + label_spacing
+const date_row = clock_row + label_spacing
+const spare_row = date_row + label_spacing
+const labels_height = spare_row + 11  // with a gap above whatever follows
+
+// An entry in the legend is a swatch, a name and that author's share.
+const swatch_size = 13
+const swatch_room = swatch_size + 6
+const share_letter_width = 6  // the average for its digits and small letters
+const legend_gap = 25         // between one entry and the next
+const legend_row_height = 22
 
 const shade = "#c8c6c1"
 
@@ -30,7 +49,7 @@ pub fn draw(
   width = layout.chart_width(history.columns.size)
   (heading, heading_bottom) = draw_heading(log, history, title, crop)
   final = history.columns[history.columns.size - 1]
-  names = wording.labels(log.names(), 32)
+  names = wording.labels(log.names(), name_columns)
   (legend, legend_bottom) = draw_legend(log, names, final, width, heading_bottom + 30)
   frame = Layout(history.columns.size, history.longest_length(), legend_bottom + 36, crop)
   chosen = cards.choose(log, history, max_callouts, crop)
@@ -68,7 +87,7 @@ fn draw_heading(log: EditLog, history: History, title: Str, crop: Extent?) -> (H
   shown = history.columns.size.with_noun("snapshot", "snapshots")
   period = wording.period(log.edits[0].time, log.edits[log.edits.size - 1].time)
   var heading: Html = """
-    <text x="{margin}" y="44" font-size="22" font-weight="bold">{wording.one_line(title, 80)}</text>
+    <text x="{margin}" y="44" font-size="22" font-weight="bold">{wording.one_line(title, title_columns)}</text>
     <text x="{margin}" y="66" font-size="13" fill="{faint_ink}">{edits} by {authors} · {period} · {shown}</text>
 
     """
@@ -118,12 +137,12 @@ fn draw_legend(log: EditLog, names: [Text], final: Column, width: Int, top: Int)
   for id, author in log.authors {
     name = names[id]
     share = "{surviving[id].with_commas()} of {author.typed.size.with_commas()} kept"
-    name_width = max(8 * unicode.display_width(name), wording.heading_width(name) * 5 / 6)
-    entry_width = 44 + name_width + 6 * share.size
-    if x + entry_width > width - margin { (x, y) = (margin, y + 22) }
+    words_width = wording.legend_width(name) + share_letter_width * share.size
+    entry_width = swatch_room + words_width + legend_gap
+    if x + entry_width > width - margin { (x, y) = (margin, y + legend_row_height) }
     legend.add("""
-      <rect x="{x}" y="{y - 11}" width="13" height="13" rx="3" fill="{color(id)}"/>
-      <text x="{x + 19}" y="{y}"><tspan font-weight="bold" unicode-bidi="embed">{name}</tspan> <tspan fill="{faint_ink}">{share}</tspan></text>
+      <rect x="{x}" y="{y - 11}" width="{swatch_size}" height="{swatch_size}" rx="3" fill="{color(id)}"/>
+      <text x="{x + swatch_room}" y="{y}"><tspan font-weight="bold" unicode-bidi="embed">{name}</tspan> <tspan fill="{faint_ink}">{share}</tspan></text>
 
       """)
     x += entry_width
@@ -151,7 +170,7 @@ fn draw_axis(frame: Layout) -> Html {
 }
 
 fn draw_columns(log: EditLog, columns: [Column], frame: Layout) -> Html {
-  names = wording.labels(log.names(), 64)
+  names = wording.labels(log.names(), tooltip_name_columns)
   var drawn: Html = ""
   for index, column in columns {
     parts = column.segments()
@@ -195,17 +214,19 @@ fn draw_labels(log: EditLog, columns: [Column], frame: Layout) -> Html {
     x = frame.left_of(index) + column_width / 2
     var pause: Html = ""
     if snapshot.hidden_pause is some(length) {
-      pause = "<text y=\"{if new_date == "" { 70 } else { 85 }}\">{pause_caption(length)}</text>\n"
+      // It takes the first row that's free, and most columns have no date.
+      row = if new_date == "" { date_row } else { spare_row }
+      pause = "<text y=\"{row}\">{pause_caption(length)}</text>\n"
     }
 
     labels.add("""
       <path d="M{x} {frame.y(frame.nearest_in_view(column.length)).to_fixed(1)}V{frame.bottom() + 8}" stroke="#b9bdc4" stroke-dasharray="1 3"/>
       <g transform="translate({x} {frame.bottom()})" text-anchor="middle" font-size="11">
       <text y="{-10 - layout.plot_height}" font-size="12" font-weight="{weight}">{column.length.with_commas()}</text>
-      <text y="24" font-weight="{weight}">{caption(snapshot, log.edits.size)}</text>
-      <text y="40" fill="{faint_ink}">edit {snapshot.version.with_commas()}</text>
-      <text y="55" fill="{faint_ink}">{wording.clock(moment)}</text>
-      <text y="70" fill="{faint_ink}">{new_date}</text>
+      <text y="{caption_row}" font-weight="{weight}">{caption(snapshot, log.edits.size)}</text>
+      <text y="{edit_row}" fill="{faint_ink}">edit {snapshot.version.with_commas()}</text>
+      <text y="{clock_row}" fill="{faint_ink}">{wording.clock(moment)}</text>
+      <text y="{date_row}" fill="{faint_ink}">{new_date}</text>
       {pause}</g>
 
       """)

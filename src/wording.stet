@@ -58,6 +58,19 @@ pub fn heading_width(text: Str) -> Int {
   })
 }
 
+// A guess at the width of a name in the legend, which is bold and 12 pixels high. Most names get 8
+// pixels a column, which is ample for small letters, but too little for a name of capitals.
+pub fn legend_width(name: Str) -> Int {
+  at_even_pitch = 8 * unicode.display_width(name)
+
+  // The text is 12/13 the size of a heading, whose guess has about a tenth to spare. The legend
+  // doesn't need that, since it leaves a gap after each entry.
+  letter_by_letter = heading_width(name) * 5 / 6
+  max(at_even_pitch, letter_by_letter)
+}
+
+expect ["Ann", "WWW"].map(name => legend_width(name)) == [24, 35]
+
 // Fits each name in this many columns. Those that would then look the same are numbered by their
 // places in the list.
 pub fn labels(names: [Text], columns: Int) -> List<Text> {
