@@ -3,8 +3,8 @@ import ./chart
 import ./drawing { Drawing, is_near, whole }
 import ./edit_log { Operation }
 import ./extents { Extent }
+import ./fixtures
 import ./history
-import ./json_lines
 import ./model { Cell, Person, Step }
 import ./snapshots { Policy }
 import ./svg { Element }
@@ -363,19 +363,9 @@ type Replacements = List<Replacement> where it.size <= 6
 
 // Types 708 characters, and then replaces up to 79 at a time with up to 59.
 fn steps_of(replacements: [Replacement]) -> List<Step> {
-  typing = Step {
-    person: :ann,
-    seconds_later: 0,
-    clock_ahead: 0,
-    action: :insert,
-    at: 0,
-    length: 59,
-    to: 0,
-  }
-
-  var steps = List.filled(12, typing)
+  var steps = List.filled(12, model.typing)
   for it in replacements {
-    here = Step { ..typing, person: it.person, at: it.at }
+    here = Step { ..model.typing, person: it.person, at: it.at }
     steps.push(Step { ..here, seconds_later: 60, action: :delete, length: 79 - it.cut % 80 })
     steps.push(Step {
       ..here,
@@ -389,9 +379,7 @@ fn steps_of(replacements: [Replacement]) -> List<Step> {
 
 test "each callout's boxes hold the text that its card counts" (replacements: Replacements) {
   session = model.play(steps_of(replacements))
-  var log = EditLog.new()
-  for line in session.lines { json_lines.add_line(edit log, line) }
-
+  log = fixtures.log_of(session)
   drawn = chart_of(log, 99)
   shown = callouts_in(drawn)
   check_placement(drawn, shown)

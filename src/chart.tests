@@ -1,5 +1,5 @@
 import ./drawing { Drawing }
-import ./json_lines
+import ./fixtures
 import ./model { Step }
 import ./snapshots { Policy }
 
@@ -51,9 +51,7 @@ test "a crop has the same columns and ribbons, enlarged to fill the plot" (
   extra: u8,
 ) {
   session = model.play([Step { ..first, action: :insert, length: 59 }] + rest)
-  var log = EditLog.new()
-  for line in session.lines { json_lines.add_line(edit log, line) }
-
+  log = fixtures.log_of(session)
   traced = history.trace_edits(log, Policy { pause: 30s, major_change: 10, max_columns: 5 })
   start = Int(from) % traced.longest_length()
   end = start + 1 + Int(extra) % (traced.longest_length() - start)

@@ -1,14 +1,10 @@
-import ./json_lines
+import ./fixtures
 import ./model { Step }
 
 test "every version's segments match the model's authors" (steps: List<Step>) {
   session = model.play(steps)
-  var log = EditLog.new()
-  for line in session.lines { json_lines.add_line(edit log, line) }
-
-  every_version =
-    List.filled_by(steps.size, i => Snapshot { version: i + 1, reason: :major_change })
-  for column in replay(log, every_version) {
+  log = fixtures.log_of(session)
+  for column in fixtures.columns_at(log, List.filled_by(steps.size, i => i + 1)) {
     cells = session.versions[column.snapshot.version]
     expect column.length == cells.size
 

@@ -1,5 +1,4 @@
-import ./edit_log { EditLog }
-import ./json_lines
+import ./fixtures
 import ./model { Cell, Step }
 
 // Where the cells are in a version, if they're all there, and still in a row.
@@ -10,9 +9,7 @@ fn extent_of(cells: [Cell], version: [Cell]) -> Extent? {
 
 test "a passage that an edit leaves whole is followed both ways" (steps: List<Step>, size: u8) {
   session = model.play(steps)
-  var log = EditLog.new()
-  for line in session.lines { json_lines.add_line(edit log, line) }
-
+  log = fixtures.log_of(session)
   length = 1 + Int(size) % 20
   for index, entry in log.edits {
     earlier = session.versions[index]

@@ -1,9 +1,9 @@
 // These tests read the figures back, and compare them with the model's session.
 import random
 import ./edit_log { Version }
+import ./fixtures
 import ./history
-import ./json_lines
-import ./model { Action, Cell, Person, Session, Step }
+import ./model { Action, Cell, Person, Session, Step, typing }
 import ./selections { Selection, Span }
 import ./snapshots { Policy }
 
@@ -12,16 +12,6 @@ data Card { from: Int, to: Int, out: Int, added: Int, was: Box, now: Box }
 
 Box is json.Json
 Card is json.Json { added as "in" }
-
-const typing = Step {
-  person: :ann,
-  seconds_later: 0,
-  clock_ahead: 0,
-  action: :insert,
-  at: 0,
-  length: 59,
-  to: 0,
-}
 
 // Types 590 characters, and then three people make small edits, all over each other's.
 fn busy_session(seed: u64) -> Session {
@@ -62,9 +52,7 @@ fn figures_of(
   selection: Selection,
   crop: Extent? = none,
 ) -> (List<Text>, List<Card>) {
-  var log = EditLog.new()
-  for line in session.lines { json_lines.add_line(edit log, line) }
-
+  log = fixtures.log_of(session)
   policy = Policy { pause: 30s, major_change: 30, max_columns: 12, selection }
   output = write(log, history.trace_edits(log, policy), 99, crop)
   columns = output.lines().filter(it => it.starts_with(`{"column":`)).map(it => Text(it))

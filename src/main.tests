@@ -29,19 +29,9 @@ test "the chart matches the model" (first: Step, rest: List<Step>, extra_columns
 }
 
 test "so does one whose runs are under a pixel high" with scenarios {
-  step = Step {
-    person: :ann,
-    seconds_later: 0,
-    clock_ahead: 0,
-    action: :insert,
-    at: 0,
-    length: 59,
-    to: 0,
-  }
-
   session = model.play(
-    List.filled(20, step) + List.filled_by(60, i => Step {
-      ..step,
+    List.filled(20, model.typing) + List.filled_by(60, i => Step {
+      ..model.typing,
       person: model.Person.all[i % 3],
       seconds_later: 60,
       action: :insert_one,

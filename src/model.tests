@@ -20,6 +20,17 @@ pub data Step {
 
 pub type Action = insert | insert_one | delete | move
 
+// Ann types 59 characters at the start, at once. Tests make their steps by changing this one.
+pub const typing = Step {
+  person: :ann,
+  seconds_later: 0,
+  clock_ahead: 0,
+  action: :insert,
+  at: 0,
+  length: 59,
+  to: 0,
+}
+
 // `touched` counts the characters that the edit inserted, deleted or moved, starting from `at`.
 pub data Event { person: Person, second: Int, action: Action, at: Int, touched: Int }
 

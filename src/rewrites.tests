@@ -1,7 +1,6 @@
 import ./edit_log { Operation }
-import ./json_lines
+import ./fixtures
 import ./model { Step }
-import ./snapshots { Snapshot }
 
 fn typing(at: Size, count: Size) -> Operation { :insert(at, "x".repeat(count)) }
 
@@ -19,10 +18,6 @@ fn EditLog.make(edit self, name: Str, operation: Operation) {
   })
 }
 
-fn columns_at(log: EditLog, versions: [Int]) -> List<Column> {
-  columns.replay(log, versions.map(version => Snapshot { version, reason: :major_change }))
-}
-
 // Starts from 300 characters, and takes a snapshot after each group of edits. The authors take
 // turns at those. Returns each rewrite's two columns, and how many characters it deleted and added.
 fn found_in(groups: [List<Operation>], authors: Int = 1) -> List<(Int, Int, Int, Int)> {
@@ -33,7 +28,7 @@ fn found_in(groups: [List<Operation>], authors: Int = 1) -> List<(Int, Int, Int,
     versions.push(log.edits.size)
   }
 
-  find(log, columns_at(log, versions)).map(it => summary(it))
+  find(log, fixtures.columns_at(log, versions)).map(it => summary(it))
 }
 
 fn summary(it: Rewrite) -> (Int, Int, Int, Int) {
@@ -128,7 +123,7 @@ test "only a span's columns are compared, so a rewrite counts as far as it's ins
   ]
   for operation in edits { log.make("Ann", operation) }
 
-  shown = columns_at(log, [1, 2, 3, 4, 5])
+  shown = fixtures.columns_at(log, [1, 2, 3, 4, 5])
   cases: List<(Size, Size, List<(Int, Int, Int, Int)>)> = [
     (1, 5, [(0, 4, 90, 90)]),
     (2, 5, [(0, 4, 90, 90)]),
@@ -357,11 +352,11 @@ test "text that's written elsewhere and deleted again isn't the passage's first 
 
 test "the counts are of characters that really went and came" (steps: List<Step>) {
   session = model.play(steps)
-  var log = EditLog.new(), versions = List<Int>()
-  for line in session.lines { json_lines.add_line(edit log, line) }
+  log = fixtures.log_of(session)
+  var versions = List<Int>()
   for version in 1..=steps.size by 2 { versions.push(version) }
 
-  for rewrite in find(log, columns_at(log, versions)) {
+  for rewrite in find(log, fixtures.columns_at(log, versions)) {
     Rewrite { earlier_column, later_column, before, after, .. } = rewrite
     earlier = session.versions[versions[earlier_column]]
     later = session.versions[versions[later_column]]

@@ -1,8 +1,5 @@
-import ./columns
-import ./edit_log { EditLog }
-import ./json_lines
+import ./fixtures
 import ./model { Step }
-import ./snapshots { Snapshot }
 
 test "a deletion splits a ribbon, and a corrected typo doesn't" {
   earlier = [Run { author: 0, start: 0, length: 4 }, Run { author: 0, start: 5, length: 6 }]
@@ -19,21 +16,13 @@ test "a deletion splits a ribbon, and a corrected typo doesn't" {
 
 test "ribbons join each shared character once, and nothing else" (steps: List<Step>, stride: u8) {
   session = model.play(steps)
-  var log = EditLog.new()
-  for line in session.lines { json_lines.add_line(edit log, line) }
-
-  var chosen = List<Snapshot>()
-  for version in 1..=steps.size {
-    if version % (Int(stride) % 4 + 1) == 0 {
-      chosen.push(Snapshot { version, reason: :major_change })
-    }
-  }
-
-  replayed = columns.replay(log, chosen)
+  log = fixtures.log_of(session)
+  chosen = List.filled_by(steps.size, i => i + 1).filter(it => it % (Int(stride) % 4 + 1) == 0)
+  replayed = fixtures.columns_at(log, chosen)
   for index in 1..replayed.size {
-    earlier = session.versions[chosen[index - 1].version]
+    earlier = session.versions[chosen[index - 1]]
     var expected = List<(Int, Int, Text)>(), joined = List<(Int, Int, Text)>()
-    for to, cell in session.versions[chosen[index].version] {
+    for to, cell in session.versions[chosen[index]] {
       if earlier.find(cell) is some(from) { expected.push((from, to, cell.person.name)) }
     }
 

@@ -1,5 +1,5 @@
 import ./edit_log { Operation, Version }
-import ./json_lines
+import ./fixtures
 import ./model { Occasion, Session, Step }
 
 const usual = Policy { pause: 30s, major_change: 50, max_columns: 12 }
@@ -110,9 +110,7 @@ test "each pause and major change gets a column while there's room, and nothing 
   zoom: (u8, u8)?,
 ) {
   session = model.play([first] + rest)
-  var log = EditLog.new()
-  for line in session.lines { json_lines.add_line(edit log, line) }
-
+  log = fixtures.log_of(session)
   seconds = 1 + Int(extra_seconds)
   ends = zoom.map(((from, extra)) => session.span(from, extra))
   selection: Selection = if ends is some((from, to)) {
@@ -153,9 +151,7 @@ test "just the marked, longest and final versions get columns, or the choice is 
   percent: Percent,
 ) {
   session = model.play([first] + rest)
-  var log = EditLog.new()
-  for line in session.lines { json_lines.add_line(edit log, line) }
-
+  log = fixtures.log_of(session)
   named = session.edit_numbers([number] + more_numbers)
   expected = session.named_occasions(named)
   selection = Selection.named(named.map(it => Version(it)))

@@ -1,6 +1,6 @@
 import random
 import ../edit_log { EditLog }
-import ../json_lines
+import ../fixtures
 import ../model { Action, Cell, Person, Session, Step }
 
 // Edits keep to a grid, so that they often meet at an edge, and typing is often carried on or
@@ -8,16 +8,7 @@ import ../model { Action, Cell, Person, Session, Step }
 fn session_of(edit rng: random.Rng) -> Session {
   actions: List<Action> = [:insert, :insert_one, :delete, :delete, :move, :move]
   grid = 1 + rng.below(12)
-  typing = Step {
-    person: :ann,
-    seconds_later: 0,
-    clock_ahead: 0,
-    action: :insert,
-    at: 0,
-    length: 48,
-    to: 0,
-  }
-
+  typing = Step { ..model.typing, length: 48 }
   var steps = List.filled(5, typing)
   while steps.size < 50 {
     step = Step {
@@ -46,9 +37,9 @@ fn session_of(edit rng: random.Rng) -> Session {
 }
 
 test "what stood by what is just as in the model" (seed: u64) {
-  var rng = random.new(seed), log = EditLog.new()
+  var rng = random.new(seed)
   session = session_of(edit rng)
-  for line in session.lines { json_lines.add_line(edit log, line) }
+  log = fixtures.log_of(session)
 
   (earlier, later) = (5 + rng.below(15), 50 - rng.below(20))
   woven = Weave(log, [5, earlier, later, 50])
