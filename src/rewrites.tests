@@ -1,38 +1,35 @@
 import ./edit_log { Operation }
 import ./fixtures
 import ./model { Step }
+import ./rewrites/rehearsal { Rehearsal, Summary }
+
+const original: Text = "0123456789".repeat(30)
 
 fn typing(at: Size, count: Size) -> Operation { :insert(at, "x".repeat(count)) }
 
 // Types what Ann first had at this place.
-fn restoring(at: Size, count: Size) -> Operation {
-  :insert(at, "0123456789".repeat(30)[at..at + count])
-}
+fn restoring(at: Size, count: Size) -> Operation { :insert(at, original[at..at + count]) }
 
 // Turns each x into a letter that no other edit types, so that new text never reads like the old.
-fn EditLog.make(edit self, name: Str, operation: Operation) {
-  letter = Char.of(u32(0x4e00 + @edits.size)) else panic("these are all ideographs")
-  @add(Moment.epoch(), name, match operation {
-    :insert(at, text) => :insert(at, text.replace("x", "{letter}"))
-    else => operation
-  })
+fn with_own_letter(operation: Operation, edit_index: Size) -> Operation {
+  :insert(at, text) = operation else return operation
+  letter = Char.of(u32(0x4e00 + edit_index)) else panic("these are all ideographs")
+  :insert(at, text.replace("x", "{letter}"))
 }
 
 // Starts from 300 characters, and takes a snapshot after each group of edits. The authors take
-// turns at those. Returns each rewrite's two columns, and how many characters it deleted and added.
-fn found_in(groups: [List<Operation>], authors: Int = 1) -> List<(Int, Int, Int, Int)> {
-  var log = EditLog.new(), versions: List<Int> = [1]
-  log.make("Ann", restoring(0, 300))
+// turns at those.
+fn found_in(groups: [List<Operation>], authors: Int = 1) -> List<Summary> {
+  var stage = Rehearsal([original])
   for turn, group in groups {
-    for operation in group { log.make("Author {turn % authors}", operation) }
-    versions.push(log.edits.size)
+    for operation in group {
+      stage.make("Author {turn % authors}", with_own_letter(operation, stage.log.edits.size))
+    }
+
+    stage.snapshot()
   }
 
-  find(log, fixtures.columns_at(log, versions)).map(it => summary(it))
-}
-
-fn summary(it: Rewrite) -> (Int, Int, Int, Int) {
-  (it.earlier_column, it.later_column, it.before.changed.size, it.after.changed.size)
+  stage.found()
 }
 
 test "a rewrite deletes and adds at least 30 characters, anywhere in the document" {
@@ -113,18 +110,11 @@ test "a rewrite that spans snapshots is found once, and whole" {
 }
 
 test "only a span's columns are compared, so a rewrite counts as far as it's inside" {
-  var log = EditLog.new()
-  edits: List<Operation> = [
-    restoring(0, 300),
-    :delete(100, 40),
-    :delete(100, 50),
-    typing(100, 35),
-    typing(135, 55),
-  ]
-  for operation in edits { log.make("Ann", operation) }
+  var stage = Rehearsal([original])
+  edits: List<Operation> = [:delete(100, 40), :delete(100, 50), typing(100, 35), typing(135, 55)]
+  for operation in edits { stage.show("Ann", operation) }
 
-  shown = fixtures.columns_at(log, [1, 2, 3, 4, 5])
-  cases: List<(Size, Size, List<(Int, Int, Int, Int)>)> = [
+  cases: List<(Size, Size, List<Summary>)> = [
     (1, 5, [(0, 4, 90, 90)]),
     (2, 5, [(0, 4, 90, 90)]),
     (3, 4, [(1, 3, 50, 35)]),
@@ -132,9 +122,7 @@ test "only a span's columns are compared, so a rewrite counts as far as it's ins
     (4, 5, []),
     (1, 1, []),
   ]
-  for (first, last, expected) in cases {
-    expect find_inside(log, shown, Span { first, last }).map(it => summary(it)) == expected
-  }
+  for (first, last, expected) in cases { expect stage.found(Span { first, last }) == expected }
 }
 
 type Style = cut_then_type | backspace_then_type | piece_by_piece
@@ -184,7 +172,7 @@ test "each draft of a passage is found as the rewrite of the one before" (
   drafts: List<Draft>,
 ) {
   at = Int(place) % 201
-  var groups = List<List<Operation>>(), expected = List<(Int, Int, Int, Int)>(), length = 100
+  var groups = List<List<Operation>>(), expected = List<Summary>(), length = 100
   for draft in drafts {
     (start, new_length) = (groups.size, 30 + Int(draft.extra_length))
     groups.push([:delete(at, length)])

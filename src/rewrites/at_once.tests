@@ -1,7 +1,7 @@
 // These tests are of rewrites that other people's edits interrupt.
 import random
 import ../edit_log { Operation }
-import ../rehearsal { Credit, Rehearsal, any_length, credits_for, cuts, cutting, types, typing }
+import ./rehearsal { Credit, Rehearsal, any_length, credits_for, cuts, cutting, types, typing }
 
 // `earlier` is the last column before the cut, and `emptied` is the first after it.
 data Client {
@@ -17,9 +17,9 @@ fn Client.go_on(edit self, edit stage: Rehearsal) {
   if not @cuts.is_empty() {
     @earlier = @earlier else stage.last_column()
     @emptied = stage.last_column() + 1
-    stage.make(@name, @line, @cuts.remove(0))
+    stage.make_on_line(@name, @line, @cuts.remove(0))
   } else if not @keystrokes.is_empty() {
-    stage.make(@name, @line, @keystrokes.remove(0))
+    stage.make_on_line(@name, @line, @keystrokes.remove(0))
   }
 }
 
@@ -44,8 +44,8 @@ test "each client that cuts a line and replaces it gets its card, whatever comes
   var stage = Rehearsal(lines)
   while clients.any(it => not it.keystrokes.is_empty()) {
     match rng.below(8) {
-      0 => stage.make("Zed", 0, :insert(0, "z"))
-      1 => stage.make("Zed", 0, :delete(0, 1))
+      0 => stage.make_on_line("Zed", 0, :insert(0, "z"))
+      1 => stage.make_on_line("Zed", 0, :delete(0, 1))
       else => clients[rng.below(clients.size)].go_on(edit stage)
     }
 
@@ -128,13 +128,13 @@ test "an author who replaces one line after another has a card for each, if othe
   outer_line = [0, lines.size - 1][rng.below(2)]
   for line, text in lines {
     (earlier, typed) = (stage.last_column(), any_length(edit rng))
-    stage.make("Bo", line, :delete(0, text.size))
+    stage.make_on_line("Bo", line, :delete(0, text.size))
     if line == outer_line or rng.below(2) == 0 { stage.snapshot() }
-    stage.make("Bo", line, :insert(0, "n".repeat(typed)))
+    stage.make_on_line("Bo", line, :insert(0, "n".repeat(typed)))
     stage.snapshot()
     expected.push(Credit((earlier, stage.last_column()), "Ann", text.size, "Bo", typed))
     for _ in 0..2 {
-      stage.make("Cy", lines.size, :insert(50, "c"))
+      stage.make_on_line("Cy", lines.size, :insert(50, "c"))
       stage.snapshot()
     }
   }
@@ -145,10 +145,10 @@ test "an author who replaces one line after another has a card for each, if othe
 test "with no column inside the first or the last of those, one card counts them all" {
   var stage = Rehearsal(["o".repeat(50), "o".repeat(45), ".".repeat(50)])
   for line in 0..2 {
-    stage.make("Bo", line, :delete(0, stage.lines[line]))
-    stage.make("Bo", line, :insert(0, "n".repeat(40)))
+    stage.make_on_line("Bo", line, :delete(0, stage.lines[line]))
+    stage.make_on_line("Bo", line, :insert(0, "n".repeat(40)))
     for _ in 0..3 {
-      stage.make("Cy", 2, :insert(50, "c"))
+      stage.make_on_line("Cy", 2, :insert(50, "c"))
       stage.snapshot()
     }
   }

@@ -1,7 +1,7 @@
 // These tests are of rewrites that follow each other at one place, with a column between them.
 import random
 import ../edit_log { Operation }
-import ../rehearsal { Credit, Rehearsal, any_length, credits_for, cuts, cutting, types, typing }
+import ./rehearsal { Credit, Rehearsal, any_length, credits_for, cuts, cutting, types, typing }
 
 type Order = cut_first | type_above | type_below
 
@@ -24,7 +24,7 @@ fn rewrite(edit stage: Rehearsal, line: Int, was: Line, now: Line, edit rng: ran
   for half in if order == :cut_first { [cuts, keystrokes] } else { [keystrokes, cuts] } {
     halfway = stage.last_column() + 1
     for operation in half {
-      stage.make(now.writer, line, operation)
+      stage.make_on_line(now.writer, line, operation)
       if rng.below(2) < density { stage.snapshot() }
     }
   }
@@ -113,12 +113,12 @@ test "an author who goes between two of another's turns shares no card with them
 
 test "a rewrite and its revert have their cards, though their neighbors are moved" {
   var stage = Rehearsal(["o".repeat(47) + ".".repeat(36)])
-  stage.make("Bo", 0, :delete(0, 47))
-  stage.make("Bo", 0, :insert(0, "n".repeat(58)))
-  stage.make("Cy", 0, :move(58, 36, 0))
+  stage.make("Bo", :delete(0, 47))
+  stage.make("Bo", :insert(0, "n".repeat(58)))
+  stage.make("Cy", :move(58, 36, 0))
   stage.snapshot()
-  stage.make("Ann", 0, :delete(36, 58))
-  stage.make("Ann", 0, :insert(36, "o".repeat(47)))
+  stage.make("Ann", :delete(36, 58))
+  stage.make("Ann", :insert(36, "o".repeat(47)))
   stage.snapshot()
   expect stage.credits()
     == [Credit((0, 1), "Ann", 47, "Bo", 58), Credit((1, 2), "Bo", 58, "Ann", 47)]
@@ -159,7 +159,7 @@ test "what an author does after a neighbor's turn doesn't carry on their own las
 fn credits_for_lines(lengths: [Size], groups: [(Str, Int, List<Operation>)]) -> List<Credit> {
   var stage = Rehearsal(lengths.map(it => ".".repeat(it)))
   for (name, line, operations) in groups {
-    for operation in operations { stage.make(name, line, operation) }
+    for operation in operations { stage.make_on_line(name, line, operation) }
     stage.snapshot()
   }
 

@@ -1,73 +1,27 @@
 // These tests act out rewrites in which the new text comes first. Each part of the document has
 // its own letter, so they can look for it: "o" for the old text, "n" for the new, "." for the rest.
 import random
-import ../columns
-import ../edit_log { EditLog }
+import ../fixtures
 import ../rewrites
 import ../selections { Span }
-import ../snapshots { Snapshot }
-
-data Stage { log: EditLog = EditLog.new(), text: Text = "", versions: List<Int> = [] }
+import ./rehearsal { Rehearsal, Summary }
 
 // The old text starts at 200, and has a column.
-fn Stage.new(writer: Str, old_length: Size) -> Stage {
-  var stage = Stage {}
-  stage.insert(writer, 0, ".".repeat(200) + "o".repeat(old_length) + ".".repeat(200))
-  stage.snapshot()
-  stage
-}
-
-fn Stage.snapshot(edit self) { @versions.push_unique(@log.edits.size) }
-
-fn Stage.insert(edit self, name: Str, at: Size, text: Str) {
-  @log.add(Moment.epoch(), name, :insert(at, text))
-  @text.insert(at, text)
-}
-
-fn Stage.delete(edit self, name: Str, at: Size, length: Size) {
-  @log.add(Moment.epoch(), name, :delete(at, length))
-  @text = @text[..at] + @text[at + length..]
-}
-
-fn Stage.move(edit self, name: Str, at: Size, length: Size, to: Size) {
-  @log.add(Moment.epoch(), name, :move(at, length, to))
-  rest = @text[..at] + @text[at + length..]
-  @text = rest[..to] + @text[at..at + length] + rest[to..]
-}
-
-// Where the first of these letters starts, and the last of them ends.
-fn Stage.extent(self, letters: Str) -> (Int, Int) {
-  first = @text.bytes.find_where(it => letters.bytes.has(it)) else panic("none is left")
-  (first, 1 + (@text.bytes.find_last_where(it => letters.bytes.has(it)) else first))
-}
-
-// Returns each rewrite's two columns, and how many characters it deleted and added.
-fn Stage.found(edit self, span: Span? = none) -> List<(Int, Int, Int, Int)> {
-  @snapshot()
-  chosen = @versions.map(version => Snapshot { version, reason: :major_change })
-  shown = columns.replay(@log, chosen)
-  found = if span is some(it) {
-    rewrites.find_inside(@log, shown, it)
-  } else {
-    rewrites.find(@log, shown)
-  }
-
-  found.map(
-    it => (it.earlier_column, it.later_column, it.before.changed.size, it.after.changed.size)
-  )
+fn with_old_text(length: Size, writer: Str = "Ann") -> Rehearsal {
+  Rehearsal([".".repeat(200) + "o".repeat(length) + ".".repeat(200)], writer)
 }
 
 // There may be a snapshot, and Cy may edit anywhere outside the passage, or move all of it.
-fn Stage.interrupt(edit self, edit rng: random.Rng) {
-  if rng.below(2) == 0 { @snapshot() }
-  (start, end) = @extent("on")
-  at = [0, start / 2, start, end, @text.size][rng.below(5)]
+fn interrupt(edit stage: Rehearsal, edit rng: random.Rng) {
+  if rng.below(2) == 0 { stage.snapshot() }
+  (start, end) = stage.extent("on")
+  at = [0, start / 2, start, end, stage.text.size][rng.below(5)]
   match rng.below(12) {
-    0 => @insert("Cy", at, ".")
-    1 => if @text[at..].starts_with(".") { @delete("Cy", at, 1) }
-    2 => if @text[..at].ends_with(".") { @delete("Cy", at - 1, 1) }
-    3 => @move("Cy", start, end - start, 100 + rng.below(200))
-    4 => @move("Cy", 0, 3, @text.size - 3)
+    0 => stage.make("Cy", :insert(at, "."))
+    1 => if stage.text.get(at) == '.' { stage.make("Cy", :delete(at, 1)) }
+    2 => if stage.text.get(at - 1) == '.' { stage.make("Cy", :delete(at - 1, 1)) }
+    3 => stage.make("Cy", :move(start, end - start, 100 + rng.below(200)))
+    4 => stage.make("Cy", :move(0, 3, stage.text.size - 3))
     else => {}
   }
 }
@@ -81,17 +35,17 @@ fn Manner.old_length(self) -> Int { 30 + Int(@cut) % 60 }
 fn Manner.new_length(self) -> Int { 30 + Int(@typed) % 60 }
 
 // Bo types beside the old text, and mends some typos as he goes.
-fn Manner.write(self, edit rng: random.Rng) -> Stage {
-  var stage = Stage(if @is_own_text { "Bo" } else { "Ann" }, @old_length())
-  stage.insert("Bo", if @side == :above { 200 } else { 200 + @old_length() }, "n")
-  while stage.text.count("n") < @new_length() {
-    stage.interrupt(edit rng)
+fn Manner.write(self, edit rng: random.Rng) -> Rehearsal {
+  var stage = with_old_text(@old_length(), if @is_own_text { "Bo" } else { "Ann" })
+  stage.make("Bo", :insert(if @side == :above { 200 } else { 200 + @old_length() }, "n"))
+  while stage.text.count(it => it == 'n') < @new_length() {
+    interrupt(edit stage, edit rng)
     (start, end) = stage.extent("n")
-    stage.insert("Bo", end, "n".repeat(min(1 + Int(@stroke), @new_length() - (end - start))))
+    stage.make("Bo", :insert(end, "n".repeat(min(1 + Int(@stroke), @new_length() - (end - start)))))
     if rng.below(5) == 0 {
       typo = start + rng.below(end - start)
-      stage.delete("Bo", typo, 1)
-      stage.insert("Bo", typo, "n")
+      stage.make("Bo", :delete(typo, 1))
+      stage.make("Bo", :insert(typo, "n"))
     }
   }
 
@@ -99,9 +53,9 @@ fn Manner.write(self, edit rng: random.Rng) -> Stage {
   stage
 }
 
-fn Manner.erase(self, name: Str, edit stage: Stage, edit rng: random.Rng) {
+fn Manner.erase(self, name: Str, edit stage: Rehearsal, edit rng: random.Rng) {
   while stage.text.has('o') {
-    stage.interrupt(edit rng)
+    interrupt(edit stage, edit rng)
     (start, end) = stage.extent("o")
     length = min(1 + Int(@stroke), end - start)
     at = match @erasing {
@@ -110,7 +64,7 @@ fn Manner.erase(self, name: Str, edit stage: Stage, edit rng: random.Rng) {
       :anywhere => start + rng.below(end - start - length + 1)
     }
 
-    stage.delete(name, at, length)
+    stage.make(name, :delete(at, length))
   }
 }
 
@@ -130,9 +84,9 @@ test "it's no rewrite unless the typist goes straight on to delete" (
 ) {
   var rng = random.new(seed), stage = manner.write(edit rng)
   match detour {
-    :insert => stage.insert("Bo", rng.below(50), ".")
-    :delete => stage.delete("Bo", rng.below(50), 1)
-    :move => stage.move("Bo", rng.below(50), 1, 50)
+    :insert => stage.make("Bo", :insert(rng.below(50), "."))
+    :delete => stage.make("Bo", :delete(rng.below(50), 1))
+    :move => stage.make("Bo", :move(rng.below(50), 1, 50))
     :leave_it_to_cy => {}
   }
 
@@ -140,22 +94,11 @@ test "it's no rewrite unless the typist goes straight on to delete" (
   expect stage.found() == []
 }
 
-// Makes the edit, and takes a snapshot.
-fn Stage.types(edit self, name: Str, at: Size, text: Str) {
-  @insert(name, at, text)
-  @snapshot()
-}
-
-fn Stage.cuts(edit self, name: Str, at: Size, length: Size) {
-  @delete(name, at, length)
-  @snapshot()
-}
-
 // Bo types, and then makes each cut.
-fn found_after(at: Size, typed: Size, cuts: [(Int, Int)]) -> List<(Int, Int, Int, Int)> {
-  var stage = Stage("Ann", 100)
-  stage.types("Bo", at, "n".repeat(typed))
-  for (start, length) in cuts { stage.delete("Bo", start, length) }
+fn found_after(at: Size, typed: Size, cuts: [(Int, Int)]) -> List<Summary> {
+  var stage = with_old_text(100)
+  stage.show("Bo", :insert(at, "n".repeat(typed)))
+  for (start, length) in cuts { stage.make("Bo", :delete(start, length)) }
   stage.found()
 }
 
@@ -177,10 +120,10 @@ test "the new text has to be typed directly beside the old" {
   expect found_after(301, 50, [(200, 100)]) == []
   expect found_after(199, 50, [(250, 100)]) == []
 
-  var stage = Stage("Ann", 50)
-  stage.types("Bo", 250, "n".repeat(60))
-  stage.cuts("Cy", 200, 50)
-  stage.cuts("Bo", 100, 100)
+  var stage = with_old_text(50)
+  stage.show("Bo", :insert(250, "n".repeat(60)))
+  stage.show("Cy", :delete(200, 50))
+  stage.show("Bo", :delete(100, 100))
   expect stage.found() == []
 }
 
@@ -190,62 +133,63 @@ test "a cut on the other side of the new text is elsewhere, however close" {
 }
 
 test "the new text may be mended halfway through the cut" {
-  var stage = Stage("Ann", 50)
-  stage.types("Bo", 250, "n".repeat(60))
-  stage.cuts("Bo", each(200, 225), 25)
-  stage.types("Bo", 240, "n")
-  stage.cuts("Bo", 200, 25)
+  var stage = with_old_text(50)
+  stage.show("Bo", :insert(250, "n".repeat(60)))
+  stage.show("Bo", :delete(each(200, 225), 25))
+  stage.show("Bo", :insert(240, "n"))
+  stage.show("Bo", :delete(200, 25))
   expect stage.found() == [(0, 4, 50, 61)]
 }
 
 test "others may type between the old text and the new" {
   between = each(1, 50)
-  var stage = Stage("Ann", 50)
-  stage.types("Bo", 250, "n".repeat(60))
-  stage.types("Cy", 250, "c".repeat(between))
-  stage.insert("Bo", 0, "")
-  stage.cuts("Bo", 200, 50)
+  var stage = with_old_text(50)
+  stage.show("Bo", :insert(250, "n".repeat(60)))
+  stage.show("Cy", :insert(250, "c".repeat(between)))
+  stage.make("Bo", :insert(0, ""))
+  stage.show("Bo", :delete(200, 50))
   expect stage.found() == [(0, 3, 50, 60)]
 }
 
 test "it's no rewrite if moved text has always kept the old and the new apart" {
   between = each(23, 24)
-  var stage = Stage("Ann", 100)
-  stage.types("Bo", 50, "n".repeat(60))
-  stage.move("Cy", 400, between, 110)
-  stage.move("Cy", stage.extent("o").0, 100, 111 + between)
-  stage.delete("Cy", 110 + between, 1)
-  stage.cuts("Bo", 110 + between, 100)
+  var stage = with_old_text(100)
+  stage.show("Bo", :insert(50, "n".repeat(60)))
+  stage.make("Cy", :move(400, between, 110))
+  stage.make("Cy", :move(stage.extent("o").0, 100, 111 + between))
+  stage.make("Cy", :delete(110 + between, 1))
+  stage.show("Bo", :delete(110 + between, 100))
   expect stage.found() == if between < 24 { [(0, 2, 100, 60)] } else { [] }
 }
 
 test "it takes a column from before the typing that has the old text, and one from after the cut" {
-  var stage = Stage("Ann", 0)
-  stage.insert("Ann", 200, "o".repeat(50))
-  stage.types("Bo", 200, "n".repeat(10))
-  stage.types("Bo", 210, "n".repeat(50))
-  stage.cuts("Bo", 260, 50)
+  var stage = with_old_text(0)
+  stage.make("Ann", :insert(200, "o".repeat(50)))
+  stage.show("Bo", :insert(200, "n".repeat(10)))
+  stage.show("Bo", :insert(210, "n".repeat(50)))
+  stage.show("Bo", :delete(260, 50))
   expect stage.found() == []
 
-  unfinished = [2, 4].map(version => Snapshot { version, reason: :major_change })
-  expect rewrites.find(stage.log, columns.replay(stage.log, unfinished)).is_empty()
+  unfinished = fixtures.columns_at(stage.log, [2, 4])
+  expect rewrites.find(stage.log, unfinished).is_empty()
 }
 
 test "an author who goes back to a line isn't charged with the lines that they wrote after it" {
-  var stage = Stage {}
-  for i, letter in [".", "o", "."] { stage.types("Ann", i * 50, letter.repeat(50)) }
-  stage.types("Ann", each(50, 100), "n".repeat(60))
-  stage.cuts("Ann", stage.extent("o").0, 50)
+  var stage = Rehearsal([".".repeat(50)])
+  stage.show("Ann", :insert(50, "o".repeat(50)))
+  stage.show("Ann", :insert(100, ".".repeat(50)))
+  stage.show("Ann", :insert(each(50, 100), "n".repeat(60)))
+  stage.show("Ann", :delete(stage.extent("o").0, 50))
   expect stage.found() == [(2, 4, 50, 60)]
 }
 
 test "each draft that's written first is the rewrite of the one before" (drafts: List<(Side, u8)>) {
-  var stage = Stage("Ann", 50), expected = List<(Int, Int, Int, Int)>(), length = 50
+  var stage = with_old_text(50), expected = List<Summary>(), length = 50
   for i, (side, extra) in drafts.first_items(9) {
     (at, half) = (if side == :above { 200 } else { 200 + length }, 15 + Int(extra) % 40)
-    stage.types("Bo", at, "{i}".repeat(half))
-    stage.types("Bo", at + half, "{i}".repeat(half))
-    stage.cuts("Bo", if side == :above { 200 + 2 * half } else { 200 }, length)
+    stage.show("Bo", :insert(at, "{i}".repeat(half)))
+    stage.show("Bo", :insert(at + half, "{i}".repeat(half)))
+    stage.show("Bo", :delete(if side == :above { 200 + 2 * half } else { 200 }, length))
     expected.push((3 * i, 3 * i + 3, length, 2 * half))
     length = 2 * half
   }
@@ -254,47 +198,47 @@ test "each draft that's written first is the rewrite of the one before" (drafts:
 }
 
 test "a copy is no rewrite, though it's only finished after the cut" {
-  var stage = Stage("Ann", 50)
-  stage.types("Bo", 200, "o".repeat(49))
-  stage.delete("Bo", 249, 50)
-  stage.types("Bo", 249, "o")
+  var stage = with_old_text(50)
+  stage.show("Bo", :insert(200, "o".repeat(49)))
+  stage.make("Bo", :delete(249, 50))
+  stage.show("Bo", :insert(249, "o"))
   expect stage.found() == []
 }
 
 test "nearby work isn't mistaken for the other half of the rewrite" {
-  var stage = Stage("Ann", 50)
-  stage.insert("Bo", 250, "n".repeat(60))
-  stage.cuts("Cy", 310, 90)
-  stage.cuts("Bo", 200, 50)
+  var stage = with_old_text(50)
+  stage.make("Bo", :insert(250, "n".repeat(60)))
+  stage.show("Cy", :delete(310, 90))
+  stage.show("Bo", :delete(200, 50))
   expect stage.found() == [(0, 2, 50, 60)]
 
-  stage = Stage("Ann", 50)
-  stage.types("Bo", 200, "n".repeat(40))
-  stage.cuts("Bo", 240, 50)
-  stage.types(each("Bo", "Cy"), 240, "c".repeat(90))
+  stage = with_old_text(50)
+  stage.show("Bo", :insert(200, "n".repeat(40)))
+  stage.show("Bo", :delete(240, 50))
+  stage.show(each("Bo", "Cy"), :insert(240, "c".repeat(90)))
   expect stage.found() == [(0, 2, 50, 40)]
 }
 
 test "a far heavier rewrite isn't hidden by a little that was written first" {
-  var stage = Stage("Ann", 500)
-  stage.types("Bo", 200, "n".repeat(30))
-  stage.cuts("Bo", 230, 500)
-  stage.types("Bo", 230, "n".repeat(400))
+  var stage = with_old_text(500)
+  stage.show("Bo", :insert(200, "n".repeat(30)))
+  stage.show("Bo", :delete(230, 500))
+  stage.show("Bo", :insert(230, "n".repeat(400)))
   expect stage.found() == [(1, 3, 500, 400)]
 
-  stage = Stage("Ann", 500)
-  stage.cuts("Bo", 200, 500)
-  stage.types("Bo", 200, "n".repeat(400))
-  stage.cuts("Bo", 600, 30)
+  stage = with_old_text(500)
+  stage.show("Bo", :delete(200, 500))
+  stage.show("Bo", :insert(200, "n".repeat(400)))
+  stage.show("Bo", :delete(600, 30))
   expect stage.found() == [(0, 2, 500, 400)]
 }
 
 test "typing between two cuts replaces the first, unless the second makes a heavier rewrite" {
   first_cut = each(40, 60)
-  var stage = Stage("Ann", first_cut)
-  stage.cuts("Bo", 200, first_cut)
-  stage.types("Bo", 200, "n".repeat(50))
-  stage.cuts("Bo", 250, 90)
+  var stage = with_old_text(first_cut)
+  stage.show("Bo", :delete(200, first_cut))
+  stage.show("Bo", :insert(200, "n".repeat(50)))
+  stage.show("Bo", :delete(250, 90))
   expect stage.found() == [if first_cut == 60 { (0, 2, 60, 50) } else { (1, 3, 90, 50) }]
 }
 
@@ -307,7 +251,7 @@ test "a span of just its edits has the rewrite, and one of only the typing or th
   manner.erase("Bo", edit stage, edit rng)
   stage.snapshot()
   (last, column) = (stage.log.edits.size, stage.versions.size - 1)
-  stage.cuts("Bo", stage.extent("n").1, 40)
+  stage.show("Bo", :delete(stage.extent("n").1, 40))
   expect stage.found(Span { first: 2, last })
     == [(0, column, manner.old_length(), manner.new_length())]
   expect stage.found(Span { first: 2, last: typed }) == []
@@ -315,10 +259,10 @@ test "a span of just its edits has the rewrite, and one of only the typing or th
 }
 
 test "a rewrite in a span isn't lost to its author's work next to it, before or after the span" {
-  var stage = Stage("Ann", 150)
+  var stage = with_old_text(150)
   for at in [200, 240, 280] {
-    stage.types("Bo", at, "n".repeat(40))
-    stage.cuts("Bo", at + 40, 50)
+    stage.show("Bo", :insert(at, "n".repeat(40)))
+    stage.show("Bo", :delete(at + 40, 50))
   }
 
   expect stage.found() == [(0, 6, 150, 120)]
@@ -326,9 +270,9 @@ test "a rewrite in a span isn't lost to its author's work next to it, before or 
 }
 
 test "a span may end during the cut, but has to start before the typing" {
-  var stage = Stage("Ann", 100)
-  for at in [200, 240] { stage.types("Bo", at, "n".repeat(40)) }
-  for _ in 0..2 { stage.cuts("Bo", 280, 50) }
+  var stage = with_old_text(100)
+  for at in [200, 240] { stage.show("Bo", :insert(at, "n".repeat(40))) }
+  for _ in 0..2 { stage.show("Bo", :delete(280, 50)) }
   expect stage.found(Span { first: 2, last: 4 }) == [(0, 3, 50, 80)]
   expect stage.found(Span { first: 3, last: 5 }) == []
 }
