@@ -1,5 +1,6 @@
 // These tests read the callouts back from a whole chart.
 import ./chart
+import ./command/logs { last_line, new_line, old_line, title_line }
 import ./drawing { Drawing, is_near, whole }
 import ./edit_log { Operation }
 import ./extents { Extent }
@@ -141,23 +142,9 @@ test "a card names whoever wrote most first, and not whoever made the cut" {
     == ["Cy and Ann rewrote text from Bo and 2 others"]
 }
 
-const old_sentence = "We will merge the drafts by hand every Friday.\n"
-const new_sentence = "The server joins both drafts as soon as a client is back.\n"
-
 // Ann writes three lines, with the sentence at 37, and then come these edits, each at its second.
 fn chart_of_notes(sentence: Str, edits: [(Int, Str, Operation)]) -> Drawing {
-  var log = log_of([
-    (
-      "Ann",
-      [
-        :insert(0, """
-          Notes on the offline sync test plan.
-          {sentence}Questions go to the editor team's channel.
-
-          """),
-      ],
-    ),
-  ])
+  var log = log_of([("Ann", [:insert(0, title_line + sentence + last_line)])])
   for (second, name, operation) in edits { log.add(Moment.from_seconds(second), name, operation) }
 
   policy = Policy { pause: 30s, major_change: 10, max_columns: 14 }
@@ -169,7 +156,7 @@ fn chart_of_retyping(was: Str, now: Str) -> Drawing {
 }
 
 test "an undo isn't called out, though the restored text is its typist's" {
-  drawn = chart_of_retyping(old_sentence, old_sentence)
+  drawn = chart_of_retyping(old_line, old_line)
   expect callouts_in(drawn).size == 0 and not drawn.root.text.contains("rewritten")
   expect drawn.legend.map(entry => entry.share) == ["80 of 127 kept", "47 of 47 kept"]
 }
@@ -183,39 +170,35 @@ test "a passage that differs only at its end is a rewrite" {
 }
 
 fn check_written_first(edits: [(Int, Str, Operation)], ends_up_at: Int) {
-  drawn = chart_of_notes(old_sentence, edits)
+  drawn = chart_of_notes(old_line, edits)
   last = 1 + edits.size
   counts = "47 characters out and 58 in, during edits 2 to {last}"
   expect callouts_in(drawn).map(callout => callout.words)
-    == [["1", "Bo rewrote text from Ann", counts, old_sentence.trim(), new_sentence.trim()]]
+    == [["1", "Bo rewrote text from Ann", counts, old_line.trim(), new_line.trim()]]
   expect callouts_in(drawn)[0].boxes.map(box => boxed(drawn, box))
     == [(1, 37, 84), (last, ends_up_at, ends_up_at + 58)]
 }
 
 test "typing a sentence below another, and then deleting that, is a rewrite" {
-  check_written_first([(60, "Bo", :insert(84, new_sentence)), (65, "Bo", :delete(37, 47))], 37)
+  check_written_first([(60, "Bo", :insert(84, new_line)), (65, "Bo", :delete(37, 47))], 37)
 }
 
 test "so is typing it above, though a pause and someone else's edit come between" {
   check_written_first(
-    [
-      (60, "Bo", :insert(37, new_sentence)),
-      (62, "Cy", :insert(0, "# ")),
-      (120, "Bo", :delete(97, 47)),
-    ],
+    [(60, "Bo", :insert(37, new_line)), (62, "Cy", :insert(0, "# ")), (120, "Bo", :delete(97, 47))],
     39,
   )
 }
 
 test "it isn't if someone else deletes, if the typist edits elsewhere first, or if it's a copy" {
-  typing = Operation.insert(84, new_sentence)
+  typing = Operation.insert(84, new_line)
   cases: List<List<(Int, Str, Operation)>> = [
     [(60, "Bo", typing), (65, "Cy", :delete(37, 47))],
     [(60, "Bo", typing), (62, "Bo", :insert(0, "# ")), (65, "Bo", :delete(39, 47))],
-    [(60, "Bo", :insert(84, old_sentence)), (65, "Bo", :delete(37, 47))],
+    [(60, "Bo", :insert(84, old_line)), (65, "Bo", :delete(37, 47))],
   ]
   for edits in cases {
-    expect callouts_in(chart_of_notes(old_sentence, edits)).size == 0
+    expect callouts_in(chart_of_notes(old_line, edits)).size == 0
   }
 }
 

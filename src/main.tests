@@ -1,13 +1,13 @@
 // These tests run the real main on a simulated machine, and read the SVG that it makes.
 import json
 import server/scenarios { CommandResult, check_all_or_nothing, read_file, run_command }
+import ./command/logs {
+  cut_and_typed, edit_at, garden, hello, in_turn, keystrokes, last_line, long_line, new_line,
+  new_next_line, next_line, old_line, revising, sync_plan, title_line, typing_at,
+}
 import ./drawing { Drawing }
 import ./edit_log { Operation }
 import ./model { Step }
-
-const garden: [u8] = embed "../examples/garden.jsonl"
-const sync_plan: [u8] = embed "../examples/sync_plan.jsonl"
-const hello = `{"time":0,"author":"Ann","op":"insert","at":0,"text":"hello"}`
 
 fn with_tool(scene: fn()) {
   scenarios.run(main, autostart: false, files: [("log", hello), ("old.svg", "old")], scene)
@@ -43,16 +43,6 @@ test "so does one whose runs are under a pixel high" with scenarios {
     expect drawn.root.all().any(part => part.get("class") == "washes")
     drawn.check_against(session)
   })
-}
-
-fn typing_at(time: Str, author: Str, text: Str) -> Text {
-  json.object()
-    .put("time", time)
-    .put("author", author)
-    .put("op", "insert")
-    .put("at", 0)
-    .put("text", text)
-    .finish()
 }
 
 fn chart_of(options: Str, lines: [Text]) -> Drawing {
@@ -169,14 +159,9 @@ test "the example's four rewrites are called out" with scenarios {
 }
 
 test "a paragraph that's backspaced over and typed again is called out whole" with scenarios {
-  var lines: List<Text> = [hello.replace("hello", "x".repeat(250))]
-  for at in reverse 50..250 {
-    lines.push(`{"time":0,"author":"Bo","op":"delete","length":1,"at":` + "{at}}")
-  }
-
-  for at in 50..250 {
-    lines.push(`{"time":0,"author":"Bo","op":"insert","text":"y","at":` + "{at}}")
-  }
+  var lines: List<Text> = [edit_at(0, "Ann", :insert(0, "x".repeat(250)))]
+  for at in reverse 50..250 { lines.push(edit_at(0, "Bo", :delete(at, 1))) }
+  for at in 50..250 { lines.push(edit_at(0, "Bo", :insert(at, "y"))) }
 
   with_tool(() => {
     chart = run_command("", input: lines.join("\n")).stdout
@@ -393,22 +378,6 @@ test "a span shows a rewrite that the whole chart has no columns for" with scena
   ])
 }
 
-// Each letter is an edit of its own, made this many seconds after 09:30.
-fn keystrokes(author: Str, at: Int, text: Str, seconds: [Int]) -> List<Text> {
-  List.filled_by(
-    text.size,
-    i => typing_at("2027-01-05T09:30:{seconds[i].zero_pad(2)}Z", author, text[i..i + 1])
-      .replace(`"at":0`, "\"at\":{at + i}"),
-  )
-}
-
-// Ann writes three lines and cuts two, and then Bo types.
-fn cut_and_typed(text: Str) -> List<Text> {
-  first_edit: Text = sync_plan.utf8_lossy().lines()[0]
-  cut: Text = `{"time":1799141401000,"author":"Ann","op":"delete","at":37,"length":90}`
-  [first_edit, cut] + keystrokes("Bo", 37, text, List.filled_by(text.size, i => 2 + i))
-}
-
 test "a major change is a share of the span's editing, rounded up and counted from its start"
     with scenarios {
   check_figures("--major 40 --from 4 --to 10", cut_and_typed("Ship it.\n\n").join("\n"), [
@@ -587,34 +556,9 @@ test "so is a part that isn't two positions" with scenarios {
   })
 }
 
-const plan = """
-  Notes on the offline sync test plan.
-  We will merge the drafts by hand every Friday.
-  Each client keeps its edits in a queue while it is offline, and sends them all to the server on Friday.
-  Questions go to the editor team's channel.
-
-  """
-const new_line = "The server joins both drafts as soon as a client is back.\n"
+const plan: Text = title_line + old_line + long_line + last_line
 const short_line = "The server joins the drafts by itself.\n"
 const summary = "Summary: nothing was lost in any of the four runs that we made last week.\n"
-
-// Ann writes the text, and after a pause come these edits, a second apart.
-fn revising(text: Str, edits: [(Str, Operation)]) -> Text {
-  var log = typing_at("2027-01-05T09:30:00Z", "Ann", text)
-  for i, (name, operation) in edits {
-    fields = json.object().put("time", 1799141460000 + 1000 * i).put("author", name)
-    line = match operation {
-      :insert(at, typed) => fields.put("op", "insert").put("at", at).put("text", typed)
-      :delete(at, length) => fields.put("op", "delete").put("at", at).put("length", length)
-      :move(at, length, to) =>
-        fields.put("op", "move").put("at", at).put("length", length).put("to", to)
-    }
-
-    log.add("\n{line.finish()}")
-  }
-
-  log
-}
 
 test "a rewrite keeps its card when its neighbor is moved and gets a summary above it"
     with scenarios {
@@ -873,10 +817,6 @@ test "more named versions than the default columns are refused, and never thinne
   })
 }
 
-const old_line = "We will merge the drafts by hand every Friday.\n"
-const next_line = "Conflicts are settled in a meeting.\n"
-const new_next_line = "Each conflict is shown to both authors, who pick a version.\n"
-
 // Checks each card's heading and figures, with no options.
 fn check_credits(log: Str, cards: [(Str, Str)]) {
   with_tool(() => {
@@ -890,7 +830,7 @@ fn check_credits(log: Str, cards: [(Str, Str)]) {
 
 // Bo, Cy and Di each cut a line, and then these three type in their places.
 fn cutting_at_once(typists: [Str; 3]) -> Text {
-  text = plan.replace("Questions", next_line + "Questions")
+  text = title_line + old_line + long_line + next_line + last_line
   revising(text + "Nobody checks the merged draft afterward.\n", [
     ("Bo", :delete(37, 47)),
     ("Cy", :delete(141, 36)),
@@ -922,13 +862,6 @@ test "they get none if each types where another cut" with scenarios {
   check_credits(cutting_at_once(["Cy", "Di", "Bo"]), [])
 }
 
-// The last two edits come an hour after the first two.
-fn in_turn(text: Str, edits: [(Str, Operation); 4]) -> Text {
-  revising(text, edits)
-    .replace("1799141462000", "1799145000000")
-    .replace("1799141463000", "1799145001000")
-}
-
 test "two rewrites in a row have a card each, whichever author types first" with scenarios {
   line = "The server joins the two drafts.\n"
   log = each(
@@ -958,8 +891,7 @@ test "two rewrites in a row have a card each, whichever author types first" with
 }
 
 test "so they do if the second is much longer" with scenarios {
-  long_line = plan[84..188]
-  log = in_turn(plan.replace(long_line, ""), [
+  log = in_turn(title_line + old_line + last_line, [
     ("Bo", :insert(37, "The server joins the two drafts.\n")),
     ("Bo", :delete(70, 47)),
     ("Cy", :delete(37, 33)),
@@ -1017,12 +949,13 @@ test "a rewrite and its revert have a card each, though both are written first" 
 
 test "a card has the names that the legend has" with scenarios {
   (writer, typist) = ("client-2@example.com", "client-1@example.com")
-  log = revising(plan[..84] + plan[188..], [
-    (typist, :delete(37, 47)),
-    (typist, :insert(37, new_line)),
-  ])
+  log = revising(
+    title_line + old_line + last_line,
+    [(typist, :delete(37, 47)), (typist, :insert(37, new_line))],
+    writer,
+  )
   with_tool(() => {
-    expect run_command("-o chart.svg", input: log.replace("Ann", writer)) == CommandResult {}
+    expect run_command("-o chart.svg", input: log) == CommandResult {}
     chart = read_file("chart.svg") else panic("it was saved")
     expect Drawing(chart).legend.map(it => it.name) == [writer, typist]
     expect chart.contains(">{typist} rewrote text from {writer}<")
