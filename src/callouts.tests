@@ -183,14 +183,14 @@ test "typing a sentence below another, and then deleting that, is a rewrite" {
   check_written_first([(60, "Bo", :insert(84, new_line)), (65, "Bo", :delete(37, 47))], 37)
 }
 
-test "so is typing it above, though a pause and someone else's edit come between" {
+test "typing above a sentence and deleting it is a rewrite, though others edit between" {
   check_written_first(
     [(60, "Bo", :insert(37, new_line)), (62, "Cy", :insert(0, "# ")), (120, "Bo", :delete(97, 47))],
     39,
   )
 }
 
-test "it isn't if someone else deletes, if the typist edits elsewhere first, or if it's a copy" {
+test "typing first is no rewrite if someone else deletes, the typist strays, or it's a copy" {
   typing = Operation.insert(84, new_line)
   cases: List<List<(Int, Str, Operation)>> = [
     [(60, "Bo", typing), (65, "Cy", :delete(37, 47))],
@@ -287,7 +287,7 @@ test "a card's names are the legend's, and its heading fits, however long they a
   }
 }
 
-test "the legend has room for a name of wide letters too" (choice: u8, length: u8) {
+test "the legend has room for a name of wide letters" (choice: u8, length: u8) {
   (letter, width) = letters[Int(choice) % letters.size]
   [first, second] = chart_of_rewrite(letter.repeat(32 - Int(length) % 32), "Bo").legend
     else panic("there are two authors")

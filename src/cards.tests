@@ -20,7 +20,7 @@ test "a card's edits are its cut and its typing, in either order, and not the wo
   expect edits_of([:delete(0, 5), typing(100, 50), :delete(150, 40), typing(0, 1)]) == [(3, 4)]
 }
 
-test "a typo that's taken back isn't one of them, at either end" {
+test "a typo that's taken back isn't among a card's edits, at either end" {
   expect edits_of([
     typing(100, 1),
     :delete(100, 1),
@@ -31,7 +31,7 @@ test "a typo that's taken back isn't one of them, at either end" {
   ]) == [(4, 5)]
 }
 
-test "nor is a move of its text, or an edit of no characters" {
+test "a move of a card's text isn't among its edits, and nor is an edit of no characters" {
   expect edits_of([
     :move(100, 20, 110),
     :delete(120, 0),

@@ -105,7 +105,10 @@ test "a card's new text once stood by its old text, or by where that was cut, in
   }
 }
 
-test "a card between named versions keeps both of those rules" (seed: u64, numbers: [u8; 8]) {
+test "a card between named versions has true counts and edits, and text that took the old's place" (
+  seed: u64,
+  numbers: [u8; 8],
+) {
   session = if each(true, false) { shuffled_session(seed) } else { busy_session(seed) }
   for card in figures_of(session, naming(session.edit_numbers(numbers))).1 {
     (gone, added) = card.text_in(session)

@@ -48,7 +48,7 @@ test "equal pauses are thinned evenly" {
   expect picks(steps, Policy { ..usual, max_columns: 4 }).map(pick => pick.0) == [25, 50, 75, 100]
 }
 
-test "so are those of a span, whatever was done outside it" {
+test "a span's equal pauses are thinned evenly, whatever was done outside it" {
   steps = List.filled_by(100, i => (i * 60, "a"[..], typing(if 20 <= i < 60 { 1 } else { 50 })))
   policy = Policy { ..usual, max_columns: 6, selection: :span(Span { first: 21, last: 60 }) }
   expect picks(steps, policy).map(pick => pick.0) == [20, 30, 40, 50, 60, 100]

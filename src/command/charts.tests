@@ -16,7 +16,7 @@ test "the chart matches the model" (first: Step, rest: List<Step>, extra_columns
   })
 }
 
-test "so does one whose runs are under a pixel high" with scenarios {
+test "a chart whose runs are under a pixel high matches the model" with scenarios {
   session = model.play(
     List.filled(20, model.typing) + List.filled_by(60, i => Step {
       ..model.typing,

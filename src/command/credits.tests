@@ -101,7 +101,8 @@ test "clients that rewrite at the same time each get a card" with scenarios {
   ])
 }
 
-test "they get none if each types where another cut" with scenarios {
+test "clients that cut at the same time get no card if each types where another cut"
+    with scenarios {
   check_credits(cutting_at_once(["Cy", "Di", "Bo"]), [])
 }
 
@@ -133,7 +134,7 @@ test "two rewrites in a row have a card each, whichever author types first" with
   ])
 }
 
-test "so they do if the second is much longer" with scenarios {
+test "two rewrites in a row have a card each, though the second is much longer" with scenarios {
   log = in_turn(title_line + old_line + last_line, [
     ("Bo", :insert(37, "The server joins the two drafts.\n")),
     ("Bo", :delete(70, 47)),

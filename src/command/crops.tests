@@ -57,7 +57,7 @@ test "a part is refused if it's empty once it's cut back" with scenarios {
   )
 }
 
-test "so is a part that isn't two positions" with scenarios {
+test "a part is refused if it isn't two positions" with scenarios {
   with_tool(() => {
     for text in ["3", "3-", "-3", "1-2-3", "a-b", "0-1,0"] {
       outcome = run_command("log --part {text}")

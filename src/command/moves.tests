@@ -47,7 +47,8 @@ fn check_cards(edits: [(Str, Operation)], length: Int, cards: [Str]) {
   check_figures("--major 100", revising(plan, edits), columns + cards)
 }
 
-test "so it does when one author makes all of those edits" with scenarios {
+test "a rewrite keeps its card when its own author moves its neighbor and adds a summary"
+    with scenarios {
   check_cards(
     [
       ("Bo", :delete(37, 47)),
@@ -62,7 +63,8 @@ test "so it does when one author makes all of those edits" with scenarios {
   )
 }
 
-test "so it does when the line above is moved, and gets a summary below it" with scenarios {
+test "a rewrite keeps its card when the line above is moved, and gets a summary below it"
+    with scenarios {
   check_cards(
     [
       ("Bo", :delete(37, 47)),
@@ -77,7 +79,7 @@ test "so it does when the line above is moved, and gets a summary below it" with
   )
 }
 
-test "so it does when that move comes before the cut" with scenarios {
+test "a rewrite keeps its card when the line above is moved before the cut" with scenarios {
   check_cards(
     [
       ("Ann", :move(0, 37, 194)),

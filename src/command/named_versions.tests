@@ -15,7 +15,8 @@ test "--at draws the named versions, and no pause or major change" with scenario
   ])
 }
 
-test "they may come in any order, and one that's named twice needs one column" with scenarios {
+test "named versions may come in any order, and one that's named twice needs one column"
+    with scenarios {
   check_figures("--columns 4 --at 10 --at 8 --at 6 --at 9 --at 2027-01-05T09:33:02Z", sync_plan, [
     `{"column":6,"length":207,"why":"marked"}`,
     `{"column":8,"length":195,"why":"marked"}`,
@@ -72,7 +73,7 @@ test "an --at that names no edit is refused, and quoted as it was written" with 
   ])
 }
 
-test "so is an --at that's neither a number nor a time" with scenarios {
+test "an --at is refused if it's neither a number nor a time" with scenarios {
   value = each("-1", "08:15", "2027-01-05")
   why = "must be an edit's number, or a time such as 2027-01-07T09:30:00Z"
   check_refusals([("--at 1 --at {value}", "--at {value} {why}")])

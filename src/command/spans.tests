@@ -37,7 +37,7 @@ test "a span of times has every edit from the first that's in it to the last" wi
   ])
 }
 
-test "an end that's left out is the log's, and a number may have commas" with scenarios {
+test "a span's end that's left out is the log's, and a number may have commas" with scenarios {
   log = "{hello}\n".repeat(1002)
   final = `{"column":1002,"length":5010,"why":"longest, final"}`
   check_figures("--major 100 --from 1,001", log, [
@@ -72,7 +72,7 @@ test "a span is refused if it isn't in the log, is empty, or needs more columns"
   ])
 }
 
-test "so is an end that's neither a number nor a time" with scenarios {
+test "a span's end is refused if it's neither a number nor a time" with scenarios {
   with_tool(() => {
     for end in ["-1", "1,0", "09:30", "2027-01-05", "''"] {
       outcome = run_command("log --from {end}")

@@ -59,7 +59,7 @@ test "each client that cuts a line and replaces it gets its card, whatever comes
 // Cy types this many letters, far below.
 fn others(count: Size) -> List<(Str, Operation)> { List.filled(count, types("Cy", 250, 1)[0]) }
 
-test "the typing has to come within 24 columns" {
+test "the typing has to come within 24 columns of the cut" {
   expect credits_for(cuts("Bo", 100, 50) + others(22) + types("Bo", 100, 60))
     == [Credit((0, 24), "Ann", 50, "Bo", 60)]
   expect credits_for(cuts("Bo", 100, 50) + others(23) + types("Bo", 100, 60)) == []
@@ -83,14 +83,14 @@ test "the rest of what an author has just written is elsewhere, once they cut a 
   ) == []
 }
 
-test "it stands still if someone else does nearly all of the cutting, or of the typing" {
+test "a rewrite stands still if someone else does nearly all of the cutting, or of the typing" {
   expect credits_for(cuts("Di", 100, 50) + cuts("Bo", 100, 1) + others(2) + types("Bo", 100, 60))
     == []
   expect credits_for(cuts("Bo", 100, 50) + others(2) + types("Bo", 100, 1) + types("Di", 101, 60))
     == []
 }
 
-test "it stands still if nobody else is editing" {
+test "a rewrite stands still over a typo if nobody else is editing" {
   typo = types("Bo", 100, 1) + cuts("Bo", 100, 1)
   expect credits_for(cuts("Bo", 100, 50) + typo + types("Bo", 100, 60)) == []
 }
@@ -142,7 +142,7 @@ test "an author who replaces one line after another has a card for each, if othe
   expect stage.credits() == expected
 }
 
-test "with no column inside the first or the last of those, one card counts them all" {
+test "an author's rewrites of neighboring lines share a card if no column falls inside them" {
   var stage = Rehearsal(["o".repeat(50), "o".repeat(45), ".".repeat(50)])
   for line in 0..2 {
     stage.make_on_line("Bo", line, :delete(0, stage.lines[line]))

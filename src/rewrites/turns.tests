@@ -78,7 +78,7 @@ fn replaces(name: Str, order: Order, cut: Size, text: Str) -> List<(Str, Operati
   }
 }
 
-test "one author's two drafts have a card each too, even if the second is the original" (
+test "one author's two drafts have a card each, even if the second is the original" (
   first: Order,
   second: Order,
   is_revert: Bool,

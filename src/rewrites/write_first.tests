@@ -77,7 +77,7 @@ test "writing first is found once, and whole, whatever comes between" (manner: M
 
 type Detour = insert | delete | move | leave_it_to_cy
 
-test "it's no rewrite unless the typist goes straight on to delete" (
+test "writing first is no rewrite unless the typist goes straight on to delete" (
   manner: Manner,
   detour: Detour,
   seed: u64,
@@ -102,7 +102,7 @@ fn found_after(at: Size, typed: Size, cuts: [(Int, Int)]) -> List<Summary> {
   stage.found()
 }
 
-test "the thresholds are those of any rewrite" {
+test "writing first has the thresholds of any rewrite" {
   expect found_after(300, 30, [(270, 30)]) == [(0, 2, 30, 30)]
   expect found_after(300, 29, [(200, 100)]) == []
   expect found_after(300, 90, [(271, 29)]) == []
@@ -151,7 +151,7 @@ test "others may type between the old text and the new" {
   expect stage.found() == [(0, 3, 50, 60)]
 }
 
-test "it's no rewrite if moved text has always kept the old and the new apart" {
+test "writing first is no rewrite if moved text has always kept the old and the new apart" {
   between = each(23, 24)
   var stage = with_old_text(100)
   stage.show("Bo", :insert(50, "n".repeat(60)))
@@ -162,7 +162,7 @@ test "it's no rewrite if moved text has always kept the old and the new apart" {
   expect stage.found() == if between < 24 { [(0, 2, 100, 60)] } else { [] }
 }
 
-test "it takes a column from before the typing that has the old text, and one from after the cut" {
+test "writing first needs a column with the old text before the typing, and one after the cut" {
   var stage = with_old_text(0)
   stage.make("Ann", :insert(200, "o".repeat(50)))
   stage.show("Bo", :insert(200, "n".repeat(10)))
@@ -242,7 +242,7 @@ test "typing between two cuts replaces the first, unless the second makes a heav
   expect stage.found() == [if first_cut == 60 { (0, 2, 60, 50) } else { (1, 3, 90, 50) }]
 }
 
-test "a span of just its edits has the rewrite, and one of only the typing or the cut doesn't" (
+test "a span of just a rewrite's edits has it, and one of only the typing or the cut doesn't" (
   manner: Manner,
   seed: u64,
 ) {
