@@ -1,7 +1,8 @@
 // These tests are of which rewrites get cards, and whom each card credits.
 import server/scenarios { CommandResult, read_file, run_command }
 import ../drawing { Drawing }
-import ../main { with_tool }
+import ../edit_log { Operation }
+import ../main { check_figures, with_tool }
 import ./logs {
   edit_at, garden, hello, in_turn, last_line, long_line, new_line, new_next_line, next_line,
   old_line, revising, title_line, typing_at,
@@ -204,4 +205,63 @@ test "a card has the names that the legend has" with scenarios {
     expect Drawing(chart).legend.map(it => it.name) == [writer, typist]
     expect chart.contains(">{typist} rewrote text from {writer}<")
   })
+}
+
+test "two authors who cut and replace neighboring lines in turn have a card each" with scenarios {
+  log = in_turn(old_line + next_line, [
+    ("Bo", :delete(0, 47)),
+    ("Bo", :insert(0, new_line)),
+    ("Cy", :delete(58, 36)),
+    ("Cy", :insert(58, new_next_line)),
+  ])
+  check_figures("", log, [
+    `{"column":1,"length":83,"why":"pause"}`,
+    `{"column":2,"length":36,"why":"major change"}`,
+    `{"column":3,"length":94,"why":"pause"}`,
+    `{"column":4,"length":58,"why":"major change"}`,
+    `{"column":5,"length":118,"why":"longest, final"}`,
+    `{"rewrite":1,"from":2,"to":3,"out":47,"in":58,"was":{"column":1,"at":0,"length":47},"now":{"column":3,"at":0,"length":58}}`,
+    `{"rewrite":2,"from":4,"to":5,"out":36,"in":60,"was":{"column":3,"at":58,"length":36},"now":{"column":5,"at":58,"length":60}}`,
+  ])
+}
+
+test "a rewrite's weight is the lesser of what it deletes and what it adds" with scenarios {
+  log = in_turn(long_line + title_line + old_line + last_line, [
+    ("Bo", :delete(0, 104)),
+    ("Bo", :insert(0, "The server joins the two drafts.\n")),
+    ("Cy", :delete(70, 47)),
+    ("Cy", :insert(70, new_line)),
+  ])
+  check_figures("--callouts 1", log, [
+    `{"column":1,"length":231,"why":"longest"}`,
+    `{"column":2,"length":127,"why":"major change"}`,
+    `{"column":3,"length":160,"why":"pause"}`,
+    `{"column":4,"length":113,"why":"major change"}`,
+    `{"column":5,"length":171,"why":"final"}`,
+    `{"rewrite":1,"from":4,"to":5,"out":47,"in":58,"was":{"column":3,"at":70,"length":47},"now":{"column":5,"at":70,"length":58}}`,
+  ])
+}
+
+test "a card needs 30 characters out and 30 in, and a passage that reads differently"
+    with scenarios {
+  passages: List<Text> = ["a".repeat(29), "b".repeat(30), "c".repeat(40), "d".repeat(30)]
+  edits: List<Operation> = [
+    :delete(0, 29),
+    :insert(0, "w".repeat(30)),
+    :delete(67, 30),
+    :insert(67, "x".repeat(29)),
+    :delete(133, 40),
+    :insert(133, "c".repeat(40)),
+    :delete(210, 30),
+    :insert(210, "z".repeat(30)),
+    :insert(240, ""),
+  ]
+  log = [edit_at(0, "Ann", :insert(0, passages.join(title_line)))]
+    + edits.map(it => edit_at(60, "Bo", it))
+  check_figures("--at 1", log.join("\n"), [
+    `{"column":1,"length":240,"why":"marked"}`,
+    `{"column":3,"length":241,"why":"longest"}`,
+    `{"column":10,"length":240,"why":"final"}`,
+    `{"rewrite":1,"from":8,"to":9,"out":30,"in":30,"was":{"column":3,"at":211,"length":30},"now":{"column":10,"at":210,"length":30}}`,
+  ])
 }

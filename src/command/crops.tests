@@ -1,8 +1,8 @@
 // These tests are of --part.
 import server/scenarios { run_command }
 import ../drawing { Drawing }
-import ../main { check_figures, check_refusals, with_tool }
-import ./logs { sync_plan }
+import ../main { check_figures, check_refusals, refusal, with_tool }
+import ./logs { draft_one, sync_plan }
 
 test "a part keeps a span's columns, and leaves out a rewrite that ends where it starts"
     with scenarios {
@@ -66,5 +66,13 @@ test "a part is refused if it isn't two positions" with scenarios {
     }
 
     expect run_command("log --part 4-5").exit_code == 0
+  })
+}
+
+test "a part that starts at the longest version's end is refused" with scenarios {
+  why = "it must start before its end, and before the longest version's, at 9"
+  with_tool(() => {
+    expect run_command("--json --part 9-1,000", input: draft_one())
+      == refusal(2, "the part is empty: {why}")
   })
 }

@@ -3,7 +3,7 @@ import json
 import server/scenarios { run_command }
 import ../drawing { Drawing }
 import ../main { check_figures, with_tool }
-import ./logs { garden, sync_plan }
+import ./logs { edit_at, garden, sync_plan }
 
 test "--json gives a line for each column, and then one for each card" with scenarios {
   check_figures("--major 100", sync_plan, [
@@ -37,4 +37,30 @@ test "the figures are those of the chart, in its order" with scenarios {
       expect counts[i].text == "{out} characters out and {added} in, during edits {from} to {to}"
     }
   })
+}
+
+test "a log may mix kinds of time, and have blank lines, unknown fields and empty edits"
+    with scenarios {
+  log = [
+    `{"time":"2027-01-05T11:30:00+02:00","author":"Ann","op":"insert","at":0,"text":"Hi 😀 é","client":7}`,
+    "",
+    `{"time":1799141429999,"author":"Bo","op":"move","at":0,"length":3,"to":3}`,
+    `{"time":"2027-01-05T09:30:59.999Z","author":"Bo","op":"delete","at":0,"length":1}`,
+    `{"time":"2027-01-05T09:31:00Z","author":"Bo","op":"insert","at":5,"text":""}`,
+  ]
+  check_figures("--major 100", log.join("\n"), [
+    `{"column":1,"length":6,"why":"major change"}`,
+    `{"column":2,"length":6,"why":"longest"}`,
+    `{"column":4,"length":5,"why":"final"}`,
+  ])
+}
+
+test "a clock that's ahead doesn't make a pause of each change of author" with scenarios {
+  times = [(0, "Ann"), (600, "Bo"), (2, "Ann"), (603, "Bo"), (4, "Ann"), (100, "Ann"), (101, "Ann")]
+  log = List.filled_by(times.size, i => edit_at(times[i].0, times[i].1, :insert(i, "x")))
+  check_figures("--major 100", log.join("\n"), [
+    `{"column":1,"length":1,"why":"pause"}`,
+    `{"column":5,"length":5,"why":"pause"}`,
+    `{"column":7,"length":7,"why":"longest, final"}`,
+  ])
 }

@@ -72,3 +72,14 @@ fn revising_at(seconds: [Int], text: Str, edits: [(Str, Operation)], writer: Str
   for i, (name, operation) in edits { log.add("\n{edit_at(seconds[i], name, operation)}") }
   log
 }
+
+// Ann types nine characters, and Bo moves five and deletes two.
+pub fn draft_one() -> Text {
+  lines: List<Text> = [
+    edit_at(0, "Ann", :insert(0, "Draft one")),
+    edit_at(1, "Bo", :move(0, 5, 4)),
+    edit_at(2, "Bo", :delete(0, 1)),
+    edit_at(3, "Bo", :delete(0, 1)),
+  ]
+  lines.join("\n")
+}

@@ -3,7 +3,7 @@ import server/scenarios { run_command }
 import ../drawing { Drawing }
 import ../main { chart_of, check_figures, check_refusals, refusal, with_tool }
 import ../model { Step }
-import ./logs { hello, keystrokes, sync_plan }
+import ./logs { draft_one, edit_at, hello, keystrokes, sync_plan }
 
 test "--at draws the named versions, and no pause or major change" with scenarios {
   check_figures("--at 2 --at 4 --at 9 --at 10", sync_plan, [
@@ -118,5 +118,21 @@ test "more named versions than the default columns are refused, and never thinne
     expect run_command(options, input: lines.join("\n"))
       == refusal(2, "--columns must be at least 15, {why}")
     expect chart_of("{options} --columns 15", lines).columns.size == 15
+  })
+}
+
+test "a named version that only ties with a later longest one is marked" with scenarios {
+  check_figures("--at 1", draft_one(), [
+    `{"column":1,"length":9,"why":"marked"}`,
+    `{"column":2,"length":9,"why":"longest"}`,
+    `{"column":4,"length":7,"why":"final"}`,
+  ])
+}
+
+test "a malformed --at is refused before a bad log is read" with scenarios {
+  log = "{draft_one()}\n{edit_at(4, "Bo", :delete(5, 9))}"
+  why = "must be an edit's number, or a time such as 2027-01-07T09:30:00Z"
+  with_tool(() => {
+    expect run_command("--json --at 2 --at 10,00", input: log) == refusal(2, `--at "10,00" ` + why)
   })
 }
