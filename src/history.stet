@@ -39,7 +39,10 @@ pub fn trace_edits(log: EditLog, policy: Policy) -> History {
     }
   }
 
-  claim if succeeds { result.span == policy.selection.as_span() }
+  claim if succeeds {
+    if policy.selection is :span(span) { result.span == span } else { result.span is none }
+  }
+
   claim if succeeds { result.columns.size <= policy.max_columns }
   claim if succeeds {
     every i in 1..result.columns.size {
