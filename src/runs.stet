@@ -113,6 +113,8 @@ pub spec fn PlacedRun.is_in(self, document: [Character]) -> Bool {
 
 // Returns the parts of the runs that lie between two positions of their document.
 pub fn slice(placed_runs: [PlacedRun], start: Size, end: Size) -> List<Run> {
+  if start >= end { return [] }  // This is common, and the search is slow in a large column.
+
   var parts = List<Run>()
   first = placed_runs.partition_point(placed => placed.at + placed.run.length <= start)
   for placed in placed_runs[first..] {

@@ -31,6 +31,8 @@ fn compare(earlier_column: Size, later_column: Size, timeline: Timeline) -> List
     ribbons.between(timeline.columns[earlier_column].runs, timeline.columns[later_column].runs)
   var old_gaps = gaps(earlier_column, timeline, ribbons.backward(joined), anchor => anchor.to)
   old_gaps.retain(gap => gap.passage.is_half_changed())
+  if old_gaps.is_empty() { return [] }
+
   new_gaps = gaps(later_column, timeline, joined, anchor => anchor.from)
   by_above = Map.of(old_gaps, gap => (gap.above, gap.passage))
   by_below = Map.of(old_gaps, gap => (gap.below, gap.passage))
